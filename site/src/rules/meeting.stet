@@ -1,0 +1,104 @@
+// A meeting as the scrutineers have it on paper: its members, their proxy forms, its questions and
+// the society's limits. Nothing here is worked out. count.stet does that.
+import json { Json }
+import time
+
+part members
+
+pub type MemberId = distinct Int
+pub type QuestionId = distinct Int
+pub type ChoiceId = distinct Int
+
+pub data Question { title: Text, choices: Map<ChoiceId, Text> }
+
+pub data Signature { day: time.Date, time: time.TimeOfDay? = none }
+
+// A proxy form, by which a member passes on their own vote and any that were passed to them.
+pub data Form {
+  // Forms are numbered in the order that they're entered.
+  number: Int,
+  holder: MemberId,
+  signed: Signature,
+  instructions: Map<QuestionId, ChoiceId> = Map(),
+  withdrawn_from: Set<QuestionId> = Set(),
+}
+
+pub data Member {
+  name: Text,
+  is_eligible: Bool = true,
+  present_for: Set<QuestionId> = Set(),
+  form: Form? = none,
+}
+
+pub type Limit = Int where it >= 0, "Enter 0 or more."
+pub type Headcount = Int where it >= 1, "Enter 1 or more."
+pub type Percent = Int where 1 <= it <= 100, "Enter from 1 to 100."
+pub type Quorum = members(Headcount) | percent(Percent)
+
+pub data Limits {
+  // How many times a vote may change hands.
+  handoffs: Limit = 2,
+  // How many votes someone may hold for others. Their own isn't one of them.
+  votes_held: Limit = 3,
+  quorum: Quorum = :percent(50),
+}
+
+pub type Meeting {
+  pub title: Text,
+  pub limits: Limits = Limits {},
+  pub readonly questions: Map<QuestionId, Question>,
+  pub readonly members: Map<MemberId, Member> = Map(),
+  next_id: Int,
+  pub readonly next_form_number: Int = 1,
+}
+  claim not @questions.is_empty()
+  claim every id, _ in @questions { Int(id) < @next_id }
+  claim every id, _ in @members { Int(id) < @next_id }
+  // A form names another member of this meeting.
+  claim every id, member in @members {
+    if member.form is some(form) { form.holder != id and @members.has(form.holder) }
+  }
+  // An instruction is one of its question's choices.
+  claim every _, member in @members {
+    if member.form is some(form) {
+      every question, choice in form.instructions {
+        @questions.has(question) and @questions[question].choices.has(choice)
+      }
+    }
+  }
+
+pub Meeting is Json { is_saved = true }
+
+pub fn Question.new(title: Str, choices: [Text] = ["For", "Against", "Abstain"]) -> Question {
+  var numbered = Map<ChoiceId, Text>()
+  for index, label in choices { numbered[ChoiceId(index)] = label }
+  Question { title, choices: numbered }
+}
+
+// A meeting always has a question, so it starts with one.
+pub fn Meeting.new(title: Str, take question: Question) -> Meeting {
+  var questions = Map<QuestionId, Question>()
+  questions[QuestionId(0)] = question
+  Meeting { title, questions, next_id: 1 }
+}
+
+pub fn Meeting.name(self, id: MemberId) -> Str { @members[id].name }
+
+pub fn Meeting.form(self, id: MemberId) -> read Form? { (try @members.get(id)).form }
+
+pub fn Meeting.is_eligible(self, id: MemberId) -> Bool {
+  @members.get(id) is some(member) and member.is_eligible
+}
+
+pub fn Meeting.is_present(self, id: MemberId, question: QuestionId) -> Bool {
+  @members.get(id) is some(member) and member.present_for.has(question)
+}
+
+pub fn Meeting.is_withdrawn(self, id: MemberId, question: QuestionId) -> Bool {
+  @form(id) is some(form) and form.withdrawn_from.has(question)
+}
+
+// What this member wrote on their own form.
+pub fn Meeting.instruction(self, id: MemberId, question: QuestionId) -> ChoiceId? {
+  (try @form(id)).instructions.get(question)
+}

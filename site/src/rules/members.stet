@@ -1,0 +1,118 @@
+// Changes to the members of a meeting, and to their forms. A change that names someone who isn't
+// there does nothing.
+part of meeting
+
+import unicode
+
+pub type NameProblem = blank | taken(Text)
+
+NameProblem is Shown {
+  fn text(self) -> LogLine {
+    match self {
+      :blank => "A member needs a name."
+      :taken(name) => "There’s already a member called {name}."
+    }
+  }
+}
+
+// Votes are explained by name, so no two members may be given the same one.
+fn Meeting.free_name(self, typed: Str, owner: MemberId? = none) -> Text {
+  name = unicode.trim(typed)
+  if name.is_empty() { fail NameProblem.blank }
+  key = unicode.name_key(name)
+  for id, member in @members {
+    if id != owner and unicode.name_key(member.name) == key { fail NameProblem.taken(member.name) }
+  }
+
+  name
+}
+
+pub fn Meeting.add_member(edit self, typed_name: Str) -> MemberId {
+  claim if succeeds { @members.has(result) and not (old self).members.has(result) }
+  claim every id, member in (old self).members { identical(@members[id], member) }
+
+  name = @free_name(typed_name)
+  id = MemberId(@next_id)
+  @next_id += 1
+  @members[id] = Member { name }
+  id
+}
+
+pub fn Meeting.rename(edit self, id: MemberId, typed_name: Str) {
+  name = @free_name(typed_name, owner: id)
+  if edit @members.get(id) is some(member) { member.name = name }
+}
+
+pub fn Meeting.set_eligible(edit self, id: MemberId, is_eligible: Bool) {
+  if edit @members.get(id) is some(member) { member.is_eligible = is_eligible }
+}
+
+pub fn Meeting.set_present(edit self, id: MemberId, questions: [QuestionId], is_present: Bool) {
+  if edit @members.get(id) is some(member) { mark(edit member.present_for, questions, is_present) }
+}
+
+// Enters a form that's signed at `signed`. If the member has one already, this only corrects the
+// holder that it names.
+pub fn Meeting.entrust(edit self, id: MemberId, holder: MemberId, signed: Signature) {
+  claim if id != holder and @members.has(id) and @members.has(holder) {
+    @form(id)?.holder == holder
+  }
+
+  // Moving someone loses no instruction, whether it's theirs or anyone else's.
+  claim every other: MemberId {
+    every question: QuestionId {
+      @instruction(other, question) == (old self).instruction(other, question)
+    }
+  }
+
+  if id == holder or not @members.has(id) or not @members.has(holder) { return }
+  if edit @members[id].form is some(form) {
+    form.holder = holder
+  } else {
+    @members[id].form = Form { number: @next_form_number, holder, signed }
+    @next_form_number += 1
+  }
+}
+
+pub fn Meeting.remove_form(edit self, id: MemberId) {
+  if edit @members.get(id) is some(member) { member.form = none }
+}
+
+pub fn Meeting.set_signed(edit self, id: MemberId, signed: Signature) {
+  if edit @members.get(id) is some(member) and edit member.form is some(form) {
+    form.signed = signed
+  }
+}
+
+pub fn Meeting.set_withdrawn(edit self, id: MemberId, questions: [QuestionId], is_withdrawn: Bool) {
+  if edit @members.get(id) is some(member) and edit member.form is some(form) {
+    mark(edit form.withdrawn_from, questions, is_withdrawn)
+  }
+}
+
+// With no choice, the vote is left to whoever holds it.
+pub fn Meeting.instruct(edit self, id: MemberId, question: QuestionId, choice: ChoiceId?) {
+  asked = @questions.get(question) else return
+  if choice is some(chosen) and not asked.choices.has(chosen) { return }
+  if edit @members.get(id) is some(member) and edit member.form is some(form) {
+    match choice {
+      some(chosen) => form.instructions[question] = chosen
+      none => form.instructions.swap_remove(question)
+    }
+  }
+}
+
+// The forms that named this member go too, since they'd name nobody.
+pub fn Meeting.remove_member(edit self, id: MemberId) {
+  for _, edit member in @members {
+    if member.form?.holder == id { member.form = none }
+  }
+
+  @members.retain((other, _) => other != id)
+}
+
+fn mark(edit marked: Set<QuestionId>, questions: [QuestionId], is_marked: Bool) {
+  for question in questions {
+    if is_marked { marked.add(question) } else { marked.swap_remove(question) }
+  }
+}
