@@ -1,0 +1,42 @@
+// What a member can rely on, worded from their side and not from how the count is done. Nothing
+// calls these. They're proved for every meeting.
+import ./count { count_votes, rank }
+import ./meeting { Form, Meeting, MemberId, QuestionId }
+
+pub proof fn attending_overrides_a_proxy(meeting: Meeting, question: QuestionId, me: MemberId) {
+  require meeting.is_eligible(me), meeting.is_present(me, question)
+
+  claim if count_votes(meeting, question) returns votes {
+    votes[me].fate == :in_person and votes[me].trail.last() == me and votes[me].instruction is none
+  }
+}
+
+pub proof fn my_instruction_survives(meeting: Meeting, question: QuestionId, me: MemberId) {
+  claim if count_votes(meeting, question) returns votes {
+    if meeting.instruction(me, question) is some(choice) and votes[me].fate == :by_proxy {
+      votes[me].instruction?.choice == choice
+    }
+  }
+}
+
+pub proof fn nobody_uses_my_vote_unasked(meeting: Meeting, question: QuestionId, me: MemberId) {
+  require meeting.members.has(me), meeting.form(me) is none or meeting.is_withdrawn(me, question)
+
+  claim if count_votes(meeting, question) returns votes { votes[me].fate != :by_proxy }
+}
+
+pub proof fn only_those_in_the_room_vote(meeting: Meeting, question: QuestionId) {
+  claim if count_votes(meeting, question) returns votes {
+    every id, vote in votes {
+      if vote.fate.is_counted() {
+        meeting.is_eligible(id) and meeting.is_present(vote.trail.last(), question)
+      }
+    }
+  }
+}
+
+pub proof fn an_earlier_day_ranks_first(early: Form, late: Form) {
+  require early.signed.day.day_number() < late.signed.day.day_number()
+
+  claim rank(early) < rank(late)
+}
