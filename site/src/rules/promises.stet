@@ -1,7 +1,24 @@
 // What a member can rely on, worded from their side and not from how the count is done. Nothing
 // calls these. They're proved for every meeting.
+import ./cards { deal_cards }
 import ./count { count_votes, rank }
 import ./meeting { Form, Meeting, MemberId, QuestionId }
+
+pub proof fn no_vote_is_on_the_cards_twice(meeting: Meeting, question: QuestionId) {
+  claim if count_votes(meeting, question) returns votes {
+    if deal_cards(votes) returns cards {
+      every holder, card in cards {
+        every other_holder, other_card in cards {
+          every i in 0..card.size {
+            every j in 0..other_card.size {
+              if card[i].owner == other_card[j].owner { holder == other_holder and i == j }
+            }
+          }
+        }
+      }
+    }
+  }
+}
 
 pub proof fn attending_overrides_a_proxy(meeting: Meeting, question: QuestionId, me: MemberId) {
   require meeting.is_eligible(me), meeting.is_present(me, question)
