@@ -4,6 +4,7 @@ import json { Json }
 import time
 
 part members
+part questions
 
 pub type MemberId = distinct Int
 pub type QuestionId = distinct Int

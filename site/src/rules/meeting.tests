@@ -40,3 +40,46 @@ test "a meeting reads back from JSON, unless a form names a stranger" {
   expect json.try_decode<Meeting>(text) == meeting
   expect json.try_decode<Meeting>(text.replace(`"holder":2`, `"holder":9`)) is none
 }
+
+test "a new question carries on the last one's attendance, and only an outright withdrawal" {
+  var meeting = meeting_of("Ann>Cy Bo>Cy Cy* Di*")
+  (ann, bo, cy, di) = (MemberId(1), MemberId(2), MemberId(3), MemberId(4))
+  meeting.set_withdrawn(ann, [motion], true)
+  second = meeting.add_question(Question("Second"))
+  meeting.set_withdrawn(bo, [second], true)
+  meeting.set_present(di, [second], false)
+  third = meeting.add_question(Question("Third"))
+  expect meeting.is_withdrawn(ann, third) and not meeting.is_withdrawn(bo, third)
+  expect meeting.is_present(cy, third) and not meeting.is_present(di, third)
+}
+
+test "a question needs a title and two different choices" {
+  var meeting = meeting_of("")
+  expect meeting.add_question(Question(" ")) fails QuestionProblem.no_title
+  expect meeting.add_question(Question("Q", choices: ["A"])) fails QuestionProblem.too_few_choices
+  expect meeting.add_question(Question("Q", choices: ["A", " "])) fails QuestionProblem.blank_choice
+  expect meeting.add_question(Question("Q", choices: ["A", "a "])) fails QuestionProblem.repeated(
+    "a"
+  )
+  expect meeting == meeting_of("")
+}
+
+test "a choice that's written on a form can be reworded, but not dropped" {
+  var meeting = meeting_of("Ann>Bo Bo*")
+  meeting.instruct(id_of(meeting, "Ann"), motion, against)
+  meeting.revise_question(motion, Question("Motion", choices: ["Aye", "No"]))
+  var question = copy meeting.questions[motion]
+  question.choices.swap_remove(against)
+  question.choices[ChoiceId(5)] = "Later"
+  expect meeting.revise_question(motion, question) fails QuestionProblem.instructed("No")
+}
+
+test "removing a question leaves the others as they were, and the last one stays" {
+  var meeting = meeting_of("Ann>Bo Bo*")
+  second = meeting.add_question(Question("Second"))
+  meeting.instruct(id_of(meeting, "Ann"), second, against)
+  meeting.remove_question(second)
+  meeting.remove_question(motion)
+  expect meeting.questions.keys() == [motion]
+    and meeting.members == meeting_of("Ann>Bo Bo*").members
+}
