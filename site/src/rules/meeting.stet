@@ -103,3 +103,8 @@ pub fn Meeting.is_withdrawn(self, id: MemberId, question: QuestionId) -> Bool {
 pub fn Meeting.instruction(self, id: MemberId, question: QuestionId) -> ChoiceId? {
   (try @form(id)).instructions.get(question)
 }
+
+// Questions are numbered from 1, in the order that they're put.
+pub fn Meeting.number_of(self, question: QuestionId) -> Int {
+  (@questions.position(question) else panic("no such question")) + 1
+}

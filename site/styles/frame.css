@@ -1,0 +1,39 @@
+body { background: var(--paper) }
+h1, h2, h3, p { margin: 0 }
+
+.desk {
+  display: grid;
+  grid-template: "masthead masthead" auto "setup main" 1fr / 15.5rem minmax(0, 1fr);
+  gap: 0 1.25rem;
+  max-width: 100rem;
+  min-height: 100dvh;
+  margin: 0 auto;
+  padding: 0 1.25rem 1.25rem;
+}
+
+.desk > main { grid-area: main; min-width: 0 }
+.desk [role=tabpanel] { margin: 0; padding: 0 }
+
+.masthead {
+  grid-area: masthead;
+  display: flex;
+  align-items: center;
+  gap: 0.5rem 1rem;
+  min-height: 3.75rem;
+}
+
+.masthead h1 {
+  display: flex;
+  flex: none;
+  align-items: center;
+  gap: 0.5rem;
+  color: var(--in-person);
+  font-size: 1.35rem;
+}
+
+.eyebrow {
+  color: var(--muted-foreground);
+  font: 600 0.72rem var(--font-sans);
+  letter-spacing: 0.08em;
+  text-transform: uppercase;
+}
