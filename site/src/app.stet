@@ -1,18 +1,34 @@
 // A page for scrutineers, which follows each proxy vote to whoever casts it.
-import icons { Icon }
+import widgets/shortcuts
 import widgets/tabs
+import widgets/toasts
 import widgets/tooltips
 import ./state
 import ./views/agenda { Agenda }
 import ./views/limits { LimitsForm }
+import ./views/masthead { Masthead }
 import ./views/summary { Summary }
 
+type Command = undo | redo
+
+const commands: List<shortcuts.Command<Command>> = [
+  shortcuts.Command { id: Command.undo, label: "Undo", keys: "mod+z" },
+  shortcuts.Command { id: Command.redo, label: "Redo", keys: "mod+shift+z" },
+]
+
 view Page() {
-  <div class="desk">
-    <header class="masthead">
-      <h1><Icon name={icons.waypoints}/>"Following the Proxy Votes"</h1>
-      <p class="society">{state.meeting.title}</p>
-    </header>
+  var listener = shortcuts.Listener()
+
+  fn press(key: KeyEvent) {
+    command = @listener.press(key, commands) else return
+    match command {
+      :undo => state.undo_change()
+      :redo => state.redo_change()
+    }
+  }
+
+  <div class="desk" on.keydown={press(event)}>
+    <Masthead/>
     <aside class="setup" aria-label="Questions and rules">
       <Agenda/>
       <LimitsForm/>
@@ -22,6 +38,7 @@ view Page() {
         <Summary/>
       </tabs.Panel>
     </main>
+    <toasts.ToastList/>
     <tooltips.Tooltips/>
   </div>
 }

@@ -51,3 +51,37 @@ test "the quorum can be a share or a headcount, but not nonsense" {
     expect tab.texts(css(".quorum-line")) == ["14 needed"]
   }
 }
+
+test "changes can be undone and redone, by button or by key" {
+  tab = open_tab("/")
+  expect tab.is_disabled("Undo last change")
+  tab.click("Votes held: one more")
+  tab.click("Votes held: one more")
+  tab.click("Undo last change")
+  expect tab.value("Votes held") == "4"
+  tab.press("control+z")
+  expect tab.value("Votes held") == "3" and tab.is_disabled("Undo last change")
+  tab.press("control+shift+z")
+  tab.click("Redo")
+  expect tab.value("Votes held") == "5" and tab.is_disabled("Redo")
+}
+
+test "two tabs share the meeting, and Undo in one can't erase the other's work" {
+  (first, second) = (open_tab("/"), open_tab("/"))
+  first.click("Votes held: one more")
+  second.click("Chain length: one more")
+  for tab in [first, second] {
+    expect (tab.value("Votes held"), tab.value("Chain length")) == ("4", "3")
+  }
+
+  expect first.is_disabled("Undo last change") and second.is_enabled("Undo last change")
+}
+
+test "the society can be renamed, but not to nothing" {
+  tab = open_tab("/")
+  for typed in [" Chess Club ", " "] {
+    tab.type("Society’s name", typed)
+    tab.press("enter")
+    expect tab.value("Society’s name") == "Chess Club"
+  }
+}

@@ -1,10 +1,15 @@
 // The meeting, which is saved in the browser, and the part of it that's being looked at.
 import storage
+import extra/undo
+import widgets/toasts
 import ./rules/count { count_votes }
 import ./rules/meeting { Meeting, QuestionId }
 import ./rules/sample { sample_meeting }
 
-live saved = storage.slot("meeting", sample_meeting())
+const undo_steps = 200
+
+live saved = storage.slot("meeting", sample_meeting(), on.outside_change: forget_history())
+var history = undo.History<Meeting>.new(max_steps: undo_steps)
 var chosen_question: QuestionId? = none
 
 pub live meeting = @saved.value
@@ -18,6 +23,8 @@ pub live question = if @chosen_question is some(id) and @meeting.questions.has(i
 }
 
 pub live votes = @counts[@question]
+pub live can_undo = @history.can_undo()
+pub live can_redo = @history.can_redo()
 
 pub fn show_question(id: QuestionId) { @chosen_question = id }
 
@@ -25,5 +32,36 @@ pub fn show_question(id: QuestionId) { @chosen_question = id }
 pub fn change<E>(make_change: fn(edit Meeting) fails E) fails E {
   var changed = copy @meeting
   make_change(edit changed)
-  if changed != @meeting { @saved.set(changed) }
+  if changed == @meeting { return }
+  @history.record(copy @meeting)
+  save(changed)
+}
+
+pub fn undo_change() {
+  var earlier = copy @meeting
+  if @history.undo(edit earlier) { save(earlier) }
+}
+
+pub fn redo_change() {
+  var later = copy @meeting
+  if @history.redo(edit later) { save(later) }
+}
+
+// Reports the change that was just made. The offer goes at the next one, which it would undo
+// instead.
+pub action offer_undo(report: Text) {
+  restart if running
+
+  if await toasts.show_with_button(report, "Undo") { undo_change() }
+}
+
+fn save(changed: Meeting) {
+  offer_undo.stop()
+  @saved.set(changed)
+}
+
+// Going back past another tab's change would erase it.
+fn forget_history() {
+  offer_undo.stop()
+  @history.clear()
 }

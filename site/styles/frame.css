@@ -37,3 +37,7 @@ h1, h2, h3, p { margin: 0 }
   letter-spacing: 0.08em;
   text-transform: uppercase;
 }
+
+.society { flex: 1; min-width: 0; max-width: 28rem; border-color: transparent; background: none; box-shadow: none; font-size: 1rem; text-overflow: ellipsis }
+.society:hover, .society:focus { border-color: var(--input); background: var(--sheet) }
+.commands { display: flex; gap: 0.25rem; margin-inline-start: auto }
