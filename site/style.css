@@ -3,5 +3,6 @@
 @import "./styles/frame.css";
 @import "./styles/setup.css";
 @import "./styles/summary.css";
+@import "./styles/outline.css";
 
 @palette { color: #1f3f6e; gray: warm }

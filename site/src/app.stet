@@ -7,6 +7,7 @@ import ./state
 import ./views/agenda { Agenda }
 import ./views/limits { LimitsForm }
 import ./views/masthead { Masthead }
+import ./views/outline { Outline }
 import ./views/summary { Summary }
 
 type Command = undo | redo
@@ -36,6 +37,7 @@ view Page() {
     <main>
       <tabs.Panel id="questions">
         <Summary/>
+        <Outline/>
       </tabs.Panel>
     </main>
     <toasts.ToastList/>

@@ -1,9 +1,11 @@
 // The meeting, which is saved in the browser, and the part of it that's being looked at.
+import locale
 import storage
 import extra/undo
 import widgets/toasts
+import ./rules/cards { deal_cards }
 import ./rules/count { count_votes }
-import ./rules/meeting { Meeting, QuestionId }
+import ./rules/meeting { Meeting, MemberId, QuestionId, Signature }
 import ./rules/sample { sample_meeting }
 
 const undo_steps = 200
@@ -11,6 +13,7 @@ const undo_steps = 200
 live saved = storage.slot("meeting", sample_meeting(), on.outside_change: forget_history())
 var history = undo.History<Meeting>.new(max_steps: undo_steps)
 var chosen_question: QuestionId? = none
+var chosen_member: MemberId? = none
 
 pub live meeting = @saved.value
 pub live counts = Map.of(@meeting.questions.keys(), id => (id, count_votes(@meeting, id)))
@@ -22,11 +25,27 @@ pub live question = if @chosen_question is some(id) and @meeting.questions.has(i
   @meeting.questions.key_at(0)
 }
 
+pub live asked = @meeting.questions[@question]
 pub live votes = @counts[@question]
+pub live cards = deal_cards(@votes)
+
+pub live selected = if @chosen_member is some(id) and @meeting.members.has(id) {
+  some(id)
+} else {
+  none
+}
+
 pub live can_undo = @history.can_undo()
 pub live can_redo = @history.can_redo()
 
 pub fn show_question(id: QuestionId) { @chosen_question = id }
+
+pub fn select(id: MemberId?) { @chosen_member = id }
+
+// A new form is dated today, until someone says otherwise.
+pub fn signed_today() -> Signature {
+  Signature { day: locale.local_date(Clock.now()) else panic("the clock is out of range") }
+}
 
 // The change is made to a copy, so one that fails partway leaves nothing behind.
 pub fn change<E>(make_change: fn(edit Meeting) fails E) fails E {

@@ -14,7 +14,7 @@ pub fn rank(form: Form) -> (Int, Int, Int) {
   (form.signed.day.day_number(), time, form.number)
 }
 
-fn member_rank(meeting: Meeting, id: MemberId) -> (Int, Int, Int) {
+pub fn member_rank(meeting: Meeting, id: MemberId) -> (Int, Int, Int) {
   rank(meeting.form(id) else return (0, 0, 0))
 }
 

@@ -1,6 +1,6 @@
 // The small colored labels that several views share.
-import ../rules/meeting { ChoiceId, Question }
-import ../rules/vote { Fate }
+import ../rules/meeting { ChoiceId, Meeting, Question }
+import ../rules/vote { Fate, Vote }
 
 const choice_colors = 6
 
@@ -30,4 +30,9 @@ pub view ChoiceChip(question: Question, choice: ChoiceId?) {
 
 pub fn choices_and_free(question: Question) -> List<ChoiceId?> {
   question.choices.keys().map(id => some(id)) + [none]
+}
+
+// Says in a few words who casts a vote, or why nobody does.
+pub fn outcome(meeting: Meeting, vote: Vote) -> Text {
+  if vote.fate == :by_proxy { "→ {meeting.name(vote.trail.last())}" } else { vote.fate.label }
 }

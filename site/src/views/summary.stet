@@ -9,12 +9,11 @@ import ./chips { ChoiceChip, choices_and_free, tone_of }
 const most_spaced_seats = 60
 
 pub view Summary() {
-  live asked = state.meeting.questions[state.question]
   live turnout = turnout_of(state.votes, state.meeting.limits.quorum)
 
   <section class="summary">
     <header>
-      <h2>{@asked.title}</h2>
+      <h2>{state.asked.title}</h2>
     </header>
     <p class="verdict" class.short={not @turnout.is_quorate()} role="status">
       if @turnout.is_quorate() {
@@ -33,10 +32,10 @@ pub view Summary() {
         <li class="tone-unused"><b>"{@turnout.unused}"</b>" unused"</li>
       </ul>
       <ul class="tally" aria-label="Counted votes, by instruction">
-        for i, choice in choices_and_free(@asked) key i {
+        for i, choice in choices_and_free(state.asked) key i {
           <li>
             <b>"{bound_to(state.votes.values(), choice)}"</b>" "
-            <ChoiceChip question={@asked} choice={choice}/>
+            <ChoiceChip question={state.asked} choice={choice}/>
           </li>
         }
       </ul>

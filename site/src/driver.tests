@@ -1,0 +1,29 @@
+// Steps and questions that the page tests share.
+import json
+import test_tabs { BrowserTab, css, open_tab }
+import ./rules/meeting { Meeting }
+
+pub fn open_with(meeting: Meeting) -> BrowserTab {
+  tab = open_tab("/")
+  tab.store(:local, "meeting", json.encode(meeting))
+  tab.reload()
+  tab
+}
+
+pub fn show_question(tab: BrowserTab, number: Int) {
+  tab.click(css(".agenda-number", text: "{number}"))
+}
+
+pub fn row(name: Str) -> Text { css(".member .name", text: name) }
+
+// The outline's rows, each with a dot for every level that it's nested.
+pub fn outline(tab: BrowserTab) -> List<Text> {
+  tab.texts(css(".member")).map(text => {
+    name = tab.texts(css(".member .name")).first_where(name => text.starts_with(name)) else ""
+    level =
+      tab.attribute(css("[role=treeitem]:has([aria-label='{name} is in the room'])"), "aria-level")
+    ". ".repeat((level?.to_int() else 1) - 1) + text
+  })
+}
+
+pub fn turnout(tab: BrowserTab) -> Text { tab.texts(css(".legend li")).join(", ") }

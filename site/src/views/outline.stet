@@ -1,0 +1,123 @@
+// The outline, in which each member is nested under the holder that their form names.
+import icons { Icon }
+import extra/tree_view
+import extra/tree_view/movable
+import extra/viewers/trees
+import widgets/toasts
+import ../rules/count { member_rank }
+import ../rules/forest { parents_of }
+import ../rules/meeting { Meeting, MemberId }
+import ../state
+import ./chips { ChoiceChip, outcome, tone_of }
+
+type Reach = this_question | every_question
+
+var tick_reach = Reach.this_question
+
+live parents = parents_of(state.meeting.members.keys(), id => state.meeting.form(id)?.holder)
+live followed = if state.selected is some(id) { state.votes[id].trail.path } else { [] }
+
+pub view Outline() {
+  live content = outline_of(state.meeting, @parents)
+  live tree = tree_view.tree(
+    @content,
+    selected: state.selected.map(row_id),
+    selects_branches: true,
+    on.select: state.select(member_in(value)),
+  )
+
+  <div class="toolbar">
+    <label class="reach">
+      "Tick who is in the room for"
+      <select value={edit @tick_reach}>
+        <option value="this_question">"this question"</option>
+        <option value="every_question">"every question"</option>
+      </select>
+    </label>
+  </div>
+  <movable.Movable
+    tree={@tree}
+    label="Members, under their holders"
+    class="outline"
+    into_leaves
+    on.move={move(value)}
+  >
+    view text(row) {
+      <MemberRow id={member_in(row.id)} is_top={row.depth == 0}/>
+    }
+  </movable.Movable>
+}
+
+// The top rows are in the order of the roll, and each holder's forms in the order of signing.
+fn outline_of(meeting: Meeting, holders: Map<MemberId, MemberId>) -> trees.Tree {
+  tops = meeting.members.keys().filter(id => not holders.has(id))
+  trees.from_records(
+    tops + holders.keys().sorted_by(id => member_rank(meeting, id)),
+    id => trees.Item { id: row_id(id), label: meeting.name(id), starts_open: true },
+    id => holders.get(id).map(holder => row_id(holder)),
+  )
+}
+
+fn row_id(id: MemberId) -> Text { "{Int(id)}" }
+
+fn member_in(row: Str) -> MemberId { MemberId(row.to_int() else panic("a row's id is a number")) }
+
+fn move(moved: movable.Move) {
+  id = member_in(moved.id)
+  name = Text(state.meeting.name(id))
+  holder = moved.parent.map(row => member_in(row))
+  if holder == @parents.get(id) {
+    toasts.show("To pass on a vote, drop it onto its holder. Forms stay in the order of signing.")
+  } else if holder is some(chosen) {
+    signed = state.signed_today()
+    state.change(it => it.entrust(id, chosen, signed))
+    state.offer_undo("{name}’s form now names {state.meeting.name(chosen)}.")
+  } else {
+    state.change(it => it.remove_form(id))
+    state.offer_undo("{name}’s form was removed.")
+  }
+
+  state.select(id)
+}
+
+view MemberRow(id: MemberId, is_top: Bool) {
+  member = state.meeting.members.get(id) else return
+  vote = state.votes[id]
+  proxies = state.cards.get(id)?.count(held => held.owner != id) else 0
+
+  <span class="member tone-{tone_of(vote.fate).name}" class.followed={@followed.has(id)}>
+    <input
+      type="checkbox"
+      tabindex="-1"
+      aria-label="{member.name} is in the room"
+      checked={member.present_for.has(state.question)}
+      on.click={event.stop_propagation()}
+      on.change={tick(id, checked)}
+    />
+    <span class="name">{member.name}</span>
+    " "
+    if is_top and member.form is some(form) {
+      <small class="names-too">
+        <Icon name={icons.repeat}/>"names {state.meeting.name(form.holder)}"
+      </small>
+      " "
+    }
+    if proxies > 0 { <span class="holds">"holds {proxies}"</span>" " }
+    if vote.fate == :by_proxy and vote.instruction is some(instruction) {
+      <ChoiceChip question={state.asked} choice={instruction.choice}/>
+      " "
+    }
+    <span class="leader"></span>
+    <span class="outcome">{outcome(state.meeting, vote)}</span>
+  </span>
+}
+
+fn tick(id: MemberId, is_present: Bool) {
+  questions = if @tick_reach == :every_question {
+    state.meeting.questions.keys()
+  } else {
+    [state.question]
+  }
+
+  state.change(it => it.set_present(id, questions, is_present))
+}

@@ -1,0 +1,93 @@
+import test_tabs { css, open_tab, wait }
+import ../driver { open_with, outline, row, show_question, turnout }
+import ../rules/helpers { against, id_of, meeting_of, motion }
+
+with test_tabs
+
+test "the outline nests each member under their holder, and says where each vote goes" {
+  expect outline(open_tab("/")) == [
+    "Maud Okafor holds 3 In person",
+    ". Tom Bell For → Maud Okafor",
+    ". . Ines Duarte Against → Maud Okafor",
+    ". Hugh Lind → Maud Okafor",
+    ". Priya Nair Over the holding limit",
+    "Dev Raman holds 2 In person",
+    ". Clara Voss For → Dev Raman",
+    ". . Otto Marsh For → Dev Raman",
+    ". . . Wren Abara Chain too long",
+    "Sofia Petrov In person",
+    ". Yusuf Demir Form withdrawn",
+    ". Jonah Pike holds 1 In person",
+    ". . Lena Hart Abstain → Jonah Pike",
+    "Alice Thorne names Ben Thorne holds 1 In person",
+    ". Ben Thorne → Alice Thorne",
+    "Noor Haddad names Felix Grant Goes in a circle",
+    ". Felix Grant Goes in a circle",
+    "Walter Finch Absent with no form",
+    ". Edith Crane Holder absent",
+    "Rosa Quill holds 1 Not eligible",
+    ". Sam Ito → Rosa Quill",
+  ]
+}
+
+test "a circle is cut open at one of its own members" {
+  expect outline(open_with(meeting_of("Ann>Bo Bo>Cy Cy*>Bo")))
+    == ["Bo names Cy → Cy", ". Ann → Cy", ". Cy holds 2 In person"]
+}
+
+test "a tick is for this question, until it's switched to every question" {
+  tab = open_tab("/")
+  tab.click("Noor Haddad is in the room")
+  expect turnout(tab) == "6 in person, 9 by proxy, 5 unused"
+  show_question(tab, 3)
+  expect not tab.is_checked("Noor Haddad is in the room")
+
+  tab.type("Tick who is in the room for", "every question")
+  tab.click("Noor Haddad is in the room")
+  expect tab.texts(css(".agenda-standing"))
+    == ["Quorum met · 15 of 20", "Quorum met · 17 of 20", "Quorum met · 14 of 20"]
+}
+
+test "dragging a member onto another passes on the vote, with its instruction" {
+  var meeting = meeting_of("Ann>Bo Bo* Cy* Di")
+  meeting.instruct(id_of(meeting, "Ann"), motion, against)
+  tab = open_with(meeting)
+  tab.drag(row("Ann"), row("Cy"))
+  expect outline(tab)
+    == ["Bo In person", "Cy holds 1 In person", ". Ann Against → Cy", "Di Absent with no form"]
+  tab.drag(row("Di"), row("Ann"))
+  expect outline(tab)
+    == ["Bo In person", "Cy holds 2 In person", ". Ann Against → Cy", ". . Di Against → Cy"]
+}
+
+test "a drag that's canceled changes nothing" {
+  tab = open_with(meeting_of("Ann Bo*"))
+  tab.point_at(row("Ann"), 5.0, 5.0)
+  tab.pointer_down()
+  tab.point_at(row("Bo"), 5.0, 5.0)
+  tab.press("escape")
+  tab.pointer_up()
+  expect outline(tab) == ["Ann Absent with no form", "Bo In person"]
+}
+
+test "moving a member to the top removes the form, and Undo is offered until the next change" {
+  tab = open_with(meeting_of("Ann>Bo Bo*"))
+  for takes_offer in [true, false] {
+    tab.click(row("Ann"))
+    tab.press("alt+shift+left")
+    expect outline(tab) == ["Ann Absent with no form", "Bo In person"]
+    expect tab.is_visible("Ann’s form was removed.")
+    tab.click(if takes_offer { "Undo" } else { "Votes held: one more" })
+    wait(1s)
+    expect not tab.is_visible("Ann’s form was removed.")
+    expect (outline(tab) == ["Bo holds 1 In person", ". Ann → Bo"]) == takes_offer
+  }
+}
+
+test "shuffling the top of a circle leaves its form alone" {
+  tab = open_with(meeting_of("Ann>Bo Bo>Ann Cy"))
+  tab.click(row("Ann"))
+  tab.press("alt+shift+down")
+  expect tab.has_text(css(".toast"), "Forms stay in the order of signing.")
+  expect tab.is_disabled("Undo last change")
+}

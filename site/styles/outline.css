@@ -1,0 +1,27 @@
+.toolbar { display: flex; flex-wrap: wrap; align-items: center; gap: 0.5rem; margin-bottom: 0.5rem }
+.reach { display: flex; align-items: center; gap: 0.4rem; color: var(--muted-foreground); font-weight: 400 }
+.reach select { width: auto }
+
+.outline { border: 1px solid var(--rule); border-radius: 12px; background: var(--sheet); padding: 0.4rem }
+
+/* Each level of nesting has a guide line, which hangs from its holder's arrow. */
+.outline [role=treeitem] {
+  --step: 1.5rem;
+  min-height: 2rem;
+  padding-inline-start: calc(var(--depth) * var(--step) + 0.25rem);
+  background-image: repeating-linear-gradient(to right, var(--rule) 0 1px, transparent 1px var(--step));
+  background-position: 0.85rem 0;
+  background-repeat: no-repeat;
+  background-size: calc(var(--depth) * var(--step)) 100%;
+}
+
+.member { display: flex; flex: 1; align-items: center; gap: 0.5rem; min-width: 0 }
+.member input { flex: none; margin: 0 }
+.member .name { overflow: hidden; text-overflow: ellipsis; white-space: nowrap }
+.member:has(:checked) .name { font-weight: 700 }
+.member.followed .name { text-decoration: underline 2px var(--by-proxy); text-underline-offset: 0.25em }
+.names-too { display: inline-flex; align-items: center; gap: 0.2rem; color: var(--muted-foreground); white-space: nowrap }
+.holds { padding: 0 0.5em; border-radius: 1em; background: var(--in-person); color: var(--sheet); font-size: 0.75rem; font-weight: 600; line-height: 1.2rem; white-space: nowrap }
+.leader { flex: 1; border-bottom: 1px dotted var(--rule) }
+.member .outcome { overflow: hidden; color: var(--tone); font-size: 0.85rem; text-overflow: ellipsis; white-space: nowrap }
+.member.tone-unused .outcome { font-weight: 600 }
