@@ -4,5 +4,6 @@
 @import "./styles/setup.css";
 @import "./styles/summary.css";
 @import "./styles/outline.css";
+@import "./styles/inspector.css";
 
 @palette { color: #1f3f6e; gray: warm }

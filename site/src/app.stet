@@ -5,6 +5,7 @@ import widgets/toasts
 import widgets/tooltips
 import ./state
 import ./views/agenda { Agenda }
+import ./views/inspector { Inspector }
 import ./views/limits { LimitsForm }
 import ./views/masthead { Masthead }
 import ./views/outline { Outline }
@@ -40,6 +41,7 @@ view Page() {
         <Outline/>
       </tabs.Panel>
     </main>
+    <Inspector/>
     <toasts.ToastList/>
     <tooltips.Tooltips/>
   </div>

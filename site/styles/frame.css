@@ -3,8 +3,8 @@ h1, h2, h3, p { margin: 0 }
 
 .desk {
   display: grid;
-  grid-template: "masthead masthead" auto "setup main" 1fr / 15.5rem minmax(0, 1fr);
-  gap: 0 1.25rem;
+  grid-template: "masthead masthead masthead" auto "setup main inspector" 1fr / 15rem minmax(0, 1fr) 22rem;
+  gap: 0 1rem;
   max-width: 100rem;
   min-height: 100dvh;
   margin: 0 auto;

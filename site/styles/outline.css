@@ -10,10 +10,12 @@
   min-height: 2rem;
   padding-inline-start: calc(var(--depth) * var(--step) + 0.25rem);
   background-image: repeating-linear-gradient(to right, var(--rule) 0 1px, transparent 1px var(--step));
-  background-position: 0.85rem 0;
+  background-position: 0.9rem 0;
   background-repeat: no-repeat;
   background-size: calc(var(--depth) * var(--step)) 100%;
 }
+
+.outline .tree-arrow { margin-inline-start: 0 }
 
 .member { display: flex; flex: 1; align-items: center; gap: 0.5rem; min-width: 0 }
 .member input { flex: none; margin: 0 }

@@ -1,0 +1,66 @@
+// Single changes that would make an unused vote count. Each is tried in a count of its own, so none
+// is offered that wouldn't work.
+import ./count { Votes, count_votes }
+import ./meeting { Limit, Meeting, MemberId, QuestionId }
+import ./vote { Vote }
+
+pub type Remedy =
+  | attend(MemberId)
+  | restore_form(MemberId)
+  | allow_handoffs(Limit)
+  | allow_holding(Limit)
+
+// `displaced` has the members whose votes count now, and then wouldn't.
+pub data Offer { remedy: Remedy, displaced: List<MemberId> }
+
+pub fn apply(edit meeting: Meeting, question: QuestionId, remedy: Remedy) {
+  match remedy {
+    :attend(id) => meeting.set_present(id, [question], true)
+    :restore_form(id) => meeting.set_withdrawn(id, [question], false)
+    :allow_handoffs(limit) => meeting.limits.handoffs = limit
+    :allow_holding(limit) => meeting.limits.votes_held = limit
+  }
+}
+
+pub fn offers_for(meeting: Meeting, question: QuestionId, votes: Votes, vote: Vote) -> List<Offer> {
+  if not vote.fate.is_unused() { return [] }
+  candidates(meeting, votes, vote).filter_map(remedy => {
+    var changed = copy meeting
+    apply(edit changed, question, remedy)
+    after = count_votes(changed, question)
+    if not after[vote.owner].fate.is_counted() { return none }
+    displaced =
+      votes.keys().filter(id => votes[id].fate.is_counted() and not after[id].fate.is_counted())
+    Offer { remedy, displaced }
+  })
+}
+
+fn candidates(meeting: Meeting, votes: Votes, vote: Vote) -> List<Remedy> {
+  var found = List<Remedy>()
+  match vote.fate {
+    :too_long => found.push(:allow_handoffs(vote.trail.handoffs()))
+    :over_limit => found.push(:allow_holding(place_in_line(votes, vote)))
+    :withdrawn => found.push(:restore_form(vote.trail.last()))
+    else => {}
+  }
+
+  for step, id in vote.trail.path {
+    if step <= meeting.limits.handoffs { found.push(:attend(id)) }
+  }
+
+  found
+}
+
+// The earliest of the votes that reach a holder has place 1.
+fn place_in_line(votes: Votes, vote: Vote) -> Limit {
+  var place = 0
+  for id, other in votes {
+    if other.fate is :by_proxy | :over_limit and other.trail.last() == vote.trail.last() {
+      place += 1
+    }
+
+    if id == vote.owner { break }
+  }
+
+  place
+}

@@ -1,0 +1,96 @@
+// One vote's journey on the current question: each hand that it passes through, and how it ends.
+import locale
+import ../rules/explain { explain, names }
+import ../rules/meeting { MemberId, Signature }
+import ../rules/remedies { Offer, Remedy, apply, offers_for }
+import ../rules/vote { Vote }
+import ../state
+import ./chips { ChoiceChip, tone_of }
+
+pub view Journey(vote: Vote) {
+  live offers = offers_for(state.meeting, state.question, state.votes, vote)
+
+  <section class="journey tone-{tone_of(vote.fate).name}">
+    <h3 class="eyebrow">"This vote on question {state.meeting.number_of(state.question)}"</h3>
+    <p class="ending">
+      <strong>"{vote.fate.label}."</strong>
+      " {explain(state.meeting, state.question, state.votes, vote)}"
+    </p>
+    <ol>
+      for step, id in vote.trail.path key step {
+        <Stop id={id} step={step} is_last={step == vote.trail.handoffs()}/>
+      }
+    </ol>
+    if not @offers.is_empty() {
+      <div class="remedies" role="group" aria-label="It would count if">
+        <small>"Click to try one. It would count if…"</small>
+        for i, offer in @offers key i { <RemedyButton offer={offer}/> }
+      </div>
+    }
+  </section>
+}
+
+view Stop(id: MemberId, step: Int, is_last: Bool) {
+  member = state.meeting.members.get(id) else return
+  is_present = member.present_for.has(state.question)
+  is_past_limit = step >= state.meeting.limits.handoffs
+
+  <li class.present={is_present} class.past-limit={is_past_limit}>
+    if step == 0 {
+      <b>{member.name}</b>
+    } else {
+      <button class="link" on.click={state.select(id)}>{member.name}</button>
+    }
+    " "
+    <small>
+      if is_present { "in the room" } else { "absent" }
+    </small>
+    if not is_last and member.form is some(form) {
+      " "
+      <p class="handoff">
+        "Form no. {form.number}, signed {when(form.signed)}"
+        if form.instructions.get(state.question) is some(choice) {
+          " "<ChoiceChip question={state.asked} choice={choice}/>
+        }
+        if is_past_limit { " "<em>"Past the chain limit"</em> }
+      </p>
+    }
+  </li>
+}
+
+pub fn when(signed: Signature) -> Text {
+  day = locale.date(signed.day)
+  if signed.time is some(time) { "{day}, {locale.time(time)}" } else { day }
+}
+
+view RemedyButton(offer: Offer) {
+  fn use_remedy() {
+    (question, report) = (state.question, describe(offer.remedy).1)
+    state.change(it => apply(edit it, question, offer.remedy))
+    state.offer_undo(report)
+  }
+
+  <button class="remedy" on.click={use_remedy()}>
+    {describe(offer.remedy).0}
+    if not offer.displaced.is_empty() {
+      " "<small>"That would push out {names(state.meeting, offer.displaced)}."</small>
+    }
+  </button>
+}
+
+// Returns the words that offer a remedy, and those that report it.
+fn describe(remedy: Remedy) -> (Text, Text) {
+  match remedy {
+    :attend(id) => {
+      name = state.meeting.name(id)
+      ("{name} came in person", "{name} is in the room for this question.")
+    }
+    :restore_form(id) => {
+      name = state.meeting.name(id)
+      ("{name}’s form were restored", "{name}’s form is restored for this question.")
+    }
+    :allow_handoffs(limit) => ("the chain length were {limit}", "The chain length is now {limit}.")
+    :allow_holding(limit) =>
+      ("the limit on votes held were {limit}", "The limit on votes held is now {limit}.")
+  }
+}

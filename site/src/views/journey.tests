@@ -1,0 +1,47 @@
+import test_tabs { css, open_tab }
+import ../driver { row, show_question, turnout }
+
+with test_tabs
+
+test "a vote's journey shows each form that it travels on" {
+  tab = open_tab("/")
+  tab.click("Why is Wren Abara’s vote unused?")
+  expect tab.texts(css(".journey li")) == [
+    "Wren Abara absent Form no. 7, signed Dec 10, 2026 Against",
+    "Otto Marsh absent Form no. 6, signed Dec 9, 2026",
+    "Clara Voss absent Form no. 5, signed Dec 4, 2026 For Past the chain limit",
+    "Dev Raman in the room",
+  ]
+
+  tab.click(css(".journey button", text: "Otto Marsh"))
+  expect tab.texts(css(".ending")) == [
+    "By proxy. It reaches Dev Raman by way of Clara Voss. It must be cast as “For”, as Clara Voss wrote.",
+  ]
+
+  show_question(tab, 3)
+  expect tab.texts(css(".ending"))
+    == ["Holder absent. It stops with Dev Raman, who is absent and has signed no form."]
+}
+
+test "a remedy does what it says" {
+  tab = open_tab("/")
+  tab.click(row("Wren Abara"))
+  expect tab.texts(css(".remedy")) == [
+    "the chain length were 3",
+    "Wren Abara came in person",
+    "Otto Marsh came in person",
+    "Clara Voss came in person",
+  ]
+
+  tab.click("the chain length were 3")
+  expect turnout(tab) == "5 in person, 9 by proxy, 6 unused" and tab.count(css(".remedy")) == 0
+  expect tab.has_text(css(".ending"), "It must be cast as “Against”, as Wren Abara wrote.")
+}
+
+test "a remedy warns of whoever it would push out" {
+  tab = open_tab("/")
+  show_question(tab, 2)
+  tab.click(row("Hugh Lind"))
+  expect tab.texts(css(".remedy"))[0]
+    == "Hugh Lind’s form were restored That would push out Priya Nair."
+}
