@@ -13,12 +13,32 @@
 
 .member-sheet { max-height: 88dvh; background: var(--sheet) }
 .guide, .member-panel, .journey { display: grid; grid-template-columns: minmax(0, 1fr); gap: 0.75rem }
-.guide h2, .member-panel h2 { font: 700 1.35rem / 1.3 var(--font-heading); overflow-wrap: anywhere }
+.guide h2 { font: 700 1.35rem / 1.3 var(--font-heading); overflow-wrap: anywhere }
 .guide ul { display: grid; gap: 0.7rem; margin: 0.25rem 0; padding: 0 }
 .guide li { display: grid; grid-template-columns: auto 1fr; gap: 0.6rem; margin: 0 }
 .guide li svg { margin-top: 0.15rem; color: var(--by-proxy) }
 .guide button, .remedy { height: auto; padding-block: 0.35rem; white-space: normal; overflow-wrap: anywhere }
-.member-panel > header { display: flex; align-items: center; justify-content: space-between; gap: 0.5rem }
+
+.member-panel { gap: 0.5rem }
+.member-panel > header { display: flex; align-items: center; margin: -0.35rem -0.5rem 0 }
+.member-panel > header input { flex: 1; min-width: 0; padding-inline: 0.45rem; border-color: transparent; background: none; box-shadow: none; font: 700 1.35rem var(--font-heading); text-overflow: ellipsis }
+.member-panel > header input:is(:hover, :focus) { border-color: var(--input) }
+
+.form-fields { display: grid; grid-template-columns: auto minmax(0, 1fr); align-items: center; gap: 0.4rem 0.6rem }
+.together { display: flex; gap: 0.3rem }
+.together input { flex: 1 1 auto; width: auto; min-width: 0; padding-inline: 0.45rem }
+
+.marks { display: grid; grid-template-columns: minmax(0, 1fr) auto; margin-inline: -0.4rem; font-size: 0.82rem }
+.marks.with-form { grid-template-columns: minmax(0, 1fr) 2.6rem 3.8rem 6.6rem }
+.marks > div { display: grid; grid-column: 1 / -1; grid-template-columns: subgrid; align-items: center; min-height: 2rem; padding: 0 0.4rem; border-radius: 6px }
+.marks .current { background: var(--paper) }
+.marks span:first-child { overflow: hidden; text-overflow: ellipsis; white-space: nowrap }
+.marks input { justify-self: center; margin: 0 }
+.marks select { height: 1.65rem; min-height: 0; padding-block: 0; padding-inline-start: 0.4rem; font-size: inherit; text-overflow: ellipsis }
+.marks > .marks-heading { align-items: end; padding-bottom: 0.2rem; color: var(--muted-foreground); font-size: 0.7rem; line-height: 1.15 }
+.marks-heading span + span { text-align: center }
+
+.journey { gap: 0.6rem; padding-top: 0.8rem; border-top: 1px solid var(--rule) }
 
 /* A journey is drawn as a line with a stop for each member, which is filled if they're in the room. */
 .journey ol { margin: 0; padding: 0; list-style: none }

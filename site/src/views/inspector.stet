@@ -1,9 +1,12 @@
 // The panel for the selected member. It's beside the page, or on a narrow screen over it.
 import icons { Icon }
 import widgets/dialog
+import widgets/toasts
 import ../rules/meeting { MemberId }
 import ../state
+import ./form { FormFields }
 import ./journey { Journey }
+import ./marks { Marks }
 
 // This matches the width at which frame.css drops the third column.
 const narrow_screen = "(width < 60rem)"
@@ -29,23 +32,64 @@ pub view Inspector() {
       aria-label="Member"
       on.close={state.select(none)}
     >
-      <MemberPanel key={id} id={id}/>
+      <MemberPanel key={id} id={id} is_sheet/>
     </dialog.Sheet>
   }
 }
 
-view MemberPanel(id: MemberId) {
-  vote = state.votes.get(id) else return
+// In a sheet, the focus starts on Close, since a phone would raise its keyboard for the name.
+view MemberPanel(id: MemberId, is_sheet: Bool = false) {
+  member = state.meeting.members.get(id) else return
 
   <div class="member-panel">
     <header>
-      <h2>{state.meeting.name(id)}</h2>
-      <button class="ghost icon" aria-label="Close" on.click={state.select(none)}>
+      <input aria-label="Name" value={member.name} on.change={rename(id, value)}/>
+      <button
+        class="ghost icon"
+        aria-label="Remove member"
+        data-tip="Remove this member"
+        on.click={remove(id)}
+      >
+        <Icon name={icons.trash_2}/>
+      </button>
+      <button
+        class="ghost icon"
+        aria-label="Close"
+        autofocus={is_sheet}
+        on.click={state.select(none)}
+      >
         <Icon name={icons.x}/>
       </button>
     </header>
-    <Journey vote={vote}/>
+    <label>
+      <input
+        type="checkbox"
+        checked={member.is_eligible}
+        on.change={state.change(it => it.set_eligible(id, checked))}
+      />
+      "Eligible to vote"
+    </label>
+    <FormFields id={id}/>
+    <Marks id={id}/>
+    <Journey vote={state.votes[id]}/>
   </div>
+}
+
+fn rename(id: MemberId, typed: Str) {
+  state.change(it => it.rename(id, typed)) catch problem { toasts.show("{problem}", kind: :error) }
+}
+
+fn remove(id: MemberId) {
+  name = Text(state.meeting.name(id))
+  forms = state.meeting.members.count((_, member) => member.form?.holder == id)
+  also = if forms == 0 {
+    ""
+  } else {
+    ", along with {forms.with_noun("form", "forms")} naming them"
+  }
+
+  state.change(it => it.remove_member(id))
+  state.offer_undo("{name} was removed{also}.")
 }
 
 view Guide() {

@@ -9,6 +9,7 @@ import ../rules/forest { parents_of }
 import ../rules/meeting { Meeting, MemberId }
 import ../state
 import ./chips { ChoiceChip, outcome, tone_of }
+import ./form { remove_form }
 
 type Reach = this_question | every_question
 
@@ -73,8 +74,7 @@ fn move(moved: movable.Move) {
     state.change(it => it.entrust(id, chosen, signed))
     state.offer_undo("{name}’s form now names {state.meeting.name(chosen)}.")
   } else {
-    state.change(it => it.remove_form(id))
-    state.offer_undo("{name}’s form was removed.")
+    remove_form(id)
   }
 
   state.select(id)

@@ -1,0 +1,94 @@
+// The fields of a member's proxy form: whom it names, and when it was signed.
+import icons { Icon }
+import time
+import ../rules/meeting { MemberId, Signature }
+import ../state
+import ./picker { MemberPicker }
+
+pub view FormFields(id: MemberId) {
+  live holder_name =
+    state.meeting.form(id).map(form => Text(state.meeting.name(form.holder))) else ""
+
+  fn entrust(holder: MemberId) {
+    signed = state.signed_today()
+    state.change(it => it.entrust(id, holder, signed))
+  }
+
+  <div class="form-fields">
+    <span>"Holder"</span>
+    <div class="together">
+      <MemberPicker
+        label="Holder"
+        placeholder="Nobody. Type a name"
+        shown={@holder_name}
+        except={id}
+        on.pick={entrust(value)}
+      />
+      if state.meeting.form(id) is not none {
+        <button
+          class="ghost icon"
+          aria-label="Remove form"
+          data-tip="Remove this form"
+          on.click={remove_form(id)}
+        >
+          <Icon name={icons.file_x}/>
+        </button>
+      }
+    </div>
+    if state.meeting.form(id) is some(form) {
+      <span>"Signed"</span>
+      <SignatureFields signed={form.signed} on.set={state.change(it => it.set_signed(id, value))}/>
+    }
+  </div>
+}
+
+pub fn remove_form(id: MemberId) {
+  state.change(it => it.remove_form(id))
+  state.offer_undo("{state.meeting.name(id)}’s form was removed.")
+}
+
+// A year of under four digits was left half typed.
+const first_full_year = 1000
+
+// A date field reports a change at each digit, so what's typed waits for Enter or for the focus to
+// leave. What's picked from the calendar is saved at once.
+view SignatureFields(signed: Signature, on.set: Signature) {
+  var day: time.Date? = signed.day
+  var hour: time.TimeOfDay? = signed.time
+  var is_typing = false
+
+  fn show_saved() { (@day, @hour) = (signed.day, signed.time) }
+
+  fn save() {
+    @is_typing = false
+    if @day is some(typed) and typed.year >= first_full_year {
+      on.set(Signature { day: typed, time: @hour })
+    } else {
+      show_saved()
+    }
+  }
+
+  task follow_saved {
+    restart on signed
+
+    show_saved()
+  }
+
+  <div class="together" on.keydown={if event.key == "Enter" { save() } else { @is_typing = true }}>
+    <input
+      type="date"
+      aria-label="Day signed"
+      value={edit @day}
+      on.change={if not @is_typing { save() }}
+      on.blur={save()}
+    />
+    <input
+      type="time"
+      aria-label="Time signed"
+      data-tip="A time is only needed to break a tie"
+      value={edit @hour}
+      on.change={if not @is_typing { save() }}
+      on.blur={save()}
+    />
+  </div>
+}

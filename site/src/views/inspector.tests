@@ -1,0 +1,120 @@
+import test_tabs { BrowserTab, css, open_tab }
+import ../driver { open_with, outline, row, show_question, turnout }
+import ../rules/helpers { meeting_of }
+
+with test_tabs
+
+fn ending(tab: BrowserTab) -> Text { tab.texts(css(".ending")).join("") }
+
+fn pick_holder(tab: BrowserTab, typed: Str) {
+  tab.type("Holder", typed)
+  tab.press("enter")
+}
+
+test "choosing a holder enters a form, and may close a circle" {
+  tab = open_with(meeting_of("Anna* Ann Bo"))
+  tab.click(row("Bo"))
+  pick_holder(tab, "ann")
+  expect outline(tab) == ["Anna In person", "Ann Absent with no form", ". Bo Holder absent"]
+  tab.click(row("Ann"))
+  pick_holder(tab, "Bo")
+  expect outline(tab)
+    == ["Anna In person", "Ann names Bo Goes in a circle", ". Bo Goes in a circle"]
+  tab.click("Remove form")
+  expect tab.value("Holder") == "" and ending(tab).starts_with("Absent with no form.")
+}
+
+test "a holder who is half typed, or is the member, changes nothing" {
+  tab = open_tab("/")
+  tab.click(row("Tom Bell"))
+  pick_holder(tab, "Tom Bell")
+  tab.type("Holder", "Sof")
+  tab.focus("Name")
+  expect tab.value("Holder") == "Maud Okafor" and tab.is_disabled("Undo last change")
+}
+
+test "an earlier signature takes the last place under the limit" {
+  tab = open_tab("/")
+  tab.click(row("Priya Nair"))
+  tab.type("Day signed", "2026-12-07")
+  tab.focus("Name")
+  expect ending(tab)
+    .ends_with("Hugh Lind signed on the same day, but form no. 3 was entered before no. 4.")
+  tab.type("Time signed", "10:30")
+  tab.focus("Name")
+  expect outline(tab)[3..5] == [". Priya Nair → Maud Okafor", ". Hugh Lind Over the holding limit"]
+  for _ in 0..2 { tab.click("Undo last change") }
+  expect (tab.value("Day signed"), tab.value("Time signed")) == ("2026-12-14", "")
+}
+
+test "a day that's cleared or half typed isn't saved" {
+  tab = open_tab("/")
+  tab.click(row("Priya Nair"))
+  for typed in ["", "0020-12-14"] {
+    tab.type("Day signed", typed)
+    tab.focus("Name")
+    expect tab.value("Day signed") == "2026-12-14" and tab.is_disabled("Undo last change")
+  }
+}
+
+test "a withdrawal is for one question, or for all" {
+  tab = open_tab("/")
+  tab.click(row("Tom Bell"))
+  tab.click("Form withdrawn for question 1")
+  expect outline(tab)[1..5] == [
+    ". Tom Bell Form withdrawn",
+    ". . Ines Duarte Form withdrawn",
+    ". Hugh Lind → Maud Okafor",
+    ". Priya Nair → Maud Okafor",
+  ]
+
+  show_question(tab, 2)
+  expect ending(tab).starts_with("By proxy.")
+  tab.click("Form withdrawn for all questions")
+  expect ending(tab).starts_with("Form withdrawn.")
+    and tab.is_checked("Form withdrawn for question 3")
+}
+
+test "an instruction outlasts the next holder's, and is set aside by attending" {
+  tab = open_tab("/")
+  tab.click(row("Otto Marsh"))
+  tab.type("Instruction for question 1", "Against")
+  expect ending(tab).ends_with("It must be cast as “Against”, as Otto Marsh wrote.")
+  tab.click("In the room for all questions")
+  expect ending(tab)
+    == "In person. Otto Marsh is in the room and votes in person. That overrides the form naming Clara Voss."
+  expect outline(tab)[7..9]
+    == [". . Otto Marsh holds 1 In person", ". . . Wren Abara Against → Otto Marsh"]
+  tab.click("In the room for question 1")
+  tab.type("Instruction for question 1", "None")
+  expect ending(tab).ends_with("It must be cast as “For”, as Clara Voss wrote.")
+}
+
+test "a member who isn't eligible leaves the quorum's sums" {
+  tab = open_tab("/")
+  tab.click(row("Tom Bell"))
+  tab.click("Eligible to vote")
+  expect tab.texts(css(".verdict span")) == ["13 of 19 eligible members represented, just enough."]
+}
+
+test "a name that's taken is refused, and one that's left half typed goes to the right member" {
+  tab = open_with(meeting_of("Ann Bo"))
+  tab.click(row("Ann"))
+  tab.type("Name", "bo")
+  tab.press("enter")
+  expect tab.is_visible("There’s already a member called Bo.") and tab.value("Name") == "Ann"
+  tab.type("Name", "Annie")
+  tab.click(row("Bo"))
+  expect tab.texts(css(".member .name")) == ["Annie", "Bo"] and tab.value("Name") == "Bo"
+}
+
+test "removing a holder says what went with them, and can be undone" {
+  tab = open_tab("/")
+  before = outline(tab)
+  tab.click(row("Maud Okafor"))
+  tab.click("Remove member")
+  expect tab.is_visible("Maud Okafor was removed, along with 3 forms naming them.")
+  expect turnout(tab) == "4 in person, 5 by proxy, 10 unused"
+  tab.click("Undo")
+  expect outline(tab) == before
+}

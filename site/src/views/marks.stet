@@ -1,0 +1,70 @@
+// A member's attendance, withdrawals and instructions, with a line for each question.
+import ../rules/meeting { ChoiceId, MemberId, QuestionId }
+import ../state
+
+pub view Marks(id: MemberId) {
+  live questions = state.meeting.questions.keys()
+  live has_form = state.meeting.form(id) is not none
+
+  <div class="marks" class.with-form={@has_form}>
+    <div class="marks-heading" aria-hidden="true">
+      <span>"Question"</span>
+      <span>"In the room"</span>
+      if @has_form {
+        <span>"Form withdrawn"</span>
+        <span>"Written instruction"</span>
+      }
+    </div>
+    for question in @questions {
+      number = state.meeting.number_of(question)
+      title = state.meeting.questions[question].title
+      <div class.current={question == state.question}>
+        <span data-tip={title}><b>"{number}"</b>" {title}"</span>
+        <Ticks id={id} questions={[question]} called="question {number}"/>
+        if @has_form { <InstructionField id={id} question={question}/> }
+      </div>
+    }
+    if @questions.size > 1 {
+      <div>
+        <span>"All"</span>
+        <Ticks id={id} questions={@questions} called="all questions"/>
+      </div>
+    }
+  </div>
+}
+
+view Ticks(id: MemberId, questions: List<QuestionId>, called: Str) {
+  <input
+    type="checkbox"
+    aria-label="In the room for {called}"
+    checked={questions.all(question => state.meeting.is_present(id, question))}
+    on.change={state.change(it => it.set_present(id, questions, checked))}
+  />
+  if state.meeting.form(id) is not none {
+    <input
+      type="checkbox"
+      aria-label="Form withdrawn for {called}"
+      checked={questions.all(question => state.meeting.is_withdrawn(id, question))}
+      on.change={state.change(it => it.set_withdrawn(id, questions, checked))}
+    />
+  }
+}
+
+view InstructionField(id: MemberId, question: QuestionId) {
+  live written = state.meeting.instruction(id, question).map(choice => Int(choice))
+
+  fn instruct(choice: Int?) {
+    state.change(it => it.instruct(id, question, choice.map(number => ChoiceId(number))))
+  }
+
+  <select
+    aria-label="Instruction for question {state.meeting.number_of(question)}"
+    value={@written}
+    on.change={instruct(value)}
+  >
+    <option value="">"None"</option>
+    for choice, label in state.meeting.questions[question].choices {
+      <option value="{Int(choice)}">{label}</option>
+    }
+  </select>
+}
