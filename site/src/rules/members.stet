@@ -15,15 +15,20 @@ NameProblem is Shown {
   }
 }
 
+pub fn Meeting.member_called(self, name: Str) -> MemberId? {
+  key = unicode.name_key(name)
+  for id, member in @members {
+    if unicode.name_key(member.name) == key { return id }
+  }
+
+  none
+}
+
 // Votes are explained by name, so no two members may be given the same one.
 fn Meeting.free_name(self, typed: Str, owner: MemberId? = none) -> Text {
   name = unicode.trim(typed)
   if name.is_empty() { fail NameProblem.blank }
-  key = unicode.name_key(name)
-  for id, member in @members {
-    if id != owner and unicode.name_key(member.name) == key { fail NameProblem.taken(member.name) }
-  }
-
+  if @member_called(name) is some(id) and id != owner { fail NameProblem.taken(@name(id)) }
   name
 }
 

@@ -8,8 +8,10 @@ import ../rules/count { member_rank }
 import ../rules/forest { parents_of }
 import ../rules/meeting { Meeting, MemberId }
 import ../state
+import ./add_members { AddMembers }
 import ./chips { ChoiceChip, outcome, tone_of }
 import ./form { remove_form }
+import ./picker { MemberPicker }
 
 type Reach = this_question | every_question
 
@@ -19,13 +21,7 @@ live parents = parents_of(state.meeting.members.keys(), id => state.meeting.form
 live followed = if state.selected is some(id) { state.votes[id].trail.path } else { [] }
 
 pub view Outline() {
-  live content = outline_of(state.meeting, @parents)
-  live tree = tree_view.tree(
-    @content,
-    selected: state.selected.map(row_id),
-    selects_branches: true,
-    on.select: state.select(member_in(value)),
-  )
+  var is_adding = false
 
   <div class="toolbar">
     <label class="reach">
@@ -35,7 +31,36 @@ pub view Outline() {
         <option value="every_question">"every question"</option>
       </select>
     </label>
+    <div class="finder">
+      <MemberPicker
+        label="Find a member"
+        placeholder="Find a member"
+        on.pick={state.select(value)}
+      />
+    </div>
+    <button class.primary={state.meeting.members.is_empty()} on.click={@is_adding = true}>
+      <Icon name={icons.user_plus}/>"Add members"
+    </button>
   </div>
+  if state.meeting.members.is_empty() {
+    <p class="empty">
+      "There’s nobody on the roll yet. Add members by typing or pasting their names."
+    </p>
+  } else {
+    <MemberTree/>
+  }
+  if @is_adding { <AddMembers on.close={@is_adding = false}/> }
+}
+
+view MemberTree() {
+  live content = outline_of(state.meeting, @parents)
+  live tree = tree_view.tree(
+    @content,
+    selected: state.selected.map(row_id),
+    selects_branches: true,
+    on.select: state.select(member_in(value)),
+  )
+
   <movable.Movable
     tree={@tree}
     label="Members, under their holders"

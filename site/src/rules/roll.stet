@@ -1,0 +1,42 @@
+// Adds members from a typed list, in which a name that's indented hands its vote to the one above.
+import unicode
+import ./meeting { Meeting, MemberId, Signature }
+
+const tab_width = 4
+
+data Line { indent: Int, name: Text }
+
+fn read_line(text: Str) -> Line {
+  var indent = 0
+  for letter in text.chars {
+    if not letter.is_space() { break }
+    indent += if letter == '\t' { tab_width } else { 1 }
+  }
+
+  words = unicode.trim(text)
+  name = words.strip_prefix("- ") else words.strip_prefix("• ") else words
+  Line { indent, name: unicode.trim(name) }
+}
+
+// Returns the members who were added. Someone who is already on the roll may head a group, and any
+// other name that's taken is a failure, which leaves the names before it added.
+pub fn add_roll(edit meeting: Meeting, text: Str, signed: Signature) -> List<MemberId> {
+  lines = text.lines().map(line => read_line(line)).filter(line => not line.name.is_empty())
+  var added = List<MemberId>(), holders = List<(Int, MemberId)>()
+  for i, line in lines {
+    holders.retain(((indent, _)) => indent < line.indent)
+    heads_group =
+      holders.is_empty() and lines.get(i + 1) is some(next) and next.indent > line.indent
+    if heads_group and meeting.member_called(line.name) is some(known) {
+      holders.push((line.indent, known))
+      continue
+    }
+
+    id = meeting.add_member(line.name)
+    if holders.last() is some((_, holder)) { meeting.entrust(id, holder, signed) }
+    holders.push((line.indent, id))
+    added.push(id)
+  }
+
+  added
+}

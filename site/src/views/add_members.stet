@@ -1,0 +1,66 @@
+// The dialog for adding members, one or a whole roll at a time.
+import time
+import widgets/dialog
+import ../rules/meeting { Signature }
+import ../rules/roll { add_roll }
+import ../state
+
+const example = "Ada Brook\n  Bill Chen\n    Cora Dale\nDan Ellis"
+
+// A stray click outside would lose a long list, so only Cancel and Escape close this.
+pub view AddMembers(on.close) {
+  var names = ""
+  var day: time.Date? = state.signed_today().day
+  var are_present = false
+  var problem: Text? = none
+
+  fn add() {
+    signed = Signature { day: @day else return }
+    (typed, marks_present) = (copy @names, @are_present)
+    before = state.meeting.members.size
+    state.change(it => {
+      for id in add_roll(edit it, typed, signed) {
+        if marks_present and it.form(id) is none { it.set_present(id, it.questions.keys(), true) }
+      }
+    }) catch refusal {
+      @problem = "{refusal}"
+      return
+    }
+
+    state.offer_undo(
+      "Added {(state.meeting.members.size - before).with_noun("member", "members")}."
+    )
+    on.close()
+  }
+
+  <dialog.AlertDialog aria-label="Add members" class="editor" on.close={on.close()}>
+    <h2>"Add members"</h2>
+    <form on.submit={add()}>
+      <label>
+        "Names, one to a line"
+        <textarea
+          autofocus
+          rows="7"
+          placeholder={example}
+          value={edit @names}
+          on.input={@problem = none}
+        ></textarea>
+        <small>
+          "Put spaces before a name to nest it under the holder above, who may be on the roll already."
+        </small>
+      </label>
+      <label>
+        "The nested members signed on"
+        <input type="date" required min="1000-01-01" value={edit @day}/>
+      </label>
+      <label>
+        <input type="checkbox" checked={edit @are_present}/>"The others are in the room"
+      </label>
+      if @problem is some(message) { <p class="alert danger" role="alert">{message}</p> }
+      <footer>
+        <button type="button" on.click={on.close()}>"Cancel"</button>
+        <button class="primary" disabled={@names.is_blank()}>"Add to the roll"</button>
+      </footer>
+    </form>
+  </dialog.AlertDialog>
+}

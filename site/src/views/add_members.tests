@@ -1,0 +1,35 @@
+import test_tabs { css, role }
+import ../driver { open_with, outline }
+import ../rules/helpers { meeting_of }
+
+with test_tabs
+
+test "a pasted roll is nested by its indents, and is one step to undo" {
+  tab = open_with(meeting_of(""))
+  expect tab.texts(css(".verdict")) == ["No quorum 0 of 0 eligible members represented, 1 short."]
+  tab.click("Add members")
+  expect tab.is_disabled("Add to the roll")
+  tab.type(css("textarea"), "Ann\n  Bo\n    Cy\nDi")
+  tab.type("The nested members signed on", "2027-02-03")
+  tab.click("The others are in the room")
+  tab.click("Add to the roll")
+  expect outline(tab) == ["Ann holds 2 In person", ". Bo → Ann", ". . Cy → Ann", "Di In person"]
+  expect tab.is_visible("Added 4 members.")
+
+  tab.type("Find a member", "cy")
+  tab.press("enter")
+  expect (tab.value("Holder"), tab.value("Day signed")) == ("Bo", "2027-02-03")
+  tab.click("Undo")
+  expect tab.has_text(css(".empty"), "There’s nobody on the roll yet.")
+}
+
+test "a repeated name adds nobody, and keeps what was typed" {
+  tab = open_with(meeting_of("Ann"))
+  tab.click("Add members")
+  tab.type(css("textarea"), "Bo\nANN")
+  tab.click("Add to the roll")
+  expect tab.texts(css("dialog .alert")) == ["There’s already a member called Ann."]
+  expect tab.value(css("textarea")) == "Bo\nANN"
+  tab.click("Cancel")
+  expect outline(tab) == ["Ann Absent with no form"]
+}
