@@ -37,7 +37,7 @@ view Page() {
     </aside>
     <main>
       <tabs.Panel id="questions">
-        <Summary/>
+        <Summary key={state.question}/>
         <Outline/>
       </tabs.Panel>
     </main>

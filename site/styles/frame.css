@@ -45,3 +45,7 @@ h1, h2, h3, p { margin: 0 }
 .editor { width: min(30rem, 100vw - 2rem) }
 .editor h2 { margin-bottom: 0.75rem; font: 700 1.35rem var(--font-heading) }
 .editor textarea { min-height: 9rem; max-height: 40dvh }
+.editor footer .danger { margin-inline-end: auto }
+.choices { display: grid; gap: 0.4rem }
+.choices small { align-self: center; color: var(--muted-foreground); white-space: nowrap }
+.choices > button, .agenda > button { justify-self: start }

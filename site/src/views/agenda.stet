@@ -1,10 +1,14 @@
 // The list of questions, with how each one stands.
+import icons { Icon }
 import widgets/tabs
 import ../rules/meeting { QuestionId }
 import ../rules/turnout { turnout_of }
 import ../state
+import ./question_editor { QuestionEditor }
 
 pub view Agenda() {
+  var is_adding = false
+
   <section class="agenda">
     <h2 class="eyebrow">"Ballot questions"</h2>
     <tabs.Tabs
@@ -17,11 +21,16 @@ pub view Agenda() {
     >
       view label(id) { <AgendaItem id={id}/> }
     </tabs.Tabs>
+    <button class="ghost" on.click={@is_adding = true}>
+      <Icon name={icons.plus}/>"Add a question"
+    </button>
+    if @is_adding { <QuestionEditor on.close={@is_adding = false}/> }
   </section>
 }
 
 view AgendaItem(id: QuestionId) {
-  turnout = turnout_of(state.counts[id], state.meeting.limits.quorum)
+  votes = state.counts.get(id) else return
+  turnout = turnout_of(votes, state.meeting.limits.quorum)
 
   <span class="agenda-number">"{state.meeting.number_of(id)}"</span>
   <span class="agenda-title">{state.meeting.questions[id].title}</span>

@@ -4,17 +4,30 @@ import ../rules/cards { bound_to }
 import ../rules/turnout { Turnout, turnout_of }
 import ../state
 import ./chips { ChoiceChip, choices_and_free, tone_of }
+import ./question_editor { QuestionEditor }
 
 // Past this many seats, the gaps between them would take up the whole bar.
 const most_spaced_seats = 60
 
 pub view Summary() {
+  var is_editing = false
   live turnout = turnout_of(state.votes, state.meeting.limits.quorum)
 
   <section class="summary">
     <header>
       <h2>{state.asked.title}</h2>
+      <button
+        class="ghost icon"
+        aria-label="Edit question"
+        data-tip="Edit this question"
+        on.click={@is_editing = true}
+      >
+        <Icon name={icons.pencil}/>
+      </button>
     </header>
+    if @is_editing {
+      <QuestionEditor id={state.question} on.close={@is_editing = false}/>
+    }
     <p class="verdict" class.short={not @turnout.is_quorate()} role="status">
       if @turnout.is_quorate() {
         <strong><Icon name={icons.circle_check}/>"Quorum met"</strong>

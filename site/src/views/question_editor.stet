@@ -1,0 +1,86 @@
+// The dialog for writing a new question, or for rewording or removing one.
+import icons { Icon }
+import widgets/dialog
+import ../rules/meeting { ChoiceId, Question, QuestionId, min_choices }
+import ../state
+
+// With no id, it adds a question.
+pub view QuestionEditor(id: QuestionId? = none, on.close) {
+  var draft = if id is some(known) { copy state.meeting.questions[known] } else { Question("") }
+  var next_choice = (@draft.choices.keys().map(choice => Int(choice)).max() else 0) + 1
+  var problem: Text? = none
+  live heading = if id is none { "Add a question" } else { "Edit the question" }
+
+  fn add_choice() {
+    @draft.choices[ChoiceId(@next_choice)] = ""
+    Window.focus("choice-{@next_choice}")
+    @next_choice += 1
+  }
+
+  fn save() {
+    store(id, copy @draft) catch refusal {
+      @problem = "{refusal}"
+      return
+    }
+
+    on.close()
+  }
+
+  fn remove(known: QuestionId) {
+    on.close()
+    state.change(it => it.remove_question(known))
+    state.offer_undo("The question was removed, along with its instructions.")
+  }
+
+  <dialog.AlertDialog aria-label={@heading} class="editor" on.close={on.close()}>
+    <h2>{@heading}</h2>
+    <form on.submit={save()} on.input={@problem = none}>
+      <label>"Question" <input autofocus value={edit @draft.title}/></label>
+      <fieldset class="choices">
+        <legend>"Choices that an instruction can name"</legend>
+        for place, choice in @draft.choices.keys() key choice {
+          is_instructed = id is some(known) and state.meeting.is_instructed(known, choice)
+          <div class="together">
+            <input
+              id="choice-{Int(choice)}"
+              aria-label="Choice {place + 1}"
+              value={edit @draft.choices[choice]}
+            />
+            if is_instructed { <small>"On a form"</small> }
+            <button
+              type="button"
+              class="ghost icon"
+              aria-label="Remove choice {place + 1}"
+              disabled={is_instructed or @draft.choices.size <= min_choices}
+              on.click={@draft.choices.retain((other, _) => other != choice)}
+            >
+              <Icon name={icons.x}/>
+            </button>
+          </div>
+        }
+        <button type="button" class="ghost" on.click={add_choice()}>
+          <Icon name={icons.plus}/>"Add a choice"
+        </button>
+      </fieldset>
+      if @problem is some(message) { <p class="alert danger" role="alert">{message}</p> }
+      <footer>
+        if id is some(known) and state.meeting.questions.size > 1 {
+          <button type="button" class="ghost danger" on.click={remove(known)}>
+            "Remove question"
+          </button>
+        }
+        <button type="button" on.click={on.close()}>"Cancel"</button>
+        <button class="primary">"Save"</button>
+      </footer>
+    </form>
+  </dialog.AlertDialog>
+}
+
+fn store(id: QuestionId?, question: Question) {
+  if id is some(known) {
+    return state.change(it => it.revise_question(known, question))
+  }
+
+  state.change(it => { _ = it.add_question(question) })
+  state.show_question(state.meeting.questions.key_at(state.meeting.questions.size - 1))
+}

@@ -1,0 +1,58 @@
+import test_tabs { css, open_tab }
+import ../driver { open_with, show_question, turnout }
+import ../rules/helpers { meeting_of }
+
+with test_tabs
+
+test "a new question has its own choices, and the last one's attendance" {
+  tab = open_tab("/")
+  tab.click("Add a question")
+  tab.click("Save")
+  expect tab.texts(css("dialog .alert")) == ["Say what the question is."]
+  tab.type("Question", "Paint the shed")
+  tab.type("Choice 1", "Green")
+  tab.click("Remove choice 2")
+  tab.click("Add a choice")
+  expect tab.is_focused("Choice 3")
+  tab.click("Save")
+  expect tab.texts(css("dialog .alert")) == ["Fill in each choice, or remove it."]
+  tab.type("Choice 3", "Blue")
+  tab.click("Save")
+  expect tab.texts(css(".summary h2")) == ["Paint the shed"]
+  expect turnout(tab) == "4 in person, 8 by proxy, 8 unused"
+  expect tab.texts(css(".tally li")) == ["0 Green", "0 Abstain", "0 Blue", "12 Free"]
+}
+
+test "rewording a choice keeps its instructions, and Cancel keeps everything" {
+  tab = open_tab("/")
+  show_question(tab, 2)
+  for button in ["Cancel", "Save"] {
+    tab.click("Edit question")
+    expect tab.value("Choice 2") == "Dev Raman" and tab.is_disabled("Remove choice 2")
+    tab.type("Choice 2", "Devika Raman")
+    tab.click("Remove choice 3")
+    tab.click(button)
+  }
+
+  expect tab.texts(css(".tally li")) == ["2 Alice Thorne", "2 Devika Raman", "11 Free"]
+}
+
+test "a question can be removed, unless it's the only one" {
+  tab = open_tab("/")
+  tab.click("Edit question")
+  tab.click("Remove question")
+  expect tab.texts(css(".agenda-standing")) == ["Quorum met · 15 of 20", "No quorum · 12 of 20"]
+  expect tab.texts(css(".summary h2")) == ["Elect a treasurer"]
+
+  single = open_with(meeting_of("Ann"))
+  single.click("Edit question")
+  expect single.is_visible("Save") and not single.is_visible("Remove question")
+}
+
+test "a draft isn't saved over another question when a second tab removes its own" {
+  (first, second) = (open_tab("/"), open_tab("/"))
+  for tab in [first, second] { tab.click("Edit question") }
+  second.click("Remove question")
+  expect first.count(css("dialog")) == 0
+    and first.texts(css(".summary h2")) == ["Elect a treasurer"]
+}
