@@ -5,5 +5,7 @@
 @import "./styles/summary.css";
 @import "./styles/outline.css";
 @import "./styles/inspector.css";
+@import "./styles/cards.css";
+@import "./styles/print.css";
 
 @palette { color: #1f3f6e; gray: warm }

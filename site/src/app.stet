@@ -8,7 +8,7 @@ import ./views/agenda { Agenda }
 import ./views/inspector { Inspector }
 import ./views/limits { LimitsForm }
 import ./views/masthead { Masthead }
-import ./views/outline { Outline }
+import ./views/results { Results }
 import ./views/summary { Summary }
 
 type Command = undo | redo
@@ -38,7 +38,7 @@ view Page() {
     <main>
       <tabs.Panel id="questions">
         <Summary key={state.question}/>
-        <Outline/>
+        <Results/>
       </tabs.Panel>
     </main>
     <Inspector/>

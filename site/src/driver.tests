@@ -27,3 +27,7 @@ pub fn outline(tab: BrowserTab) -> List<Text> {
 }
 
 pub fn turnout(tab: BrowserTab) -> Text { tab.texts(css(".legend li")).join(", ") }
+
+pub fn show_result(tab: BrowserTab, name: Str) {
+  tab.click(css(".results [role=tab]", showing: name))
+}

@@ -7,6 +7,7 @@ import ./rules/cards { deal_cards }
 import ./rules/count { count_votes }
 import ./rules/meeting { Meeting, MemberId, QuestionId, Signature }
 import ./rules/sample { sample_meeting }
+import ./rules/turnout { turnout_of }
 
 const undo_steps = 200
 
@@ -27,6 +28,7 @@ pub live question = if @chosen_question is some(id) and @meeting.questions.has(i
 
 pub live asked = @meeting.questions[@question]
 pub live votes = @counts[@question]
+pub live turnout = turnout_of(@votes, @meeting.limits.quorum)
 pub live cards = deal_cards(@votes)
 
 pub live selected = if @chosen_member is some(id) and @meeting.members.has(id) {

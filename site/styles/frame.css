@@ -49,3 +49,12 @@ h1, h2, h3, p { margin: 0 }
 .choices { display: grid; gap: 0.4rem }
 .choices small { align-self: center; color: var(--muted-foreground); white-space: nowrap }
 .choices > button, .agenda > button { justify-self: start }
+
+.results { display: grid; grid-template-columns: minmax(0, 1fr); gap: 0.75rem; margin-top: 0.5rem }
+.results > [role=tablist] { overflow-x: auto }
+.toolbar { display: flex; flex-wrap: wrap; align-items: center; gap: 0.5rem; margin-bottom: 0.75rem }
+.toolbar > p { flex: 1 1 14rem; color: var(--muted-foreground) }
+.footnote { margin-top: 0.75rem; color: var(--muted-foreground) }
+
+.member-link { color: inherit; font: inherit; text-align: start; text-decoration: none; white-space: normal; overflow-wrap: anywhere }
+.member-link:hover { text-decoration: underline }

@@ -1,4 +1,3 @@
-.toolbar { display: flex; flex-wrap: wrap; align-items: center; gap: 0.5rem; margin-bottom: 0.5rem }
 .reach { display: flex; align-items: center; gap: 0.4rem; color: var(--muted-foreground); font-weight: 400 }
 .reach select { width: auto }
 .finder { flex: 1 1 7rem; max-width: 14rem; margin-inline-start: auto }

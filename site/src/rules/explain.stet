@@ -36,7 +36,7 @@ fn overridden(meeting: Meeting, question: QuestionId, vote: Vote) -> Text {
 }
 
 fn by_way_of(meeting: Meeting, vote: Vote) -> Text {
-  between = vote.trail.path[1..vote.trail.handoffs()]
+  between = vote.trail.between()
   if between.is_empty() { "" } else { " by way of {names(meeting, between)}" }
 }
 

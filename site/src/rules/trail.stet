@@ -14,6 +14,11 @@ pub fn Trail.last(self) -> MemberId { @path[@path.size - 1] }
 
 pub fn Trail.handoffs(self) -> Int { @path.size - 1 }
 
+// Returns those who passed the vote on, after its owner.
+pub fn Trail.between(self) -> [MemberId] {
+  if @path.size < 3 { [] } else { @path[1..@path.size - 1] }
+}
+
 // Returns whoever this member hands votes to on this question.
 pub fn next_holder(meeting: Meeting, question: QuestionId, id: MemberId) -> MemberId? {
   if meeting.is_present(id, question) or meeting.is_withdrawn(id, question) { return none }

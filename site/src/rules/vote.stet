@@ -25,6 +25,10 @@ pub fn Vote.is_held_by(self, holder: MemberId) -> Bool {
   @fate == :by_proxy and @trail.last() == holder
 }
 
+pub fn Vote.is_turned_away_by(self, holder: MemberId) -> Bool {
+  @fate == :over_limit and @trail.last() == holder
+}
+
 // Says that the vote's path and instruction come from the forms, and that its fate is a true
 // account of that path. Only the holding limit is left open, since that depends on the other votes.
 pub spec fn is_sound(meeting: Meeting, question: QuestionId, vote: Vote) -> Bool {

@@ -1,6 +1,7 @@
 // The small colored labels that several views share.
-import ../rules/meeting { ChoiceId, Meeting, Question }
+import ../rules/meeting { ChoiceId, Meeting, MemberId, Question }
 import ../rules/vote { Fate, Vote }
+import ../state
 
 const choice_colors = 6
 
@@ -26,6 +27,12 @@ pub view ChoiceChip(question: Question, choice: ChoiceId?) {
   <span class="choice color-{color_of(question, choice)}">
     if choice is some(id) { {question.choices[id]} } else { "Free" }
   </span>
+}
+
+pub view MemberLink(id: MemberId) {
+  member = state.meeting.members.get(id) else return
+
+  <button class="link member-link" on.click={state.select(id)}>{member.name}</button>
 }
 
 pub fn choices_and_free(question: Question) -> List<ChoiceId?> {

@@ -1,7 +1,6 @@
 // The society's limits, which apply to every question.
 import icons { Icon }
 import ../rules/meeting { Headcount, Limit, Percent, Quorum }
-import ../rules/turnout { turnout_of }
 import ../state
 
 pub view LimitsForm() {
@@ -55,7 +54,7 @@ view Stepper(id: HtmlName, label: Str, hint: Str, limit: Limit, on.set: Limit) {
 view QuorumField(quorum: Quorum, on.set: Quorum) {
   // Switching the unit keeps the bar where it was, as nearly as it can.
   fn switch_unit() {
-    turnout = turnout_of(state.votes, quorum)
+    turnout = state.turnout
     if quorum is :percent(_) { return on.set(:members(Headcount.of(turnout.needed) else 1)) }
     is_everyone = turnout.needed >= turnout.eligible()
     share = if is_everyone { 100 } else { turnout.needed * 100 / turnout.eligible() }

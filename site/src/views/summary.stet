@@ -1,7 +1,7 @@
 // The top of a question's page: whether it has a quorum, and how much is settled by instruction.
 import icons { Icon }
 import ../rules/cards { bound_to }
-import ../rules/turnout { Turnout, turnout_of }
+import ../rules/turnout { Turnout }
 import ../state
 import ./chips { ChoiceChip, choices_and_free, tone_of }
 import ./question_editor { QuestionEditor }
@@ -11,7 +11,7 @@ const most_spaced_seats = 60
 
 pub view Summary() {
   var is_editing = false
-  live turnout = turnout_of(state.votes, state.meeting.limits.quorum)
+  live turnout = state.turnout
 
   <section class="summary">
     <header>

@@ -1,0 +1,52 @@
+// Every vote that's left unused on the current question, by name and with its reason.
+import icons { Icon }
+import ../rules/explain { explain, names }
+import ../rules/vote { Fate }
+import ../state
+import ./chips { MemberLink }
+import ./journey { when }
+
+pub view Unused() {
+  live ineligible = state.meeting.members.keys().filter(id => not state.meeting.is_eligible(id))
+
+  if state.votes.any((_, vote) => vote.fate.is_unused()) {
+    <div class="toolbar">
+      <p>"Click a name to see what would make that vote count."</p>
+      <button on.click={Window.print()}><Icon name={icons.printer}/>"Print the report"</button>
+    </div>
+    <div class="unused">
+      for fate in Fate.all {
+        if fate.is_unused() { <Reason fate={fate}/> }
+      }
+    </div>
+  } else {
+    <p class="empty">"No vote is left unused on this question."</p>
+  }
+  if not @ineligible.is_empty() {
+    <p class="footnote">
+      "Not eligible, and so without a vote: {names(state.meeting, @ineligible)}."
+    </p>
+  }
+}
+
+view Reason(fate: Fate) {
+  live votes = state.votes.values().filter(vote => vote.fate == fate)
+
+  if @votes.is_empty() { return }
+  <section>
+    <h3 class="eyebrow">"{fate.label} · {@votes.size}"</h3>
+    <dl>
+      for vote in @votes key vote.owner {
+        <div>
+          <dt>
+            <MemberLink id={vote.owner}/>
+            if state.meeting.form(vote.owner) is some(form) {
+              " "<small>"Signed {when(form.signed)}"</small>
+            }
+          </dt>
+          <dd>{explain(state.meeting, state.question, state.votes, vote)}</dd>
+        </div>
+      }
+    </dl>
+  </section>
+}
