@@ -5,6 +5,7 @@
 @import "./styles/summary.css";
 @import "./styles/outline.css";
 @import "./styles/inspector.css";
+@import "./styles/map.css";
 @import "./styles/cards.css";
 @import "./styles/print.css";
 

@@ -2,11 +2,13 @@
 import widgets/tabs
 import ../state
 import ./cards { Cards }
+import ./map { VoteMap }
 import ./outline { Outline }
 import ./unused { Unused }
 
 table Result | label: Str {
   outline    | "Outline"
+  map        | "Map"
   cards      | "Voting cards"
   unused     | "Unused votes"
 }
@@ -30,6 +32,7 @@ pub view Results() {
     <tabs.Panel id="results">
       match @shown {
         :outline => <Outline/>
+        :map => <VoteMap/>
         :cards => <Cards/>
         :unused => <Unused/>
       }
