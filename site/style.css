@@ -6,7 +6,7 @@
 @import "./styles/outline.css";
 @import "./styles/inspector.css";
 @import "./styles/map.css";
-@import "./styles/cards.css";
+@import "./styles/results.css";
 @import "./styles/print.css";
 
 @palette { color: #1f3f6e; gray: warm }

@@ -4,6 +4,7 @@ import ../state
 import ./cards { Cards }
 import ./map { VoteMap }
 import ./outline { Outline }
+import ./register { Register }
 import ./unused { Unused }
 
 table Result | label: Str {
@@ -11,6 +12,7 @@ table Result | label: Str {
   map        | "Map"
   cards      | "Voting cards"
   unused     | "Unused votes"
+  register   | "All questions"
 }
 
 pub view Results() {
@@ -35,6 +37,7 @@ pub view Results() {
         :map => <VoteMap/>
         :cards => <Cards/>
         :unused => <Unused/>
+        :register => <Register/>
       }
     </tabs.Panel>
   </div>

@@ -1,4 +1,4 @@
-import test_tabs { BrowserTab, css, open_tab }
+import test_tabs { BrowserTab, css, open_tab, wait }
 import ../driver { open_with, show_question, show_result }
 import ../rules/helpers { meeting_of }
 
@@ -78,4 +78,16 @@ test "only the cards are printed" {
   tab.set_printing(true)
   expect tab.is_visible(css(".voting-cards"))
   expect not tab.is_visible(css(".summary")) and not tab.is_visible(css(".setup"))
+}
+
+test "the table sets a member's questions side by side" {
+  tab = open_tab("/")
+  show_result(tab, "All questions")
+  expect tab.count(css(".register .member-link")) == 21
+  tab.type("Search the members", "priya")
+  wait(1s)
+  expect tab.texts(css(".register .outcome"))
+    == ["Over the holding limit", "→ Maud Okafor", "Over the holding limit"]
+  expect tab.texts(css(".register .choice")) == ["Alice Thorne"]
+  expect tab.texts(css(".register tbody td:last-child")) == ["2"]
 }

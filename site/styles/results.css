@@ -1,4 +1,4 @@
-/* The voting cards, and the report on unused votes. */
+/* The voting cards, the report on unused votes and the table of all the questions. */
 .voting-cards { display: grid; grid-template-columns: repeat(auto-fill, minmax(min(18rem, 100%), 1fr)); gap: 0.75rem }
 
 .voting-card {
@@ -47,3 +47,8 @@
 .unused dt { flex: 0 1 10rem; color: inherit; font-weight: 700; line-height: 1.3 }
 .unused dt small { display: block }
 .unused dd { flex: 1 1 16rem; margin: 0; overflow-wrap: anywhere }
+
+.register { --row-background: var(--sheet); padding: 0 0.5rem; border: 1px solid var(--rule); border-radius: 12px; background: var(--sheet) }
+.register .member-link { font-weight: 600; white-space: nowrap }
+.register .outcome { color: var(--tone); font-size: 0.85rem }
+.register .outcome + .choice { display: block; width: fit-content }

@@ -1,0 +1,60 @@
+// A table of every member against every question, for seeing where the questions differ.
+import fields
+import extra/data_table
+import ../rules/meeting { MemberId, QuestionId }
+import ../state
+import ./chips { ChoiceChip, MemberLink, outcome, tone_of }
+
+data Entry { id: Int, name: Text, unused: Int }
+Entry is fields.Fields
+
+pub view Register() {
+  live entries = state.meeting.members.map((id, member) => Entry {
+    id: Int(id),
+    name: member.name,
+    unused: state.counts.count((_, votes) => votes[id].fate.is_unused()),
+  })
+
+  live columns = [data_table.column("name", "Member")]
+    + question_columns()
+    + [data_table.column("unused", "Unused", searchable: false)]
+  live table = data_table.table(@entries, entry => "{entry.id}", @columns)
+
+  <div class="toolbar">
+    <p>"Where each member’s vote ends up on each question."</p>
+    <data_table.Search table={@table} label="Search the members"/>
+  </div>
+  <data_table.Table
+    table={@table}
+    label="All questions"
+    class="register pin-first"
+    empty="There’s nobody on the roll yet."
+  >
+    view cell(entry, field) {
+      match field {
+        "name" => <MemberLink id={MemberId(entry.id)}/>
+        "unused" => "{entry.unused}"
+        else => <Outcome member={MemberId(entry.id)} field={field}/>
+      }
+    }
+  </data_table.Table>
+  <data_table.Footer table={@table}/>
+}
+
+// A question's column is known by the question's id.
+fn question_columns() -> List<data_table.Column> {
+  state.meeting.questions.map((id, _) => {
+    data_table.column("{Int(id)}", "Question {state.meeting.number_of(id)}", has_data: false)
+  })
+}
+
+view Outcome(member: MemberId, field: Str) {
+  question = QuestionId(field.to_int() else panic("every other column is a question's"))
+  vote = state.counts.get(question)?.get(member) else return
+
+  <span class="outcome tone-{tone_of(vote.fate).name}">{outcome(state.meeting, vote)}</span>
+  if vote.fate == :by_proxy and vote.instruction is some(instruction) {
+    " "
+    <ChoiceChip question={state.meeting.questions[question]} choice={instruction.choice}/>
+  }
+}
