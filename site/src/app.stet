@@ -1,4 +1,5 @@
 // A page for scrutineers, which follows each proxy vote to whoever casts it.
+import widgets/dialog
 import widgets/shortcuts
 import widgets/tabs
 import widgets/toasts
@@ -42,6 +43,7 @@ view Page() {
       </tabs.Panel>
     </main>
     <Inspector/>
+    <dialog.ConfirmDialog/>
     <toasts.ToastList/>
     <tooltips.Tooltips/>
   </div>

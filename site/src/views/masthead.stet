@@ -2,6 +2,7 @@
 import icons { Icon }
 import unicode
 import ../state
+import ./files { FileButtons }
 
 pub view Masthead() {
   fn retitle(typed: Str) {
@@ -18,6 +19,7 @@ pub view Masthead() {
       on.change={retitle(value)}
     />
     <div class="commands">
+      <FileButtons/>
       <button
         class="ghost icon"
         aria-label="Undo last change"

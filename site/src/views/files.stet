@@ -1,0 +1,70 @@
+// Starting another meeting, and keeping one in a file.
+import browser
+import icons { Icon }
+import json
+import uploads
+import widgets/dialog
+import widgets/menus
+import widgets/toasts
+import ../rules/meeting { Meeting, Question }
+import ../rules/sample { sample_meeting }
+import ../state
+
+const file_name = "proxy-votes.json"
+
+pub view FileButtons() {
+  <menus.Menu class="ghost" aria-label="New">
+    view label() {
+      <Icon name={icons.file_plus}/><span class="word">"New"</span>
+    }
+    <menus.MenuItem on.click={start(Meeting("Our society", Question("The first motion")))}>
+      "Blank meeting"
+    </menus.MenuItem>
+    <menus.MenuItem on.click={start(sample_meeting())}>"Sample meeting"</menus.MenuItem>
+  </menus.Menu>
+  <uploads.FileButton
+    class="ghost"
+    aria-label="Open a file"
+    accept=".json,application/json"
+    multiple={false}
+    on.files={for file in value { open(file) }}
+  >
+    <Icon name={icons.folder_open}/><span class="word">"Open"</span>
+  </uploads.FileButton>
+  <button
+    class="ghost"
+    aria-label="Download a copy"
+    on.click={Files.download(File([json.encode(state.meeting)], file_name))}
+  >
+    <Icon name={icons.download}/><span class="word">"Download"</span>
+  </button>
+}
+
+action open(file: File) {
+  queue if running
+
+  text = await Files.read_text(file) else ""
+  if json.try_decode<Meeting>(text) is some(meeting) {
+    start(meeting)
+  } else {
+    toasts.show("That file isn’t a meeting from this page, so nothing was changed.", kind: :error)
+  }
+}
+
+// Undo doesn't outlast a reload, so this asks before it replaces someone's own work.
+action start(meeting: Meeting) {
+  queue if running
+
+  has_work = not state.meeting.members.is_empty() and state.meeting != sample_meeting()
+  if has_work {
+    title = "Replace “{state.meeting.title}”?"
+    detail = "This browser keeps one meeting at a time. To keep this one, download a copy first."
+    if not await dialog.confirm(title, detail: detail, accept: "Replace", is_destructive: true) {
+      return
+    }
+  }
+
+  state.change(it => it = copy meeting)
+  state.select(none)
+  state.show_question(meeting.questions.key_at(0))
+}

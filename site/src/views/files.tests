@@ -1,0 +1,48 @@
+import test_tabs { BrowserTab, css, open_tab }
+import ../driver { outline, turnout }
+
+with test_tabs
+
+fn start_new(tab: BrowserTab, kind: Str) {
+  tab.click("New")
+  tab.click(kind)
+}
+
+fn open_file(tab: BrowserTab, text: Str) {
+  tab.add_file("meeting.json", "application/json", text.bytes)
+  tab.type(css("input[type=file]"), "meeting.json")
+}
+
+test "a downloaded meeting opens in another browser" {
+  tab = open_tab("/")
+  tab.click("Walter Finch is in the room")
+  tab.click("Download a copy")
+  other = open_tab("/", browser: "other")
+  start_new(other, "Blank meeting")
+  expect outline(other) == []
+  open_file(other, tab.downloads()[0].text())
+  expect turnout(other) == "6 in person, 9 by proxy, 5 unused" and outline(other) == outline(tab)
+}
+
+test "a file that isn't a sound meeting changes nothing" {
+  tab = open_tab("/")
+  tab.click("Download a copy")
+  names_a_stranger = tab.downloads()[0].text().replace(`"holder":3,`, `"holder":99,`)
+  for text in ["", "name,holder", names_a_stranger] {
+    tab.reload()
+    open_file(tab, text)
+    expect tab.has_text(css(".toast"), "That file isn’t a meeting")
+      and tab.is_disabled("Undo last change")
+  }
+}
+
+test "someone's own work is only replaced once they agree" {
+  tab = open_tab("/")
+  tab.click("Votes held: one more")
+  start_new(tab, "Sample meeting")
+  tab.click("Cancel")
+  expect tab.value("Votes held") == "4"
+  start_new(tab, "Sample meeting")
+  tab.click("Replace")
+  expect tab.value("Votes held") == "3"
+}
