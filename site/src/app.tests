@@ -1,5 +1,6 @@
 // The figures in these tests were worked out by hand from the sample in rules/sample.stet.
 import test_tabs { css, open_tab }
+import ./driver { row, show_result }
 
 with test_tabs
 
@@ -84,4 +85,19 @@ test "the society can be renamed, but not to nothing" {
     tab.press("enter")
     expect tab.value("Society’s name") == "Chess Club"
   }
+}
+
+test "on a phone every tab fits, and a member opens in a sheet" {
+  tab = open_tab("/")
+  tab.resize(360, 740)
+  for name in ["Map", "Voting cards", "Unused votes", "All questions", "Outline"] {
+    show_result(tab, name)
+    expect not tab.overflows_horizontally(css("html"))
+  }
+
+  tab.click(row("Priya Nair"))
+  expect tab.has_text(css("dialog .ending"), "Over the holding limit.") and tab.is_focused("Close")
+  tab.click("In the room for question 1")
+  tab.click("Close")
+  expect tab.count(css("dialog")) == 0 and tab.is_checked("Priya Nair is in the room")
 }

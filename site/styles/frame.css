@@ -41,6 +41,7 @@ h1, h2, h3, p { margin: 0 }
 .society { flex: 1; min-width: 0; max-width: 28rem; border-color: transparent; background: none; box-shadow: none; font-size: 1rem; text-overflow: ellipsis }
 .society:hover, .society:focus { border-color: var(--input); background: var(--sheet) }
 .commands { display: flex; gap: 0.25rem; margin-inline-start: auto }
+.tagline { display: none; color: var(--muted-foreground) }
 
 .editor { width: min(30rem, 100vw - 2rem) }
 .editor h2 { margin-bottom: 0.75rem; font: 700 1.35rem var(--font-heading) }
@@ -58,3 +59,6 @@ h1, h2, h3, p { margin: 0 }
 
 .member-link { color: inherit; font: inherit; text-align: start; text-decoration: none; white-space: normal; overflow-wrap: anywhere }
 .member-link:hover { text-decoration: underline }
+
+/* At the right, a toast would cover the member who is being edited. */
+.toasts { --toasts-inset: auto auto 1rem 1rem }

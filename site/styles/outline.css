@@ -5,18 +5,18 @@
 
 .outline { border: 1px solid var(--rule); border-radius: 12px; background: var(--sheet); padding: 0.4rem }
 
-/* Each level of nesting has a guide line, which hangs from its holder's arrow. */
+/* Each level of nesting has a guide line, which hangs from its holder's arrow. The tree
+   supplies 1rem of each step. */
 .outline [role=treeitem] {
   --step: 1.5rem;
   min-height: 2rem;
-  padding-inline-start: calc(var(--depth) * var(--step) + 0.25rem);
+  padding-inline-start: calc(var(--depth) * (var(--step) - 1rem) + 0.25rem);
   background-image: repeating-linear-gradient(to right, var(--rule) 0 1px, transparent 1px var(--step));
-  background-position: 0.9rem 0;
+  background-position: 1.1rem 0;
   background-repeat: no-repeat;
   background-size: calc(var(--depth) * var(--step)) 100%;
 }
 
-.outline .tree-arrow { margin-inline-start: 0 }
 
 .member { display: flex; flex: 1; align-items: center; gap: 0.5rem; min-width: 0 }
 .member input { flex: none; margin: 0 }

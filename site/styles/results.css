@@ -48,7 +48,7 @@
 .unused dt small { display: block }
 .unused dd { flex: 1 1 16rem; margin: 0; overflow-wrap: anywhere }
 
-.register { --row-background: var(--sheet); padding: 0 0.5rem; border: 1px solid var(--rule); border-radius: 12px; background: var(--sheet) }
+.register { --row-background: var(--sheet); margin-bottom: 0.75rem; padding: 0.25rem 1rem; border: 1px solid var(--rule); border-radius: 12px; background: var(--sheet) }
 .register .member-link { font-weight: 600; white-space: nowrap }
 .register .outcome { color: var(--tone); font-size: 0.85rem }
 .register .outcome + .choice { display: block; width: fit-content }

@@ -37,6 +37,7 @@
 .figures { display: flex; flex-wrap: wrap; justify-content: space-between; gap: 0.4rem 1.5rem; margin-top: 0.25rem }
 .legend, .tally { display: flex; flex-wrap: wrap; align-items: center; gap: 0.25rem 0.8rem; margin: 0; padding: 0; font-size: 0.85rem; list-style: none }
 .legend li, .tally li { margin: 0; white-space: nowrap }
+.tally::before { content: "Instructions"; color: var(--muted-foreground) }
 
 .legend li::before {
   content: "";

@@ -8,7 +8,7 @@ import ./form { FormFields }
 import ./journey { Journey }
 import ./marks { Marks }
 
-// This matches the width at which frame.css drops the third column.
+// This matches the width at which narrow.css drops the column.
 const narrow_screen = "(width < 60rem)"
 
 pub view Inspector() {

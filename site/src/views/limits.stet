@@ -87,6 +87,6 @@ view QuorumField(quorum: Quorum, on.set: Quorum) {
         <option value="members">"members"</option>
       </select>
     </div>
-    <small>"How many eligible members must be represented, in person or by proxy"</small>
+    <small>"How many must be represented"</small>
   </div>
 }

@@ -39,5 +39,8 @@ pub view Masthead() {
         <Icon name={icons.redo_2}/>
       </button>
     </div>
+    <p class="tagline">
+      "Nest each member under the holder of their vote, tick who is in the room, and tap a name to follow it."
+    </p>
   </header>
 }

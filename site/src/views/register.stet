@@ -24,20 +24,22 @@ pub view Register() {
     <p>"Where each member’s vote ends up on each question."</p>
     <data_table.Search table={@table} label="Search the members"/>
   </div>
-  <data_table.Table
-    table={@table}
-    label="All questions"
-    class="register pin-first"
-    empty="There’s nobody on the roll yet."
-  >
-    view cell(entry, field) {
-      match field {
-        "name" => <MemberLink id={MemberId(entry.id)}/>
-        "unused" => "{entry.unused}"
-        else => <Outcome member={MemberId(entry.id)} field={field}/>
+  <div class="register">
+    <data_table.Table
+      table={@table}
+      label="All questions"
+      class="pin-first"
+      empty="There’s nobody on the roll yet."
+    >
+      view cell(entry, field) {
+        match field {
+          "name" => <MemberLink id={MemberId(entry.id)}/>
+          "unused" => "{entry.unused}"
+          else => <Outcome member={MemberId(entry.id)} field={field}/>
+        }
       }
-    }
-  </data_table.Table>
+    </data_table.Table>
+  </div>
   <data_table.Footer table={@table}/>
 }
 
