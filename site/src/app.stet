@@ -37,6 +37,11 @@ view Page() {
       <LimitsForm/>
     </aside>
     <main>
+      if state.is_unreadable {
+        <p class="alert warning" role="alert">
+          "The meeting that was saved in this browser can’t be read, so this is the sample."
+        </p>
+      }
       <tabs.Panel id="questions">
         <Summary key={state.question}/>
         <Results/>

@@ -1,8 +1,11 @@
 // The figures in these tests were worked out by hand from the sample in rules/sample.stet.
 import test_tabs { css, open_tab }
-import ./driver { row, show_result }
+import ./driver { open_with, row, show_result, turnout }
+import ./rules/helpers { meeting_of }
 
 with test_tabs
+
+const result_tabs: List<Text> = ["Map", "Voting cards", "Unused votes", "All questions", "Outline"]
 
 test "each question has its own turnout" {
   tab = open_tab("/")
@@ -90,7 +93,7 @@ test "the society can be renamed, but not to nothing" {
 test "on a phone every tab fits, and a member opens in a sheet" {
   tab = open_tab("/")
   tab.resize(360, 740)
-  for name in ["Map", "Voting cards", "Unused votes", "All questions", "Outline"] {
+  for name in result_tabs {
     show_result(tab, name)
     expect not tab.overflows_horizontally(css("html"))
   }
@@ -100,4 +103,60 @@ test "on a phone every tab fits, and a member opens in a sheet" {
   tab.click("In the room for question 1")
   tab.click("Close")
   expect tab.count(css("dialog")) == 0 and tab.is_checked("Priya Nair is in the room")
+}
+
+test "a saved meeting that's damaged is reported, and isn't passed off as the sample" {
+  tab = open_tab("/")
+  expect tab.count(css("main .alert")) == 0
+  tab.store(:local, "meeting", `{"title":"Chess Club"}`)
+  tab.reload()
+  expect tab.has_text(css("main .alert"), "can’t be read")
+}
+
+test "no run of clicks and typing breaks the page" {
+  set_time_limit(5m)
+  for name in result_tabs {
+    tab = open_tab("/", browser: name)
+    tab.click(row("Otto Marsh"))
+    show_result(tab, name)
+    tab.run_random_steps(40)
+  }
+}
+
+test "every tab survives the loss of what it shows" {
+  for name in result_tabs {
+    tab = open_tab("/", browser: name)
+    tab.click(row("Maud Okafor"))
+    show_result(tab, name)
+    tab.click("Remove member")
+    tab.click("Edit question")
+    tab.click("Remove question")
+    tab.click("New")
+    tab.click("Blank meeting")
+    tab.click("Replace")
+    for _ in 0..3 { tab.click("Undo last change") }
+    expect turnout(tab) == "5 in person, 8 by proxy, 7 unused"
+  }
+}
+
+// Each hundred has a holder who is present, 33 who name that holder, and two more behind each of
+// those.
+test "a society of six hundred is counted" {
+  set_time_limit(3m)
+  names = List.filled_by(600, n => {
+    indent = if n % 100 == 0 { "" } else if n % 100 % 3 == 1 { " " } else { "  " }
+    "{indent}Member {n}"
+  })
+
+  tab = open_with(meeting_of(""))
+  tab.click("Add members")
+  tab.paste(css("textarea"), names.join("\n"))
+  tab.click("The others are in the room")
+  tab.click("Add to the roll")
+  expect turnout(tab) == "6 in person, 18 by proxy, 576 unused"
+  tab.type("Votes held", "90")
+  tab.press("enter")
+  expect turnout(tab) == "6 in person, 540 by proxy, 54 unused"
+  show_result(tab, "Voting cards")
+  expect tab.texts(css(".total b")) == List.filled(6, Text("91"))
 }

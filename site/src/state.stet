@@ -17,6 +17,7 @@ var chosen_question: QuestionId? = none
 var chosen_member: MemberId? = none
 
 pub live meeting = @saved.value
+pub live is_unreadable = @saved.is_unreadable
 pub live counts = Map.of(@meeting.questions.keys(), id => (id, count_votes(@meeting, id)))
 
 // The chosen question may since have been removed, and then the first one is shown.

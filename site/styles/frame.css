@@ -12,6 +12,7 @@ h1, h2, h3, p { margin: 0 }
 }
 
 .desk > main { grid-area: main; min-width: 0 }
+.desk > main > .alert { margin-bottom: 0.75rem }
 .desk [role=tabpanel] { margin: 0; padding: 0 }
 
 .masthead {
