@@ -61,5 +61,5 @@ h1, h2, h3, p { margin: 0 }
 .member-link { color: inherit; font: inherit; text-align: start; text-decoration: none; white-space: normal; overflow-wrap: anywhere }
 .member-link:hover { text-decoration: underline }
 
-/* At the right, a toast would cover the member who is being edited. */
-.toasts { --toasts-inset: auto auto 1rem 1rem }
+/* Toasts go under the rules, where they cover neither the ticks nor the member being edited. */
+.toasts { --toasts-inset: auto auto 1rem 1rem; max-width: 16rem }

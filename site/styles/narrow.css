@@ -18,6 +18,7 @@
   .masthead { flex-wrap: wrap; gap: 0.25rem 0.5rem; padding: 0.75rem 0 0.5rem }
   .tagline { display: block; flex-basis: 100% }
   .commands .word { display: none }
+  .toasts { max-width: calc(100vw - 2rem) }
 }
 
 @media screen and (width < 42rem) {

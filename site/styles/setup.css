@@ -1,5 +1,10 @@
 /* The questions and the society's rules, down the side. */
 .setup { grid-area: setup; display: grid; align-content: start; gap: 1.5rem; padding-top: 0.5rem }
+
+@media screen and (width >= 75rem) {
+  .setup { position: sticky; top: 0; align-self: start; max-height: 100dvh; margin-inline: -0.25rem; padding: 0.5rem 0.25rem; overflow-y: auto }
+}
+
 .agenda, .limits { display: grid; gap: 0.6rem; min-width: 0 }
 
 .agenda [role=tablist] { display: grid; gap: 0.25rem; border: 0; box-shadow: none }

@@ -19,7 +19,7 @@
 .seat { margin: 0 2px; border-radius: 7px 7px 3px 3px; background: var(--tone); transition: background 0.25s }
 .seat.tone-unused { border: 1.5px dashed var(--tone); background: color-mix(in srgb, var(--tone) 8%, transparent) }
 .crowded .seat { margin: 0; border: 0; border-radius: 0 }
-.crowded .seat.tone-unused { background: color-mix(in srgb, var(--tone) 25%, transparent) }
+.crowded .seat.tone-unused { background: color-mix(in srgb, var(--tone) 25%, var(--sheet)) }
 
 .quorum-line {
   position: absolute;

@@ -52,8 +52,9 @@ fn crowded_out(meeting: Meeting, votes: Votes, vote: Vote) -> Text {
   reaches = "It reaches {meeting.name(holder)}{by_way_of(meeting, vote)}"
   latest = standing.last() else return "{reaches}, but nobody may hold a vote for another."
   limit = standing.size.with_noun("vote", "votes")
-  first = "{names(meeting, standing)} signed first.{tie_break(meeting, latest, vote.owner)}"
-  "{reaches}, who may hold {limit} for others. {first}"
+  tie = tie_break(meeting, latest, vote.owner)
+  why = if tie.is_empty() { "signed earlier." } else { "got in first.{tie}" }
+  "{reaches}, who may hold {limit} for others. {names(meeting, standing)} {why}"
 }
 
 // A scrutineer will want to know when it wasn't the date that decided.

@@ -36,10 +36,10 @@ test "an instruction is credited to whoever wrote it, and so is a withdrawal" {
 test "a vote over the limit names those who came first, and says how a tie was broken" {
   var meeting = meeting_of("Ann>Ed Bo>Ed Cy>Ed Di>Ed Ed*")
   (cy, di) = (id_of(meeting, "Cy"), id_of(meeting, "Di"))
-  full = "It reaches Ed, who may hold 3 votes for others. Ann, Bo and Cy signed first."
-  expect about("Di", meeting) == full
+  full = "It reaches Ed, who may hold 3 votes for others. Ann, Bo and Cy"
+  expect about("Di", meeting) == "{full} signed earlier."
 
-  tied = "{full} Cy signed on the same day, but"
+  tied = "{full} got in first. Cy signed on the same day, but"
   meeting.set_signed(di, march(3))
   expect about("Di", meeting) == "{tied} form no. 3 was entered before no. 4."
   meeting.set_signed(cy, Signature { ..march(3), time: time.TimeOfDay.of(9, 0, 0) })

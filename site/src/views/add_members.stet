@@ -54,7 +54,8 @@ pub view AddMembers(on.close) {
         <input type="date" required min="1000-01-01" value={edit @day}/>
       </label>
       <label>
-        <input type="checkbox" checked={edit @are_present}/>"The others are in the room"
+        <input type="checkbox" checked={edit @are_present}/>
+        "Those who aren’t nested are in the room"
       </label>
       if @problem is some(message) { <p class="alert danger" role="alert">{message}</p> }
       <footer>

@@ -16,11 +16,13 @@ pub view Journey(vote: Vote) {
       <strong>"{vote.fate.label}."</strong>
       " {explain(state.meeting, state.question, state.votes, vote)}"
     </p>
-    <ol>
-      for step, id in vote.trail.path key step {
-        <Stop id={id} step={step} is_last={step == vote.trail.handoffs()}/>
-      }
-    </ol>
+    if vote.fate != :not_eligible {
+      <ol>
+        for step, id in vote.trail.path key step {
+          <Stop id={id} step={step} is_last={step == vote.trail.handoffs()}/>
+        }
+      </ol>
+    }
     if not @offers.is_empty() {
       <div class="remedies" role="group" aria-label="It would count if">
         <small>"Click to try one. It would count if…"</small>

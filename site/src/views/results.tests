@@ -57,7 +57,7 @@ test "every unused vote is named and explained" {
     "Walter Finch",
   ]
   expect tab.texts(css(".unused dd"))[0]
-    == "It reaches Maud Okafor, who may hold 3 votes for others. Tom Bell, Ines Duarte and Hugh Lind signed first."
+    == "It reaches Maud Okafor, who may hold 3 votes for others. Tom Bell, Ines Duarte and Hugh Lind signed earlier."
   expect tab.is_visible("Not eligible, and so without a vote: Rosa Quill.")
   tab.click("Priya Nair")
   expect tab.value("Name") == "Priya Nair"
