@@ -52,6 +52,44 @@ pub proof fn only_those_in_the_room_vote(meeting: Meeting, question: QuestionId)
   }
 }
 
+pub proof fn my_vote_moves_only_by_standing_forms(
+  meeting: Meeting,
+  question: QuestionId,
+  me: MemberId,
+) {
+  require meeting.members.has(me)
+
+  claim if count_votes(meeting, question) returns votes {
+    path = votes[me].trail.path
+    path[0] == me
+      and (if votes[me].fate.is_counted() { path.size - 1 <= meeting.limits.handoffs })
+      and every i in 1..path.size {
+        giver = meeting.members[path[i - 1]]
+        giver.form is some(form)
+          and form.holder == path[i]
+          and not form.withdrawn_from.has(question)
+          and not giver.present_for.has(question)
+      }
+  }
+}
+
+pub proof fn no_later_form_takes_my_place(
+  meeting: Meeting,
+  question: QuestionId,
+  me: MemberId,
+  rival: MemberId,
+) {
+  claim if count_votes(meeting, question) returns votes {
+    if meeting.form(me) is some(mine) and meeting.form(rival) is some(theirs) {
+      if votes[me].fate == :over_limit
+          and votes[rival].fate == :by_proxy
+          and votes[rival].trail.last() == votes[me].trail.last() {
+        theirs.signed.day.day_number() <= mine.signed.day.day_number()
+      }
+    }
+  }
+}
+
 pub proof fn an_earlier_day_ranks_first(early: Form, late: Form) {
   require early.signed.day.day_number() < late.signed.day.day_number()
 
