@@ -28,12 +28,12 @@
   .commands { gap: 0 }
   .commands button { width: 2.2rem; min-width: 0; padding-inline: 0 }
 
-  .limits { gap: 0.4rem 0.5rem }
+  .limits { grid-template-columns: 1fr 1fr 8.6rem; gap: 0.4rem 0.5rem }
   .limit { grid-template-columns: minmax(0, 1fr) }
   .limit small { grid-column: auto; font-size: 0.7rem }
   .limit input { flex: 1; width: 2rem; min-width: 2rem }
-  .limit .icon { width: 2.1rem; min-width: 0 }
-  .quorum-field select { min-width: 0 }
+  .limit .icon { width: 1.85rem; min-width: 0 }
+  .quorum-field input { min-width: 2.3rem }
 
   .summary { padding: 0.85rem }
   .summary h2 { font-size: 1.4rem }
@@ -43,6 +43,6 @@
 
   .outline [role=treeitem] { --step: 1rem; min-height: 2.5rem }
   .member { gap: 0.35rem }
-  .names-too { display: none }
-  .member .outcome { flex: 0 1 min-content; min-width: 5.2rem; font-size: 0.72rem; line-height: 1.15; text-align: end; white-space: normal }
+  .names-too, .leader { display: none }
+  .member .outcome { width: 5.2rem; margin-inline-start: auto; font-size: 0.72rem; line-height: 1.15; text-align: end; white-space: normal }
 }

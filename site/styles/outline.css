@@ -26,5 +26,6 @@
 .names-too { display: inline-flex; align-items: center; gap: 0.2rem; color: var(--muted-foreground); white-space: nowrap }
 .holds { padding: 0 0.5em; border-radius: 1em; background: var(--in-person); color: var(--sheet); font-size: 0.75rem; font-weight: 600; line-height: 1.2rem; white-space: nowrap }
 .leader { flex: 1; border-bottom: 1px dotted var(--rule) }
-.member .outcome { overflow: hidden; color: var(--tone); font-size: 0.85rem; text-overflow: ellipsis; white-space: nowrap }
+.member .choice { flex: none }
+.member .outcome { flex: none; max-width: 40%; overflow: hidden; color: var(--tone); font-size: 0.85rem; text-overflow: ellipsis; white-space: nowrap }
 .member.tone-unused .outcome { font-weight: 600 }
