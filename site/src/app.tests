@@ -17,6 +17,7 @@ test "each question has its own turnout" {
   expect tab.texts(css(".tally li")) == ["3 For", "1 Against", "1 Abstain", "8 Free"]
   expect ["in_person", "by_proxy", "unused"].map(tone => tab.count(css(".seat.tone-{tone}")))
     == [5, 8, 7]
+  expect tab.count(css(".seat.tone-unused:nth-child(n+14)")) == 7
   expect tab.attribute(css(".quorum-line"), "style") == "left: 65%;"
 
   tab.click(css(".agenda-title", text: "Elect a treasurer"))
@@ -54,6 +55,16 @@ test "the quorum can be a share or a headcount, but not nonsense" {
     tab.press("enter")
     expect tab.texts(css(".quorum-line")) == ["14 needed"]
   }
+}
+
+test "switching the quorum's unit rounds so that the same number are needed" {
+  tab = open_with(meeting_of("Ann Bo Cy"))
+  for unit in ["members", "%"] {
+    tab.type("Quorum unit", unit)
+    expect tab.texts(css(".quorum-line")) == ["2 needed"]
+  }
+
+  expect tab.value("Quorum") == "66"
 }
 
 test "changes can be undone and redone, by button or by key" {

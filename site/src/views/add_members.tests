@@ -1,4 +1,4 @@
-import test_tabs { css, role }
+import test_tabs { css, open_tab }
 import ../driver { open_with, outline }
 import ../rules/helpers { meeting_of }
 
@@ -32,4 +32,14 @@ test "a repeated name adds nobody, and keeps what was typed" {
   expect tab.value(css("textarea")) == "Bo\nANN"
   tab.click("Cancel")
   expect outline(tab) == ["Ann Absent with no form"]
+}
+
+test "someone who is added in the room is there for every question" {
+  tab = open_tab("/")
+  tab.click("Add members")
+  tab.type(css("textarea"), "Zed")
+  tab.click("Those who aren’t nested are in the room")
+  tab.click("Add to the roll")
+  expect tab.texts(css(".agenda-standing"))
+    == ["Quorum met · 14 of 21", "Quorum met · 16 of 21", "No quorum · 13 of 21"]
 }

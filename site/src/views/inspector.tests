@@ -86,6 +86,8 @@ test "an instruction outlasts the next holder's, and is set aside by attending" 
   expect outline(tab)[7..9]
     == [". . Otto Marsh holds 1 In person", ". . . Wren Abara Against → Otto Marsh"]
   tab.click("In the room for question 1")
+  expect tab.is_checked("In the room for question 2")
+    and not tab.is_checked("In the room for all questions")
   tab.type("Instruction for question 1", "None")
   expect ending(tab).ends_with("It must be cast as “For”, as Clara Voss wrote.")
 }

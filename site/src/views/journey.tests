@@ -13,6 +13,9 @@ test "a vote's journey shows each form that it travels on" {
     "Dev Raman in the room",
   ]
 
+  expect tab.texts(css(".followed .name"))
+    == ["Dev Raman", "Clara Voss", "Otto Marsh", "Wren Abara"]
+
   tab.click(css(".journey button", text: "Otto Marsh"))
   expect tab.texts(css(".ending")) == [
     "By proxy. It reaches Dev Raman by way of Clara Voss. It must be cast as “For”, as Clara Voss wrote.",

@@ -1,5 +1,6 @@
 import test_tabs { css, open_tab }
-import ../driver { show_question, show_result }
+import ../rules/helpers { meeting_of }
+import ../driver { open_with, show_question, show_result }
 
 with test_tabs
 
@@ -29,4 +30,17 @@ test "a click on a member picks out the threads that go through them" {
   expect tab.value("Name") == "Otto Marsh" and tab.count(css(".thread:not(.dimmed)")) == 2
   tab.hover("Maud Okafor: In person")
   expect tab.count(css(".thread:not(.dimmed)")) == 5
+}
+
+test "a thread runs from its owner's box into its own lane of the holder's" {
+  tab = open_with(meeting_of("Ann>Cy Bo>Cy Cy*"))
+  show_result(tab, "Map")
+  corners = ["Ann", "Bo", "Cy"].map(name => {
+    box = css("[aria-label^='{name}:'] rect")
+    ["x", "y", "height"].map(side => tab.attribute(box, side) else "").join(" ")
+  })
+
+  expect corners == ["14 40 28", "14 80 28", "546 59 30"]
+  expect tab.attribute(css(".thread:nth-of-type(2)"), "d") == "M134 54 C340 54 340 74 546 74 h120"
+  expect tab.attribute(css(".thread:nth-of-type(3)"), "d") == "M134 94 C340 94 340 80 546 80 h120"
 }
