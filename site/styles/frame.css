@@ -39,7 +39,17 @@ h1, h2, h3, p { margin: 0 }
   text-transform: uppercase;
 }
 
-.society { flex: 1; min-width: 0; max-width: 28rem; border-color: transparent; background: none; box-shadow: none; font-size: 1rem; text-overflow: ellipsis }
+.society {
+  flex: 1;
+  min-width: 0;
+  max-width: 28rem;
+  border-color: transparent;
+  background: none;
+  box-shadow: none;
+  font-size: 1rem;
+  text-overflow: ellipsis;
+}
+
 .society:hover, .society:focus { border-color: var(--input); background: var(--sheet) }
 .commands { display: flex; gap: 0.25rem; margin-inline-start: auto }
 .tagline { display: none; color: var(--muted-foreground) }
@@ -54,11 +64,27 @@ h1, h2, h3, p { margin: 0 }
 
 .results { display: grid; grid-template-columns: minmax(0, 1fr); gap: 0.75rem; margin-top: 0.5rem }
 .results > [role=tablist] { overflow-x: auto }
-.toolbar { display: flex; flex-wrap: wrap; align-items: center; gap: 0.5rem; margin-bottom: 0.75rem }
+
+.toolbar {
+  display: flex;
+  flex-wrap: wrap;
+  align-items: center;
+  gap: 0.5rem;
+  margin-bottom: 0.75rem;
+}
+
 .toolbar > p { flex: 1 1 14rem; color: var(--muted-foreground) }
 .footnote { margin-top: 0.75rem; color: var(--muted-foreground) }
 
-.member-link { color: inherit; font: inherit; text-align: start; text-decoration: none; white-space: normal; overflow-wrap: anywhere }
+.member-link {
+  color: inherit;
+  font: inherit;
+  text-align: start;
+  text-decoration: none;
+  white-space: normal;
+  overflow-wrap: anywhere;
+}
+
 .member-link:hover { text-decoration: underline }
 
 /* Toasts go under the rules, where they cover neither the ticks nor the member being edited. */

@@ -1,13 +1,28 @@
 /* First the questions and rules move above the rest. */
 @media screen and (width < 75rem) {
-  .desk { grid-template: "masthead masthead" auto "setup setup" auto "main inspector" 1fr / minmax(0, 1fr) 22rem }
+  .desk {
+    grid-template: "masthead masthead" auto "setup setup" auto "main inspector" 1fr / minmax(0, 1fr) 22rem;
+  }
+
   .setup { gap: 0.75rem; padding: 0 0 0.75rem }
   .agenda { grid-template-columns: 1fr auto; align-items: center; gap: 0.25rem }
   .agenda > button { grid-area: 1 / 2 }
-  .agenda [role=tablist] { display: flex; flex-direction: row; grid-column: span 2; overflow-x: auto }
+
+  .agenda [role=tablist] {
+    display: flex;
+    flex-direction: row;
+    grid-column: span 2;
+    overflow-x: auto;
+  }
+
   .agenda [role=tab] { flex: none; width: auto; max-width: 14rem }
 
-  .limits { grid-template-columns: repeat(3, minmax(0, 1fr)); align-items: start; gap: 0.4rem 1.5rem }
+  .limits {
+    grid-template-columns: repeat(3, minmax(0, 1fr));
+    align-items: start;
+    gap: 0.4rem 1.5rem;
+  }
+
   .limits h2 { grid-column: 1 / -1 }
   .limit { grid-template-columns: auto 1fr; margin: 0 }
 }
@@ -24,7 +39,14 @@
 @media screen and (width < 42rem) {
   .desk { padding-inline: 0.75rem }
   .masthead h1 { flex-basis: 100% }
-  .society { margin-inline-start: -0.25rem; padding-inline: 0.25rem; font-size: 0.9rem; font-weight: 600 }
+
+  .society {
+    margin-inline-start: -0.25rem;
+    padding-inline: 0.25rem;
+    font-size: 0.9rem;
+    font-weight: 600;
+  }
+
   .commands { gap: 0 }
   .commands button { width: 2.2rem; min-width: 0; padding-inline: 0 }
 
@@ -44,5 +66,13 @@
   .outline [role=treeitem] { --step: 1rem; min-height: 2.5rem }
   .member { gap: 0.35rem }
   .names-too, .leader { display: none }
-  .member .outcome { width: 5.2rem; margin-inline-start: auto; font-size: 0.72rem; line-height: 1.15; text-align: end; white-space: normal }
+
+  .member .outcome {
+    width: 5.2rem;
+    margin-inline-start: auto;
+    font-size: 0.72rem;
+    line-height: 1.15;
+    text-align: end;
+    white-space: normal;
+  }
 }

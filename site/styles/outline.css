@@ -1,9 +1,21 @@
-.reach { display: flex; align-items: center; gap: 0.4rem; color: var(--muted-foreground); font-weight: 400 }
+.reach {
+  display: flex;
+  align-items: center;
+  gap: 0.4rem;
+  color: var(--muted-foreground);
+  font-weight: 400;
+}
+
 .reach select { width: auto }
 .finder { flex: 1 1 7rem; max-width: 14rem; margin-inline-start: auto }
 .finder input { width: 100% }
 
-.outline { border: 1px solid var(--rule); border-radius: 12px; background: var(--sheet); padding: 0.4rem }
+.outline {
+  border: 1px solid var(--rule);
+  border-radius: 12px;
+  background: var(--sheet);
+  padding: 0.4rem;
+}
 
 /* Each level of nesting has a guide line, which hangs from its holder's arrow. The tree
    supplies 1rem of each step. */
@@ -17,15 +29,46 @@
   background-size: calc(var(--depth) * var(--step)) 100%;
 }
 
-
 .member { display: flex; flex: 1; align-items: center; gap: 0.5rem; min-width: 0 }
 .member input { flex: none; margin: 0 }
 .member .name { overflow: hidden; text-overflow: ellipsis; white-space: nowrap }
 .member:has(:checked) .name { font-weight: 700 }
-.member.followed .name { text-decoration: underline 2px var(--by-proxy); text-underline-offset: 0.25em }
-.names-too { display: inline-flex; align-items: center; gap: 0.2rem; color: var(--muted-foreground); white-space: nowrap }
-.holds { padding: 0 0.5em; border-radius: 1em; background: var(--in-person); color: var(--sheet); font-size: 0.75rem; font-weight: 600; line-height: 1.2rem; white-space: nowrap }
+
+.member.followed .name {
+  text-decoration: underline 2px var(--by-proxy);
+  text-underline-offset: 0.25em;
+}
+
+.names-too {
+  display: inline-flex;
+  align-items: center;
+  gap: 0.2rem;
+  color: var(--muted-foreground);
+  white-space: nowrap;
+}
+
+.holds {
+  padding: 0 0.5em;
+  border-radius: 1em;
+  background: var(--in-person);
+  color: var(--sheet);
+  font-size: 0.75rem;
+  font-weight: 600;
+  line-height: 1.2rem;
+  white-space: nowrap;
+}
+
 .leader { flex: 1; border-bottom: 1px dotted var(--rule) }
 .member .choice { flex: none }
-.member .outcome { flex: none; max-width: 40%; overflow: hidden; color: var(--tone); font-size: 0.85rem; text-overflow: ellipsis; white-space: nowrap }
+
+.member .outcome {
+  flex: none;
+  max-width: 40%;
+  overflow: hidden;
+  color: var(--tone);
+  font-size: 0.85rem;
+  text-overflow: ellipsis;
+  white-space: nowrap;
+}
+
 .member.tone-unused .outcome { font-weight: 600 }

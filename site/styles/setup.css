@@ -2,7 +2,15 @@
 .setup { grid-area: setup; display: grid; align-content: start; gap: 1.5rem; padding-top: 0.5rem }
 
 @media screen and (width >= 75rem) {
-  .setup { position: sticky; top: 0; align-self: start; max-height: 100dvh; margin-inline: -0.25rem; padding: 0.5rem 0.25rem; overflow-y: auto }
+  .setup {
+    position: sticky;
+    top: 0;
+    align-self: start;
+    max-height: 100dvh;
+    margin-inline: -0.25rem;
+    padding: 0.5rem 0.25rem;
+    overflow-y: auto;
+  }
 }
 
 .agenda, .limits { display: grid; gap: 0.6rem; min-width: 0 }
@@ -44,7 +52,14 @@
 .agenda-standing { color: var(--met); font-weight: 400 }
 .agenda-standing.short { color: var(--unused); font-weight: 600 }
 
-.limit { display: grid; grid-template-columns: 1fr auto; align-items: center; gap: 0.2rem 0.5rem; margin-bottom: 0.3rem }
+.limit {
+  display: grid;
+  grid-template-columns: 1fr auto;
+  align-items: center;
+  gap: 0.2rem 0.5rem;
+  margin-bottom: 0.3rem;
+}
+
 .limit label { font-weight: 600 }
 .limit small { grid-column: span 2; color: var(--muted-foreground); line-height: 1.3 }
 .limit input { width: 2.9rem; padding-inline: 0.2rem; font-weight: 600; text-align: center }

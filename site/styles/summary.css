@@ -15,9 +15,27 @@
 .verdict strong { display: inline-flex; align-items: center; gap: 0.35rem; color: var(--met) }
 .verdict.short strong { color: var(--unused) }
 
-.seats { position: relative; display: grid; grid-auto-columns: minmax(0, 1fr); grid-auto-flow: column; height: 1.6rem; margin-top: 0.75rem }
-.seat { margin: 0 2px; border-radius: 7px 7px 3px 3px; background: var(--tone); transition: background 0.25s }
-.seat.tone-unused { border: 1.5px dashed var(--tone); background: color-mix(in srgb, var(--tone) 8%, transparent) }
+.seats {
+  position: relative;
+  display: grid;
+  grid-auto-columns: minmax(0, 1fr);
+  grid-auto-flow: column;
+  height: 1.6rem;
+  margin-top: 0.75rem;
+}
+
+.seat {
+  margin: 0 2px;
+  border-radius: 7px 7px 3px 3px;
+  background: var(--tone);
+  transition: background 0.25s;
+}
+
+.seat.tone-unused {
+  border: 1.5px dashed var(--tone);
+  background: color-mix(in srgb, var(--tone) 8%, transparent);
+}
+
 .crowded .seat { margin: 0; border: 0; border-radius: 0 }
 .crowded .seat.tone-unused { background: color-mix(in srgb, var(--tone) 25%, var(--sheet)) }
 
@@ -31,11 +49,36 @@
   transition: left 0.25s;
 }
 
-.quorum-line span { position: absolute; right: 0.4rem; font-size: 0.72rem; font-weight: 600; line-height: 0.9rem; white-space: nowrap }
+.quorum-line span {
+  position: absolute;
+  right: 0.4rem;
+  font-size: 0.72rem;
+  font-weight: 600;
+  line-height: 0.9rem;
+  white-space: nowrap;
+}
+
 .quorum-line.early span { right: auto; left: 0.4rem }
 
-.figures { display: flex; flex-wrap: wrap; justify-content: space-between; gap: 0.4rem 1.5rem; margin-top: 0.25rem }
-.legend, .tally { display: flex; flex-wrap: wrap; align-items: center; gap: 0.25rem 0.8rem; margin: 0; padding: 0; font-size: 0.85rem; list-style: none }
+.figures {
+  display: flex;
+  flex-wrap: wrap;
+  justify-content: space-between;
+  gap: 0.4rem 1.5rem;
+  margin-top: 0.25rem;
+}
+
+.legend, .tally {
+  display: flex;
+  flex-wrap: wrap;
+  align-items: center;
+  gap: 0.25rem 0.8rem;
+  margin: 0;
+  padding: 0;
+  font-size: 0.85rem;
+  list-style: none;
+}
+
 .legend li, .tally li { margin: 0; white-space: nowrap }
 .tally::before { content: "Instructions"; color: var(--muted-foreground) }
 
