@@ -50,12 +50,13 @@
   .commands { gap: 0 }
   .commands button { width: 2.2rem; min-width: 0; padding-inline: 0 }
 
-  .limits { grid-template-columns: 1fr 1fr 8.6rem; gap: 0.4rem 0.5rem }
+  .limits { grid-template-columns: 1fr 1fr; gap: 0.6rem 1rem }
   .limit { grid-template-columns: minmax(0, 1fr) }
   .limit small { grid-column: auto; font-size: 0.7rem }
   .limit input { flex: 1; width: 2rem; min-width: 2rem }
-  .limit .icon { width: 1.85rem; min-width: 0 }
-  .quorum-field input { min-width: 2.3rem }
+  .limit .icon { width: 2.4rem }
+  .limit:last-child { grid-column: span 2; grid-template-columns: auto auto 1fr }
+  .limit .quorum-field input { flex: none; width: 3rem }
 
   .summary { padding: 0.85rem }
   .summary h2 { font-size: 1.4rem }
