@@ -35,8 +35,8 @@ in `site/src/rules/`.
   votes count, and only someone in the room casts one.
 - An eligible member who attends votes in person, whatever their form says.
 - A vote moves only by forms that haven't been withdrawn, and stops at the first person who is in the
-  room. If it gets there within the chain length, only the holding limit can stop it counting.
-  Following the forms always ends, even if they go in a circle.
+  room. An eligible member's vote counts only if it gets there within the chain length, and then
+  only the holding limit can stop it. Following the forms always ends, even if they go in a circle.
 - A member's written instruction stays with their vote through every handoff.
 - Nobody holds more than the limit, and a vote is turned away only when its holder is full. No form
   is turned away in favor of one that was signed on a later day.

@@ -7,7 +7,9 @@ import ./vote { Vote }
 pub type Cards = Map<MemberId, List<Vote>>
 
 pub spec fn belongs_on_card(votes: Votes, holder: MemberId, vote: Vote) -> Bool {
-  votes.get(vote.owner) == vote and vote.fate.is_counted() and vote.trail.last() == holder
+  votes.get(vote.owner) == vote
+    and (vote.fate is :in_person | :by_proxy)
+    and vote.trail.last() == holder
 }
 
 pub fn deal_cards(votes: Votes) -> Cards {
@@ -21,7 +23,7 @@ pub fn deal_cards(votes: Votes) -> Cards {
 
   // No vote that counts is left off.
   claim every _, vote in votes {
-    if vote.fate.is_counted() {
+    if vote.fate is :in_person | :by_proxy {
       result.get(vote.trail.last()) is some(card) and card.has(vote)
     }
   }
