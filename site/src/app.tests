@@ -135,6 +135,7 @@ test "no run of clicks and typing breaks the page" {
 }
 
 test "every tab survives the loss of what it shows" {
+  set_time_limit(3m)
   for name in result_tabs {
     tab = open_tab("/", browser: name)
     tab.click(row("Maud Okafor"))
