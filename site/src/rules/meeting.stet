@@ -2,6 +2,8 @@
 // the society's limits. Nothing here is worked out. count.stet does that.
 import json { Json }
 import time
+import unicode
+import ./duplicates { find_duplicate }
 
 part members
 part questions
@@ -53,6 +55,7 @@ pub type Meeting {
   pub readonly next_form_number: Int = 1,
 }
   claim not @questions.is_empty()
+  claim every _, question in @questions { question.problem() is none }
   claim every id, _ in @questions { Int(id) < @next_id }
   claim every id, _ in @members { Int(id) < @next_id }
   // A form names another member of this meeting.
@@ -67,8 +70,38 @@ pub type Meeting {
       }
     }
   }
+  // Votes are explained by name, so everyone has a name of their own.
+  claim every _, member in @members { key_of(member.name) is not none }
+  claim every id: MemberId {
+    every other: MemberId {
+      if id != other and @members.has(id) and @members.has(other) {
+        key_of(@members[id].name) != key_of(@members[other].name)
+      }
+    }
+  }
+  // The last tie-break is a form's number, so no two forms share one, and the next form to be
+  // entered comes after them all.
+  claim every id: MemberId {
+    every other: MemberId {
+      if id != other and @members.get(id)?.form is some(form) {
+        @members.get(other)?.form?.number != form.number
+      }
+    }
+  }
+  claim every _, member in @members {
+    if member.form is some(form) { form.number < @next_form_number }
+  }
+  // A reader can't try every pair of ids, so it tests these two, from which those claims follow.
+  claim find_duplicate(@members, member => key_of(member.name)) is none
+  claim find_duplicate(@members, member => member.form?.number) is none
 
+// Reading a file or a save tests the claims above, and refuses one that breaks any.
 pub Meeting is Json { is_saved = true }
+
+// Two wordings that have the same key read alike. One that's blank has no key.
+pub fn key_of(wording: Str) -> Text? {
+  if unicode.trim(wording).is_empty() { none } else { unicode.name_key(wording) }
+}
 
 pub fn Question.new(title: Str, choices: [Text] = ["For", "Against", "Abstain"]) -> Question {
   var numbered = Map<ChoiceId, Text>()
@@ -78,6 +111,8 @@ pub fn Question.new(title: Str, choices: [Text] = ["For", "Against", "Abstain"])
 
 // A meeting always has a question, so it starts with one.
 pub fn Meeting.new(title: Str, take question: Question) -> Meeting {
+  require question.problem() is none
+
   var questions = Map<QuestionId, Question>()
   questions[QuestionId(0)] = question
   Meeting { title, questions, next_id: 1 }

@@ -16,9 +16,9 @@ NameProblem is Shown {
 }
 
 pub fn Meeting.member_called(self, name: Str) -> MemberId? {
-  key = unicode.name_key(name)
+  key = key_of(name)
   for id, member in @members {
-    if unicode.name_key(member.name) == key { return id }
+    if key_of(member.name) == key { return id }
   }
 
   none
@@ -27,7 +27,7 @@ pub fn Meeting.member_called(self, name: Str) -> MemberId? {
 // Votes are explained by name, so no two members may be given the same one.
 fn Meeting.free_name(self, typed: Str, owner: MemberId? = none) -> Text {
   name = unicode.trim(typed)
-  if name.is_empty() { fail NameProblem.blank }
+  if key_of(name) is none { fail NameProblem.blank }
   if @member_called(name) is some(id) and id != owner { fail NameProblem.taken(@name(id)) }
   name
 }

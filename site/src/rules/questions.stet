@@ -2,6 +2,7 @@
 part of meeting
 
 import unicode
+import ./duplicates { find_duplicate }
 
 pub const min_choices = 2
 
@@ -24,21 +25,30 @@ QuestionProblem is Shown {
   }
 }
 
+// Returns why this question can't be put as it stands.
+pub fn Question.problem(self) -> QuestionProblem? {
+  claim (result is none)
+    == (key_of(@title) is not none and @choices.size >= 2 and every id, label in @choices {
+      key_of(label) is not none
+        and every other_id, other in @choices { id == other_id or key_of(label) != key_of(other) }
+    })
+
+  if key_of(@title) is none { return :no_title }
+  if @choices.size < min_choices { return :too_few_choices }
+  if @choices.any((_, label) => key_of(label) is none) { return :blank_choice }
+  (_, again) = try find_duplicate(@choices, label => key_of(label))
+  :repeated(@choices[again])
+}
+
 fn tidied(typed: Question) -> Question {
   claim if succeeds {
-    every id: ChoiceId { result.choices.has(id) == typed.choices.has(id) }
+    result.problem() is none
+      and every id: ChoiceId { result.choices.has(id) == typed.choices.has(id) }
   }
 
   var question = Question { title: unicode.trim(typed.title), choices: typed.choices }
-  if question.title.is_empty() { fail QuestionProblem.no_title }
-  if question.choices.size < min_choices { fail QuestionProblem.too_few_choices }
-  var keys = Set<Text>()
-  for _, edit label in question.choices {
-    label = Text(unicode.trim(label))
-    if label.is_empty() { fail QuestionProblem.blank_choice }
-    if not keys.add(unicode.name_key(label)) { fail QuestionProblem.repeated(label) }
-  }
-
+  for _, edit label in question.choices { label = Text(unicode.trim(label)) }
+  if question.problem() is some(problem) { fail problem }
   question
 }
 
@@ -59,6 +69,8 @@ pub fn Meeting.add_question(edit self, typed: Question) -> QuestionId {
 }
 
 pub fn Meeting.is_instructed(self, question: QuestionId, choice: ChoiceId) -> Bool {
+  claim result == any _, member in @members { member.form?.instructions.get(question) == choice }
+
   @members.any(
     (_, member) => member.form is some(form) and form.instructions.get(question) == choice
   )
@@ -69,7 +81,12 @@ pub fn Meeting.revise_question(edit self, id: QuestionId, typed: Question) {
   claim identical(@members, old @members)
 
   question = tidied(typed)
-  for choice, label in (@questions.get(id) else return).choices {
+  asked = @questions.get(id) else return
+  for choice, label in asked.choices {
+    invariant every seen, _ in asked.choices {
+      _rest.has(seen) or question.choices.has(seen) or not @is_instructed(id, seen)
+    }
+
     if not question.choices.has(choice) and @is_instructed(id, choice) {
       fail QuestionProblem.instructed(label)
     }
@@ -86,6 +103,7 @@ pub fn Meeting.remove_question(edit self, id: QuestionId) {
 }
 
 fn Member.forget(edit self, question: QuestionId) {
+  claim @name == old @name and @form?.number == (old @form)?.number
   claim @form?.holder == (old @form)?.holder
   claim if @form is some(form) and old @form is some(before) {
     every other, choice in form.instructions {

@@ -27,8 +27,11 @@ test "a downloaded meeting opens in another browser" {
 test "a file that isn't a sound meeting changes nothing" {
   tab = open_tab("/")
   tab.click("Download a copy")
-  names_a_stranger = tab.downloads()[0].text().replace(`"holder":3,`, `"holder":99,`)
-  for text in ["", "name,holder", names_a_stranger] {
+  sound = tab.downloads()[0].text()
+  names_a_stranger = sound.replace(`"holder":3,`, `"holder":99,`)
+  has_namesakes = sound.replace("Tom Bell", "Hugh Lind")
+  repeats_a_number = sound.replace(`"number":3,`, `"number":4,`)
+  for text in ["", "name,holder", names_a_stranger, has_namesakes, repeats_a_number] {
     tab.reload()
     open_file(tab, text)
     expect tab.has_text(css(".toast"), "That file isn’t a meeting")
