@@ -5,6 +5,7 @@ import time
 import unicode
 import ./duplicates { find_duplicate }
 
+part changes
 part members
 part questions
 

@@ -1,5 +1,5 @@
 import json
-import ./helpers { against, id_of, march, meeting_of, motion }
+import ./helpers { against, id_of, in_favor, march, meeting_of, motion }
 
 test "a name can't be blank, or someone else's in another spelling" {
   var meeting = meeting_of("Zoë Bo")
@@ -17,6 +17,27 @@ test "correcting the holder keeps the rest of the form" {
   meeting.entrust(ann, cy, march(20))
   expect meeting.form(ann) is some(form) and form.holder == cy and form.signed == march(1)
   expect meeting.instruction(ann, motion) == against
+}
+
+test "correcting the date doesn't revive a withdrawn form" {
+  var meeting = meeting_of("Ann>Bo Bo*")
+  ann = id_of(meeting, "Ann")
+  meeting.set_withdrawn(ann, [motion], true)
+  meeting.set_signed(ann, march(20))
+  expect meeting.form(ann)?.signed == march(20) and meeting.is_withdrawn(ann, motion)
+}
+
+test "a form that's withdrawn from every question, and then restored, binds as it did" {
+  var meeting = meeting_of("Ann>Bo Bo*")
+  ann = id_of(meeting, "Ann")
+  second = meeting.add_question(Question("Second"))
+  meeting.instruct(ann, motion, against)
+  meeting.instruct(ann, second, in_favor)
+  before = copy meeting
+  meeting.set_withdrawn(ann, [motion, second], true)
+  expect meeting.is_withdrawn(ann, motion) and meeting.is_withdrawn(ann, second)
+  meeting.set_withdrawn(ann, [motion, second], false)
+  expect meeting == before
 }
 
 test "nobody can hold their own vote, or instruct what isn't on the ballot" {

@@ -25,7 +25,15 @@ pub fn Meeting.member_called(self, name: Str) -> MemberId? {
 }
 
 // Votes are explained by name, so no two members may be given the same one.
+spec fn Meeting.is_free(self, name: Str, owner: MemberId?) -> Bool {
+  key_of(name) is not none
+    and every id, member in @members { id == owner or key_of(member.name) != key_of(name) }
+}
+
 fn Meeting.free_name(self, typed: Str, owner: MemberId? = none) -> Text {
+  claim succeeds == @is_free(unicode.trim(typed), owner)
+  claim if succeeds { result == unicode.trim(typed) }
+
   name = unicode.trim(typed)
   if key_of(name) is none { fail NameProblem.blank }
   if @member_called(name) is some(id) and id != owner { fail NameProblem.taken(@name(id)) }
@@ -33,7 +41,15 @@ fn Meeting.free_name(self, typed: Str, owner: MemberId? = none) -> Text {
 }
 
 pub fn Meeting.add_member(edit self, typed_name: Str) -> MemberId {
-  claim if succeeds { @members.has(result) and not (old self).members.has(result) }
+  claim succeeds == (old self).is_free(unicode.trim(typed_name), none)
+  claim if fails { identical(self, old self) }
+  claim if succeeds {
+    not (old self).members.has(result)
+      and @members.keys() == (old self).members.keys() + [result]
+      and identical(@members[result], Member { name: unicode.trim(typed_name) })
+  }
+
+  claim keeps_setup(old self, self)
   claim every id, member in (old self).members { identical(@members[id], member) }
 
   name = @free_name(typed_name)
@@ -44,15 +60,34 @@ pub fn Meeting.add_member(edit self, typed_name: Str) -> MemberId {
 }
 
 pub fn Meeting.rename(edit self, id: MemberId, typed_name: Str) {
+  claim succeeds == (old self).is_free(unicode.trim(typed_name), id)
+  claim if fails { identical(self, old self) }
+  claim if succeeds {
+    changes_member(old self, self, id, (was, now) => identical(now, Member {
+      ..was,
+      name: unicode.trim(typed_name),
+    }))
+  }
+
   name = @free_name(typed_name, owner: id)
   if edit @members.get(id) is some(member) { member.name = name }
 }
 
 pub fn Meeting.set_eligible(edit self, id: MemberId, is_eligible: Bool) {
+  claim changes_member(old self, self, id, (was, now) => identical(now, Member {
+    ..was,
+    is_eligible,
+  }))
+
   if edit @members.get(id) is some(member) { member.is_eligible = is_eligible }
 }
 
 pub fn Meeting.set_present(edit self, id: MemberId, questions: [QuestionId], is_present: Bool) {
+  claim changes_member(old self, self, id, (was, now) => {
+    identical(now, Member { ..was, present_for: now.present_for })
+      and marks(was.present_for, now.present_for, questions, is_present)
+  })
+
   if edit @members.get(id) is some(member) { mark(edit member.present_for, questions, is_present) }
 }
 
@@ -62,6 +97,15 @@ pub fn Meeting.entrust(edit self, id: MemberId, holder: MemberId, signed: Signat
   claim if id != holder and @members.has(id) and @members.has(holder) {
     @form(id)?.holder == holder
   }
+
+  claim changes_member(old self, self, id, (was, now) => {
+    entered = was.form else Form { number: old @next_form_number, holder, signed }
+    is_allowed = id != holder and @members.has(holder)
+    identical(
+      now,
+      if is_allowed { Member { ..was, form: Form { ..entered, holder } } } else { was },
+    )
+  })
 
   // Moving someone loses no instruction, whether it's theirs or anyone else's.
   claim every other: MemberId {
@@ -80,16 +124,28 @@ pub fn Meeting.entrust(edit self, id: MemberId, holder: MemberId, signed: Signat
 }
 
 pub fn Meeting.remove_form(edit self, id: MemberId) {
+  claim changes_member(old self, self, id, (was, now) => identical(now, Member {
+    ..was,
+    form: none,
+  }))
+
   if edit @members.get(id) is some(member) { member.form = none }
 }
 
 pub fn Meeting.set_signed(edit self, id: MemberId, signed: Signature) {
+  claim changes_form(old self, self, id, (was, now) => identical(now, Form { ..was, signed }))
+
   if edit @members.get(id) is some(member) and edit member.form is some(form) {
     form.signed = signed
   }
 }
 
 pub fn Meeting.set_withdrawn(edit self, id: MemberId, questions: [QuestionId], is_withdrawn: Bool) {
+  claim changes_form(old self, self, id, (was, now) => {
+    identical(now, Form { ..was, withdrawn_from: now.withdrawn_from })
+      and marks(was.withdrawn_from, now.withdrawn_from, questions, is_withdrawn)
+  })
+
   if edit @members.get(id) is some(member) and edit member.form is some(form) {
     mark(edit form.withdrawn_from, questions, is_withdrawn)
   }
@@ -97,6 +153,15 @@ pub fn Meeting.set_withdrawn(edit self, id: MemberId, questions: [QuestionId], i
 
 // With no choice, the vote is left to whoever holds it.
 pub fn Meeting.instruct(edit self, id: MemberId, question: QuestionId, choice: ChoiceId?) {
+  spec is_on_ballot = (old self).questions.get(question) is some(put)
+    and if choice is some(chosen) { put.choices.has(chosen) }
+  claim changes_form(old self, self, id, (was, now) => {
+    identical(now, Form { ..was, instructions: now.instructions }) and every other: QuestionId {
+      now.instructions.get(other)
+        == if other == question and is_on_ballot { choice } else { was.instructions.get(other) }
+    }
+  })
+
   asked = @questions.get(question) else return
   if choice is some(chosen) and not asked.choices.has(chosen) { return }
   if edit @members.get(id) is some(member) and edit member.form is some(form) {
@@ -109,14 +174,24 @@ pub fn Meeting.instruct(edit self, id: MemberId, question: QuestionId, choice: C
 
 // The forms that named this member go too, since they'd name nobody.
 pub fn Meeting.remove_member(edit self, id: MemberId) {
+  claim keeps_setup(old self, self)
+  claim @members.keys() == (old self).members.keys().filter(other => other != id)
+  claim every other, now in @members {
+    was = (old self).members[other]
+    identical(now, if was.form?.holder == id { Member { ..was, form: none } } else { was })
+  }
+
   for _, edit member in @members {
     if member.form?.holder == id { member.form = none }
   }
 
+  prove @members.keys() == (old self).members.keys()
   @members.retain((other, _) => other != id)
 }
 
 fn mark(edit marked: Set<QuestionId>, questions: [QuestionId], is_marked: Bool) {
+  claim marks(old marked, marked, questions, is_marked)
+
   for question in questions {
     if is_marked { marked.add(question) } else { marked.swap_remove(question) }
   }

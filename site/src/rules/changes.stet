@@ -1,0 +1,50 @@
+// Words with which an edit's claims say exactly what it changes, and so what it leaves alone.
+part of meeting
+
+spec fn keeps_setup(before: Meeting, after: Meeting) -> Bool {
+  after.title == before.title
+    and after.limits == before.limits
+    and identical(after.questions, before.questions)
+}
+
+// This member has changed as `is_wanted` says, and nothing else has.
+spec fn changes_member(
+  before: Meeting,
+  after: Meeting,
+  id: MemberId,
+  is_wanted: fn(Member, Member) -> Bool,
+) -> Bool {
+  keeps_setup(before, after)
+    and after.members.keys() == before.members.keys()
+    and every other, was in before.members {
+      after.members.get(other) is some(now)
+        and if other == id { is_wanted(was, now) } else { identical(now, was) }
+    }
+}
+
+// This member's form, if they have one, has changed as `is_wanted` says, and nothing else has.
+spec fn changes_form(
+  before: Meeting,
+  after: Meeting,
+  id: MemberId,
+  is_wanted: fn(Form, Form) -> Bool,
+) -> Bool {
+  changes_member(before, after, id, (was, now) => {
+    identical(now, Member { ..was, form: now.form }) and match was.form {
+      some(form) => now.form is some(changed) and is_wanted(form, changed)
+      none => now.form is none
+    }
+  })
+}
+
+// The listed questions are now marked or not, as `is_marked` says, and the rest are as they were.
+spec fn marks(
+  was: Set<QuestionId>,
+  now: Set<QuestionId>,
+  listed: [QuestionId],
+  is_marked: Bool,
+) -> Bool {
+  every question: QuestionId {
+    now.has(question) == if listed.has(question) { is_marked } else { was.has(question) }
+  }
+}
