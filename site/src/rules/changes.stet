@@ -48,3 +48,36 @@ spec fn marks(
     now.has(question) == if listed.has(question) { is_marked } else { was.has(question) }
   }
 }
+
+// Nothing has changed but this question, and what's marked for it.
+spec fn changes_question(before: Meeting, after: Meeting, id: QuestionId) -> Bool {
+  after.title == before.title
+    and after.limits == before.limits
+    and (every other: QuestionId {
+      other == id or identical(after.questions.get(other), before.questions.get(other))
+    })
+    and after.members.keys() == before.members.keys()
+    and every member, was in before.members {
+      after.members.get(member) is some(now) and differs_only_on(was, now, id)
+    }
+}
+
+spec fn differs_only_on(was: Member, now: Member, id: QuestionId) -> Bool {
+  identical(now, Member { ..was, present_for: now.present_for, form: now.form })
+    and (every other: QuestionId {
+      other == id or now.present_for.has(other) == was.present_for.has(other)
+    })
+    and match was.form {
+      some(form) => now.form is some(changed) and form_differs_only_on(form, changed, id)
+      none => now.form is none
+    }
+}
+
+spec fn form_differs_only_on(was: Form, now: Form, id: QuestionId) -> Bool {
+  identical(now, Form { ..was, instructions: now.instructions, withdrawn_from: now.withdrawn_from })
+    and every other: QuestionId {
+      other == id
+        or (now.instructions.get(other) == was.instructions.get(other)
+          and now.withdrawn_from.has(other) == was.withdrawn_from.has(other))
+    }
+}

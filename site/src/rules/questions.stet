@@ -40,11 +40,15 @@ pub fn Question.problem(self) -> QuestionProblem? {
   :repeated(@choices[again])
 }
 
+// It's the same question, but for the spaces around its words.
+spec fn is_tidy_copy(question: Question, typed: Question) -> Bool {
+  question.title == unicode.trim(typed.title)
+    and question.choices.keys() == typed.choices.keys()
+    and every id, label in typed.choices { question.choices.get(id) == unicode.trim(label) }
+}
+
 fn tidied(typed: Question) -> Question {
-  claim if succeeds {
-    result.problem() is none
-      and every id: ChoiceId { result.choices.has(id) == typed.choices.has(id) }
-  }
+  claim if succeeds { result.problem() is none and is_tidy_copy(result, typed) }
 
   var question = Question { title: unicode.trim(typed.title), choices: typed.choices }
   for _, edit label in question.choices { label = Text(unicode.trim(label)) }
@@ -55,17 +59,48 @@ fn tidied(typed: Question) -> Question {
 // Whoever was in the room for the last question is taken to have stayed, and a form that was
 // withdrawn from every question is withdrawn from this one too.
 pub fn Meeting.add_question(edit self, typed: Question) -> QuestionId {
+  spec asked = (old self).questions.keys()
+  claim if fails { identical(self, old self) }
+  claim if succeeds {
+    not asked.has(result)
+      and @questions.keys() == asked + [result]
+      and is_tidy_copy(@questions[result], typed)
+      and changes_question(old self, self, result)
+  }
+
+  claim if succeeds {
+    every id, was in (old self).members {
+      @is_present(id, result) == was.present_for.has(asked[asked.size - 1])
+        and @is_withdrawn(id, result)
+          == (was.form is some(form) and asked.all(other => form.withdrawn_from.has(other)))
+        and @instruction(id, result) is none
+    }
+  }
+
   question = tidied(typed)
   earlier = @questions.keys()
   id = QuestionId(@next_id)
   @next_id += 1
   @questions[id] = question
-  for member in @members.keys() {
-    @set_present(member, [id], @is_present(member, earlier[earlier.size - 1]))
-    @set_withdrawn(member, [id], earlier.all(asked => @is_withdrawn(member, asked)))
+  for _, edit member in @members { member.carry_over(earlier, id) }
+  id
+}
+
+fn Member.carry_over(edit self, earlier: [QuestionId], question: QuestionId) {
+  require not earlier.is_empty()
+  claim differs_only_on(old self, self, question)
+  claim @present_for.has(question) == (old @present_for).has(earlier[earlier.size - 1])
+  claim if old @form is some(was) and @form is some(now) {
+    identical(now.instructions, was.instructions)
+      and now.withdrawn_from.has(question) == earlier.all(asked => was.withdrawn_from.has(asked))
   }
 
-  id
+  has_stayed = @present_for.has(earlier[earlier.size - 1])
+  mark(edit @present_for, [question], has_stayed)
+  if edit @form is some(form) {
+    is_outright = earlier.all(asked => form.withdrawn_from.has(asked))
+    mark(edit form.withdrawn_from, [question], is_outright)
+  }
 }
 
 pub fn Meeting.is_instructed(self, question: QuestionId, choice: ChoiceId) -> Bool {
@@ -79,6 +114,9 @@ pub fn Meeting.is_instructed(self, question: QuestionId, choice: ChoiceId) -> Bo
 // A choice keeps its id when it's reworded, so the instructions for it follow.
 pub fn Meeting.revise_question(edit self, id: QuestionId, typed: Question) {
   claim identical(@members, old @members)
+  claim @questions.keys() == (old @questions).keys() and changes_question(old self, self, id)
+  claim if fails { identical(self, old self) }
+  claim if succeeds and @questions.get(id) is some(revised) { is_tidy_copy(revised, typed) }
 
   question = tidied(typed)
   asked = @questions.get(id) else return
@@ -97,19 +135,18 @@ pub fn Meeting.revise_question(edit self, id: QuestionId, typed: Question) {
 
 // The last question can't be removed.
 pub fn Meeting.remove_question(edit self, id: QuestionId) {
+  spec others = (old @questions).keys().filter(other => other != id)
+  claim if others.is_empty() { identical(self, old self) } else { @questions.keys() == others }
+  claim changes_question(old self, self, id)
+
   if @questions.all((other, _) => other == id) { return }
   for _, edit member in @members { member.forget(id) }
   @questions.retain((other, _) => other != id)
 }
 
 fn Member.forget(edit self, question: QuestionId) {
-  claim @name == old @name and @form?.number == (old @form)?.number
-  claim @form?.holder == (old @form)?.holder
-  claim if @form is some(form) and old @form is some(before) {
-    every other, choice in form.instructions {
-      other != question and before.instructions.get(other) == choice
-    }
-  }
+  claim differs_only_on(old self, self, question)
+  claim @form?.instructions.get(question) is none
 
   @present_for.swap_remove(question)
   if edit @form is some(form) {
