@@ -81,3 +81,25 @@ spec fn form_differs_only_on(was: Form, now: Form, id: QuestionId) -> Bool {
           and now.withdrawn_from.has(other) == was.withdrawn_from.has(other))
     }
 }
+
+// `is_kept` holds of everyone who is on the roll both before and after.
+pub spec fn keeps_of_members(
+  before: Map<MemberId, Member>,
+  after: Map<MemberId, Member>,
+  is_kept: fn(Member, Member) -> Bool,
+) -> Bool {
+  every id, was in before {
+    if after.get(id) is some(now) { is_kept(was, now) }
+  }
+}
+
+// `is_kept` holds of every form that's there both before and after.
+pub spec fn keeps_of_forms(
+  before: Map<MemberId, Member>,
+  after: Map<MemberId, Member>,
+  is_kept: fn(Form, Form) -> Bool,
+) -> Bool {
+  keeps_of_members(before, after, (was, now) => {
+    if was.form is some(form) and now.form is some(changed) { is_kept(form, changed) }
+  })
+}

@@ -96,6 +96,50 @@ pub type Meeting {
   claim find_duplicate(@members, member => key_of(member.name)) is none
   claim find_duplicate(@members, member => member.form?.number) is none
 
+  // Nothing that decides a vote changes as the side effect of some other edit. These cover edits
+  // that are added later too, and each exception has claims of its own.
+  claim every pub method except [set_eligible] {
+    keeps_of_members(old @members, @members, (was, now) => now.is_eligible == was.is_eligible)
+  }
+  claim every pub method except [set_present] {
+    keeps_of_members(old @members, @members, (was, now) => {
+      every question, _ in @questions {
+        if (old @questions).has(question) {
+          now.present_for.has(question) == was.present_for.has(question)
+        }
+      }
+    })
+  }
+  claim every pub method except [entrust, remove_form, remove_member] {
+    keeps_of_members(old @members, @members, (was, now) => now.form?.holder == was.form?.holder)
+  }
+  claim every pub method except [set_signed] {
+    keeps_of_forms(
+      old @members,
+      @members,
+      (was, now) => now.signed == was.signed and now.number == was.number,
+    )
+  }
+  claim every pub method except [set_withdrawn] {
+    keeps_of_forms(old @members, @members, (was, now) => {
+      every question, _ in @questions {
+        if (old @questions).has(question) {
+          now.withdrawn_from.has(question) == was.withdrawn_from.has(question)
+        }
+      }
+    })
+  }
+  claim every pub method except [instruct] {
+    keeps_of_forms(old @members, @members, (was, now) => {
+      every question, _ in @questions {
+        now.instructions.get(question) == was.instructions.get(question)
+      }
+    })
+  }
+  claim every pub method except [remove_member] {
+    every id, _ in old @members { @members.has(id) }
+  }
+
 // Reading a file or a save tests the claims above, and refuses one that breaks any.
 pub Meeting is Json { is_saved = true }
 
