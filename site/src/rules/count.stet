@@ -45,11 +45,13 @@ pub fn count_votes(meeting: Meeting, question: QuestionId) -> Votes {
   claim every id, vote in result { vote.owner == id and is_sound(meeting, question, vote) }
   claim keeps_limit(result, meeting.limits.votes_held)
   claim earliest_stand(meeting, result)
+  claim result.keys() == meeting.members.keys().sorted_by(id => member_rank(meeting, id))
 
   var votes = Votes(), held = Map<MemberId, Int>()
   in_order = meeting.members.keys().sorted_by(id => member_rank(meeting, id))
   for done, id in in_order {
     invariant every other: MemberId { votes.has(other) == in_order[..done].has(other) }
+    invariant votes.keys() == in_order[..done]
     invariant every holder: MemberId { (held.get(holder) else 0) == held_by(votes, holder) }
     invariant keeps_limit(votes, meeting.limits.votes_held) and earliest_stand(meeting, votes)
 

@@ -73,6 +73,21 @@ pub proof fn my_vote_moves_only_by_standing_forms(
   }
 }
 
+// The README's order of signing, told without the ranks that the count sorts by.
+spec fn comes_before(one: Form, other: Form) -> Bool {
+  if one.signed.day != other.signed.day { return one.signed.day < other.signed.day }
+  match (one.signed.time, other.signed.time) {
+    (some(time), some(other_time)) if time != other_time => time < other_time
+    (some(_), none) => true
+    (none, some(_)) => false
+    else => one.number < other.number
+  }
+}
+
+pub proof fn ranks_follow_the_order_of_signing(one: Form, other: Form) {
+  claim (rank(one) < rank(other)) == comes_before(one, other)
+}
+
 pub proof fn no_later_form_takes_my_place(
   meeting: Meeting,
   question: QuestionId,
@@ -85,6 +100,22 @@ pub proof fn no_later_form_takes_my_place(
           and votes[rival].fate == :by_proxy
           and votes[rival].trail.last() == votes[me].trail.last() {
         theirs.signed.day.day_number() <= mine.signed.day.day_number()
+          and comes_before(theirs, mine)
+      }
+    }
+  }
+}
+
+// The explanations and the suggested limits count on this.
+pub proof fn votes_are_listed_in_the_order_of_signing(meeting: Meeting, question: QuestionId) {
+  claim if count_votes(meeting, question) returns votes {
+    owners = votes.keys()
+    every later in 0..owners.size {
+      every earlier in 0..later {
+        if meeting.members[owners[earlier]].form is some(first)
+            and meeting.members[owners[later]].form is some(second) {
+          comes_before(first, second)
+        }
       }
     }
   }
