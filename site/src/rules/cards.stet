@@ -1,5 +1,5 @@
 // The voting cards, which say how many votes each person in the room may cast, and whose.
-import ./count { Votes }
+import ./count { Votes, held_by }
 import ./meeting { ChoiceId, MemberId }
 import ./vote { Vote }
 
@@ -28,11 +28,21 @@ pub fn deal_cards(votes: Votes) -> Cards {
     }
   }
 
+  // A card has as many votes for others as the count gave its holder, and no card is empty.
+  claim every holder, card in result {
+    not card.is_empty() and card.count(vote => vote.fate == :by_proxy) == held_by(votes, holder)
+  }
+
   var cards = Cards()
-  for _, vote in votes {
+  for done, vote in votes.values() {
+    invariant every holder: MemberId {
+      (cards.get(holder) else []).count(dealt => dealt.fate == :by_proxy)
+        == votes.values()[..done].count(dealt => dealt.is_held_by(holder))
+    }
+
     invariant every holder, card in cards {
       card.all_distinct(dealt => dealt.owner) and every dealt in card {
-        not _rest.has(dealt.owner) and belongs_on_card(votes, holder, dealt)
+        votes.keys()[..done].has(dealt.owner) and belongs_on_card(votes, holder, dealt)
       }
     }
 
@@ -42,8 +52,26 @@ pub fn deal_cards(votes: Votes) -> Cards {
   cards
 }
 
+// Returns the members to name on this holder's card, as being over the limit.
+pub fn turned_away_by(votes: Votes, holder: MemberId) -> List<MemberId> {
+  claim result.all_distinct(id => id)
+  claim every id: MemberId {
+    result.has(id)
+      == (votes.get(id) is some(vote) and vote.fate == :over_limit and vote.trail.last() == holder)
+  }
+
+  votes.keys().filter(id => votes[id].is_turned_away_by(holder))
+}
+
 // Returns how many of these votes count and have to go to `choice`. With no choice, it's how many
 // their holders may cast as they see fit.
 pub fn bound_to(votes: [Vote], choice: ChoiceId?) -> Int {
+  claim result == votes.count(vote => {
+    (vote.fate is :in_person | :by_proxy) and match vote.instruction {
+      some(instruction) => choice == instruction.choice
+      none => choice is none
+    }
+  })
+
   votes.count(vote => vote.fate.is_counted() and vote.instruction?.choice == choice)
 }

@@ -40,18 +40,30 @@ pub spec fn earliest_stand(meeting: Meeting, votes: Votes) -> Bool {
   }
 }
 
+pub spec fn is_in_order(meeting: Meeting, ids: [MemberId]) -> Bool {
+  every later in 0..ids.size {
+    every earlier in 0..later {
+      member_rank(meeting, ids[earlier]) <= member_rank(meeting, ids[later])
+    }
+  }
+}
+
 pub fn count_votes(meeting: Meeting, question: QuestionId) -> Votes {
   claim every id: MemberId { result.has(id) == meeting.members.has(id) }
   claim every id, vote in result { vote.owner == id and is_sound(meeting, question, vote) }
   claim keeps_limit(result, meeting.limits.votes_held)
   claim earliest_stand(meeting, result)
-  claim result.keys() == meeting.members.keys().sorted_by(id => member_rank(meeting, id))
+  claim result.values().count(vote => vote.fate != :not_eligible)
+    == meeting.members.values().count(member => member.is_eligible)
+  claim is_in_order(meeting, result.keys())
 
   var votes = Votes(), held = Map<MemberId, Int>()
   in_order = meeting.members.keys().sorted_by(id => member_rank(meeting, id))
   for done, id in in_order {
     invariant every other: MemberId { votes.has(other) == in_order[..done].has(other) }
     invariant votes.keys() == in_order[..done]
+    invariant votes.values().count(vote => vote.fate != :not_eligible)
+      == in_order[..done].count(other => meeting.is_eligible(other))
     invariant every holder: MemberId { (held.get(holder) else 0) == held_by(votes, holder) }
     invariant keeps_limit(votes, meeting.limits.votes_held) and earliest_stand(meeting, votes)
 
@@ -72,5 +84,8 @@ pub fn count_votes(meeting: Meeting, question: QuestionId) -> Votes {
     votes[id] = vote
   }
 
+  prove in_order.count(id => meeting.is_eligible(id))
+    == meeting.members.keys().count(id => meeting.is_eligible(id))
+  prove meeting.members.values() == meeting.members.keys().map(id => meeting.members[id])
   votes
 }

@@ -1,8 +1,10 @@
 // What a member can rely on, worded from their side and not from how the count is done. Nothing
-// calls these. They're proved for every meeting.
+// calls these. They're proved for every meeting. They read the members' own fields, so that a slip
+// in a helper such as `is_present` isn't shared with the count.
 import ./cards { deal_cards }
 import ./count { count_votes, rank }
-import ./meeting { Form, Meeting, MemberId, QuestionId }
+import ./meeting { ChoiceId, Form, Meeting, MemberId, QuestionId }
+import ./turnout { turnout_of }
 
 pub proof fn no_vote_is_on_the_cards_twice(meeting: Meeting, question: QuestionId) {
   claim if count_votes(meeting, question) returns votes {
@@ -21,23 +23,53 @@ pub proof fn no_vote_is_on_the_cards_twice(meeting: Meeting, question: QuestionI
 }
 
 pub proof fn attending_overrides_a_proxy(meeting: Meeting, question: QuestionId, me: MemberId) {
-  require meeting.is_eligible(me), meeting.is_present(me, question)
+  require meeting.members.has(me)
+  require meeting.members[me].is_eligible, meeting.members[me].present_for.has(question)
 
   claim if count_votes(meeting, question) returns votes {
     votes[me].fate == :in_person and votes[me].trail.last() == me and votes[me].instruction is none
   }
 }
 
+spec fn written_by(meeting: Meeting, id: MemberId, question: QuestionId) -> ChoiceId? {
+  meeting.members.get(id)?.form?.instructions.get(question)
+}
+
 pub proof fn my_instruction_survives(meeting: Meeting, question: QuestionId, me: MemberId) {
   claim if count_votes(meeting, question) returns votes {
-    if meeting.instruction(me, question) is some(choice) and votes[me].fate == :by_proxy {
+    if written_by(meeting, me, question) is some(choice) and votes[me].fate == :by_proxy {
       votes[me].instruction?.choice == choice
     }
   }
 }
 
+pub proof fn only_those_who_passed_my_vote_on_can_bind_it(
+  meeting: Meeting,
+  question: QuestionId,
+  me: MemberId,
+) {
+  require meeting.members.has(me)
+
+  claim if count_votes(meeting, question) returns votes {
+    path = votes[me].trail.path
+    match votes[me].instruction {
+      some(bound) => any i in 0..path.size - 1 {
+        path[i] == bound.author
+          and written_by(meeting, path[i], question) == bound.choice
+          and every earlier in 0..i { written_by(meeting, path[earlier], question) is none }
+      }
+      none => every i in 0..path.size - 1 { written_by(meeting, path[i], question) is none }
+    }
+  }
+
+  prove every id: MemberId {
+    written_by(meeting, id, question) == meeting.instruction(id, question)
+  }
+}
+
 pub proof fn nobody_uses_my_vote_unasked(meeting: Meeting, question: QuestionId, me: MemberId) {
-  require meeting.members.has(me), meeting.form(me) is none or meeting.is_withdrawn(me, question)
+  require meeting.members.has(me)
+  require if meeting.members[me].form is some(form) { form.withdrawn_from.has(question) }
 
   claim if count_votes(meeting, question) returns votes { votes[me].fate != :by_proxy }
 }
@@ -45,8 +77,10 @@ pub proof fn nobody_uses_my_vote_unasked(meeting: Meeting, question: QuestionId,
 pub proof fn only_those_in_the_room_vote(meeting: Meeting, question: QuestionId) {
   claim if count_votes(meeting, question) returns votes {
     every id, vote in votes {
-      if vote.fate.is_counted() {
-        meeting.is_eligible(id) and meeting.is_present(vote.trail.last(), question)
+      if vote.fate is :in_person | :by_proxy {
+        meeting.members[id].is_eligible
+          and meeting.members.get(vote.trail.path[vote.trail.path.size - 1]) is some(caster)
+          and caster.present_for.has(question)
       }
     }
   }
@@ -70,6 +104,51 @@ pub proof fn my_vote_moves_only_by_standing_forms(
           and not form.withdrawn_from.has(question)
           and not giver.present_for.has(question)
       }
+  }
+}
+
+// A count that refused every proxy would keep most of the promises above, but not this one.
+pub proof fn my_vote_is_only_stopped_for_cause(
+  meeting: Meeting,
+  question: QuestionId,
+  me: MemberId,
+) {
+  require meeting.members.has(me), meeting.members[me].is_eligible
+
+  claim if count_votes(meeting, question) returns votes {
+    (path, fate) = (votes[me].trail.path, votes[me].fate)
+    meeting.members.get(path[path.size - 1]) is some(last)
+      and if last.present_for.has(question) {
+        if path.size - 1 > meeting.limits.handoffs {
+          fate == :too_long
+        } else {
+          fate is :in_person | :by_proxy | :over_limit
+        }
+      } else {
+        match last.form {
+          none => fate == if path.size == 1 { :no_form } else { :holder_absent }
+          some(form) if form.withdrawn_from.has(question) => fate == :withdrawn
+          some(form) => fate == :circle and path.has(form.holder)
+        }
+      }
+  }
+}
+
+pub proof fn no_card_is_over_the_limit(meeting: Meeting, question: QuestionId) {
+  claim if count_votes(meeting, question) returns votes {
+    if deal_cards(votes) returns cards {
+      every holder, card in cards {
+        card.count(vote => vote.owner != holder) <= meeting.limits.votes_held
+      }
+    }
+  }
+}
+
+pub proof fn the_quorum_is_of_the_whole_roll(meeting: Meeting, question: QuestionId) {
+  claim if count_votes(meeting, question) returns votes {
+    if turnout_of(votes, meeting.limits.quorum) returns turnout {
+      turnout.eligible() == meeting.members.values().count(member => member.is_eligible)
+    }
   }
 }
 
@@ -118,6 +197,12 @@ pub proof fn votes_are_listed_in_the_order_of_signing(meeting: Meeting, question
         }
       }
     }
+  }
+
+  prove every one: Form {
+    every other: Form { (rank(one) < rank(other)) == comes_before(one, other) }
+  } by {
+    ranks_follow_the_order_of_signing(one, other)
   }
 }
 

@@ -33,6 +33,7 @@ pub fn turnout_of(votes: Votes, quorum: Quorum) -> Turnout {
   spec represented = votes.values().count(vote => vote.fate is :in_person | :by_proxy)
   spec eligible = votes.values().count(vote => vote.fate != :not_eligible)
   claim result.represented() == represented and result.eligible() == eligible
+  claim result.in_person == votes.values().count(vote => vote.fate == :in_person)
   claim result.is_quorate() == is_enough(represented, eligible, quorum)
 
   var in_person = 0, by_proxy = 0, unused = 0

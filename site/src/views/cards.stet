@@ -1,6 +1,6 @@
 // The voting cards for the current question, to print and hand out.
 import icons { Icon }
-import ../rules/cards { bound_to }
+import ../rules/cards { bound_to, turned_away_by }
 import ../rules/explain { names }
 import ../rules/meeting { MemberId }
 import ../rules/vote { Vote }
@@ -28,7 +28,7 @@ pub view Cards() {
 }
 
 view Card(holder: MemberId, votes: [Vote]) {
-  live turned_away = state.votes.keys().filter(id => state.votes[id].is_turned_away_by(holder))
+  live turned_away = turned_away_by(state.votes, holder)
 
   <article class="voting-card">
     <header>
