@@ -56,7 +56,7 @@ pub type Meeting {
   pub readonly next_form_number: Int = 1,
 }
   claim not @questions.is_empty()
-  claim every _, question in @questions { question.problem() is none }
+  claim every _, question in @questions { question.can_be_put() }
   claim every id, _ in @questions { Int(id) < @next_id }
   claim every id, _ in @members { Int(id) < @next_id }
   // A form names another member of this meeting.

@@ -95,6 +95,20 @@ test "a choice that's written on a form can be reworded, but not dropped" {
   expect meeting.revise_question(motion, question) fails QuestionProblem.instructed("No")
 }
 
+test "retyping the choices in another order can't turn an instruction into another" {
+  var meeting = meeting_of("Ann>Bo Bo*")
+  meeting.instruct(id_of(meeting, "Ann"), motion, against)
+  for retyped in ["Against For Abstain", "Aye FOR Abstain", "For No against"] {
+    question = Question("Motion", choices: retyped.words().list().map(word => Text(word)))
+    expect meeting.revise_question(motion, question) fails QuestionProblem.instructed("Against")
+  }
+
+  // Nobody wrote either of these two, so they may change places.
+  expect meeting.revise_question(motion, Question("Motion", choices: [
+    "Abstain", "AGAINST", "For",
+  ])) succeeds
+}
+
 test "removing a question leaves the others as they were, and the last one stays" {
   var meeting = meeting_of("Ann>Bo Bo*")
   second = meeting.add_question(Question("Second"))

@@ -20,18 +20,22 @@ QuestionProblem is Shown {
       :too_few_choices => "A question needs at least {min_choices} choices."
       :blank_choice => "Fill in each choice, or remove it."
       :repeated(label) => "“{label}” is there twice."
-      :instructed(label) => "“{label}” is written on a form, so it has to stay."
+      :instructed(label) =>
+        "“{label}” is written on a form, so it can’t go, or swap with another choice."
     }
   }
 }
 
-// Returns why this question can't be put as it stands.
+// It has a title, and two or more choices that can be told apart on a card.
+pub spec fn Question.can_be_put(self) -> Bool {
+  key_of(@title) is not none and @choices.size >= min_choices and every id, label in @choices {
+    key_of(label) is not none
+      and every other_id, other in @choices { id == other_id or key_of(label) != key_of(other) }
+  }
+}
+
 pub fn Question.problem(self) -> QuestionProblem? {
-  claim (result is none)
-    == (key_of(@title) is not none and @choices.size >= 2 and every id, label in @choices {
-      key_of(label) is not none
-        and every other_id, other in @choices { id == other_id or key_of(label) != key_of(other) }
-    })
+  claim (result is none) == @can_be_put()
 
   if key_of(@title) is none { return :no_title }
   if @choices.size < min_choices { return :too_few_choices }
@@ -48,7 +52,7 @@ spec fn is_tidy_copy(question: Question, typed: Question) -> Bool {
 }
 
 fn tidied(typed: Question) -> Question {
-  claim if succeeds { result.problem() is none and is_tidy_copy(result, typed) }
+  claim if succeeds { result.can_be_put() and is_tidy_copy(result, typed) }
 
   var question = Question { title: unicode.trim(typed.title), choices: typed.choices }
   for _, edit label in question.choices { label = Text(unicode.trim(label)) }
@@ -118,19 +122,47 @@ pub fn Meeting.revise_question(edit self, id: QuestionId, typed: Question) {
   claim if fails { identical(self, old self) }
   claim if succeeds and @questions.get(id) is some(revised) { is_tidy_copy(revised, typed) }
 
+  // A vote that was bound to one choice never comes to read as bound to another that was on offer.
+  claim every member, _ in @members {
+    if @instruction(member, id) is some(written) {
+      every other, label in (old @questions)[id].choices {
+        other == written or key_of(label) != key_of(@questions[id].choices[written])
+      }
+    }
+  }
+
   question = tidied(typed)
   asked = @questions.get(id) else return
   for choice, label in asked.choices {
     invariant every seen, _ in asked.choices {
-      _rest.has(seen) or question.choices.has(seen) or not @is_instructed(id, seen)
+      _rest.has(seen) or keeps_choice(asked, question, seen) or not @is_instructed(id, seen)
     }
 
-    if not question.choices.has(choice) and @is_instructed(id, choice) {
+    if not keeps_choice(asked, question, choice) and @is_instructed(id, choice) {
       fail QuestionProblem.instructed(label)
     }
   }
 
+  prove every member, _ in @members {
+    if @instruction(member, id) is some(written) { keeps_choice(asked, question, written) }
+  }
+
   @questions[id] = question
+}
+
+// The choice is still there, and has neither taken another's wording nor given its own to another.
+fn keeps_choice(was: Question, now: Question, choice: ChoiceId) -> Bool {
+  claim if result {
+    now.choices.get(choice) is some(wording)
+      and every other, label in was.choices { other == choice or key_of(label) != key_of(wording) }
+  }
+
+  (some(before), some(after)) = (was.choices.get(choice), now.choices.get(choice)) else return false
+  not was.has_another_called(after, choice) and not now.has_another_called(before, choice)
+}
+
+fn Question.has_another_called(self, wording: Str, choice: ChoiceId) -> Bool {
+  @choices.any((other, label) => other != choice and key_of(label) == key_of(wording))
 }
 
 // The last question can't be removed.
