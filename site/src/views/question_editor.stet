@@ -6,10 +6,25 @@ import ../state
 
 // With no id, it adds a question.
 pub view QuestionEditor(id: QuestionId? = none, on.close) {
-  var draft = if id is some(known) { copy state.meeting.questions[known] } else { Question("") }
-  var next_choice = (@draft.choices.keys().map(choice => Int(choice)).max() else 0) + 1
+  live saved = if id is some(known) and state.meeting.questions.get(known) is some(question) {
+    copy question
+  } else {
+    Question("")
+  }
+
+  var draft = copy @saved
+  var next_choice = first_unused_choice(@saved)
   var problem: Text? = none
   live heading = if id is none { "Add a question" } else { "Edit the question" }
+
+  // The draft starts over if another tab changes the question. Its new choices could otherwise have
+  // the same ids as that tab's, and take over their instructions.
+  task follow_saved {
+    restart on @saved
+
+    @draft = copy @saved
+    @next_choice = first_unused_choice(@saved)
+  }
 
   fn add_choice() {
     @draft.choices[ChoiceId(@next_choice)] = ""
@@ -74,6 +89,10 @@ pub view QuestionEditor(id: QuestionId? = none, on.close) {
       </footer>
     </form>
   </dialog.AlertDialog>
+}
+
+fn first_unused_choice(question: Question) -> Int {
+  (question.choices.keys().map(choice => Int(choice)).max() else 0) + 1
 }
 
 fn store(id: QuestionId?, question: Question) {

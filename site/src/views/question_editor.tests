@@ -1,5 +1,5 @@
 import test_tabs { css, open_tab }
-import ../driver { open_with, show_question, turnout }
+import ../driver { open_with, row, show_question, turnout }
 import ../rules/helpers { meeting_of }
 
 with test_tabs
@@ -55,4 +55,39 @@ test "a draft isn't saved over another question when a second tab removes its ow
   second.click("Remove question")
   expect first.count(css("dialog")) == 0
     and first.texts(css(".summary h2")) == ["Elect a treasurer"]
+}
+
+test "a draft's new choice doesn't take over the instructions for one that a second tab added" {
+  (first, second) = (open_tab("/"), open_tab("/"))
+  for (tab, label) in [(first, "Refer back"), (second, "Defer")] {
+    tab.click("Edit question")
+    tab.click("Add a choice")
+    tab.type("Choice 4", label)
+  }
+
+  second.click("Save")
+  second.click(row("Hugh Lind"))
+  second.type("Instruction for question 1", "Defer")
+  expect first.value("Choice 4") == "Defer"
+  first.click("Save")
+  expect first.texts(css(".tally li")) == ["3 For", "1 Against", "1 Abstain", "1 Defer", "7 Free"]
+}
+
+test "a draft outlasts a second tab's change to anything else" {
+  (first, second) = (open_tab("/"), open_tab("/"))
+  first.click("Edit question")
+  first.type("Choice 3", "No opinion")
+  second.click("Walter Finch is in the room")
+  expect first.value("Choice 3") == "No opinion"
+}
+
+test "choices that are on a form can't be swapped by retyping them" {
+  tab = open_tab("/")
+  tab.click("Edit question")
+  tab.type("Choice 1", "Against")
+  tab.type("Choice 2", "For")
+  tab.click("Save")
+  expect tab.texts(css("dialog .alert"))
+    == ["“For” is written on a form, so it can’t go, or swap with another choice."]
+  expect tab.texts(css(".tally li")) == ["3 For", "1 Against", "1 Abstain", "8 Free"]
 }
