@@ -51,6 +51,14 @@ test "a vote over the limit names those who came first, and says how a tie was b
   expect about("Di", meeting) == "It reaches Ed, but nobody may hold a vote for another."
 }
 
+test "a tie is explained by the last form to stand, wherever its owner is on the roll" {
+  var meeting = meeting_of("Ann>Ed Bo>Ed Cy>Ed Ed*")
+  meeting.limits.votes_held = 2
+  meeting.set_signed(id_of(meeting, "Ann"), march(3))
+  expect about("Cy", meeting)
+    == "It reaches Ed, who may hold 2 votes for others. Bo and Ann got in first. Ann signed on the same day, but form no. 1 was entered before no. 3."
+}
+
 test "every vote has an explanation" (people: List<Person>, handoffs: Small, votes_held: Small) {
   meeting = society(people, handoffs, votes_held)
   votes = count_votes(meeting, motion)

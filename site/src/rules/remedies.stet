@@ -14,6 +14,17 @@ pub type Remedy =
 pub data Offer { remedy: Remedy, displaced: List<MemberId> }
 
 pub fn apply(edit meeting: Meeting, question: QuestionId, remedy: Remedy) {
+  // A remedy for one question marks nothing for another, and frees no vote from its instruction.
+  claim every id, _ in (old meeting).members {
+    every asked: QuestionId {
+      meeting.instruction(id, asked) == (old meeting).instruction(id, asked)
+        and if asked != question {
+          meeting.is_present(id, asked) == (old meeting).is_present(id, asked)
+            and meeting.is_withdrawn(id, asked) == (old meeting).is_withdrawn(id, asked)
+        }
+    }
+  }
+
   match remedy {
     :attend(id) => meeting.set_present(id, [question], true)
     :restore_form(id) => meeting.set_withdrawn(id, [question], false)

@@ -1,4 +1,5 @@
 import ./helpers { id_of, meeting_of, motion }
+import ./model { Person, Small, society }
 
 fn offers(meeting: Meeting, name: Str) -> List<Offer> {
   votes = count_votes(meeting, motion)
@@ -27,4 +28,35 @@ test "an offer names whoever it would push over the limit" {
   meeting.set_withdrawn(ann, [motion], true)
   expect offers(meeting, "Ann")[0]
     == Offer { remedy: :restore_form(ann), displaced: [id_of(meeting, "Bo")] }
+}
+
+fn counts_after(meeting: Meeting, question: QuestionId, remedy: Remedy, id: MemberId) -> Bool {
+  var changed = copy meeting
+  apply(edit changed, question, remedy)
+  count_votes(changed, question)[id].fate.is_counted()
+}
+
+test "every unused vote has an offer, each offer works, and no smaller limit would" (
+  people: List<Person>,
+  handoffs: Small,
+  votes_held: Small,
+) {
+  meeting = society(people, handoffs, votes_held)
+  question = meeting.questions.key_at(1)
+  votes = count_votes(meeting, question)
+  for id, vote in votes {
+    remedies = offers_for(meeting, question, votes, vote).map(offer => offer.remedy)
+    expect remedies.has(:attend(id)) == vote.fate.is_unused()
+    expect remedies.any(remedy => remedy is :allow_holding(_)) == (vote.fate == :over_limit)
+    for remedy in remedies {
+      expect counts_after(meeting, question, remedy, id)
+      smaller: Remedy = match remedy {
+        :allow_handoffs(limit) => :allow_handoffs(limit - 1)
+        :allow_holding(limit) => :allow_holding(limit - 1)
+        else => continue
+      }
+
+      expect not counts_after(meeting, question, smaller, id)
+    }
+  }
 }

@@ -21,6 +21,11 @@ fn read_line(text: Str) -> Line {
 // Returns the members who were added. Someone who is already on the roll may head a group, and any
 // other name that's taken is a failure, which leaves the names before it added.
 pub fn add_roll(edit meeting: Meeting, text: Str, signed: Signature) -> List<MemberId> {
+  // Whatever the list says, it changes nobody who is on the roll already, nor their form.
+  claim every id, member in (old meeting).members {
+    identical(meeting.members.get(id), some(member))
+  }
+
   lines = text.lines().map(line => read_line(line)).filter(line => not line.name.is_empty())
   var added = List<MemberId>(), holders = List<(Int, MemberId)>()
   for i, line in lines {
