@@ -1,5 +1,6 @@
 // Compares the count with a slow, plain one that's written from the brief, on generated societies.
 import json
+import random
 import time
 import ./count { count_votes }
 import ./helpers { march, motion }
@@ -67,6 +68,34 @@ pub fn society(people: [Person], handoffs: Small, votes_held: Small) -> Meeting 
   }
 
   meeting
+}
+
+fn pick_small(edit rng: random.Rng) -> Small { rng.below(4) }
+
+// A society in which every form names one of eight people, so that holders are often full.
+pub fn crowd(seed: Int, size: Size) -> List<Person> {
+  var rng = random.new(seed), people = List<Person>()
+  for _ in 0..size {
+    var marks = [Marks { attendance: 0, withdrawal: 0, instruction: 0 }; 3]
+    for edit marked in marks {
+      marked = Marks {
+        attendance: pick_small(edit rng),
+        withdrawal: pick_small(edit rng),
+        instruction: pick_small(edit rng),
+      }
+    }
+
+    people.push(Person {
+      is_eligible: rng.chance(0.9),
+      holder: Seat.of(rng.below(9)),
+      day: pick_small(edit rng),
+      hour: Small.of(rng.below(6)),
+      batch: pick_small(edit rng),
+      marks,
+    })
+  }
+
+  people
 }
 
 pub data Walk { fate: Fate, to: Int? = none, choice: Int? = none }
@@ -138,6 +167,14 @@ test "the count agrees with a plain one, on every question" (
   votes_held: Small,
 ) {
   expect counts_agree(people, handoffs, votes_held)
+}
+
+test "the count agrees with a plain one where the holders are crowded" (
+  seed: Int,
+  handoffs: Small,
+  votes_held: Small,
+) {
+  expect counts_agree(crowd(seed, 40), handoffs, votes_held)
 }
 
 // Generated forms seldom meet at one holder on one day, so this tries every way that three can.
