@@ -1,8 +1,8 @@
 import time
 import ./count { count_votes }
 import ./helpers { against, id_of, march, meeting_of, motion }
-import ./meeting { Signature }
-import ./model { Person, Small, society }
+import ./meeting { ChoiceId, Question, Signature }
+import ./model { Person, Small, crowd, plain_count, society, turn_of }
 
 fn about(name: Str, meeting: Meeting) -> Text {
   votes = count_votes(meeting, motion)
@@ -20,6 +20,26 @@ expect about("Ann", meeting_of("Ann>Bo Bo>Cy Cy>Di Di*"))
 
 expect about("Ann", meeting_of("Ann>Bo Bo>Cy Cy>Bo"))
   == "The forms lead from Ann to Bo to Cy and back to Bo, and all of them are absent."
+
+expect about("Ann", meeting_of("Ann")) == "Ann is absent and has signed no form."
+
+test "attending doesn't override a form that's withdrawn, and gives no vote to someone without" {
+  var meeting = meeting_of("Ann*>Bo Bo")
+  meeting.set_withdrawn(id_of(meeting, "Ann"), [motion], true)
+  expect about("Ann", meeting) == "Ann is in the room and votes in person."
+  meeting.set_eligible(id_of(meeting, "Ann"), false)
+  expect about("Ann", meeting) == "Ann isn’t eligible, and has no vote to cast or pass on."
+}
+
+test "an instruction is quoted from its own question" {
+  var meeting = meeting_of("Ann>Bo Bo*")
+  ann = id_of(meeting, "Ann")
+  second = meeting.add_question(Question("Paint the shed", choices: ["Green", "Blue"]))
+  meeting.instruct(ann, second, ChoiceId(1))
+  votes = count_votes(meeting, second)
+  expect explain(meeting, second, votes, votes[ann])
+    == "It reaches Bo. It must be cast as “Blue”, as Ann wrote."
+}
 
 test "an instruction is credited to whoever wrote it, and so is a withdrawal" {
   var meeting = meeting_of("Ann>Bo Bo>Cy Cy*")
@@ -57,6 +77,23 @@ test "a tie is explained by the last form to stand, wherever its owner is on the
   meeting.set_signed(id_of(meeting, "Ann"), march(3))
   expect about("Cy", meeting)
     == "It reaches Ed, who may hold 2 votes for others. Bo and Ann got in first. Ann signed on the same day, but form no. 1 was entered before no. 3."
+}
+
+test "a vote over the limit names just those who stand in the plain count, earliest first" (
+  seed: Int,
+) {
+  people = crowd(seed, 40)
+  (meeting, walks) = (society(people, 3, 2), plain_count(people, 0, 3, 2))
+  for at, walk in walks {
+    if walk.fate != :over_limit { continue }
+    standing = List
+      .filled_by(people.size, other => other)
+      .filter(other => walks[other].fate == :by_proxy and walks[other].to == walk.to)
+      .sorted_by(other => turn_of(people, other))
+    why = if people[standing[1]].day == people[at].day { "got in first" } else { "signed earlier" }
+    expect about("Member {at}", meeting)
+      .contains("may hold 2 votes for others. Member {standing[0]} and Member {standing[1]} {why}.")
+  }
 }
 
 test "every vote has an explanation" (people: List<Person>, handoffs: Small, votes_held: Small) {

@@ -123,7 +123,7 @@ fn walk(people: [Person], question: Int, owner: Int, handoffs: Int) -> Walk {
 }
 
 // The day decides, then the time, with no time last, and then the order of entry.
-fn turn_of(people: [Person], at: Int) -> (Int, Int, Int, Int) {
+pub fn turn_of(people: [Person], at: Int) -> (Int, Int, Int, Int) {
   (people[at].day, people[at].hour else clock_times.size, people[at].batch, at)
 }
 

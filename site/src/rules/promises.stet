@@ -96,7 +96,7 @@ pub proof fn my_vote_moves_only_by_standing_forms(
   claim if count_votes(meeting, question) returns votes {
     path = votes[me].trail.path
     path[0] == me
-      and (if votes[me].fate.is_counted() { path.size - 1 <= meeting.limits.handoffs })
+      and (if votes[me].fate is :in_person | :by_proxy { path.size - 1 <= meeting.limits.handoffs })
       and every i in 1..path.size {
         giver = meeting.members[path[i - 1]]
         giver.form is some(form)
@@ -174,7 +174,8 @@ pub proof fn no_later_form_takes_my_place(
   rival: MemberId,
 ) {
   claim if count_votes(meeting, question) returns votes {
-    if meeting.form(me) is some(mine) and meeting.form(rival) is some(theirs) {
+    if meeting.members.get(me)?.form is some(mine)
+        and meeting.members.get(rival)?.form is some(theirs) {
       if votes[me].fate == :over_limit
           and votes[rival].fate == :by_proxy
           and votes[rival].trail.last() == votes[me].trail.last() {

@@ -43,6 +43,7 @@ test "an earlier signature takes the last place under the limit" {
   tab.type("Time signed", "10:30")
   tab.focus("Name")
   expect outline(tab)[3..5] == [". Priya Nair → Maud Okafor", ". Hugh Lind Over the holding limit"]
+  expect tab.has_text(css(".handoff"), "Form no. 4, signed Dec 7, 2026, 10:30")
   for _ in 0..2 { tab.click("Undo last change") }
   expect (tab.value("Day signed"), tab.value("Time signed")) == ("2026-12-14", "")
 }

@@ -38,6 +38,8 @@ test "the cards are dealt afresh for each question" {
   expect tab.count(css(".notice")) == 0
   show_question(tab, 3)
   expect tab.texts(css(".total b")) == ["4", "3", "2", "2", "1"]
+  expect card(tab, 2, "header small") == ["Larkhill Allotment Society · Question 3"]
+  expect card(tab, 2, "header div p") == ["Allow hens on the plots"]
   expect card(tab, 2, ".notice") == ["This question has no quorum."]
 }
 
@@ -56,6 +58,8 @@ test "every unused vote is named and explained" {
     "Priya Nair", "Wren Abara", "Noor Haddad", "Felix Grant", "Edith Crane", "Yusuf Demir",
     "Walter Finch",
   ]
+  expect tab.texts(css(".unused dt small"))
+    == [14, 10, 11, 12, 15, 1].map(day => "Signed Dec {day}, 2026")
   expect tab.texts(css(".unused dd"))[0]
     == "It reaches Maud Okafor, who may hold 3 votes for others. Tom Bell, Ines Duarte and Hugh Lind signed earlier."
   expect tab.is_visible("Not eligible, and so without a vote: Rosa Quill.")
@@ -90,4 +94,9 @@ test "the table sets a member's questions side by side" {
     == ["Over the holding limit", "→ Maud Okafor", "Over the holding limit"]
   expect tab.texts(css(".register .choice")) == ["Alice Thorne"]
   expect tab.texts(css(".register tbody td:last-child")) == ["2"]
+
+  // Rosa has no vote, so she leaves none unused.
+  tab.type("Search the members", "rosa")
+  wait(1s)
+  expect tab.texts(css(".register tbody td:last-child")) == ["0"]
 }
