@@ -98,8 +98,8 @@ pub proof fn my_vote_moves_only_by_standing_forms(
     path[0] == me
       and (if votes[me].fate is :in_person | :by_proxy { path.size - 1 <= meeting.limits.handoffs })
       and every i in 1..path.size {
-        giver = meeting.members[path[i - 1]]
-        giver.form is some(form)
+        meeting.members.get(path[i - 1]) is some(giver)
+          and giver.form is some(form)
           and form.holder == path[i]
           and not form.withdrawn_from.has(question)
           and not giver.present_for.has(question)

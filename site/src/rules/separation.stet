@@ -58,6 +58,7 @@ spec fn is_count(meeting: Meeting, question: QuestionId, votes: Votes) -> Bool {
     and earliest_stand(meeting, votes)
 }
 
+// The count's claims ask about nothing on which the two meetings could differ.
 proof fn same_count(one: Meeting, other: Meeting, question: QuestionId, votes: Votes) {
   require agree_on(one, other, question), is_count(other, question, votes)
   claim is_count(one, question, votes)
@@ -73,6 +74,7 @@ proof fn same_count(one: Meeting, other: Meeting, question: QuestionId, votes: V
   prove every id: MemberId { member_rank(one, id) == member_rank(other, id) }
 }
 
+// The count's claims leave it no freedom.
 proof fn only_one_count(meeting: Meeting, question: QuestionId, votes: Votes, others: Votes) {
   require is_count(meeting, question, votes), is_count(meeting, question, others)
   claim every id, vote in votes { others.get(id) == vote }
@@ -81,6 +83,7 @@ proof fn only_one_count(meeting: Meeting, question: QuestionId, votes: Votes, ot
     only_one_way(meeting, question, vote, others[id])
   }
 
+  // That leaves the holding limit, and whatever stands in either count stands in the other.
   prove every id, vote in votes {
     if vote.fate == :by_proxy { others[id].fate == :by_proxy }
   } by {
@@ -117,7 +120,6 @@ proof fn only_one_way(meeting: Meeting, question: QuestionId, vote: Vote, other:
     min(vote.trail.path.size, other.trail.path.size) - 1,
   )
   prove vote.trail.path.size == other.trail.path.size
-  prove vote.trail.path == other.trail.path
 }
 
 proof fn paths_agree(
@@ -176,6 +178,4 @@ proof fn holds_more(votes: Votes, others: Votes, holder: MemberId, me: MemberId)
 
   prove is_permutation(votes.keys(), others.keys())
   prove held_by(votes, holder) == votes.keys().count(id => votes[id].is_held_by(holder))
-  prove held_by(others, holder) == others.keys().count(id => others[id].is_held_by(holder))
-  prove held_by(others, holder) == votes.keys().count(id => others[id].is_held_by(holder))
 }
