@@ -1,7 +1,7 @@
 // Single changes that would make an unused vote count. Each is tried in a count of its own, so none
 // is offered that wouldn't work.
 import ./count { Votes, count_votes }
-import ./meeting { Limit, Meeting, MemberId, QuestionId }
+import ./meeting { Limit, Limits, Meeting, MemberId, QuestionId }
 import ./vote { Vote }
 
 pub type Remedy =
@@ -14,6 +14,13 @@ pub type Remedy =
 pub data Offer { remedy: Remedy, displaced: List<MemberId> }
 
 pub fn apply(edit meeting: Meeting, question: QuestionId, remedy: Remedy) {
+  claim match remedy {
+    :attend(id) => meeting.is_present(id, question) == meeting.members.has(id)
+    :restore_form(id) => not meeting.is_withdrawn(id, question)
+    :allow_handoffs(limit) => meeting.limits == Limits { ..(old meeting).limits, handoffs: limit }
+    :allow_holding(limit) => meeting.limits == Limits { ..(old meeting).limits, votes_held: limit }
+  }
+
   // A remedy for one question marks nothing for another, and frees no vote from its instruction.
   claim every id, _ in (old meeting).members {
     every asked: QuestionId {
