@@ -28,8 +28,10 @@ and **Open** keep a meeting in a file.
 
 ## The rules
 
-These are proved for every meeting and question. See `promises.stet` and the claims beside the code
-in `site/src/rules/`.
+The claims are in `site/src/rules/`: in `promises.stet`, in `separation.stet`, and beside the code.
+They say what a call gives when it ends without a panic. Only following the forms is proved to end.
+
+### Proved of the count, for every meeting and question
 
 - No vote is on the cards twice, and no vote that counts is left off them. Only eligible members'
   votes count, and only someone in the room casts one.
@@ -37,19 +39,57 @@ in `site/src/rules/`.
 - A vote moves only by forms that haven't been withdrawn, and stops at the first person who is in the
   room. An eligible member's vote counts only if it gets there within the chain length, and then
   only the holding limit can stop it. Following the forms always ends, even if they go in a circle.
-- A member's written instruction stays with their vote through every handoff.
-- Nobody holds more than the limit, and a vote is turned away only when its holder is full. No form
-  is turned away in favor of one that was signed on a later day.
+- A member's written instruction stays with their vote through every handoff. A vote is bound by the
+  first instruction on its way, and by nothing else.
+- No card has more votes for others than the limit, and a vote is turned away only when its holder
+  is full. The forms that stand come before every one that their holder turned away: by day, then by
+  time, with no time last, and then by order of entry.
+- Those listed for a card as over the limit are exactly the ones whom its holder turned away.
 - Each unused vote is given a kind of reason, such as "Chain too long", that is true of its path.
-- The quorum is met exactly when enough eligible members are represented.
-- A form always names another member, and an instruction is always one of its question's choices. A
-  file or a save is checked for both when it's read.
+- The quorum is met exactly when enough of the roll's eligible members are represented. The total
+  for a choice is the number of counted votes that are bound to it.
+- Each question is settled separately. No attendance, withdrawal or instruction on one question can
+  change what becomes of a vote on another.
 
-The rest is only tested: all that the page shows and prints, including the names listed as over the
-limit and the totals for each choice; the wording of the explanations; the order of forms signed on
-the same day; the suggested changes; the map; pasted lists; and saving and undoing. It's also only
-tested that a click or an edit records what you meant. The count is compared with a separate, plain
-one on generated societies too.
+### Proved of every meeting
+
+Every edit keeps these. A file or a save is checked for them when it's read, and is refused if it
+breaks one.
+
+- Every member has a name, and no two have the same one. Case, outer spaces and the way that an
+  accent was typed don't make names different.
+- No two forms have the same number, and a new form's comes after them all.
+- A form names another member, and an instruction is one of its question's choices.
+- There's a question. Each has a title, and two or more choices that aren't blank or repeated.
+
+### Proved of the edits
+
+- Renaming a member, marking their eligibility or attendance, and entering, redating, withdrawing,
+  instructing or removing their form each change just that. So correcting a date or a holder revives
+  no withdrawn form, and a form that's withdrawn and restored has the instructions that it had.
+- Adding a member, or a pasted list, changes nobody who is on the roll already. Removing one changes
+  nobody else, except that the forms naming them go.
+- Adding, rewording or removing a question changes no other question, nor anything marked for one.
+  Rewording never gives a choice that's on a form the wording that another choice had.
+- A suggested change marks nothing for another question, and changes no instruction.
+- A method that's added to `Meeting` later can't change a member's eligibility or attendance, or a
+  form's holder, date, withdrawals or instructions, unless it's listed as an exception.
+
+### Only tested
+
+The proofs stop at `site/src/rules/`. They take it from Stet's libraries which names read alike, and
+how JSON is read and written.
+
+- **All that the page shows and prints.** The cards, the totals and the unused votes are read back
+  and compared with a separate, plain count of two crowded societies, and with figures worked by hand.
+- **That a click records what you meant.** For the member's panel, a drag, a tick, a suggested change,
+  the question editor and the steppers, the whole saved meeting is compared with the one expected.
+- **That a sound question or file is accepted,** and that a saved meeting reads back the same.
+- The wording of the explanations, and the names in them; that a suggested change makes the vote
+  count; the outline's nesting; the map; how a pasted list is nested; undoing; and using two tabs.
+
+The count itself is compared with the plain one too, on generated societies with three questions,
+and on thousands of ties between three forms.
 
 ## Where the brief was silent
 
@@ -64,7 +104,11 @@ Check these against your own society's rules.
 - **The first instruction that a vote meets binds it.** If its owner wrote none, it follows the
   instruction of a holder who passes it on. A holder who attends is bound only by what others wrote.
 - **A withdrawal** stops every vote that would have traveled on that form. Attendance, withdrawals and
-  instructions are each marked by question. A new question starts with the last one's attendance.
+  instructions are each marked by question. A new question starts with the last one's attendance,
+  and a form that's withdrawn from every other question is withdrawn from it too.
+- **An instruction follows its choice when that's reworded,** so reword a choice only to say the same
+  thing. One that's on a form can't be removed, or swap its wording with another. If a second tab
+  changes a question that you're editing, your draft starts over from that.
 - **A member who isn't eligible** has no vote and is left out of the quorum, but may carry others'.
 - **Two members may name each other,** so that whichever comes has both votes. Choose the holder in
   the member's panel, since a row can't be dragged into its own branch.
