@@ -56,8 +56,7 @@ They say what a call gives when it ends without a panic. Only following the form
 Every edit keeps these. A file or a save is checked for them when it's read, and is refused if it
 breaks one.
 
-- Every member has a name, and no two have the same one. Case, outer spaces and the way that an
-  accent was typed don't make names different.
+- Every member has a name, and no two have names that read alike.
 - No two forms have the same number, and a new form's comes after them all.
 - A form names another member, and an instruction is one of its question's choices.
 - There's a question. Each has a title, and two or more choices that aren't blank or repeated.
@@ -72,18 +71,19 @@ breaks one.
 - Adding, rewording or removing a question changes no other question, nor anything marked for one.
   Rewording never gives a choice that's on a form the wording that another choice had.
 - A suggested change marks nothing for another question, and changes no instruction.
-- A method that's added to `Meeting` later can't change a member's eligibility or attendance, or a
-  form's holder, date, withdrawals or instructions, unless it's listed as an exception.
+- A public method that's added to `Meeting` later can't change an existing member's eligibility, their
+  form's holder or date, or what's marked for an existing question, unless it's listed as an exception.
 
 ### Only tested
 
-The proofs stop at `site/src/rules/`. They take it from Stet's libraries which names read alike, and
-how JSON is read and written.
+The proofs stop at `site/src/rules/`, so they don't cover the values that the page passes to it.
 
 - **All that the page shows and prints.** The cards, the totals and the unused votes are read back
   and compared with a separate, plain count of two crowded societies, and with figures worked by hand.
 - **That a click records what you meant.** For the member's panel, a drag, a tick, a suggested change,
   the question editor and the steppers, the whole saved meeting is compared with the one expected.
+- **Which names and choices read alike.** They do if they differ only in case, in outer spaces, or
+  in the way that an accent was typed.
 - **That a sound question or file is accepted,** and that a saved meeting reads back the same.
 - The wording of the explanations, and the names in them; that a suggested change makes the vote
   count; the outline's nesting; the map; how a pasted list is nested; undoing; and using two tabs.
