@@ -18,3 +18,6 @@ expect after_adding("    Ann\n  Bo\n   Cy") == "Ann Bo Cy>Bo"
 expect after_adding("ann\n Bo", existing: "Ann") == "Ann Bo>Ann"
 expect after_adding("Ann", existing: "Ann") fails NameProblem.taken("Ann")
 expect after_adding("Bo\n Ann\n  Cy", existing: "Ann") fails NameProblem.taken("Ann")
+
+// A line with nothing to read on it is no member.
+expect after_adding("- Ann\n- \n•\n\u{200b}\n-Bo") == "Ann -Bo"

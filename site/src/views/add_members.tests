@@ -43,3 +43,11 @@ test "someone who is added in the room is there for every question" {
   expect tab.texts(css(".agenda-standing"))
     == ["Quorum met · 14 of 21", "Quorum met · 16 of 21", "No quorum · 13 of 21"]
 }
+
+test "a member can't get a second vote from a name that only a computer could tell from theirs" {
+  tab = open_tab("/")
+  tab.click("Add members")
+  tab.paste(css("textarea"), each("Tom  Bell", "Tom\u{a0}Bell", "\u{200e}Tom Bell", "•\tTom Bell"))
+  tab.click("Add to the roll")
+  expect tab.texts(css("dialog .alert")) == ["There’s already a member called Tom Bell."]
+}
