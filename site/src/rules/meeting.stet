@@ -139,13 +139,41 @@ pub type Meeting {
   claim every pub method except [remove_member] {
     every id, _ in old @members { @members.has(id) }
   }
+  claim every pub method except [add_member, rename] {
+    every id, member in @members { (old @members).get(id)?.name == member.name }
+  }
+  claim every pub method except [add_question, revise_question] {
+    every id, question in @questions { identical((old @questions).get(id), some(question)) }
+  }
 
 // Reading a file or a save tests the claims above, and refuses one that breaks any.
 pub Meeting is Json { is_saved = true }
 
-// Two wordings that have the same key read alike. One that's blank has no key.
+// A file or a save is refused if two names or choices have the same key, or if one is blank and so
+// has none. A stricter key would lock people out of what they've saved, so edits use `look_of`.
 pub fn key_of(wording: Str) -> Text? {
   if unicode.trim(wording).is_empty() { none } else { unicode.name_key(wording) }
+}
+
+// Two wordings that have the same look can't be told apart by a reader. One that shows nothing has
+// no look.
+pub fn look_of(wording: Str) -> Text? { visible_part(try key_of(wording)) }
+
+fn visible_part(key: Str) -> Text? {
+  var letters = ""
+  for letter in key.chars {
+    if not unicode.is_default_ignorable(letter) { letters.push_char(as_typed(letter)) }
+  }
+
+  words = unicode.words(letters)
+  if words.is_empty() { none } else { unicode.name_key(words.join(" ")) }
+}
+
+// Phones and word processors put these apostrophes and hyphens in place of the keyboard's.
+table as_typed(letter: Char) -> Char {
+  '\u{2018}' or '\u{2019}' or '\u{2bc}' => '\''
+  '\u{2010}' or '\u{2011}'              => '-'
+  else                                  => letter
 }
 
 pub fn Question.new(title: Str, choices: [Text] = ["For", "Against", "Abstain"]) -> Question {

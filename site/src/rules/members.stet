@@ -24,10 +24,10 @@ pub fn Meeting.member_called(self, name: Str) -> MemberId? {
   none
 }
 
-// Votes are explained by name, so no two members may be given the same one.
+// Someone who is on the roll twice has two votes, so no name may be given that looks like another.
 spec fn Meeting.is_free(self, name: Str, owner: MemberId?) -> Bool {
-  key_of(name) is not none
-    and every id, member in @members { id == owner or key_of(member.name) != key_of(name) }
+  look_of(name) is not none
+    and every id, member in @members { id == owner or look_of(member.name) != look_of(name) }
 }
 
 fn Meeting.free_name(self, typed: Str, owner: MemberId? = none) -> Text {

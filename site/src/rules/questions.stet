@@ -26,7 +26,7 @@ QuestionProblem is Shown {
   }
 }
 
-// It has a title, and two or more choices that can be told apart on a card.
+// It has a title, and two or more different choices.
 pub spec fn Question.can_be_put(self) -> Bool {
   key_of(@title) is not none and @choices.size >= min_choices and every id, label in @choices {
     key_of(label) is not none
@@ -34,8 +34,16 @@ pub spec fn Question.can_be_put(self) -> Bool {
   }
 }
 
+// What's more, its words all show, and a reader can tell its choices apart on a card.
+spec fn Question.reads_clearly(self) -> Bool {
+  look_of(@title) is not none and every id, label in @choices {
+    look_of(label) is not none
+      and every other_id, other in @choices { id == other_id or look_of(label) != look_of(other) }
+  }
+}
+
 pub fn Question.problem(self) -> QuestionProblem? {
-  claim (result is none) == @can_be_put()
+  claim (result is none) == (@can_be_put() and @reads_clearly())
 
   if key_of(@title) is none { return :no_title }
   if @choices.size < min_choices { return :too_few_choices }
@@ -52,7 +60,7 @@ spec fn is_tidy_copy(question: Question, typed: Question) -> Bool {
 }
 
 fn tidied(typed: Question) -> Question {
-  claim if succeeds { result.can_be_put() and is_tidy_copy(result, typed) }
+  claim if succeeds { result.can_be_put() and result.reads_clearly() and is_tidy_copy(result, typed) }
 
   var question = Question { title: unicode.trim(typed.title), choices: typed.choices }
   for _, edit label in question.choices { label = Text(unicode.trim(label)) }
@@ -69,6 +77,7 @@ pub fn Meeting.add_question(edit self, typed: Question) -> QuestionId {
     not asked.has(result)
       and @questions.keys() == asked + [result]
       and is_tidy_copy(@questions[result], typed)
+      and @questions[result].reads_clearly()
       and changes_question(old self, self, result)
   }
 
@@ -120,13 +129,15 @@ pub fn Meeting.revise_question(edit self, id: QuestionId, typed: Question) {
   claim identical(@members, old @members)
   claim @questions.keys() == (old @questions).keys() and changes_question(old self, self, id)
   claim if fails { identical(self, old self) }
-  claim if succeeds and @questions.get(id) is some(revised) { is_tidy_copy(revised, typed) }
+  claim if succeeds and @questions.get(id) is some(revised) {
+    is_tidy_copy(revised, typed) and revised.reads_clearly()
+  }
 
   // A vote that was bound to one choice never comes to read as bound to another that was on offer.
   claim every member, _ in @members {
     if @instruction(member, id) is some(written) {
       every other, label in (old @questions)[id].choices {
-        other == written or key_of(label) != key_of(@questions[id].choices[written])
+        other == written or look_of(label) != look_of(@questions[id].choices[written])
       }
     }
   }
