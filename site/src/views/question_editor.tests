@@ -91,3 +91,19 @@ test "choices that are on a form can't be swapped by retyping them" {
     == ["“For” is written on a form, so it can’t go, or swap with another choice."]
   expect tab.texts(css(".tally li")) == ["3 For", "1 Against", "1 Abstain", "8 Free"]
 }
+
+test "a refusal quotes a name or a choice just as it was typed" {
+  wording = each("Dev Raman", `Bob "Tiny" O\Neil`)
+  tab = open_with(meeting_of("Ann Bo"))
+  for name in ["Ann", "Bo"] {
+    tab.click(row(name))
+    tab.type("Name", wording)
+    tab.press("enter")
+  }
+
+  expect tab.has_text(css(".toast"), "There’s already a member called {wording}.")
+  tab.click("Edit question")
+  for field in ["Choice 1", "Choice 2"] { tab.type(field, wording) }
+  tab.click("Save")
+  expect tab.texts(css("dialog .alert")) == ["“{wording}” is there twice."]
+}
