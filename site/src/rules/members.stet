@@ -6,12 +6,10 @@ import unicode
 
 pub type NameProblem = blank | taken(Text)
 
-NameProblem is Shown {
-  fn text(self) -> LogLine {
-    match self {
-      :blank => "A member needs a name."
-      :taken(name) => "There’s already a member called {name}."
-    }
+pub fn NameProblem.message(self) -> Text {
+  match self {
+    :blank => "A member needs a name."
+    :taken(name) => "There’s already a member called {name}."
   }
 }
 

@@ -13,16 +13,14 @@ pub type QuestionProblem =
   | repeated(Text)
   | instructed(Text)
 
-QuestionProblem is Shown {
-  fn text(self) -> LogLine {
-    match self {
-      :no_title => "Say what the question is."
-      :too_few_choices => "A question needs at least {min_choices} choices."
-      :blank_choice => "Fill in each choice, or remove it."
-      :repeated(label) => "“{label}” is there twice."
-      :instructed(label) =>
-        "“{label}” is written on a form, so it can’t go, or swap with another choice."
-    }
+pub fn QuestionProblem.message(self) -> Text {
+  match self {
+    :no_title => "Say what the question is."
+    :too_few_choices => "A question needs at least {min_choices} choices."
+    :blank_choice => "Fill in each choice, or remove it."
+    :repeated(label) => "“{label}” is there twice."
+    :instructed(label) =>
+      "“{label}” is written on a form, so it can’t go, or swap with another choice."
   }
 }
 

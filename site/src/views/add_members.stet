@@ -23,7 +23,7 @@ pub view AddMembers(on.close) {
         if marks_present and it.form(id) is none { it.set_present(id, it.questions.keys(), true) }
       }
     }) catch refusal {
-      @problem = "{refusal}"
+      @problem = refusal.message()
       return
     }
 

@@ -76,7 +76,9 @@ view MemberPanel(id: MemberId, is_sheet: Bool = false) {
 }
 
 fn rename(id: MemberId, typed: Str) {
-  state.change(it => it.rename(id, typed)) catch problem { toasts.show("{problem}", kind: :error) }
+  state.change(it => it.rename(id, typed)) catch problem {
+    toasts.show(problem.message(), kind: :error)
+  }
 }
 
 fn remove(id: MemberId) {

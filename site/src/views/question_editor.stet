@@ -34,7 +34,7 @@ pub view QuestionEditor(id: QuestionId? = none, on.close) {
 
   fn save() {
     store(id, copy @draft) catch refusal {
-      @problem = "{refusal}"
+      @problem = refusal.message()
       return
     }
 
