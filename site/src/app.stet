@@ -11,6 +11,7 @@ import ./views/limits { LimitsForm }
 import ./views/masthead { Masthead }
 import ./views/results { Results }
 import ./views/summary { Summary }
+import ./views/warnings { Warnings }
 
 type Command = undo | redo
 
@@ -37,11 +38,7 @@ view Page() {
       <LimitsForm/>
     </aside>
     <main>
-      if state.is_unreadable {
-        <p class="alert warning" role="alert">
-          "The meeting that was saved in this browser can’t be read, so this is the sample."
-        </p>
-      }
+      <Warnings/>
       <tabs.Panel id="questions">
         <Summary key={state.question}/>
         <Results/>

@@ -3,6 +3,7 @@
 part of meeting
 
 import unicode
+import ./duplicates { find_duplicate }
 
 pub type NameProblem = blank | taken(Text)
 
@@ -13,13 +14,21 @@ pub fn NameProblem.message(self) -> Text {
   }
 }
 
-pub fn Meeting.member_called(self, name: Str) -> MemberId? {
-  key = key_of(name)
+pub fn Meeting.member_called(self, name: Str, except: MemberId? = none) -> MemberId? {
+  claim (result is none)
+    == every id, member in @members { id == except or look_of(member.name) != look_of(name) }
+
+  look = look_of(name)
   for id, member in @members {
-    if key_of(member.name) == key { return id }
+    if id != except and look_of(member.name) == look { return id }
   }
 
   none
+}
+
+// No edit makes two names look alike, but a file or an old save may have them.
+pub fn Meeting.namesakes(self) -> (MemberId, MemberId)? {
+  find_duplicate(@members, member => look_of(member.name))
 }
 
 // Someone who is on the roll twice has two votes, so no name may be given that looks like another.
@@ -33,8 +42,8 @@ fn Meeting.free_name(self, typed: Str, owner: MemberId? = none) -> Text {
   claim if succeeds { result == unicode.trim(typed) }
 
   name = unicode.trim(typed)
-  if key_of(name) is none { fail NameProblem.blank }
-  if @member_called(name) is some(id) and id != owner { fail NameProblem.taken(@name(id)) }
+  if look_of(name) is none { fail NameProblem.blank }
+  if @member_called(name, except: owner) is some(id) { fail NameProblem.taken(@name(id)) }
   name
 }
 

@@ -43,10 +43,10 @@ spec fn Question.reads_clearly(self) -> Bool {
 pub fn Question.problem(self) -> QuestionProblem? {
   claim (result is none) == (@can_be_put() and @reads_clearly())
 
-  if key_of(@title) is none { return :no_title }
+  if look_of(@title) is none { return :no_title }
   if @choices.size < min_choices { return :too_few_choices }
-  if @choices.any((_, label) => key_of(label) is none) { return :blank_choice }
-  (_, again) = try find_duplicate(@choices, label => key_of(label))
+  if @choices.any((_, label) => look_of(label) is none) { return :blank_choice }
+  (_, again) = try find_duplicate(@choices, label => look_of(label))
   :repeated(@choices[again])
 }
 
@@ -58,7 +58,9 @@ spec fn is_tidy_copy(question: Question, typed: Question) -> Bool {
 }
 
 fn tidied(typed: Question) -> Question {
-  claim if succeeds { result.can_be_put() and result.reads_clearly() and is_tidy_copy(result, typed) }
+  claim if succeeds {
+    result.can_be_put() and result.reads_clearly() and is_tidy_copy(result, typed)
+  }
 
   var question = Question { title: unicode.trim(typed.title), choices: typed.choices }
   for _, edit label in question.choices { label = Text(unicode.trim(label)) }
@@ -133,10 +135,8 @@ pub fn Meeting.revise_question(edit self, id: QuestionId, typed: Question) {
 
   // A vote that was bound to one choice never comes to read as bound to another that was on offer.
   claim every member, _ in @members {
-    if @instruction(member, id) is some(written) {
-      every other, label in (old @questions)[id].choices {
-        other == written or look_of(label) != look_of(@questions[id].choices[written])
-      }
+    if succeeds and @instruction(member, id) is some(written) {
+      takes_no_others_wording((old @questions)[id], @questions[id], written)
     }
   }
 
@@ -144,7 +144,9 @@ pub fn Meeting.revise_question(edit self, id: QuestionId, typed: Question) {
   asked = @questions.get(id) else return
   for choice, label in asked.choices {
     invariant every seen, _ in asked.choices {
-      _rest.has(seen) or keeps_choice(asked, question, seen) or not @is_instructed(id, seen)
+      _rest.has(seen)
+        or takes_no_others_wording(asked, question, seen)
+        or not @is_instructed(id, seen)
     }
 
     if not keeps_choice(asked, question, choice) and @is_instructed(id, choice) {
@@ -153,25 +155,30 @@ pub fn Meeting.revise_question(edit self, id: QuestionId, typed: Question) {
   }
 
   prove every member, _ in @members {
-    if @instruction(member, id) is some(written) { keeps_choice(asked, question, written) }
+    if @instruction(member, id) is some(written) {
+      takes_no_others_wording(asked, question, written)
+    }
   }
 
   @questions[id] = question
 }
 
+spec fn takes_no_others_wording(was: Question, now: Question, choice: ChoiceId) -> Bool {
+  opaque
+  now.choices.get(choice) is some(wording)
+    and every other, label in was.choices { other == choice or look_of(label) != look_of(wording) }
+}
+
 // The choice is still there, and has neither taken another's wording nor given its own to another.
 fn keeps_choice(was: Question, now: Question, choice: ChoiceId) -> Bool {
-  claim if result {
-    now.choices.get(choice) is some(wording)
-      and every other, label in was.choices { other == choice or key_of(label) != key_of(wording) }
-  }
+  claim if result { takes_no_others_wording(was, now, choice) }
 
   (some(before), some(after)) = (was.choices.get(choice), now.choices.get(choice)) else return false
   not was.has_another_called(after, choice) and not now.has_another_called(before, choice)
 }
 
 fn Question.has_another_called(self, wording: Str, choice: ChoiceId) -> Bool {
-  @choices.any((other, label) => other != choice and key_of(label) == key_of(wording))
+  @choices.any((other, label) => other != choice and look_of(label) == look_of(wording))
 }
 
 // The last question can't be removed.

@@ -1,6 +1,6 @@
 // Adds members from a typed list, in which a name that's indented hands its vote to the one above.
 import unicode
-import ./meeting { Meeting, MemberId, Signature }
+import ./meeting { Meeting, MemberId, Signature, look_of }
 
 const tab_width = 4
 
@@ -13,9 +13,9 @@ fn read_line(text: Str) -> Line {
     indent += if letter == '\t' { tab_width } else { 1 }
   }
 
-  words = unicode.trim(text)
-  name = words.strip_prefix("- ") else words.strip_prefix("• ") else words
-  Line { indent, name: unicode.trim(name) }
+  entry = unicode.trim(text)
+  bullet = if unicode.words(entry).first() is some(word) and word is "-" | "•" { word } else { "" }
+  Line { indent, name: unicode.trim(entry[bullet.size..]) }
 }
 
 // Returns the members who were added. Someone who is already on the roll may head a group, and any
@@ -26,7 +26,7 @@ pub fn add_roll(edit meeting: Meeting, text: Str, signed: Signature) -> List<Mem
     identical(meeting.members.get(id), some(member))
   }
 
-  lines = text.lines().map(line => read_line(line)).filter(line => not line.name.is_empty())
+  lines = text.lines().map(line => read_line(line)).filter(line => look_of(line.name) is not none)
   var added = List<MemberId>(), holders = List<(Int, MemberId)>()
   for i, line in lines {
     holders.retain(((indent, _)) => indent < line.indent)

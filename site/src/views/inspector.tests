@@ -24,6 +24,15 @@ test "choosing a holder enters a form, and may close a circle" {
   expect tab.value("Holder") == "" and ending(tab).starts_with("Absent with no form.")
 }
 
+test "a holder is found by how their name reads, and the one with that very name comes first" {
+  tab = open_with(meeting_of("O’Neill O’Neil Zoe Zoë Bo"))
+  tab.click(row("Bo"))
+  for (typed, holder) in [("o'neil", "O’Neil"), ("zoë", "Zoë"), ("zoe", "Zoe")] {
+    pick_holder(tab, typed)
+    expect tab.value("Holder") == holder
+  }
+}
+
 test "a holder who is half typed, or is the member, changes nothing" {
   tab = open_tab("/")
   tab.click(row("Tom Bell"))

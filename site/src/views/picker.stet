@@ -1,7 +1,7 @@
 // A field for choosing a member by typing part of their name.
 import text_search
 import widgets/combobox
-import ../rules/meeting { MemberId }
+import ../rules/meeting { MemberId, look_of }
 import ../state
 
 const most_matches = 50
@@ -37,10 +37,12 @@ pub view MemberPicker(
 
 // A name that's typed in full comes first, so that Enter picks Ann and not Anna.
 fn matching(typed: Str, except: MemberId?) -> List<MemberId> {
-  wanted = typed.trim()
+  wanted = look_of(typed) else ""
   var found = state.meeting.members.keys()
-  found.retain(id => id != except and text_search.contains(state.meeting.name(id), wanted))
-  found.sort_by(id => not text_search.equals_no_case(state.meeting.name(id), wanted))
+  found.retain(id => id != except and text_search.contains(seen_name(id), wanted))
+  found.sort_by(id => seen_name(id) != wanted)
   found.truncate(most_matches)
   found
 }
+
+fn seen_name(id: MemberId) -> Text { look_of(state.meeting.name(id)) else "" }

@@ -1,0 +1,20 @@
+import json
+import test_tabs { css, open_tab }
+import ../rules/helpers { meeting_of }
+
+with test_tabs
+
+test "a save with two names that look alike still opens, and says so until one is renamed" {
+  tab = open_tab("/")
+  saved = json.encode(meeting_of("Ann Bo")).replace("Ann", "Jo Day").replace("Bo", "Jo  Day")
+  tab.store(:local, "meeting", saved)
+  tab.reload()
+  expect tab.has_text(css("main .alert"), "Jo Day and Jo Day are both on the roll.")
+  tab.click(css("main .alert button:first-child"))
+  tab.type("Name", "JO DAY")
+  tab.press("enter")
+  expect tab.is_visible("There’s already a member called Jo Day.")
+  tab.type("Name", "Jo Day Jr")
+  tab.press("enter")
+  expect tab.count(css("main .alert")) == 0
+}
