@@ -107,3 +107,21 @@ test "a refusal quotes a name or a choice just as it was typed" {
   tab.click("Save")
   expect tab.texts(css("dialog .alert")) == ["“{wording}” is there twice."]
 }
+
+test "instructions aren't reversed unasked by two saves, or by retyping the question" {
+  tab = open_tab("/")
+  retyped: List<(Text, Text)> = each(
+    [("Choice 1", "x"), ("Choice 2", "For"), ("Choice 1", "Against")],
+    [("Question", "Don’t raise the plot rent")],
+  )
+
+  for (field, wording) in retyped {
+    tab.click("Edit question")
+    tab.type(field, wording)
+    tab.click("Save")
+    tab.reload()
+  }
+
+  expect tab.texts(css(".tally li")) == ["3 For", "1 Against", "1 Abstain", "8 Free"]
+  expect tab.texts(css(".summary h2")) == ["Raise the plot rent by £5"]
+}
