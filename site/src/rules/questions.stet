@@ -124,8 +124,14 @@ pub fn Meeting.is_instructed(self, question: QuestionId, choice: ChoiceId) -> Bo
   )
 }
 
-// A choice keeps its id when it's reworded, so the instructions for it follow.
-pub fn Meeting.revise_question(edit self, id: QuestionId, typed: Question) {
+// A choice keeps its id when it's reworded, so the instructions for it follow. Only a person can
+// tell whether new words mean the same, and `means_the_same` says that one has been asked.
+pub fn Meeting.revise_question(
+  edit self,
+  id: QuestionId,
+  typed: Question,
+  means_the_same: Bool = false,
+) {
   claim identical(@members, old @members)
   claim @questions.keys() == (old @questions).keys() and changes_question(old self, self, id)
   claim if fails { identical(self, old self) }
@@ -133,7 +139,14 @@ pub fn Meeting.revise_question(edit self, id: QuestionId, typed: Question) {
     is_tidy_copy(revised, typed) and revised.reads_clearly()
   }
 
-  // A vote that was bound to one choice never comes to read as bound to another that was on offer.
+  // Otherwise every instruction reads as it did, however many revisions there are.
+  claim every member, _ in @members {
+    if succeeds and not means_the_same and @instruction(member, id) is some(written) {
+      reads_as_before((old @questions)[id], @questions[id], written)
+    }
+  }
+
+  // Even then, one revision can't bind a vote to another choice that was on offer.
   claim every member, _ in @members {
     if succeeds and @instruction(member, id) is some(written) {
       takes_no_others_wording((old @questions)[id], @questions[id], written)
@@ -161,6 +174,16 @@ pub fn Meeting.revise_question(edit self, id: QuestionId, typed: Question) {
   }
 
   @questions[id] = question
+}
+
+// The choice looks as it did, and so does the question that it answers.
+spec fn reads_as_before(was: Question, now: Question, choice: ChoiceId) -> Bool {
+  opaque
+
+  look_of(now.title) == look_of(was.title)
+    and was.choices.get(choice) is some(before)
+    and now.choices.get(choice) is some(after)
+    and look_of(after) == look_of(before)
 }
 
 spec fn takes_no_others_wording(was: Question, now: Question, choice: ChoiceId) -> Bool {
