@@ -88,11 +88,24 @@ test "a question needs a title and two different choices" {
 test "a choice that's written on a form can be reworded, but not dropped" {
   var meeting = meeting_of("Ann>Bo Bo*")
   meeting.instruct(id_of(meeting, "Ann"), motion, against)
-  meeting.revise_question(motion, Question("Motion", choices: ["Aye", "No"]))
+  meeting.revise_question(motion, Question("Motion", choices: ["Aye", "No"]), means_the_same: true)
   var question = copy meeting.questions[motion]
   question.choices.swap_remove(against)
   question.choices[ChoiceId(5)] = "Later"
   expect meeting.revise_question(motion, question) fails QuestionProblem.instructed("No")
+}
+
+test "only the words that an instruction was written for need vouching for" {
+  var meeting = meeting_of("Ann>Bo Bo*")
+  meeting.revise_question(motion, Question("Dues", choices: ["Aye", "No"]))
+  meeting.instruct(id_of(meeting, "Ann"), motion, against)
+  meeting.revise_question(motion, Question("DUES", choices: ["Yes", "NO", "Later"]))
+  expect meeting.revise_question(motion, Question("Fees", choices: [
+    "Aye", "Nay",
+  ])) fails QuestionProblem.reworded([
+    Rewording { was: "DUES", now: "Fees" },
+    Rewording { was: "NO", now: "Nay" },
+  ])
 }
 
 test "retyping the choices in another order can't turn an instruction into another" {

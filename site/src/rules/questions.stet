@@ -6,12 +6,15 @@ import ./duplicates { find_duplicate }
 
 pub const min_choices = 2
 
+pub data Rewording { was: Text, now: Text }
+
 pub type QuestionProblem =
   | no_title
   | too_few_choices
   | blank_choice
   | repeated(Text)
   | instructed(Text)
+  | reworded(List<Rewording>)
 
 pub fn QuestionProblem.message(self) -> Text {
   match self {
@@ -21,6 +24,10 @@ pub fn QuestionProblem.message(self) -> Text {
     :repeated(label) => "“{label}” is there twice."
     :instructed(label) =>
       "“{label}” is written on a form, so it can’t go, or swap with another choice."
+    :reworded(changes) => {
+      listed = changes.map(change => "“{change.was}” would become “{change.now}”.")
+      "Members have written instructions on this question. {listed.join(" ")}"
+    }
   }
 }
 
@@ -124,6 +131,14 @@ pub fn Meeting.is_instructed(self, question: QuestionId, choice: ChoiceId) -> Bo
   )
 }
 
+fn Meeting.written_choices(self, question: QuestionId) -> List<ChoiceId> {
+  claim every member, _ in @members {
+    if @instruction(member, question) is some(written) { result.has(written) }
+  }
+
+  @questions[question].choices.keys().filter(choice => @is_instructed(question, choice))
+}
+
 // A choice keeps its id when it's reworded, so the instructions for it follow. Only a person can
 // tell whether new words mean the same, and `means_the_same` says that one has been asked.
 pub fn Meeting.revise_question(
@@ -173,7 +188,26 @@ pub fn Meeting.revise_question(
     }
   }
 
+  changes = rewordings(asked, question, @written_choices(id))
+  if not changes.is_empty() and not means_the_same { fail QuestionProblem.reworded(changes) }
   @questions[id] = question
+}
+
+// Returns what would read differently to someone who wrote one of these choices.
+fn rewordings(was: Question, now: Question, written: [ChoiceId]) -> List<Rewording> {
+  claim result.is_empty() == every choice in written { reads_as_before(was, now, choice) }
+
+  var changes = List<Rewording>()
+  if not written.is_empty() and look_of(was.title) != look_of(now.title) {
+    changes.push(Rewording { was: was.title, now: now.title })
+  }
+
+  for choice in written {
+    (before, after) = (was.choices[choice], now.choices[choice])
+    if look_of(before) != look_of(after) { changes.push(Rewording { was: before, now: after }) }
+  }
+
+  changes
 }
 
 // The choice looks as it did, and so does the question that it answers.

@@ -32,13 +32,32 @@ pub view QuestionEditor(id: QuestionId? = none, on.close) {
     @next_choice += 1
   }
 
-  fn save() {
-    store(id, copy @draft) catch refusal {
-      @problem = refusal.message()
+  fn save(means_the_same: Bool = false) {
+    store(id, copy @draft, means_the_same) catch refusal {
+      if refusal is :reworded(_) {
+        confirm_rewording(refusal.message())
+      } else {
+        @problem = refusal.message()
+      }
+
       return
     }
 
     on.close()
+  }
+
+  action confirm_rewording(detail: Text) {
+    skip if running
+
+    is_same = await dialog.confirm(
+      "Does it still mean what they wrote?",
+      detail: detail,
+      accept: "It means the same",
+      decline: "Go back",
+      is_destructive: true,
+    )
+
+    if is_same { save(means_the_same: true) }
   }
 
   fn remove(known: QuestionId) {
@@ -95,9 +114,9 @@ fn first_unused_choice(question: Question) -> Int {
   (question.choices.keys().map(choice => Int(choice)).max() else 0) + 1
 }
 
-fn store(id: QuestionId?, question: Question) {
+fn store(id: QuestionId?, question: Question, means_the_same: Bool) {
   if id is some(known) {
-    return state.change(it => it.revise_question(known, question))
+    return state.change(it => it.revise_question(known, question, means_the_same: means_the_same))
   }
 
   state.change(it => { _ = it.add_question(question) })

@@ -34,6 +34,14 @@ test "rewording a choice keeps its instructions, and Cancel keeps everything" {
     tab.click(button)
   }
 
+  expect tab.is_visible(
+    "Members have written instructions on this question. “Dev Raman” would become “Devika Raman”."
+  )
+  tab.click("Go back")
+  expect tab.value("Choice 2") == "Devika Raman" and tab.is_disabled("Undo last change")
+  tab.click("Save")
+  tab.click("It means the same")
+  expect tab.count(css("dialog")) == 0
   expect tab.texts(css(".tally li")) == ["2 Alice Thorne", "2 Devika Raman", "11 Free"]
 }
 

@@ -110,7 +110,9 @@ test "the questions' editor and the limits record just what they say" {
   tab.click("Edit question")
   tab.type("Choice 1", "Aye")
   tab.click("Save")
-  meant.revise_question(second, Question("Second", choices: ["Aye", "Against", "Abstain"]))
+  tab.click("It means the same")
+  reworded = Question("Second", choices: ["Aye", "Against", "Abstain"])
+  meant.revise_question(second, reworded, means_the_same: true)
   expect saved(tab) == meant
 
   tab.click("Edit question")
