@@ -1,6 +1,7 @@
 import test_tabs { BrowserTab, css, open_tab, wait }
 import ../driver { open_with, show_question, show_result }
-import ../rules/helpers { meeting_of }
+import ../rules/helpers { id_of, in_favor, meeting_of, motion }
+import ../rules/meeting { Question }
 
 with test_tabs
 
@@ -23,6 +24,18 @@ test "each card lists its votes, their instructions and who was turned away" {
   // Jonah wrote “For” but came himself, and Rosa has no vote of her own.
   expect card(tab, 4, "li") == ["Own vote Free", "Lena Hart Abstain"]
   expect card(tab, 6, "li") == ["Sam Ito Free"]
+}
+
+test "an instruction for a choice called Free or None isn't mistaken for no instruction" {
+  var meeting = meeting_of("Ann>Cy Bo>Cy Cy*")
+  meeting.revise_question(motion, Question("The entry fee", choices: ["Free", "None"]))
+  meeting.instruct(id_of(meeting, "Ann"), motion, in_favor)
+  tab = open_with(meeting)
+  show_result(tab, "Voting cards")
+  expect card(tab, 1, "li") == ["Own vote No instruction", "Ann Free", "Bo No instruction"]
+  expect tab.texts(css(".tally li")) == ["1 Free", "0 None", "2 No instruction"]
+  tab.click("Ann")
+  expect tab.texts(css(".marks option")) == ["No instruction", "Free", "None"]
 }
 
 test "the cards are dealt afresh for each question" {
