@@ -57,6 +57,14 @@ pub fn Question.problem(self) -> QuestionProblem? {
   :repeated(@choices[again])
 }
 
+// Returns the words for a vote that no instruction binds.
+pub fn Question.unbound_label(self, usual: Str = "Free") -> Text {
+  // A holder can always tell a vote that's theirs to decide from one that's bound.
+  claim every _, label in @choices { look_of(label) != look_of(result) }
+
+  usual
+}
+
 // It's the same question, but for the spaces around its words.
 spec fn is_tidy_copy(question: Question, typed: Question) -> Bool {
   question.title == unicode.trim(typed.title)

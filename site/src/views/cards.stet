@@ -16,7 +16,10 @@ pub view Cards() {
   }
 
   <div class="toolbar">
-    <p>"One for each person in the room with a vote to cast. A free vote is theirs to decide."</p>
+    <p>
+      "One for each person in the room with a vote to cast. "
+      "A vote marked “{state.asked.unbound_label()}” is theirs to decide."
+    </p>
     <button on.click={Window.print()}><Icon name={icons.printer}/>"Print the cards"</button>
   </div>
   <div class="voting-cards">

@@ -23,10 +23,12 @@ pub fn color_of(question: Question, choice: ChoiceId?) -> Int {
   place % choice_colors + 1
 }
 
+pub fn label_of(question: Question, choice: ChoiceId?) -> Text {
+  question.choices[choice else return question.unbound_label()]
+}
+
 pub view ChoiceChip(question: Question, choice: ChoiceId?) {
-  <span class="choice color-{color_of(question, choice)}">
-    if choice is some(id) { {question.choices[id]} } else { "Free" }
-  </span>
+  <span class="choice color-{color_of(question, choice)}">{label_of(question, choice)}</span>
 }
 
 pub view MemberLink(id: MemberId) {

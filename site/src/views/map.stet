@@ -3,7 +3,7 @@ import extra/zoomable { Zoomable }
 import ../rules/map_layout { Box, Layout, Thread, box_width, heading_height, lay_out, margin }
 import ../rules/meeting { MemberId }
 import ../state
-import ./chips { choices_and_free, color_of, tone_of }
+import ./chips { choices_and_free, color_of, label_of, tone_of }
 
 const most_letters = 15
 const stub_length = 22
@@ -20,9 +20,7 @@ pub view VoteMap() {
 
   <ul class="thread-key toolbar" aria-label="What the threads mean">
     for i, choice in choices_and_free(state.asked) key i {
-      <li class="color-{color_of(state.asked, choice)}">
-        if choice is some(id) { {state.asked.choices[id]} } else { "Free" }
-      </li>
+      <li class="color-{color_of(state.asked, choice)}">{label_of(state.asked, choice)}</li>
     }
     <li class="lost">"Unused"</li>
   </ul>

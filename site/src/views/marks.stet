@@ -51,6 +51,7 @@ view Ticks(id: MemberId, questions: List<QuestionId>, called: Str) {
 }
 
 view InstructionField(id: MemberId, question: QuestionId) {
+  live asked = state.meeting.questions[question]
   live written = state.meeting.instruction(id, question).map(choice => Int(choice))
 
   fn instruct(choice: Int?) {
@@ -62,8 +63,8 @@ view InstructionField(id: MemberId, question: QuestionId) {
     value={@written}
     on.change={instruct(value)}
   >
-    <option value="">"None"</option>
-    for choice, label in state.meeting.questions[question].choices {
+    <option value="">{@asked.unbound_label(usual: "None")}</option>
+    for choice, label in @asked.choices {
       <option value="{Int(choice)}">{label}</option>
     }
   </select>
