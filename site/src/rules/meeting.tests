@@ -131,3 +131,6 @@ test "removing a question leaves the others as they were, and the last one stays
   expect meeting.questions.keys() == [motion]
     and meeting.members == meeting_of("Ann>Bo Bo*").members
 }
+
+expect Question("Q").unbound_label() == "Free"
+expect Question("Q", choices: ["FREE", "no  instruction"]).unbound_label() == "(No instruction)"

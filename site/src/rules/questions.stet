@@ -62,7 +62,14 @@ pub fn Question.unbound_label(self, usual: Str = "Free") -> Text {
   // A holder can always tell a vote that's theirs to decide from one that's bound.
   claim every _, label in @choices { look_of(label) != look_of(result) }
 
-  usual
+  if not @has_choice_called(usual) { return usual }
+  var words = "No instruction"
+  while @has_choice_called(words) { words = "({words})" }
+  words
+}
+
+fn Question.has_choice_called(self, wording: Str, except: ChoiceId? = none) -> Bool {
+  @choices.any((id, label) => id != except and look_of(label) == look_of(wording))
 }
 
 // It's the same question, but for the spaces around its words.
@@ -239,11 +246,8 @@ fn keeps_choice(was: Question, now: Question, choice: ChoiceId) -> Bool {
   claim if result { takes_no_others_wording(was, now, choice) }
 
   (some(before), some(after)) = (was.choices.get(choice), now.choices.get(choice)) else return false
-  not was.has_another_called(after, choice) and not now.has_another_called(before, choice)
-}
-
-fn Question.has_another_called(self, wording: Str, choice: ChoiceId) -> Bool {
-  @choices.any((other, label) => other != choice and look_of(label) == look_of(wording))
+  not was.has_choice_called(after, except: choice)
+    and not now.has_choice_called(before, except: choice)
 }
 
 // The last question can't be removed.
