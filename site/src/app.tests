@@ -1,4 +1,5 @@
 // The figures in these tests were worked out by hand from the sample in rules/sample.stet.
+import json
 import test_tabs { css, open_tab }
 import ./driver { open_with, row, show_result, turnout }
 import ./rules/helpers { meeting_of }
@@ -90,6 +91,24 @@ test "two tabs share the meeting, and Undo in one can't erase the other's work" 
   }
 
   expect first.is_disabled("Undo last change") and second.is_enabled("Undo last change")
+}
+
+test "a tab that slept through another's work doesn't save over it" {
+  tab = open_with(meeting_of("Ann"))
+  for _ in 0..2 { tab.click("Votes held: one more") }
+  tab.click("Undo last change")
+  tab.store(:local, "meeting", json.encode(meeting_of("Ann Bo*")), is_heard: false)
+  (control, expected) = each(
+    ("Ann is in the room", "2 in person, 0 by proxy, 0 unused"),
+    ("Undo last change", "1 in person, 0 by proxy, 1 unused"),
+    ("Redo", "1 in person, 0 by proxy, 1 unused"),
+  )
+
+  tab.click(control)
+  expect turnout(tab) == expected
+  tab.press("control+z")
+  tab.reload()
+  expect turnout(tab) == "1 in person, 0 by proxy, 1 unused"
 }
 
 test "the society can be renamed, but not to nothing" {
