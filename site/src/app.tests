@@ -111,6 +111,15 @@ test "a tab that slept through another's work doesn't save over it" {
   expect turnout(tab) == "1 in person, 0 by proxy, 1 unused"
 }
 
+test "changes still add up while they can't be saved" {
+  tab = open_with(meeting_of("Ann Bo"))
+  tab.set_storage_full(true)
+  for name in ["Ann", "Bo"] { tab.click("{name} is in the room") }
+  expect turnout(tab) == "2 in person, 0 by proxy, 0 unused"
+  tab.click("Undo last change")
+  expect turnout(tab) == "1 in person, 0 by proxy, 1 unused"
+}
+
 test "the society can be renamed, but not to nothing" {
   tab = open_tab("/")
   for typed in [" Chess Club ", " "] {

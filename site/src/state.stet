@@ -50,8 +50,12 @@ pub fn signed_today() -> Signature {
   Signature { day: locale.local_date(Clock.now()) else panic("the clock is out of range") }
 }
 
+// A tab that was frozen has missed what others saved meanwhile, and would save over it.
+pub fn catch_up() { @saved.read_again() }
+
 // The change is made to a copy, so one that fails partway leaves nothing behind.
 pub fn change<E>(make_change: fn(edit Meeting) fails E) fails E {
+  catch_up()
   var changed = copy @meeting
   make_change(edit changed)
   if changed == @meeting { return }
@@ -60,11 +64,13 @@ pub fn change<E>(make_change: fn(edit Meeting) fails E) fails E {
 }
 
 pub fn undo_change() {
+  catch_up()
   var earlier = copy @meeting
   if @history.undo(edit earlier) { save(earlier) }
 }
 
 pub fn redo_change() {
+  catch_up()
   var later = copy @meeting
   if @history.redo(edit later) { save(later) }
 }

@@ -17,6 +17,7 @@ pub view AddMembers(on.close) {
   fn add() {
     signed = Signature { day: @day else return }
     (typed, marks_present) = (copy @names, @are_present)
+    state.catch_up()
     before = state.meeting.members.size
     state.change(it => {
       for id in add_roll(edit it, typed, signed) {

@@ -43,8 +43,9 @@ pub view FormFields(id: MemberId) {
 }
 
 pub fn remove_form(id: MemberId) {
+  report = "{state.meeting.name(id)}’s form was removed."
   state.change(it => it.remove_form(id))
-  state.offer_undo("{state.meeting.name(id)}’s form was removed.")
+  state.offer_undo(report)
 }
 
 // A year of under four digits was left half typed.

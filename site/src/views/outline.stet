@@ -95,9 +95,10 @@ fn move(moved: movable.Move) {
   if holder == @parents.get(id) {
     toasts.show("To pass on a vote, drop it onto its holder. Forms stay in the order of signing.")
   } else if holder is some(chosen) {
-    signed = state.signed_today()
+    (signed, report) =
+      (state.signed_today(), "{name}’s form now names {state.meeting.name(chosen)}.")
     state.change(it => it.entrust(id, chosen, signed))
-    state.offer_undo("{name}’s form now names {state.meeting.name(chosen)}.")
+    state.offer_undo(report)
   } else {
     remove_form(id)
   }
