@@ -49,3 +49,14 @@ test "someone's own work is only replaced once they agree" {
   tab.click("Replace")
   expect tab.value("Votes held") == "3"
 }
+
+test "a meeting with questions but no members yet isn't replaced unasked" {
+  tab = open_tab("/")
+  start_new(tab, "Blank meeting")
+  tab.click("Add a question")
+  tab.type("Question", "Paint the shed")
+  tab.click("Save")
+  start_new(tab, "Sample meeting")
+  tab.reload()
+  expect tab.texts(css(".agenda-title")) == ["The first motion", "Paint the shed"]
+}
