@@ -1,5 +1,7 @@
+import json
 import test_tabs { BrowserTab, css, open_tab }
 import ../driver { outline, turnout }
+import ../rules/meeting { Meeting, Question }
 
 with test_tabs
 
@@ -59,4 +61,31 @@ test "a meeting with questions but no members yet isn't replaced unasked" {
   start_new(tab, "Sample meeting")
   tab.reload()
   expect tab.texts(css(".agenda-title")) == ["The first motion", "Paint the shed"]
+}
+
+type Work = none_yet | title | limit | quorum | wording | question | member
+
+fn do_work(edit meeting: Meeting, work: Work) {
+  match work {
+    :none_yet => {}
+    :title => meeting.title = "Chess Club"
+    :limit => meeting.limits.handoffs = 1
+    :quorum => meeting.limits.quorum = :members(9)
+    :wording => meeting.revise_question(meeting.questions.key_at(0), Question("Paint the shed"))
+    :question => _ = meeting.add_question(Question("Paint the shed"))
+    :member => _ = meeting.add_member("Ann")
+  }
+}
+
+test "New and Open ask first just when there's work to lose, even if a second tab did it" {
+  set_time_limit(2m)
+  tab = open_tab("/")
+  start_new(tab, "Blank meeting")
+  blank = tab.stored(:local, "meeting") else panic("the blank meeting is saved")
+  work = each(Work.all)
+  var meeting = json.decode<Meeting>(blank)
+  do_work(edit meeting, work)
+  tab.store(:local, "meeting", json.encode(meeting), is_heard: each(true, false))
+  if each(true, false) { start_new(tab, "Sample meeting") } else { open_file(tab, blank) }
+  expect tab.is_visible("Replace") == (work != :none_yet)
 }
