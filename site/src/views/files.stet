@@ -17,9 +17,7 @@ pub view FileButtons() {
     view label() {
       <Icon name={icons.file_plus}/><span class="word">"New"</span>
     }
-    <menus.MenuItem on.click={start(Meeting("Our society", Question("The first motion")))}>
-      "Blank meeting"
-    </menus.MenuItem>
+    <menus.MenuItem on.click={start(blank_meeting())}>"Blank meeting"</menus.MenuItem>
     <menus.MenuItem on.click={start(sample_meeting())}>"Sample meeting"</menus.MenuItem>
   </menus.Menu>
   <uploads.FileButton
@@ -40,6 +38,8 @@ pub view FileButtons() {
   </button>
 }
 
+fn blank_meeting() -> Meeting { Meeting("Our society", Question("The first motion")) }
+
 action open(file: File) {
   queue if running
 
@@ -55,7 +55,8 @@ action open(file: File) {
 action start(meeting: Meeting) {
   queue if running
 
-  has_work = not state.meeting.members.is_empty() and state.meeting != sample_meeting()
+  state.catch_up()
+  has_work = state.meeting != blank_meeting() and state.meeting != sample_meeting()
   if has_work {
     title = "Replace “{state.meeting.title}”?"
     detail = "This browser keeps one meeting at a time. To keep this one, download a copy first."
