@@ -51,3 +51,11 @@ test "a member can't get a second vote from a name that only a computer could te
   tab.click("Add to the roll")
   expect tab.texts(css("dialog .alert")) == ["There’s already a member called Tom Bell."]
 }
+
+test "the browser asks before a reload loses a typed list" {
+  tab = open_tab("/")
+  tab.click("Add members")
+  tab.type(css("textarea"), "Ann\nBo")
+  tab.reload()
+  expect tab.browser_messages() == ["Leave site?"]
+}
