@@ -11,6 +11,7 @@ import ./views/limits { LimitsForm }
 import ./views/masthead { Masthead }
 import ./views/results { Results }
 import ./views/summary { Summary }
+import ./views/unsaved { AskBeforeLeaving }
 import ./views/warnings { Warnings }
 
 type Command = undo | redo
@@ -45,6 +46,7 @@ view Page() {
       </tabs.Panel>
     </main>
     <Inspector/>
+    if state.is_unsaved { <AskBeforeLeaving/> }
     <dialog.ConfirmDialog/>
     <toasts.ToastList/>
     <tooltips.Tooltips/>

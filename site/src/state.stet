@@ -18,6 +18,7 @@ var chosen_member: MemberId? = none
 
 pub live meeting = @saved.value
 pub live is_unreadable = @saved.is_unreadable
+pub live is_unsaved = @saved.has_failed
 pub live counts = Map.of(@meeting.questions.keys(), id => (id, count_votes(@meeting, id)))
 
 // The chosen question may since have been removed, and then the first one is shown.

@@ -4,6 +4,7 @@ import widgets/dialog
 import ../rules/meeting { Signature }
 import ../rules/roll { add_roll }
 import ../state
+import ./unsaved { AskBeforeLeaving }
 
 const example = "Ada Brook\n  Bill Chen\n    Cora Dale\nDan Ellis"
 
@@ -64,5 +65,6 @@ pub view AddMembers(on.close) {
         <button class="primary" disabled={@names.is_blank()}>"Add to the roll"</button>
       </footer>
     </form>
+    if not @names.is_blank() { <AskBeforeLeaving/> }
   </dialog.AlertDialog>
 }

@@ -3,6 +3,7 @@ import icons { Icon }
 import widgets/dialog
 import ../rules/meeting { ChoiceId, Question, QuestionId, min_choices }
 import ../state
+import ./unsaved { AskBeforeLeaving }
 
 // With no id, it adds a question.
 pub view QuestionEditor(id: QuestionId? = none, on.close) {
@@ -107,6 +108,7 @@ pub view QuestionEditor(id: QuestionId? = none, on.close) {
         <button class="primary">"Save"</button>
       </footer>
     </form>
+    if @draft != @saved { <AskBeforeLeaving/> }
   </dialog.AlertDialog>
 }
 
