@@ -1,6 +1,8 @@
 import test_tabs { BrowserTab, css, open_tab }
+import time
 import ../driver { open_with, outline, row, show_question, turnout }
-import ../rules/helpers { meeting_of }
+import ../rules/helpers { id_of, march, meeting_of }
+import ../rules/meeting { Signature }
 
 with test_tabs
 
@@ -65,6 +67,30 @@ test "a day that's cleared or half typed isn't saved" {
     tab.focus("Name")
     expect tab.value("Day signed") == "2026-12-14" and tab.is_disabled("Undo last change")
   }
+}
+
+// The field has three parts: the hour, the minute, and AM or PM. Only Chromium draws them.
+test "a form keeps its time until every part of that is erased" {
+  set_time_limit(2m)
+  var meeting = meeting_of("Ann>Bo Bo*")
+  meeting.set_signed(id_of(meeting, "Ann"), Signature {
+    ..march(1),
+    time: time.TimeOfDay.of(9, 30, 0),
+  })
+
+  tab = open_with(meeting)
+  tab.click(row("Ann"))
+  expect tab.bounding_box("Time signed").width > 0.0
+  tab.focus("Time signed")
+  erased = each(1..=3)
+  for part in 0..erased {
+    if part > 0 { tab.press("right") }
+    tab.press("backspace")
+  }
+
+  if each(true, false) { tab.press("enter") } else { tab.focus("Name") }
+  expect tab.has_text(css(".handoff"), "9:30") == (erased < 3)
+  expect tab.value("Time signed") == if erased < 3 { "09:30" } else { "" }
 }
 
 test "a withdrawal is for one question, or for all" {
