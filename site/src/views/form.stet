@@ -51,6 +51,9 @@ pub fn remove_form(id: MemberId) {
 // A year of under four digits was left half typed.
 const first_full_year = 1000
 
+// Such a field has no value, just as if it had been cleared on purpose.
+fn is_time_half_typed() -> Bool { not Window.find("#time-signed:invalid", "id").is_empty() }
+
 // A date field reports a change at each digit, so what's typed waits for Enter or for the focus to
 // leave. What's picked from the calendar is saved at once.
 view SignatureFields(signed: Signature, on.set: Signature) {
@@ -62,6 +65,7 @@ view SignatureFields(signed: Signature, on.set: Signature) {
 
   fn save() {
     @is_typing = false
+    if @hour is none and is_time_half_typed() { @hour = signed.time }
     if @day is some(typed) and typed.year >= first_full_year {
       on.set(Signature { day: typed, time: @hour })
     } else {
@@ -84,6 +88,7 @@ view SignatureFields(signed: Signature, on.set: Signature) {
       on.blur={save()}
     />
     <input
+      id="time-signed"
       type="time"
       aria-label="Time signed"
       data-tip="A time is only needed to break a tie"
