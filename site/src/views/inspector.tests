@@ -156,3 +156,17 @@ test "removing a holder says what went with them, and can be undone" {
   tab.click("Undo")
   expect outline(tab) == before
 }
+
+test "a name or a date that's being typed is kept when the panel moves, or its sheet is dismissed" {
+  set_time_limit(2m)
+  (narrow, wide) = (800, 1100)
+  (before, after) = each((wide, narrow), (narrow, wide), (narrow, narrow))
+  tab = open_with(meeting_of("Ann>Bo Bo"))
+  tab.resize(before, 900)
+  tab.click(row("Ann"))
+  (field, typed) = each(("Name", "Annie"), ("Day signed", "2027-04-01"))
+  if field == "Name" { tab.type(field, typed) } else { tab.press_in(field, "up") }
+  if before == after { tab.press("escape") } else { tab.resize(after, 900) }
+  expect tab.count(css("dialog")) == Int(before == wide)
+  expect tab.stored(:local, "meeting") is some(saved) and saved.contains(typed)
+}
