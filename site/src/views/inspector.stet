@@ -17,6 +17,8 @@ pub view Inspector() {
   task follow_width {
     loop {
       await Window.wait_for(["resize"])
+      if Window.matches_media(narrow_screen) == @is_narrow { continue }
+      await leave_field()
       @is_narrow = Window.matches_media(narrow_screen)
     }
   }
@@ -30,11 +32,21 @@ pub view Inspector() {
       side={:bottom}
       class="member-sheet"
       aria-label="Member"
-      on.close={state.select(none)}
+      on.close={
+        await leave_field()
+        state.select(none)
+      }
     >
       <MemberPanel key={id} id={id} is_sheet/>
     </dialog.Sheet>
   }
+}
+
+// The panel's fields save when they lose the focus, which one that's removed never does.
+fn leave_field() {
+  if Window.find(".member-panel input:focus", "type").is_empty() { return }
+  Window.focus("close-member")
+  await next_draw()
 }
 
 // In a sheet, the focus starts on Close, since a phone would raise its keyboard for the name.
@@ -53,6 +65,7 @@ view MemberPanel(id: MemberId, is_sheet: Bool = false) {
         <Icon name={icons.trash_2}/>
       </button>
       <button
+        id="close-member"
         class="ghost icon"
         aria-label="Close"
         autofocus={is_sheet}
