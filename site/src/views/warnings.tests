@@ -18,3 +18,21 @@ test "a save with two names that look alike still opens, and says so until one i
   tab.press("enter")
   expect tab.count(css("main .alert")) == 0
 }
+
+test "a save that can't be read can be downloaded, whatever is done next, until it's discarded" {
+  set_time_limit(2m)
+  damaged = json.encode(meeting_of("Ann Bo")).replace("Bo", "Ann")
+  tab = open_tab("/")
+  tab.store(:local, "meeting", damaged)
+  tab.reload()
+  if each(true, false) { tab.click("Votes held: one more") }
+  if each(true, false) { tab.reload() }
+  tab.click("Download it")
+  expect tab.downloads().map(file => file.text()) == [damaged]
+
+  tab.click("Discard it")
+  tab.click("Discard")
+  expect tab.count(css("main .alert")) == 0
+  tab.reload()
+  expect tab.count(css("main .alert")) == 0
+}
