@@ -10,11 +10,24 @@ import ./rules/sample { sample_meeting }
 import ./rules/turnout { turnout_of }
 
 const undo_steps = 200
+const storage_key = "meeting"
 
-live saved = storage.slot("meeting", sample_meeting(), on.outside_change: forget_history())
+live saved = storage.slot(storage_key, sample_meeting(), on.outside_change: forget_history())
 var history = undo.History<Meeting>.new(max_steps: undo_steps)
 var chosen_question: QuestionId? = none
 var chosen_member: MemberId? = none
+
+// The text of a save that couldn't be read, which its owner may be able to mend.
+pub var unread: Text? = none
+
+// The slot moves that text aside when it next saves.
+live unread_key = if @is_unreadable { Text(storage_key) } else { "{storage_key}.unread" }
+
+task find_unread {
+  restart on @unread_key
+
+  @unread = Storage.get(:local, @unread_key)
+}
 
 pub live meeting = @saved.value
 pub live is_unreadable = @saved.is_unreadable
@@ -74,6 +87,11 @@ pub fn redo_change() {
   catch_up()
   var later = copy @meeting
   if @history.redo(edit later) { save(later) }
+}
+
+pub fn discard_unread() {
+  catch_up()
+  if Storage.set(:local, @unread_key, none) { @unread = none }
 }
 
 // Reports the change that was just made. The offer goes at the next one, which it would undo
