@@ -1,5 +1,7 @@
 import test_tabs { css, open_tab }
-import ../driver { row, show_question, turnout }
+import ../driver { open_with, row, show_question, turnout }
+import ../rules/helpers { id_of, meeting_of, motion }
+import ../rules/meeting { Question }
 
 with test_tabs
 
@@ -47,4 +49,15 @@ test "a remedy warns of whoever it would push out" {
   tab.click(row("Hugh Lind"))
   expect tab.texts(css(".remedy"))[0]
     == "Hugh Lind’s form were restored That would push out Priya Nair."
+}
+
+test "a longer chain warns of whoever it would push out on another question" {
+  var meeting = meeting_of("Ann>Bo Bo>Cy Di>Cy Cy*")
+  (meeting.limits.handoffs, meeting.limits.votes_held) = (1, 2)
+  _ = meeting.add_question(Question("Second"))
+  meeting.set_withdrawn(id_of(meeting, "Di"), [motion], true)
+  tab = open_with(meeting)
+  tab.click(row("Ann"))
+  expect tab.texts(css(".remedy"))[0]
+    == "the chain length were 2 That would push out Di on question 2."
 }
