@@ -10,8 +10,9 @@ pub type Remedy =
   | allow_handoffs(Limit)
   | allow_holding(Limit)
 
-// `displaced` has the members whose votes count now, and then wouldn't.
-pub data Offer { remedy: Remedy, displaced: List<MemberId> }
+// `displaced` has the members whose votes count now, and then wouldn't, for each question that has
+// any.
+pub data Offer { remedy: Remedy, displaced: Map<QuestionId, List<MemberId>> = Map() }
 
 pub fn apply(edit meeting: Meeting, question: QuestionId, remedy: Remedy) {
   claim match remedy {
@@ -47,10 +48,15 @@ pub fn offers_for(meeting: Meeting, question: QuestionId, votes: Votes, vote: Vo
     apply(edit changed, question, remedy)
     after = count_votes(changed, question)
     if not after[vote.owner].fate.is_counted() { return none }
-    displaced =
-      votes.keys().filter(id => votes[id].fate.is_counted() and not after[id].fate.is_counted())
+    var displaced = Map<QuestionId, List<MemberId>>()
+    displaced[question] = pushed_out(votes, after)
+    displaced.retain((_, ids) => not ids.is_empty())
     Offer { remedy, displaced }
   })
+}
+
+fn pushed_out(before: Votes, after: Votes) -> List<MemberId> {
+  before.keys().filter(id => before[id].fate.is_counted() and not after[id].fate.is_counted())
 }
 
 fn candidates(meeting: Meeting, votes: Votes, vote: Vote) -> List<Remedy> {

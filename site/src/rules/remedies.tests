@@ -1,5 +1,5 @@
 import ./helpers { id_of, meeting_of, motion }
-import ./model { Person, Small, society }
+import ./model { Person, Small, crowd, society }
 
 fn offers(meeting: Meeting, name: Str) -> List<Offer> {
   votes = count_votes(meeting, motion)
@@ -18,7 +18,7 @@ test "a form isn't worth restoring if its holder is absent too" {
   var meeting = meeting_of("Ann>Bo Bo")
   ann = id_of(meeting, "Ann")
   meeting.set_withdrawn(ann, [motion], true)
-  expect offers(meeting, "Ann") == [Offer { remedy: :attend(ann), displaced: [] }]
+  expect offers(meeting, "Ann") == [Offer { remedy: :attend(ann) }]
 }
 
 test "an offer names whoever it would push over the limit" {
@@ -26,8 +26,9 @@ test "an offer names whoever it would push over the limit" {
   ann = id_of(meeting, "Ann")
   meeting.limits.votes_held = 1
   meeting.set_withdrawn(ann, [motion], true)
-  expect offers(meeting, "Ann")[0]
-    == Offer { remedy: :restore_form(ann), displaced: [id_of(meeting, "Bo")] }
+  offer = offers(meeting, "Ann")[0]
+  expect offer.remedy == :restore_form(ann) and offer.displaced.keys() == [motion]
+  expect offer.displaced[motion] == [id_of(meeting, "Bo")]
 }
 
 fn counts_after(meeting: Meeting, question: QuestionId, remedy: Remedy, id: MemberId) -> Bool {
@@ -57,6 +58,22 @@ test "every unused vote has an offer, each offer works, and no smaller limit wou
       }
 
       expect not counts_after(meeting, question, smaller, id)
+    }
+  }
+}
+
+test "an offer names just the votes that it would cost, on every question" (seed: Int) {
+  meeting = society(crowd(seed, 16), 1, 2)
+  votes = count_votes(meeting, motion)
+  for offer in votes.values().flat_map(vote => offers_for(meeting, motion, votes, vote)) {
+    var changed = copy meeting
+    apply(edit changed, motion, offer.remedy)
+    for question, _ in meeting.questions {
+      (before, after) = (count_votes(meeting, question), count_votes(changed, question))
+      for id, vote in before {
+        is_lost = vote.fate.is_counted() and not after[id].fate.is_counted()
+        expect is_lost == (offer.displaced.get(question) is some(named) and named.has(id))
+      }
     }
   }
 }

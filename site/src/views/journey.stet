@@ -1,7 +1,7 @@
 // One vote's journey on the current question: each hand that it passes through, and how it ends.
 import locale
 import ../rules/explain { explain, names }
-import ../rules/meeting { MemberId, Signature }
+import ../rules/meeting { MemberId, QuestionId, Signature }
 import ../rules/remedies { Offer, Remedy, apply, offers_for }
 import ../rules/vote { Vote }
 import ../state
@@ -74,10 +74,14 @@ view RemedyButton(offer: Offer) {
 
   <button class="remedy" on.click={use_remedy()}>
     {describe(offer.remedy).0}
-    if not offer.displaced.is_empty() {
-      " "<small>"That would push out {names(state.meeting, offer.displaced)}."</small>
+    for question, ids in offer.displaced {
+      " "<small>"That would push out {names(state.meeting, ids)}{elsewhere(question)}."</small>
     }
   </button>
+}
+
+fn elsewhere(question: QuestionId) -> Text {
+  if question == state.question { "" } else { " on question {state.meeting.number_of(question)}" }
 }
 
 // Returns the words that offer a remedy, and those that report it.
