@@ -50,6 +50,13 @@ pub fn offers_for(meeting: Meeting, question: QuestionId, votes: Votes, vote: Vo
     if not after[vote.owner].fate.is_counted() { return none }
     var displaced = Map<QuestionId, List<MemberId>>()
     displaced[question] = pushed_out(votes, after)
+
+    // A mark is for one question, but the limits are for them all.
+    for other, _ in meeting.questions {
+      if other == question or changed.limits == meeting.limits { continue }
+      displaced[other] = pushed_out(count_votes(meeting, other), count_votes(changed, other))
+    }
+
     displaced.retain((_, ids) => not ids.is_empty())
     Offer { remedy, displaced }
   })
