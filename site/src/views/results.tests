@@ -38,6 +38,22 @@ test "an instruction for a choice called Free or None isn't mistaken for no inst
   expect tab.texts(css(".marks option")) == ["No instruction", "Free", "None"]
 }
 
+test "a long choice is shown in full, on paper and on a phone, but for the outline's rows" {
+  set_time_limit(2m)
+  var meeting = meeting_of("Ann>Cy Bo Cy*")
+  choices: List<Text> = ["Approve the amendment as proposed", "Approve the amendment with changes"]
+  meeting.revise_question(motion, Question("Motion", choices: choices))
+  meeting.instruct(id_of(meeting, "Ann"), motion, in_favor)
+  tab = open_with(meeting)
+  tab.resize(360, 740)
+  show_result(tab, each("Voting cards", "Unused votes", "All questions"))
+  for is_printing in [false, true] {
+    tab.set_printing(is_printing)
+    expect not tab.overflows_horizontally(css(".choice"))
+    expect not tab.overflows_horizontally(css("html"))
+  }
+}
+
 test "the cards are dealt afresh for each question" {
   tab = open_tab("/")
   show_result(tab, "Voting cards")
