@@ -28,14 +28,13 @@
   display: inline-block;
   max-width: 9rem;
   padding: 0 0.5em;
-  overflow: hidden;
   border-radius: 4px;
   background: color-mix(in srgb, var(--choice) 12%, transparent);
   color: var(--choice);
   font-size: 0.78rem;
   font-weight: 600;
   line-height: 1.35rem;
-  text-overflow: ellipsis;
   vertical-align: middle;
-  white-space: nowrap;
+  white-space: normal;
+  overflow-wrap: anywhere;
 }

@@ -59,7 +59,7 @@
 }
 
 .leader { flex: 1; border-bottom: 1px dotted var(--rule) }
-.member .choice { flex: none }
+.member .choice { flex: none; overflow: hidden; text-overflow: ellipsis; white-space: nowrap }
 
 .member .outcome {
   flex: none;

@@ -60,7 +60,7 @@
   padding: 0.15rem 0;
 }
 
-.voting-card .choice { flex: none; white-space: normal }
+.voting-card .choice { flex: none }
 .voting-card .notice { padding: 0 0.9rem 0.5rem; color: var(--unused); font-size: 0.8rem }
 
 .voting-card footer {

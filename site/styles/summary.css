@@ -80,6 +80,7 @@
 }
 
 .legend li, .tally li { margin: 0; white-space: nowrap }
+.tally .choice { max-width: 15rem }
 .tally::before { content: "Instructions"; color: var(--muted-foreground) }
 
 .legend li::before {
