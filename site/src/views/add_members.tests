@@ -59,3 +59,21 @@ test "the browser asks before a reload loses a typed list" {
   tab.reload()
   expect tab.browser_messages() == ["Leave site?"]
 }
+
+test "the tick for being in the room says that it leaves a known holder as they were" {
+  tab = open_with(meeting_of("Ann"))
+  tab.click("Add members")
+  tab.type(css("textarea"), "Ann\n  Bo\nCy")
+  tab.click("New members who aren’t nested are in the room")
+  tab.click("Add to the roll")
+  expect outline(tab) == ["Ann Absent with no form", ". Bo Holder absent", "Cy In person"]
+}
+
+test "a list with no names in it is refused, and offers no Undo" {
+  tab = open_with(meeting_of("Ann"))
+  tab.click("Add members")
+  tab.type(css("textarea"), "-\n•")
+  tab.click("Add to the roll")
+  expect tab.texts(css("dialog .alert")) == ["There are no names in that list."]
+  expect tab.count(css(".toast")) == 0
+}
