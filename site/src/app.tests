@@ -191,7 +191,7 @@ test "a society of six hundred is counted" {
   tab = open_with(meeting_of(""))
   tab.click("Add members")
   tab.paste(css("textarea"), names.join("\n"))
-  tab.click("Those who aren’t nested are in the room")
+  tab.click("New members who aren’t nested are in the room")
   tab.click("Add to the roll")
   expect turnout(tab) == "6 in person, 18 by proxy, 576 unused"
   tab.type("Votes held", "90")

@@ -29,9 +29,13 @@ pub view AddMembers(on.close) {
       return
     }
 
-    state.offer_undo(
-      "Added {(state.meeting.members.size - before).with_noun("member", "members")}."
-    )
+    added = state.meeting.members.size - before
+    if added == 0 {
+      @problem = "There are no names in that list."
+      return
+    }
+
+    state.offer_undo("Added {added.with_noun("member", "members")}.")
     on.close()
   }
 
@@ -57,7 +61,7 @@ pub view AddMembers(on.close) {
       </label>
       <label>
         <input type="checkbox" checked={edit @are_present}/>
-        "Those who aren’t nested are in the room"
+        "New members who aren’t nested are in the room"
       </label>
       if @problem is some(message) { <p class="alert danger" role="alert">{message}</p> }
       <footer>

@@ -11,7 +11,7 @@ test "a pasted roll is nested by its indents, and is one step to undo" {
   expect tab.is_disabled("Add to the roll")
   tab.type(css("textarea"), "Ann\n  Bo\n    Cy\nDi")
   tab.type("The nested members signed on", "2027-02-03")
-  tab.click("Those who aren’t nested are in the room")
+  tab.click("New members who aren’t nested are in the room")
   tab.click("Add to the roll")
   expect outline(tab) == ["Ann holds 2 In person", ". Bo → Ann", ". . Cy → Ann", "Di In person"]
   expect tab.is_visible("Added 4 members.")
@@ -38,7 +38,7 @@ test "someone who is added in the room is there for every question" {
   tab = open_tab("/")
   tab.click("Add members")
   tab.type(css("textarea"), "Zed")
-  tab.click("Those who aren’t nested are in the room")
+  tab.click("New members who aren’t nested are in the room")
   tab.click("Add to the roll")
   expect tab.texts(css(".agenda-standing"))
     == ["Quorum met · 14 of 21", "Quorum met · 16 of 21", "No quorum · 13 of 21"]
