@@ -41,6 +41,24 @@ test "a file that isn't a sound meeting changes nothing" {
   }
 }
 
+test "a file that's refused is told why, as is one whose numbers leave no room to go on" {
+  set_time_limit(2m)
+  tab = open_tab("/")
+  tab.click("Download a copy")
+  (sound, largest) = (tab.downloads()[0].text(), Int.max_value())
+  (before, after, reason) = each(
+    ("Tom Bell", "Hugh Lind", `breaks a rule on "members"`),
+    ("2026-12-02", "2026-12-32", "must be a date"),
+    (`"next_id":24`, "\"next_id\":{largest}", "too large"),
+    (`"next_form_number":17`, "\"next_form_number\":{largest}", "too large"),
+    (`[2,"Abstain"]]}]]`, "[{largest},\"Abstain\"]]\}]]", "too large"),
+  )
+
+  expect sound.contains(before)
+  open_file(tab, sound.replace(before, after))
+  expect tab.has_text(css(".toast"), reason) and tab.is_disabled("Undo last change")
+}
+
 test "someone's own work is only replaced once they agree" {
   tab = open_tab("/")
   tab.click("Votes held: one more")
