@@ -191,6 +191,14 @@ pub fn Meeting.new(title: Str, take question: Question) -> Meeting {
   Meeting { title, questions, next_id: 1 }
 }
 
+// New members, forms and choices are numbered upward, and no amount of use gets near the end. A
+// file that was edited by hand might start there.
+pub fn Meeting.has_numbers_to_spare(self) -> Bool {
+  halfway = Int.max_value() / 2
+  max(@next_id, @next_form_number) < halfway
+    and @questions.all((_, question) => question.choices.all((id, _) => Int(id) < halfway))
+}
+
 pub fn Meeting.name(self, id: MemberId) -> Str { @members[id].name }
 
 pub fn Meeting.form(self, id: MemberId) -> read Form? { (try @members.get(id)).form }

@@ -44,11 +44,17 @@ action open(file: File) {
   queue if running
 
   text = await Files.read_text(file) else ""
-  if json.try_decode<Meeting>(text) is some(meeting) {
+  meeting = json.decode<Meeting>(text) catch error { return refuse(error.public_message()) }
+  if meeting.has_numbers_to_spare() {
     start(meeting)
   } else {
-    toasts.show("That file isn’t a meeting from this page, so nothing was changed.", kind: :error)
+    refuse("has a number that’s too large")
   }
+}
+
+fn refuse(reason: Str) {
+  message = "That file isn’t a meeting from this page ({reason}), so nothing was changed."
+  toasts.show(message, kind: :error)
 }
 
 // Undo doesn't outlast a reload, so this asks before it replaces someone's own work.
