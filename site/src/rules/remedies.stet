@@ -1,7 +1,7 @@
 // Single changes that would make an unused vote count. Each is tried in a count of its own, so none
 // is offered that wouldn't work.
 import ./count { Votes, count_votes }
-import ./meeting { Limit, Limits, Meeting, MemberId, QuestionId }
+import ./meeting { Form, Limit, Limits, Meeting, Member, MemberId, QuestionId }
 import ./vote { Vote }
 
 pub type Remedy =
@@ -33,11 +33,32 @@ pub fn apply(edit meeting: Meeting, question: QuestionId, remedy: Remedy) {
     }
   }
 
+  // Nor does it change anything that it doesn't mention.
+  claim identical(meeting.questions, (old meeting).questions)
+  claim if remedy is :attend(_) | :restore_form(_) { meeting.limits == (old meeting).limits }
+  claim meeting.members.keys() == (old meeting).members.keys()
+  claim every id, was in (old meeting).members {
+    meeting.members.get(id) is some(now) and is_remedied(was, now, id, remedy)
+  }
+
   match remedy {
     :attend(id) => meeting.set_present(id, [question], true)
     :restore_form(id) => meeting.set_withdrawn(id, [question], false)
     :allow_handoffs(limit) => meeting.limits.handoffs = limit
     :allow_holding(limit) => meeting.limits.votes_held = limit
+  }
+}
+
+spec fn is_remedied(was: Member, now: Member, id: MemberId, remedy: Remedy) -> Bool {
+  if remedy == :attend(id) {
+    identical(now, Member { ..was, present_for: now.present_for })
+  } else if remedy == :restore_form(id) and was.form is some(form) {
+    now.form is some(restored) and identical(now, Member {
+      ..was,
+      form: Form { ..form, withdrawn_from: restored.withdrawn_from },
+    })
+  } else {
+    identical(now, was)
   }
 }
 

@@ -26,6 +26,9 @@ pub fn add_roll(edit meeting: Meeting, text: Str, signed: Signature) -> List<Mem
     identical(meeting.members.get(id), some(member))
   }
 
+  claim meeting.limits == (old meeting).limits
+  claim identical(meeting.questions, (old meeting).questions)
+
   lines = text.lines().map(line => read_line(line)).filter(line => look_of(line.name) is not none)
   var added = List<MemberId>(), holders = List<(Int, MemberId)>()
   for i, line in lines {
