@@ -24,7 +24,10 @@ It opens on a made-up allotment society. **New** starts a blank meeting.
    **All questions**.
 
 Changes can be undone until the page is reloaded, or another tab changes the meeting. **Download**
-and **Open** keep a meeting in a file.
+and **Open** keep a meeting in a file. Download a copy of anything that matters, since a browser
+that crashes can lose the last minute's changes. If a save can't be read, the page offers it for
+download until you discard it. The browser asks before you leave a dialog that you've typed in, or
+changes that it couldn't save, but not a single field that you're still typing in.
 
 ## The rules
 
@@ -56,7 +59,7 @@ They say what a call gives when it ends without a panic. Only following the form
 Every edit keeps these. A file or a save is checked for them when it's read, and is refused if it
 breaks one.
 
-- Every member has a name, and no two have names that read alike.
+- Every member has a name, and no two differ only in case, outer spaces or how an accent was typed.
 - No two forms have the same number, and a new form's comes after them all.
 - A form names another member, and an instruction is one of its question's choices.
 - There's a question. Each has a title, and two or more choices that aren't blank or repeated.
@@ -68,11 +71,16 @@ breaks one.
   no withdrawn form, and a form that's withdrawn and restored has the instructions that it had.
 - Adding a member, or a pasted list, changes nobody who is on the roll already. Removing one changes
   nobody else, except that the forms naming them go.
+- No edit gives a member a name that looks like another's, or a question two choices that look alike.
+  A file or an older save may have either. It still opens, and the page warns of such names.
 - Adding, rewording or removing a question changes no other question, nor anything marked for one.
-  Rewording never gives a choice that's on a form the wording that another choice had.
-- A suggested change marks nothing for another question, and changes no instruction.
-- A public method that's added to `Meeting` later can't change an existing member's eligibility, their
-  form's holder or date, or what's marked for an existing question, unless it's listed as an exception.
+- A written instruction and its question read as they did, unless the rewording is confirmed as
+  meaning the same. Even then, one save can't give it the wording that another choice had.
+- A suggested change sets the one mark or limit that it names, and nothing else.
+- A public method that's added to `Meeting` later can't change a name or a question, an existing
+  member's eligibility, their form's holder or date, or what's marked for an existing question, unless
+  it's listed as an exception. Any code may set the limits.
+- The words for a vote with no instruction never look like one of the question's choices.
 
 ### Only tested
 
@@ -82,11 +90,14 @@ The proofs stop at `site/src/rules/`, so they don't cover the values that the pa
   and compared with a separate, plain count of two crowded societies, and with figures worked by hand.
 - **That a click records what you meant.** For the member's panel, a drag, a tick, a suggested change,
   the question editor and the steppers, the whole saved meeting is compared with the one expected.
-- **Which names and choices read alike.** They do if they differ only in case, in outer spaces, or
-  in the way that an accent was typed.
+- **Which names and choices look alike.** They do if they differ only in case, spacing, invisible
+  characters, or the way that an accent, an apostrophe or a hyphen was typed. A misspelling, or a
+  letter from another alphabet, makes a different member.
+- **That you're asked** before a rewording, and before work is replaced or left behind.
 - **That a sound question or file is accepted,** and that a saved meeting reads back the same.
 - The wording of the explanations, and the names in them; that a suggested change makes the vote
-  count; the outline's nesting; the map; how a pasted list is nested; undoing; and using two tabs.
+  count, and whom it would push out; the outline's nesting; the map; how a pasted list is nested;
+  undoing; and using two tabs.
 
 The count itself is compared with the plain one too, on generated societies with three questions,
 and on thousands of ties between three forms.
@@ -106,15 +117,19 @@ Check these against your own society's rules.
 - **A withdrawal** stops every vote that would have traveled on that form. Attendance, withdrawals and
   instructions are each marked by question. A new question starts with the last one's attendance,
   and a form that's withdrawn from every other question is withdrawn from it too.
-- **An instruction follows its choice when that's reworded,** so reword a choice only to say the same
-  thing. One that's on a form can't be removed, or swap its wording with another. If a second tab
-  changes a question that you're editing, your draft starts over from that.
+- **An instruction follows its choice or its question when that's reworded.** The page asks whether
+  the new words mean the same, and takes your word for it. A choice that's on a form can't be removed,
+  or take another's wording in one save. If a second tab changes a question that you're editing, your
+  draft starts over from that.
+- **A vote with no instruction is marked "Free",** or "No instruction" if a choice is called that.
 - **A member who isn't eligible** has no vote and is left out of the quorum, but may carry others'.
 - **Two members may name each other,** so that whichever comes has both votes. Choose the holder in
   the member's panel, since a row can't be dragged into its own branch.
 - **A percentage quorum** rounds up, and an empty room is never a quorum.
-- **A new form is dated today.** Changing its holder is a correction, which keeps its date and its
-  instructions. Removing a member removes the forms that name them.
+- **A new form is dated today.** Changing its holder is a correction, which keeps its date, its
+  withdrawals and its instructions. If the member has signed a new form, remove the old one first, or
+  the new one takes the old one's place in the order of signing. Removing a member removes the forms
+  that name them.
 
 ## The code
 
