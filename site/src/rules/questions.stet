@@ -237,6 +237,7 @@ spec fn reads_as_before(was: Question, now: Question, choice: ChoiceId) -> Bool 
 
 spec fn takes_no_others_wording(was: Question, now: Question, choice: ChoiceId) -> Bool {
   opaque
+
   now.choices.get(choice) is some(wording)
     and every other, label in was.choices { other == choice or look_of(label) != look_of(wording) }
 }

@@ -34,6 +34,7 @@ pub fn apply(edit meeting: Meeting, question: QuestionId, remedy: Remedy) {
   }
 
   // Nor does it change anything that it doesn't mention.
+  claim meeting.title == (old meeting).title
   claim identical(meeting.questions, (old meeting).questions)
   claim if remedy is :attend(_) | :restore_form(_) { meeting.limits == (old meeting).limits }
   claim meeting.members.keys() == (old meeting).members.keys()

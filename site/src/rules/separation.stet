@@ -87,6 +87,7 @@ proof fn only_one_count(meeting: Meeting, question: QuestionId, votes: Votes, ot
   prove every id, vote in votes {
     if vote.fate == :by_proxy { others[id].fate == :by_proxy }
   } by {
+    // The same lemma serves in both directions.
     stands_in_both(meeting, question, votes, others, id)
   }
 
