@@ -10,6 +10,15 @@ pub fn open_with(meeting: Meeting) -> BrowserTab {
   tab
 }
 
+pub fn saved(tab: BrowserTab) -> Meeting? {
+  json.try_decode<Meeting>(try tab.stored(:local, "meeting"))
+}
+
+pub fn pick_holder(tab: BrowserTab, typed: Str) {
+  tab.type("Holder", typed)
+  tab.press("enter")
+}
+
 pub fn show_question(tab: BrowserTab, number: Int) {
   tab.click(css(".agenda-number", text: "{number}"))
 }

@@ -1,17 +1,12 @@
 import test_tabs { BrowserTab, css, open_tab }
 import time
-import ../driver { open_with, outline, row, show_question, turnout }
+import ../driver { open_with, outline, pick_holder, row, show_question, turnout }
 import ../rules/helpers { id_of, march, meeting_of }
 import ../rules/meeting { Signature }
 
 with test_tabs
 
 fn ending(tab: BrowserTab) -> Text { tab.texts(css(".ending")).join("") }
-
-fn pick_holder(tab: BrowserTab, typed: Str) {
-  tab.type("Holder", typed)
-  tab.press("enter")
-}
 
 test "choosing a holder enters a form, and may close a circle" {
   tab = open_with(meeting_of("Anna* Ann Bo"))

@@ -1,9 +1,8 @@
 // Each control has to record its own edit and nothing more. What those edits do is proved, so these
 // compare the whole saved meeting with one that's had the same edit made directly.
-import json
 import test_tabs { BrowserTab, css }
 import time
-import ../driver { open_with, row, show_question }
+import ../driver { open_with, row, saved, show_question }
 import ../rules/helpers { against, id_of, in_favor, march, meeting_of, motion }
 import ../rules/meeting { Meeting, Question, Signature }
 
@@ -21,10 +20,6 @@ fn marked_meeting() -> Meeting {
   meeting.set_withdrawn(ann, [second], true)
   meeting.set_present(ann, [third], true)
   meeting
-}
-
-fn saved(tab: BrowserTab) -> Meeting? {
-  json.try_decode<Meeting>(try tab.stored(:local, "meeting"))
 }
 
 test "each field in a member's panel records just what it says" {
