@@ -114,6 +114,13 @@ pub type Meeting {
   claim every pub method except [entrust, remove_form, remove_member] {
     keeps_of_members(old @members, @members, (was, now) => now.form?.holder == was.form?.holder)
   }
+  // A form that names another holder is a new one, numbered after the rest and not withdrawn.
+  claim every pub method {
+    keeps_of_forms(old @members, @members, (was, now) => {
+      now.holder == was.holder
+        or (now.number >= old @next_form_number and now.withdrawn_from.is_empty())
+    })
+  }
   claim every pub method except [set_signed] {
     keeps_of_forms(
       old @members,

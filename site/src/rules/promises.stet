@@ -3,7 +3,7 @@
 // in a helper such as `is_present` isn't shared with the count.
 import ./cards { deal_cards }
 import ./count { count_votes, rank }
-import ./meeting { ChoiceId, Form, Meeting, MemberId, QuestionId }
+import ./meeting { ChoiceId, Form, Meeting, MemberId, QuestionId, Signature }
 import ./turnout { turnout_of }
 
 pub proof fn no_vote_is_on_the_cards_twice(meeting: Meeting, question: QuestionId) {
@@ -165,6 +165,39 @@ spec fn comes_before(one: Form, other: Form) -> Bool {
 
 pub proof fn ranks_follow_the_order_of_signing(one: Form, other: Form) {
   claim (rank(one) < rank(other)) == comes_before(one, other)
+}
+
+fn with_new_form(
+  take meeting: Meeting,
+  id: MemberId,
+  holder: MemberId,
+  signed: Signature,
+) -> Meeting {
+  meeting.entrust(id, holder, signed)
+  meeting
+}
+
+// Whatever form the rival had before, mine stays as it was. It comes before their new one if I
+// signed on an earlier day, or on the same day and they gave no time.
+pub proof fn no_new_form_gets_ahead_of_mine(
+  meeting: Meeting,
+  me: MemberId,
+  rival: MemberId,
+  holder: MemberId,
+  signed: Signature,
+) {
+  require rival != me, rival != holder, meeting.members.has(rival), meeting.members.has(holder)
+
+  claim if with_new_form(meeting, rival, holder, signed) returns after {
+    if meeting.members.get(me)?.form is some(mine) {
+      identical(after.members[me].form, some(mine))
+        and after.members[rival].form is some(theirs)
+        and if mine.signed.day < signed.day
+            or (mine.signed.day == signed.day and signed.time is none) {
+              comes_before(mine, theirs)
+            }
+    }
+  }
 }
 
 pub proof fn no_later_form_takes_my_place(
