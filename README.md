@@ -66,9 +66,11 @@ breaks one.
 
 ### Proved of the edits
 
-- Renaming a member, marking their eligibility or attendance, and entering, redating, withdrawing,
+- Renaming a member, marking their eligibility or attendance, and entering, correcting, withdrawing,
   instructing or removing their form each change just that. So correcting a date or a holder revives
   no withdrawn form, and a form that's withdrawn and restored has the instructions that it had.
+- A new form has the next number, no withdrawals and the old one's instructions. It comes after every
+  form of an earlier day and, having no time, after those already entered for its own.
 - Adding a member, or a pasted list, changes nobody who is on the roll already. Removing one changes
   nobody else, except that the forms naming them go.
 - No edit gives a member a name that looks like another's, or a question two choices that look alike.
@@ -126,10 +128,12 @@ Check these against your own society's rules.
 - **Two members may name each other,** so that whichever comes has both votes. Choose the holder in
   the member's panel, since a row can't be dragged into its own branch.
 - **A percentage quorum** rounds up, and an empty room is never a quorum.
-- **A new form is dated today.** Changing its holder is a correction, which keeps its date, its
-  withdrawals and its instructions. If the member has signed a new form, remove the old one first, or
-  the new one takes the old one's place in the order of signing. Removing a member removes the forms
-  that name them.
+- **A member's first form is dated today.** Giving them another holder asks whether it's a correction
+  or a new form. A correction changes only the holder. A new form has the day that you give, no time,
+  the next number and no withdrawals, and keeps the old one's instructions unless you clear them. For
+  a new form that names the same holder, remove the old one first. The question is dropped if a second
+  tab changes the form meanwhile.
+- **Removing a member** removes the forms that name them.
 
 ## The code
 

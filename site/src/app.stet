@@ -4,8 +4,10 @@ import widgets/shortcuts
 import widgets/tabs
 import widgets/toasts
 import widgets/tooltips
+import ./rules/meeting { Meeting }
 import ./state
 import ./views/agenda { Agenda }
+import ./views/holder { HolderQuestion }
 import ./views/inspector { Inspector }
 import ./views/limits { LimitsForm }
 import ./views/masthead { Masthead }
@@ -13,6 +15,9 @@ import ./views/results { Results }
 import ./views/summary { Summary }
 import ./views/unsaved { AskBeforeLeaving }
 import ./views/warnings { Warnings }
+
+// A form keeps its place under another holder only by way of the question.
+claim never uses Meeting.correct_holder except [HolderQuestion]
 
 type Command = undo | redo
 
@@ -46,6 +51,7 @@ view Page() {
       </tabs.Panel>
     </main>
     <Inspector/>
+    <HolderQuestion/>
     if state.is_unsaved { <AskBeforeLeaving/> }
     <dialog.ConfirmDialog/>
     <toasts.ToastList/>

@@ -62,6 +62,21 @@ h1, h2, h3, p { margin: 0 }
 .choices small { align-self: center; color: var(--muted-foreground); white-space: nowrap }
 .choices > button, .agenda > button { justify-self: start }
 
+.holder-question { overflow-wrap: anywhere }
+.holder-question h2 { outline: none }
+
+.holder-question .answer {
+  display: grid;
+  gap: 0.6rem;
+  margin-top: 1rem;
+  padding-top: 1rem;
+  border-top: 1px solid var(--rule);
+}
+
+.holder-question .answer > button { justify-self: start }
+.holder-question ul { display: grid; gap: 0.3rem; margin: 0; padding: 0 }
+.holder-question li { display: flex; align-items: baseline; justify-content: space-between; gap: 0.5rem }
+
 .results { display: grid; grid-template-columns: minmax(0, 1fr); gap: 0.75rem; margin-top: 0.5rem }
 .results > [role=tablist] { overflow-x: auto }
 

@@ -111,24 +111,24 @@ pub type Meeting {
       }
     })
   }
-  claim every pub method except [entrust, remove_form, remove_member] {
+  claim every pub method except [entrust, correct_holder, remove_form, remove_member] {
     keeps_of_members(old @members, @members, (was, now) => now.form?.holder == was.form?.holder)
   }
   // A form that names another holder is a new one, numbered after the rest and not withdrawn.
-  claim every pub method {
+  claim every pub method except [correct_holder] {
     keeps_of_forms(old @members, @members, (was, now) => {
       now.holder == was.holder
         or (now.number >= old @next_form_number and now.withdrawn_from.is_empty())
     })
   }
-  claim every pub method except [set_signed] {
+  claim every pub method except [entrust, set_signed] {
     keeps_of_forms(
       old @members,
       @members,
       (was, now) => now.signed == was.signed and now.number == was.number,
     )
   }
-  claim every pub method except [set_withdrawn] {
+  claim every pub method except [entrust, set_withdrawn] {
     keeps_of_forms(old @members, @members, (was, now) => {
       every question, _ in @questions {
         if (old @questions).has(question) {

@@ -14,7 +14,7 @@ test "correcting the holder keeps the rest of the form" {
   var meeting = meeting_of("Ann>Bo Bo Cy")
   (ann, cy) = (id_of(meeting, "Ann"), id_of(meeting, "Cy"))
   meeting.instruct(ann, motion, against)
-  meeting.entrust(ann, cy, march(20))
+  meeting.correct_holder(ann, cy)
   expect meeting.form(ann) is some(form) and form.holder == cy and form.signed == march(1)
   expect meeting.instruction(ann, motion) == against
 }
@@ -44,6 +44,7 @@ test "nobody can hold their own vote, or instruct what isn't on the ballot" {
   var meeting = meeting_of("Ann>Bo Bo")
   ann = id_of(meeting, "Ann")
   meeting.entrust(ann, ann, march(2))
+  meeting.correct_holder(ann, ann)
   meeting.instruct(ann, motion, ChoiceId(7))
   expect meeting == meeting_of("Ann>Bo Bo")
 }

@@ -98,20 +98,17 @@ pub fn Meeting.set_present(edit self, id: MemberId, questions: [QuestionId], is_
   if edit @members.get(id) is some(member) { mark(edit member.present_for, questions, is_present) }
 }
 
-// Enters a form that's signed at `signed`. If the member has one already, this only corrects the
-// holder that it names.
+// Enters a newly signed form. It replaces any that the member had, and keeps just its instructions.
 pub fn Meeting.entrust(edit self, id: MemberId, holder: MemberId, signed: Signature) {
   claim if id != holder and @members.has(id) and @members.has(holder) {
     @form(id)?.holder == holder
   }
 
   claim changes_member(old self, self, id, (was, now) => {
-    entered = was.form else Form { number: old @next_form_number, holder, signed }
+    instructions = was.form?.instructions else Map()
+    entered = Form { number: old @next_form_number, holder, signed, instructions }
     is_allowed = id != holder and @members.has(holder)
-    identical(
-      now,
-      if is_allowed { Member { ..was, form: Form { ..entered, holder } } } else { was },
-    )
+    identical(now, if is_allowed { Member { ..was, form: entered } } else { was })
   })
 
   // Moving someone loses no instruction, whether it's theirs or anyone else's.
@@ -122,11 +119,20 @@ pub fn Meeting.entrust(edit self, id: MemberId, holder: MemberId, signed: Signat
   }
 
   if id == holder or not @members.has(id) or not @members.has(holder) { return }
-  if edit @members[id].form is some(form) {
+  instructions = @members[id].form?.instructions else Map()
+  @members[id].form = Form { number: @next_form_number, holder, signed, instructions }
+  @next_form_number += 1
+}
+
+// The form was entered with the wrong holder, and is otherwise right.
+pub fn Meeting.correct_holder(edit self, id: MemberId, holder: MemberId) {
+  claim changes_form(old self, self, id, (was, now) => {
+    identical(now, if id != holder and @members.has(holder) { Form { ..was, holder } } else { was })
+  })
+
+  if id == holder or not @members.has(holder) { return }
+  if edit @members.get(id) is some(member) and edit member.form is some(form) {
     form.holder = holder
-  } else {
-    @members[id].form = Form { number: @next_form_number, holder, signed }
-    @next_form_number += 1
   }
 }
 

@@ -3,16 +3,12 @@ import icons { Icon }
 import time
 import ../rules/meeting { MemberId, Signature }
 import ../state
+import ./holder { give_holder }
 import ./picker { MemberPicker }
 
 pub view FormFields(id: MemberId) {
   live holder_name =
     state.meeting.form(id).map(form => Text(state.meeting.name(form.holder))) else ""
-
-  fn entrust(holder: MemberId) {
-    signed = state.signed_today()
-    state.change(it => it.entrust(id, holder, signed))
-  }
 
   <div class="form-fields">
     <span>"Holder"</span>
@@ -22,7 +18,7 @@ pub view FormFields(id: MemberId) {
         placeholder="Nobody. Type a name"
         shown={@holder_name}
         except={id}
-        on.pick={entrust(value)}
+        on.pick={give_holder(id, value)}
       />
       if state.meeting.form(id) is not none {
         <button

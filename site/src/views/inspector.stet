@@ -11,6 +11,8 @@ import ./marks { Marks }
 // This matches the width at which narrow.css drops the column.
 const narrow_screen = "(width < 60rem)"
 
+const other_dialog = "dialog[open]:not(.member-sheet)"
+
 pub view Inspector() {
   var is_narrow = Window.matches_media(narrow_screen)
 
@@ -18,6 +20,12 @@ pub view Inspector() {
     loop {
       await Window.wait_for(["resize"])
       if Window.matches_media(narrow_screen) == @is_narrow { continue }
+
+      // A sheet that opened now would cover a dialog that's waiting for an answer.
+      while not Window.find(other_dialog, "open").is_empty() {
+        await Window.wait_for_match(other_dialog)
+      }
+
       await leave_field()
       @is_narrow = Window.matches_media(narrow_screen)
     }

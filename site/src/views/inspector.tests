@@ -27,6 +27,7 @@ test "a holder is found by how their name reads, and the one with that very name
   for (typed, holder) in [("o'neil", "O’Neil"), ("zoë", "Zoë"), ("zoe", "Zoe")] {
     pick_holder(tab, typed)
     expect tab.value("Holder") == holder
+    tab.click("Remove form")
   }
 }
 

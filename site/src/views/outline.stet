@@ -11,6 +11,7 @@ import ../state
 import ./add_members { AddMembers }
 import ./chips { ChoiceChip, outcome, tone_of }
 import ./form { remove_form }
+import ./holder { give_holder, report_holder }
 import ./picker { MemberPicker }
 
 type Reach = this_question | every_question
@@ -90,15 +91,11 @@ fn member_in(row: Str) -> MemberId { MemberId(row.to_int() else panic("a row's i
 
 fn move(moved: movable.Move) {
   id = member_in(moved.id)
-  name = Text(state.meeting.name(id))
   holder = moved.parent.map(row => member_in(row))
   if holder == @parents.get(id) {
     toasts.show("To pass on a vote, drop it onto its holder. Forms stay in the order of signing.")
   } else if holder is some(chosen) {
-    (signed, report) =
-      (state.signed_today(), "{name}’s form now names {state.meeting.name(chosen)}.")
-    state.change(it => it.entrust(id, chosen, signed))
-    state.offer_undo(report)
+    if give_holder(id, chosen) { report_holder(id, chosen) }
   } else {
     remove_form(id)
   }

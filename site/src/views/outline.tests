@@ -53,6 +53,7 @@ test "dragging a member onto another passes on the vote, with its instruction" {
   meeting.instruct(id_of(meeting, "Ann"), motion, against)
   tab = open_with(meeting)
   tab.drag(row("Ann"), row("Cy"))
+  tab.click(each("It’s a correction", "It’s a new form"))
   expect outline(tab)
     == ["Bo In person", "Cy holds 1 In person", ". Ann Against → Cy", "Di Absent with no form"]
   tab.drag(row("Di"), row("Ann"))

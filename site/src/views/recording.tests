@@ -2,7 +2,7 @@
 // compare the whole saved meeting with one that's had the same edit made directly.
 import test_tabs { BrowserTab, css }
 import time
-import ../driver { open_with, row, saved, show_question }
+import ../driver { open_with, pick_holder, row, saved, show_question }
 import ../rules/helpers { against, id_of, in_favor, march, meeting_of, motion }
 import ../rules/meeting { Meeting, Question, Signature }
 
@@ -35,7 +35,8 @@ test "each field in a member's panel records just what it says" {
 
   tab.type("Holder", "Cy")
   tab.press("enter")
-  meant.entrust(ann, id_of(meant, "Cy"), march(20))
+  tab.click("It’s a correction")
+  meant.correct_holder(ann, id_of(meant, "Cy"))
   expect saved(tab) == meant
 
   tab.type("Name", "Annie")
@@ -71,7 +72,8 @@ test "a drag, a tick and a suggested change record just what they say" {
   show_question(tab, 2)
 
   tab.drag(row("Ann"), row("Cy"))
-  meant.entrust(ann, id_of(meant, "Cy"), march(1))
+  tab.click("It’s a correction")
+  meant.correct_holder(ann, id_of(meant, "Cy"))
   expect saved(tab) == meant
 
   tab.click("Bo is in the room")
@@ -94,6 +96,34 @@ test "a new form is dated today, and numbered after every form that's been enter
   tab.type("Holder", "Ann")
   tab.press("enter")
   expect saved(tab)?.form(bo) is some(form) and (form.signed, form.number) == (march(1), 3)
+}
+
+test "a new form records just what it says, whether by the panel, a drag or the keys" {
+  set_time_limit(2m)
+  var meant = marked_meeting()
+  (ann, bo, cy) = (id_of(meant, "Ann"), id_of(meant, "Bo"), id_of(meant, "Cy"))
+
+  // This puts Cy in the row above Ann, where the keys can reach.
+  meant.entrust(cy, bo, Signature { ..march(1), time: time.TimeOfDay.of(8, 0, 0) })
+  tab = open_with(meant)
+  tab.click(row("Ann"))
+  match each("panel", "drag", "keys") {
+    "panel" => pick_holder(tab, "Cy")
+    "drag" => tab.drag(row("Ann"), row("Cy"))
+    else => tab.press("alt+shift+right")
+  }
+
+  tab.press("enter")
+  expect saved(tab) == meant
+  tab.type("The new form was signed on", "2027-03-20")
+  if each(true, false) {
+    tab.click("Clear these instructions")
+    for question in meant.questions.keys() { meant.instruct(ann, question, none) }
+  }
+
+  tab.click("It’s a new form")
+  meant.entrust(ann, cy, march(20))
+  expect saved(tab) == meant
 }
 
 test "the questions' editor and the limits record just what they say" {
