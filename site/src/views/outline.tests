@@ -92,3 +92,16 @@ test "shuffling the top of a circle leaves its form alone" {
   expect tab.has_text(css(".toast"), "Forms stay in the order of signing.")
   expect tab.is_disabled("Undo last change")
 }
+
+// By the keys, the way from one holder at the top to another is through the top.
+test "a member who is moved to the top keeps their instructions, unless that's agreed to" {
+  tab = open_tab("/")
+  tab.click(row("Clara Voss"))
+  tab.press("alt+shift+left")
+  expect tab.value("Holder") == "Dev Raman"
+  expect tab.is_visible("Remove Clara Voss’s form?")
+  agrees = each(true, false)
+  tab.click(if agrees { "Remove" } else { "Cancel" })
+  expect tab.value("Holder") == if agrees { "" } else { "Dev Raman" }
+  expect tab.is_enabled("Undo last change") == agrees
+}
