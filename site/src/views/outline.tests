@@ -1,5 +1,6 @@
+import json
 import test_tabs { css, open_tab, wait }
-import ../driver { open_with, outline, row, show_question, turnout }
+import ../driver { open_with, outline, row, saved, show_question, turnout }
 import ../rules/helpers { against, id_of, meeting_of, motion }
 
 with test_tabs
@@ -104,4 +105,18 @@ test "a member who is moved to the top keeps their instructions, unless that's a
   tab.click(if agrees { "Remove" } else { "Cancel" })
   expect tab.value("Holder") == if agrees { "" } else { "Dev Raman" }
   expect tab.is_enabled("Undo last change") == agrees
+}
+
+test "no move loses an instruction unasked, even one that this tab hasn't heard of" {
+  set_time_limit(3m)
+  var meeting = meeting_of("Ann Bo>Ann Cy>Ann Di>Cy")
+  tab = open_with(meeting)
+  tab.click(row(each("Cy", "Di")))
+  ids = meeting.members.keys()
+  for id in ids { meeting.instruct(id, motion, against) }
+  tab.store(:local, "meeting", json.encode(meeting), is_heard: false)
+  tab.press("alt+shift+{each("left", "right", "up", "down")}")
+  for id in ids {
+    expect saved(tab)?.instruction(id, motion) == meeting.instruction(id, motion)
+  }
 }
