@@ -133,6 +133,8 @@ Check these against your own society's rules.
   the next number and no withdrawals, and keeps the old one's instructions unless you clear them. For
   a new form that names the same holder, remove the old one first. The question is dropped if a second
   tab changes the form meanwhile.
+- **Moving a member to the top** of the outline removes their form, and asks first if it has a
+  written instruction.
 - **Removing a member** removes the forms that name them.
 
 ## The code

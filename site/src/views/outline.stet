@@ -3,10 +3,11 @@ import icons { Icon }
 import extra/tree_view
 import extra/tree_view/movable
 import extra/viewers/trees
+import widgets/dialog
 import widgets/toasts
 import ../rules/count { member_rank }
 import ../rules/forest { parents_of }
-import ../rules/meeting { Meeting, MemberId }
+import ../rules/meeting { Form, Meeting, MemberId }
 import ../state
 import ./add_members { AddMembers }
 import ./chips { ChoiceChip, outcome, tone_of }
@@ -97,10 +98,32 @@ fn move(moved: movable.Move) {
   } else if holder is some(chosen) {
     if give_holder(id, chosen) { report_holder(id, chosen) }
   } else {
-    remove_form(id)
+    move_to_top(id)
   }
 
   state.select(id)
+}
+
+// This may be just a step on the way to another holder, so it asks before instructions go. It asks
+// again if another tab changes them meanwhile.
+action move_to_top(id: MemberId) {
+  skip if running
+
+  var agreed: Form? = none
+  loop {
+    state.catch_up()
+    form = copy (state.meeting.form(id) else return)
+    if form.instructions.is_empty() or form == agreed { return remove_form(id) }
+    title = "Remove {state.meeting.name(id)}’s form?"
+    written = form.instructions.size.with_noun("written instruction", "written instructions")
+    detail =
+      "Its {written} would go too. To give it another holder instead, use the member’s panel."
+    if not await dialog.confirm(title, detail: detail, accept: "Remove", is_destructive: true) {
+      return
+    }
+
+    agreed = form
+  }
 }
 
 view MemberRow(id: MemberId, is_top: Bool) {
