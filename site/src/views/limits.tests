@@ -39,3 +39,18 @@ test "no share of nobody is a quorum" {
   expect needed_by_each_share(tab) == ["1 needed", "1 needed", "1 needed"]
   expect tab.texts(css(".verdict strong")) == ["No quorum"]
 }
+
+// These sizes leave every remainder by two and by three, and the rules are worded without division.
+test "each share needs the fewest members who would outweigh the rest as it says" {
+  set_time_limit(2m)
+  size = each(1..=6)
+  counts = List.filled_by(size, n => n + 1)
+  fewest = [
+    counts.first_where(n => n > size - n),
+    counts.first_where(n => 2 * n >= size - n),
+    counts.first_where(n => n >= 2 * (size - n)),
+  ]
+
+  expect needed_by_each_share(open_roll(size))
+    == fewest.map(n => "{n else panic("everyone is enough")} needed")
+}
