@@ -127,7 +127,8 @@ Check these against your own society's rules.
 - **A member who isn't eligible** has no vote and is left out of the quorum, but may carry others'.
 - **Two members may name each other,** so that whichever comes has both votes. Choose the holder in
   the member's panel, since a row can't be dragged into its own branch.
-- **A percentage quorum** rounds up, and an empty room is never a quorum.
+- **The quorum** is a headcount, or a percentage, more than half, one third or two thirds of the
+  eligible members. Percentages and thirds round up, and an empty room is never a quorum.
 - **A member's first form is dated today.** Giving them another holder asks whether it's a correction
   or a new form. A correction changes only the holder. A new form has the day that you give, no time,
   the next number and no withdrawals, and keeps the old one's instructions unless you clear them. For

@@ -37,7 +37,7 @@ pub data Member {
 pub type Limit = Int where it >= 0, "Enter 0 or more."
 pub type Headcount = Int where it >= 1, "Enter 1 or more."
 pub type Percent = Int where 1 <= it <= 100, "Enter from 1 to 100."
-pub type Quorum = members(Headcount) | percent(Percent)
+pub type Quorum = members(Headcount) | percent(Percent) | more_than_half | one_third | two_thirds
 
 pub data Limits {
   // How many times a vote may change hands.

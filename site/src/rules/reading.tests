@@ -2,7 +2,7 @@
 import json
 import ./count { count_votes }
 import ./helpers { against, id_of, motion }
-import ./meeting { Meeting }
+import ./meeting { Meeting, Quorum }
 
 // This is written out, and not encoded, so that it stays as people's files are today.
 const saved = `
@@ -34,6 +34,18 @@ test "a sound file is read, and counted" {
   votes = count_votes(meeting, motion)
   expect meeting.members.map((id, _) => votes[id].fate) == [:over_limit, :by_proxy, :in_person]
   expect votes[id_of(meeting, "Bo")].instruction?.choice == against
+}
+
+test "a file keeps its quorum, of whichever kind" {
+  (written, quorum) = each(
+    (`{"percent": 65}`, Quorum.percent(65)),
+    (`{"members": 12}`, Quorum.members(12)),
+    (`"more_than_half"`, Quorum.more_than_half),
+    (`"one_third"`, Quorum.one_third),
+    (`"two_thirds"`, Quorum.two_thirds),
+  )
+
+  expect json.decode<Meeting>(saved.replace(`{"percent": 50}`, written)).limits.quorum == quorum
 }
 
 test "every member needs a name that's nobody else's" {

@@ -15,6 +15,9 @@ spec fn is_enough(represented: Int, eligible: Int, quorum: Quorum) -> Bool {
   represented > 0 and match quorum {
     :members(least) => represented >= least
     :percent(least) => represented * 100 >= least * eligible
+    :more_than_half => represented > eligible - represented
+    :one_third => represented * 3 >= eligible
+    :two_thirds => represented * 3 >= eligible * 2
   }
 }
 
@@ -23,10 +26,15 @@ fn members_needed(eligible: Int, quorum: Quorum) -> Int {
     (represented >= result) == is_enough(represented, eligible, quorum)
   }
 
-  match quorum {
+  by_the_rule = match quorum {
     :members(least) => least
-    :percent(least) => max((least * eligible).ceil_div(100), 1)
+    :percent(least) => (least * eligible).ceil_div(100)
+    :more_than_half => eligible / 2 + 1
+    :one_third => eligible.ceil_div(3)
+    :two_thirds => (eligible * 2).ceil_div(3)
   }
+
+  max(by_the_rule, 1)
 }
 
 pub fn turnout_of(votes: Votes, quorum: Quorum) -> Turnout {

@@ -1,6 +1,7 @@
 // The society's limits, which apply to every question.
 import icons { Icon }
 import ../rules/meeting { Headcount, Limit, Percent, Quorum }
+import ../rules/turnout { Turnout }
 import ../state
 
 pub view LimitsForm() {
@@ -51,18 +52,44 @@ view Stepper(id: HtmlName, label: Str, hint: Str, limit: Limit, on.set: Limit) {
   </div>
 }
 
-view QuorumField(quorum: Quorum, on.set: Quorum) {
-  // Switching the unit keeps the bar where it was, as nearly as it can.
-  fn switch_unit() {
-    turnout = state.turnout
-    if quorum is :percent(_) { return on.set(:members(Headcount.of(turnout.needed) else 1)) }
-    is_everyone = turnout.needed >= turnout.eligible()
-    share = if is_everyone { 100 } else { turnout.needed * 100 / turnout.eligible() }
-    on.set(:percent(Percent.of(share) else 1))
+table QuorumUnit | label: Str {
+  percent        | "%"
+  members        | "members"
+  more_than_half | "more than half"
+  one_third      | "one third"
+  two_thirds     | "two thirds"
+}
+
+table unit_of(quorum: Quorum) -> QuorumUnit {
+  :percent(_)     => :percent
+  :members(_)     => :members
+  :more_than_half => :more_than_half
+  :one_third      => :one_third
+  :two_thirds     => :two_thirds
+}
+
+// Switching to a number keeps the bar where it was, as nearly as it can.
+fn quorum_in(unit: QuorumUnit, turnout: Turnout) -> Quorum {
+  match unit {
+    :percent => {
+      is_everyone = turnout.needed >= turnout.eligible()
+      share = if is_everyone { 100 } else { turnout.needed * 100 / turnout.eligible() }
+      :percent(Percent.of(share) else 1)
+    }
+    :members => :members(Headcount.of(turnout.needed) else 1)
+    :more_than_half => :more_than_half
+    :one_third => :one_third
+    :two_thirds => :two_thirds
   }
+}
+
+view QuorumField(quorum: Quorum, on.set: Quorum) {
+  live has_number = quorum is :members(_) | :percent(_)
 
   <div class="limit">
-    <label for="quorum">"Quorum"</label>
+    <label for={if @has_number { "quorum" } else { "quorum-unit" }}>
+      "Quorum"
+    </label>
     <div class="quorum-field">
       match quorum {
         :members(least) => <input
@@ -77,16 +104,17 @@ view QuorumField(quorum: Quorum, on.set: Quorum) {
           value={least}
           on.change={on.set(:percent(value))}
         />
+        else => {}
       }
       <select
+        id="quorum-unit"
         aria-label="Quorum unit"
-        value={if quorum is :percent(_) { "percent" } else { "members" }}
-        on.change={switch_unit()}
+        value={unit_of(quorum)}
+        on.change={on.set(quorum_in(value, state.turnout))}
       >
-        <option value="percent">"%"</option>
-        <option value="members">"members"</option>
+        for unit in QuorumUnit.all { <option value={unit.name}>{unit.label}</option> }
       </select>
     </div>
-    <small>"How many must be represented"</small>
+    <small>"How many of the eligible members must be represented"</small>
   </div>
 }

@@ -54,3 +54,13 @@ test "each share needs the fewest members who would outweigh the rest as it says
   expect needed_by_each_share(open_roll(size))
     == fewest.map(n => "{n else panic("everyone is enough")} needed")
 }
+
+test "going back from a share to a number keeps the bar where it was" {
+  tab = open_tab("/")
+  for (unit, number) in [("members", "14"), ("%", "70")] {
+    tab.type("Quorum unit", "two thirds")
+    expect tab.value("Quorum unit") == "two_thirds" and tab.count(css(".quorum-field input")) == 0
+    tab.type("Quorum unit", unit)
+    expect tab.value("Quorum") == number
+  }
+}
