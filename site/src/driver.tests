@@ -10,6 +10,11 @@ pub fn open_with(meeting: Meeting) -> BrowserTab {
   tab
 }
 
+pub fn open_file(tab: BrowserTab, text: Str) {
+  tab.add_file("meeting.json", "application/json", text.bytes)
+  tab.type(css("input[type=file]"), "meeting.json")
+}
+
 pub fn saved(tab: BrowserTab) -> Meeting? {
   json.try_decode<Meeting>(try tab.stored(:local, "meeting"))
 }

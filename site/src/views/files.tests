@@ -1,6 +1,6 @@
 import json
 import test_tabs { BrowserTab, css, open_tab }
-import ../driver { outline, turnout }
+import ../driver { open_file, outline, turnout }
 import ../rules/meeting { Meeting, Question }
 
 with test_tabs
@@ -8,11 +8,6 @@ with test_tabs
 fn start_new(tab: BrowserTab, kind: Str) {
   tab.click("New")
   tab.click(kind)
-}
-
-fn open_file(tab: BrowserTab, text: Str) {
-  tab.add_file("meeting.json", "application/json", text.bytes)
-  tab.type(css("input[type=file]"), "meeting.json")
 }
 
 test "a downloaded meeting opens in another browser" {

@@ -1,5 +1,6 @@
 import json
-import test_tabs { css, open_tab }
+import test_tabs { BrowserTab, css, open_tab }
+import ../driver { open_file, row }
 import ../rules/helpers { meeting_of }
 
 with test_tabs
@@ -34,5 +35,26 @@ test "a save that can't be read can be downloaded, whatever is done next, until 
   tab.click("Discard")
   expect tab.count(css("main .alert")) == 0
   tab.reload()
+  expect tab.count(css("main .alert")) == 0
+}
+
+fn warned_of(tab: BrowserTab) -> List<Text> { tab.texts(css("main .alert .member-link")) }
+
+// A test's clock starts on the morning of March 1, 2027.
+test "a form that's dated after today keeps its date, and a warning names its member" {
+  tab = open_tab("/")
+  tab.click(row("Tom Bell"))
+  tab.type("Day signed", "2027-12-02")
+  tab.focus("Name")
+  expect tab.texts(css(".ending strong")) == ["Over the holding limit."]
+  expect tab.texts(css("main .alert li")) == ["Tom Bell (Dec 2, 2027)"]
+
+  tab.click("Download a copy")
+  other = open_tab("/", browser: "other")
+  open_file(other, tab.downloads()[0].text())
+  expect warned_of(other) == ["Tom Bell"]
+
+  tab.type("Day signed", "2027-03-01")
+  tab.focus("Name")
   expect tab.count(css("main .alert")) == 0
 }
