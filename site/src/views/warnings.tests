@@ -1,7 +1,9 @@
 import json
-import test_tabs { BrowserTab, css, open_tab }
-import ../driver { open_file, row }
+import test_tabs { BrowserTab, css, open_blank_tab, open_tab, wait }
+import time
+import ../driver { open_file, open_with, pick_holder, row }
 import ../rules/helpers { meeting_of }
+import ../rules/model { crowd, society }
 
 with test_tabs
 
@@ -57,4 +59,56 @@ test "a form that's dated after today keeps its date, and a warning names its me
   tab.type("Day signed", "2027-03-01")
   tab.focus("Name")
   expect tab.count(css("main .alert")) == 0
+}
+
+fn wait_until(moment: Str) {
+  wait((time.parse(moment) else panic("not a moment")) - Clock.now())
+}
+
+// The crowd's forms are of March 1 to 4, and some are withdrawn, overridden or not a voter's.
+test "the warning names everyone whose form is dated after today, until their day comes" {
+  set_time_limit(3m)
+  people = crowd(each(1, 2), 20)
+  tab = open_with(society(people, 2, 2))
+  for days_gone in 0..=3 {
+    if days_gone > 0 { wait_until("2027-03-0{days_gone + 1}T00:00:01Z") }
+    var expected = List<Text>()
+    for at, person in people {
+      if person.holder is some(holder) and holder != at and person.day > days_gone {
+        expected.push("Member {at}")
+      }
+    }
+
+    expect warned_of(tab) == expected
+  }
+}
+
+test "the warning doesn't depend on how the form came in" {
+  set_time_limit(2m)
+  tab = open_with(meeting_of("Ann>Bo Bo Cy"))
+  tab.click(row("Ann"))
+  pick_holder(tab, "Cy")
+  tab.type("The new form was signed on", "2027-03-02")
+  tab.click("It’s a new form")
+  expect warned_of(tab) == ["Ann"]
+
+  tab.click("Add members")
+  tab.type(css("textarea"), "Bo\n  Di")
+  tab.type("The nested members signed on", "9999-12-31")
+  tab.click("Add to the roll")
+  expect warned_of(tab) == ["Ann", "Di"]
+
+  tab.store(:local, "meeting", json.encode(meeting_of("Ann>Cy Bo>Cy Cy")))
+  expect warned_of(tab) == ["Bo"]
+}
+
+test "today is the day where the scrutineer is" {
+  tab = open_blank_tab()
+  tab.set_time_zone("Asia/Tokyo")
+  tab.visit("/")
+  tab.store(:local, "meeting", json.encode(meeting_of("Ann>Cy Bo>Cy Cy")))
+  wait_until("2027-03-01T14:59:59Z")
+  expect warned_of(tab) == ["Bo"]
+  wait(2s)
+  expect warned_of(tab) == []
 }
