@@ -134,6 +134,8 @@ Check these against your own society's rules.
   the next number and no withdrawals, and keeps the old one's instructions unless you clear them. For
   a new form that names the same holder, remove the old one first. The question is dropped if a second
   tab changes the form meanwhile.
+- **A form that's dated after today** is accepted, and ranks by that date. A warning names its member
+  until the date is changed or comes, by the device's own clock and time zone.
 - **Moving a member to the top** of the outline removes their form, and asks first if it has a
   written instruction.
 - **Removing a member** removes the forms that name them.

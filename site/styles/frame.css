@@ -15,6 +15,15 @@ h1, h2, h3, p { margin: 0 }
 .desk > main > .alert { margin-bottom: 0.75rem }
 .desk [role=tabpanel] { margin: 0; padding: 0 }
 
+.postdated { display: grid; gap: 0.25rem }
+.postdated ul { display: flex; flex-wrap: wrap; gap: 0 1rem; margin: 0; padding: 0; list-style: none }
+.postdated .member-link { font-weight: 600; text-decoration: underline }
+
+/* A whole pasted roll can have the same slip. */
+@media screen {
+  .postdated ul { max-height: 7rem; overflow-y: auto }
+}
+
 .masthead {
   grid-area: masthead;
   display: flex;

@@ -2,6 +2,7 @@
 // there does nothing.
 part of meeting
 
+import time
 import unicode
 import ./duplicates { find_duplicate }
 
@@ -29,6 +30,11 @@ pub fn Meeting.member_called(self, name: Str, except: MemberId? = none) -> Membe
 // No edit makes two names look alike, but a file or an old save may have them.
 pub fn Meeting.namesakes(self) -> (MemberId, MemberId)? {
   find_duplicate(@members, member => look_of(member.name))
+}
+
+// Returns the members whose forms are dated after this day.
+pub fn Meeting.signed_after(self, day: time.Date) -> List<MemberId> {
+  @members.keys().filter(id => @form(id) is some(form) and form.signed.day > day)
 }
 
 // Someone who is on the roll twice has two votes, so no name may be given that looks like another.

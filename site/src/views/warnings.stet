@@ -1,8 +1,9 @@
-// What's wrong with the meeting that was saved or opened.
+// What looks wrong with the meeting, whether it was typed, saved or opened.
 import browser
 import widgets/dialog
 import ../state
 import ./chips { MemberLink }
+import ./journey { when }
 
 pub view Warnings() {
   if state.unread is some(text) {
@@ -25,6 +26,36 @@ pub view Warnings() {
       </span>
     </p>
   }
+  <PostdatedForms/>
+}
+
+view PostdatedForms() {
+  var today = state.signed_today().day
+  live postdated = state.meeting.signed_after(@today)
+
+  // A timer stands still while a laptop sleeps, so this looks each minute, and at each change.
+  task follow_clock {
+    restart on state.meeting
+
+    loop {
+      @today = state.signed_today().day
+      await sleep(1m - Duration.from_ms(Clock.now().ms() % (1m).ms()))
+    }
+  }
+
+  if @postdated.is_empty() { return }
+  <div class="alert warning postdated" role="alert">
+    <p>
+      if @postdated.size == 1 { "This member’s form is" } else { "These members’ forms are" }
+      " dated after today. Check for a slip, since a later date can cost a vote."
+    </p>
+    <ul>
+      for id in @postdated {
+        form = state.meeting.form(id) else continue
+        <li><MemberLink id={id}/>" ({when(form.signed)})"</li>
+      }
+    </ul>
+  </div>
 }
 
 action discard_unread() {
