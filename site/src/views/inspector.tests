@@ -1,6 +1,6 @@
 import test_tabs { BrowserTab, css, open_tab }
 import time
-import ../driver { open_with, outline, pick_holder, row, show_question, turnout }
+import ../driver { open_with, outline, pick_holder, row, saved, show_question, turnout }
 import ../rules/helpers { id_of, march, meeting_of }
 import ../rules/meeting { Signature }
 
@@ -151,6 +151,27 @@ test "removing a holder says what went with them, and can be undone" {
   expect turnout(tab) == "4 in person, 5 by proxy, 10 unused"
   tab.click("Undo")
   expect outline(tab) == before
+}
+
+test "removing a holder asks first, and says whose forms would go" {
+  tab = open_tab("/")
+  tab.click(row("Maud Okafor"))
+  tab.click("Remove member")
+  expect tab.texts(css(".verdict span")) == ["13 of 20 eligible members represented, just enough."]
+  expect tab.has_text(css("dialog"), "The forms of Tom Bell, Hugh Lind and Priya Nair would go too")
+  tab.click("Cancel")
+  expect saved(tab) is none and tab.is_disabled("Undo last change")
+  tab.click("Remove member")
+  tab.click("Remove")
+  expect tab.texts(css(".verdict span")) == ["9 of 19 eligible members represented, 4 short."]
+}
+
+test "a member whom no form names is removed at once" {
+  tab = open_tab("/")
+  tab.click(row("Sam Ito"))
+  tab.click("Remove member")
+  expect tab.count(css("dialog")) == 0 and tab.count(row("Sam Ito")) == 0
+  expect tab.is_visible("Sam Ito was removed.")
 }
 
 test "a name or a date that's being typed is kept when the panel moves, or its sheet is dismissed" {
