@@ -19,6 +19,11 @@ import ./views/warnings { Warnings }
 // A form keeps its place under another holder only by way of the question.
 claim never uses Meeting.correct_holder except [HolderQuestion]
 
+// A removal is only told that other members' forms may go once someone has said yes.
+claim before Meeting.remove_member(agreed: owners) {
+  owners.is_empty() or dialog.confirm returned true
+}
+
 type Command = undo | redo
 
 const commands: List<shortcuts.Command<Command>> = [

@@ -191,8 +191,13 @@ pub fn Meeting.instruct(edit self, id: MemberId, question: QuestionId, choice: C
   }
 }
 
-// The forms that named this member go too, since they'd name nobody.
-pub fn Meeting.remove_member(edit self, id: MemberId) {
+// The forms that named this member go too, since they'd name nobody. `agreed` has the members whose
+// forms someone has agreed to lose.
+pub fn Meeting.remove_member(edit self, id: MemberId, agreed: [MemberId] = []) {
+  claim every other, was in old @members {
+    other == id or agreed.has(other) or identical(@members.get(other), some(was))
+  }
+
   claim keeps_setup(old self, self)
   claim @members.keys() == (old self).members.keys().filter(other => other != id)
   claim every other, now in @members {
