@@ -72,7 +72,8 @@ breaks one.
 - A new form has the next number, no withdrawals and the old one's instructions. It comes after every
   form of an earlier day and, having no time, after those already entered for its own.
 - Adding a member, or a pasted list, changes nobody who is on the roll already. Removing one changes
-  nobody else, except that the forms naming them go.
+  nobody else, except that the forms naming them go. It's refused unless it's given each of those as
+  agreed to.
 - No edit gives a member a name that looks like another's, or a question two choices that look alike.
   A file or an older save may have either. It still opens, and the page warns of such names.
 - Adding, rewording or removing a question changes no other question, nor anything marked for one.
@@ -138,7 +139,8 @@ Check these against your own society's rules.
   until the date is changed or comes, by the device's own clock and time zone.
 - **Moving a member to the top** of the outline removes their form, and asks first if it has a
   written instruction.
-- **Removing a member** removes the forms that name them.
+- **Removing a member** removes the forms that name them, even withdrawn ones. If there are any, the
+  page asks first, and says whose they are.
 
 ## The code
 

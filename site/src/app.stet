@@ -19,10 +19,8 @@ import ./views/warnings { Warnings }
 // A form keeps its place under another holder only by way of the question.
 claim never uses Meeting.correct_holder except [HolderQuestion]
 
-// A removal is only told that other members' forms may go once someone has said yes.
-claim before Meeting.remove_member(agreed: owners) {
-  owners.is_empty() or dialog.confirm returned true
-}
+// Nor does a member go, with the forms that name them, but by way of the action that asks.
+claim never uses Meeting.remove_member except [inspector.remove_or_ask]
 
 type Command = undo | redo
 

@@ -169,6 +169,7 @@ test "every tab survives the loss of what it shows" {
     tab.click(row("Maud Okafor"))
     show_result(tab, name)
     tab.click("Remove member")
+    tab.click("Remove")
     tab.click("Edit question")
     tab.click("Remove question")
     tab.click("New")

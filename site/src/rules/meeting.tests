@@ -51,7 +51,9 @@ test "nobody can hold their own vote, or instruct what isn't on the ballot" {
 
 test "removing a holder removes just the forms that named them" {
   var meeting = meeting_of("Ann>Bo Bo>Cy Cy Di>Ann")
-  meeting.remove_member(id_of(meeting, "Bo"))
+  (ann, bo) = (id_of(meeting, "Ann"), id_of(meeting, "Bo"))
+  expect meeting.remove_member(bo) fails NotAgreed {}
+  meeting.remove_member(bo, agreed: [ann])
   holders = meeting.members.map((_, member) => member.form.map(form => meeting.name(form.holder)))
   expect holders == [none, none, some("Ann")]
 }

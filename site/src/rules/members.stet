@@ -191,6 +191,15 @@ pub fn Meeting.instruct(edit self, id: MemberId, question: QuestionId, choice: C
   }
 }
 
+// Returns the members whose forms name this holder, withdrawn or not.
+pub fn Meeting.forms_naming(self, holder: MemberId) -> List<MemberId> {
+  claim every id: MemberId { result.has(id) == (@members.get(id)?.form?.holder == holder) }
+
+  @members.keys().filter(id => @form(id)?.holder == holder)
+}
+
+pub data NotAgreed {}
+
 // The forms that named this member go too, since they'd name nobody. `agreed` has the members whose
 // forms someone has agreed to lose.
 pub fn Meeting.remove_member(edit self, id: MemberId, agreed: [MemberId] = []) {
@@ -198,18 +207,26 @@ pub fn Meeting.remove_member(edit self, id: MemberId, agreed: [MemberId] = []) {
     other == id or agreed.has(other) or identical(@members.get(other), some(was))
   }
 
+  claim fails == any other, was in old @members { was.form?.holder == id and not agreed.has(other) }
+  claim if fails { identical(self, old self) }
   claim keeps_setup(old self, self)
-  claim @members.keys() == (old self).members.keys().filter(other => other != id)
-  claim every other, now in @members {
-    was = (old self).members[other]
-    identical(now, if was.form?.holder == id { Member { ..was, form: none } } else { was })
+  claim if succeeds {
+    @members.keys() == (old self).members.keys().filter(other => other != id)
   }
+
+  claim if succeeds {
+    every other, now in @members {
+      was = (old self).members[other]
+      identical(now, if was.form?.holder == id { Member { ..was, form: none } } else { was })
+    }
+  }
+
+  if @forms_naming(id).any(owner => not agreed.has(owner)) { fail NotAgreed {} }
 
   for _, edit member in @members {
     if member.form?.holder == id { member.form = none }
   }
 
-  prove @members.keys() == (old self).members.keys()
   @members.retain((other, _) => other != id)
 }
 

@@ -2,7 +2,8 @@
 import icons { Icon }
 import widgets/dialog
 import widgets/toasts
-import ../rules/meeting { MemberId }
+import ../rules/explain { names }
+import ../rules/meeting { MemberId, NotAgreed }
 import ../state
 import ./form { FormFields }
 import ./journey { Journey }
@@ -68,7 +69,7 @@ view MemberPanel(id: MemberId, is_sheet: Bool = false) {
         class="ghost icon"
         aria-label="Remove member"
         data-tip="Remove this member"
-        on.click={remove(id)}
+        on.click={remove_or_ask(id)}
       >
         <Icon name={icons.trash_2}/>
       </button>
@@ -102,17 +103,39 @@ fn rename(id: MemberId, typed: Str) {
   }
 }
 
-fn remove(id: MemberId) {
-  name = Text(state.meeting.name(id))
-  forms = state.meeting.members.count((_, member) => member.form?.holder == id)
+// This asks again if another tab enters one more form that names the member meanwhile.
+action remove_or_ask(id: MemberId) {
+  skip if running
+
+  var is_gone = remove(id, [])
+  while not is_gone {
+    owners = state.meeting.forms_naming(id)
+    title = "Remove {state.meeting.name(id)}?"
+    forms = if owners.size == 1 { "form" } else { "forms" }
+    detail =
+      "The {forms} of {names(state.meeting, owners)} would go too, with any written instructions."
+    if not await dialog.confirm(title, detail: detail, accept: "Remove", is_destructive: true) {
+      return
+    }
+
+    is_gone = remove(id, owners)
+  }
+}
+
+// Returns false if that would take a form that hasn't been agreed to.
+fn remove(id: MemberId, agreed: [MemberId]) -> Bool {
+  state.catch_up()
+  name = Text(state.meeting.members.get(id)?.name else return true)
+  forms = state.meeting.forms_naming(id).size
   also = if forms == 0 {
     ""
   } else {
     ", along with {forms.with_noun("form", "forms")} naming them"
   }
 
-  state.change(it => it.remove_member(id))
+  state.change(it => it.remove_member(id, agreed: agreed)) catch NotAgreed {} { return false }
   state.offer_undo("{name} was removed{also}.")
+  true
 }
 
 view Guide() {

@@ -1,7 +1,8 @@
+import json
 import test_tabs { BrowserTab, css, open_tab }
 import time
 import ../driver { open_with, outline, pick_holder, row, saved, show_question, turnout }
-import ../rules/helpers { id_of, march, meeting_of }
+import ../rules/helpers { id_of, march, meeting_of, motion }
 import ../rules/meeting { Signature }
 
 with test_tabs
@@ -147,6 +148,7 @@ test "removing a holder says what went with them, and can be undone" {
   before = outline(tab)
   tab.click(row("Maud Okafor"))
   tab.click("Remove member")
+  tab.click("Remove")
   expect tab.is_visible("Maud Okafor was removed, along with 3 forms naming them.")
   expect turnout(tab) == "4 in person, 5 by proxy, 10 unused"
   tab.click("Undo")
@@ -172,6 +174,25 @@ test "a member whom no form names is removed at once" {
   tab.click("Remove member")
   expect tab.count(css("dialog")) == 0 and tab.count(row("Sam Ito")) == 0
   expect tab.is_visible("Sam Ito was removed.")
+}
+
+test "a removal asks about a withdrawn form, and again about one that another tab enters" {
+  var theirs = meeting_of("Ann>Cy Bo Cy")
+  theirs.set_withdrawn(id_of(theirs, "Ann"), [motion], true)
+  tab = open_with(meeting_of("Ann Bo Cy"))
+  tab.click(row("Cy"))
+  is_heard = each(true, false)
+  tab.store(:local, "meeting", json.encode(theirs), is_heard: is_heard)
+  tab.click("Remove member")
+  expect tab.has_text(css("dialog"), "The form of Ann would go too")
+
+  theirs.entrust(id_of(theirs, "Bo"), id_of(theirs, "Cy"), march(1))
+  tab.store(:local, "meeting", json.encode(theirs), is_heard: is_heard)
+  tab.click("Remove")
+  expect tab.has_text(css("dialog"), "The forms of Ann and Bo would go too")
+    and saved(tab) == theirs
+  tab.click("Remove")
+  expect outline(tab) == ["Ann Absent with no form", "Bo Absent with no form"]
 }
 
 test "a name or a date that's being typed is kept when the panel moves, or its sheet is dismissed" {
