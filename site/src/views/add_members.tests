@@ -77,3 +77,19 @@ test "a list with no names in it is refused, and offers no Undo" {
   expect tab.texts(css("dialog .alert")) == ["There are no names in that list."]
   expect tab.count(css(".toast")) == 0
 }
+
+test "Escape asks before it discards a typed list, which is still there to add" {
+  tab = open_tab("/")
+  tab.click("Add members")
+  tab.type(css("textarea"), "Ann\nBo")
+  tab.press("escape")
+  expect tab.is_visible("Discard what you’ve typed?")
+  tab.click("Go back")
+  expect tab.value(css("textarea")) == "Ann\nBo"
+  tab.click("Add to the roll")
+  expect tab.is_visible("Added 2 members.")
+
+  tab.click("Add members")
+  tab.press("escape")
+  expect tab.count(css("dialog")) == 0
+}
