@@ -1,4 +1,4 @@
-// Leaving the page never loses work without the browser asking first, and otherwise it doesn't ask.
+// Leaving the page or a dialog asks first if that would lose work, and otherwise it doesn't ask.
 import test_tabs { BrowserTab, css, open_tab }
 
 with test_tabs
@@ -36,4 +36,56 @@ test "a change that couldn't be saved holds the page until one is" {
   tab.click("Votes held: one more")
   expect asks_at_reload(tab) == stays_full
   expect tab.value("Votes held") == if stays_full { "3" } else { "5" }
+}
+
+test "Escape asks just when something is typed, in whichever field, and Cancel never does" {
+  set_time_limit(3m)
+  (opener, field, typed) = each(
+    ("Add members", css("textarea"), "Zed"),
+    ("Add members", css("dialog [type=date]"), "2027-02-03"),
+    ("Add a question", css("dialog label input"), "Zed"),
+    ("Edit question", css("dialog label input"), "Zed"),
+    ("Edit question", css("#choice-2"), "Zed"),
+  )
+
+  tab = open_tab("/")
+  tab.click(opener)
+  tab.press("escape")
+  expect tab.count(css("dialog")) == 0
+
+  tab.click(opener)
+  tab.type(field, typed)
+  tab.click("Cancel")
+  expect tab.count(css("dialog")) == 0
+
+  tab.click(opener)
+  tab.type(field, typed)
+  tab.press("escape")
+  expect tab.is_visible("Discard what you’ve typed?")
+  tab.click("Go back")
+  expect tab.value(field) == typed
+  tab.press("escape")
+  tab.click("Discard")
+  expect tab.count(css("dialog")) == 0 and tab.is_disabled("Undo last change")
+}
+
+// Chromium only lets a page turn down so many Escapes in a row. Measuring the field runs this
+// there.
+test "no run of Escapes loses what's typed" {
+  set_time_limit(2m)
+  (opener, field) = each(("Add members", css("textarea")), ("Edit question", css("#choice-2")))
+  tab = open_tab("/")
+  tab.click(opener)
+  tab.type(field, "Zed")
+  expect tab.bounding_box(field).width > 0.0
+  for _ in 0..4 {
+    tab.press("escape")
+    expect tab.is_visible("Discard what you’ve typed?")
+    tab.press("escape")
+    expect tab.count(css("dialog")) == 1 and tab.is_visible(field) and tab.value(field) == "Zed"
+  }
+
+  tab.press("escape")
+  tab.click("Discard")
+  expect tab.count(css("dialog")) == 0
 }
