@@ -27,7 +27,8 @@ Changes can be undone until the page is reloaded, or another tab changes the mee
 and **Open** keep a meeting in a file. Download a copy of anything that matters, since a browser
 that crashes can lose the last minute's changes. If a save can't be read, the page offers it for
 download until you discard it. The browser asks before you leave a dialog that you've typed in, or
-changes that it couldn't save, but not a single field that you're still typing in.
+changes that it couldn't save, but not a single field that you're still typing in. In Add members
+and the question editor, Escape asks before it discards what you've typed, and Cancel doesn't.
 
 ## The rules
 

@@ -1,17 +1,16 @@
 // The dialog for adding members, one or a whole roll at a time.
 import time
-import widgets/dialog
 import ../rules/meeting { Signature }
 import ../rules/roll { add_roll }
 import ../state
-import ./unsaved { AskBeforeLeaving }
+import ./unsaved { DraftDialog }
 
 const example = "Ada Brook\n  Bill Chen\n    Cora Dale\nDan Ellis"
 
-// A stray click outside would lose a long list, so only Cancel and Escape close this.
 pub view AddMembers(on.close) {
   var names = ""
-  var day: time.Date? = state.signed_today().day
+  var first_day = state.signed_today().day
+  var day: time.Date? = @first_day
   var are_present = false
   var problem: Text? = none
 
@@ -39,8 +38,11 @@ pub view AddMembers(on.close) {
     on.close()
   }
 
-  <dialog.AlertDialog aria-label="Add members" class="editor" on.close={on.close()}>
-    <h2>"Add members"</h2>
+  <DraftDialog
+    heading="Add members"
+    is_typed={not @names.is_blank() or @day != @first_day}
+    on.close={on.close()}
+  >
     <form on.submit={add()}>
       <label>
         "Names, one to a line"
@@ -69,6 +71,5 @@ pub view AddMembers(on.close) {
         <button class="primary" disabled={@names.is_blank()}>"Add to the roll"</button>
       </footer>
     </form>
-    if not @names.is_blank() { <AskBeforeLeaving/> }
-  </dialog.AlertDialog>
+  </DraftDialog>
 }

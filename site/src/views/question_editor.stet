@@ -3,7 +3,7 @@ import icons { Icon }
 import widgets/dialog
 import ../rules/meeting { ChoiceId, Question, QuestionId, min_choices }
 import ../state
-import ./unsaved { AskBeforeLeaving }
+import ./unsaved { DraftDialog }
 
 // With no id, it adds a question.
 pub view QuestionEditor(id: QuestionId? = none, on.close) {
@@ -67,8 +67,7 @@ pub view QuestionEditor(id: QuestionId? = none, on.close) {
     state.offer_undo("The question was removed, along with its instructions.")
   }
 
-  <dialog.AlertDialog aria-label={@heading} class="editor" on.close={on.close()}>
-    <h2>{@heading}</h2>
+  <DraftDialog heading={@heading} is_typed={@draft != @saved} on.close={on.close()}>
     <form on.submit={save()} on.input={@problem = none}>
       <label>"Question" <input autofocus value={edit @draft.title}/></label>
       <fieldset class="choices">
@@ -108,8 +107,7 @@ pub view QuestionEditor(id: QuestionId? = none, on.close) {
         <button class="primary">"Save"</button>
       </footer>
     </form>
-    if @draft != @saved { <AskBeforeLeaving/> }
-  </dialog.AlertDialog>
+  </DraftDialog>
 }
 
 fn first_unused_choice(question: Question) -> Int {
