@@ -64,3 +64,20 @@ test "going back from a share to a number keeps the bar where it was" {
     expect tab.value("Quorum") == number
   }
 }
+
+// None of these is a default or the sample's, so a limit that's put back would show.
+test "renaming the society leaves the limits as they were set" {
+  tab = open_tab("/")
+  tab.type("Quorum unit", "members")
+  fields = [
+    ("Chain length", "1"), ("Votes held", "5"), ("Quorum", "12"), ("Society’s name", "Chess Club"),
+  ]
+  for (field, typed) in fields {
+    tab.type(field, typed)
+    tab.press("enter")
+  }
+
+  if each(true, false) { tab.reload() }
+  for (field, typed) in fields { expect tab.value(field) == typed }
+  expect tab.value("Quorum unit") == "members"
+}
