@@ -33,6 +33,7 @@ and the question editor, Escape asks before it discards what you've typed, and C
 ## The rules
 
 The claims are in `site/src/rules/`: in `promises.stet`, in `separation.stet`, and beside the code.
+Those on which controls may make which edits are in `site/src/app.stet`.
 They say what a call gives when it ends without a panic. Only following the forms is proved to end.
 
 ### Proved of the count, for every meeting and question
@@ -83,7 +84,11 @@ breaks one.
 - A suggested change sets the one mark or limit that it names, and nothing else.
 - A public method that's added to `Meeting` later can't change a name or a question, an existing
   member's eligibility, their form's holder or date, or what's marked for an existing question, unless
-  it's listed as an exception. Any code may set the limits.
+  it's listed as an exception.
+- No edit that the page makes changes a limit, unless it sets that one, takes a suggestion that names
+  it, replaces the meeting, undoes or redoes. That covers edits that are added later. Only the limits'
+  fields can set one, only a suggestion's button can take it, and only the file buttons can replace
+  the meeting.
 - The words for a vote with no instruction never look like one of the question's choices.
 
 ### Only tested

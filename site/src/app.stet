@@ -15,12 +15,29 @@ import ./views/results { Results }
 import ./views/summary { Summary }
 import ./views/unsaved { AskBeforeLeaving }
 import ./views/warnings { Warnings }
+import ./views/journey
+import ./views/files
 
 // A form keeps its place under another holder only by way of the question.
 claim never uses Meeting.correct_holder except [HolderQuestion]
 
 // Nor does a member go, with the forms that name them, but by way of the action that asks.
 claim never uses Meeting.remove_member except [inspector.remove_or_ask]
+
+// `state.change` is proved to keep the limits. These are the only other ways to save a meeting, and
+// each belongs to its own controls.
+claim never uses state.save except [
+  state.change,
+  state.set_limit,
+  state.take_remedy,
+  state.replace_meeting,
+  state.undo_change,
+  state.redo_change,
+]
+
+claim never uses state.set_limit except [LimitsForm]
+claim never uses state.take_remedy except [journey.RemedyButton]
+claim never uses state.replace_meeting except [files.FileButtons]
 
 type Command = undo | redo
 

@@ -5,7 +5,9 @@ import extra/undo
 import widgets/toasts
 import ./rules/cards { deal_cards }
 import ./rules/count { count_votes }
+import ./rules/limits { Setting, apply_setting, keeping_limits }
 import ./rules/meeting { Meeting, MemberId, QuestionId, Signature }
+import ./rules/remedies { Remedy, apply }
 import ./rules/sample { sample_meeting }
 import ./rules/turnout { turnout_of }
 
@@ -67,8 +69,22 @@ pub fn signed_today() -> Signature {
 // A tab that was frozen has missed what others saved meanwhile, and would save over it.
 pub fn catch_up() { @saved.read_again() }
 
-// The change is made to a copy, so one that fails partway leaves nothing behind.
+// An edit that could change a limit can't be proved here, and needs one of the next three.
 pub fn change<E>(make_change: fn(edit Meeting) fails E) fails E {
+  record(it => keeping_limits(edit it, make_change))
+}
+
+pub fn set_limit(setting: Setting) { record(it => apply_setting(edit it.limits, setting)) }
+
+pub fn take_remedy(remedy: Remedy) {
+  shown = @question
+  record(it => apply(edit it, shown, remedy))
+}
+
+pub fn replace_meeting(other: Meeting) { record(it => it = copy other) }
+
+// The change is made to a copy, so one that fails partway leaves nothing behind.
+fn record<E>(make_change: fn(edit Meeting) fails E) fails E {
   catch_up()
   var changed = copy @meeting
   make_change(edit changed)

@@ -97,8 +97,7 @@ pub type Meeting {
   claim find_duplicate(@members, member => member.form?.number) is none
 
   // No member, form or question changes as the side effect of some other edit. These cover edits
-  // that are added later too, and each exception has claims of its own. Any code may set the
-  // limits.
+  // that are added later too, and each exception has claims of its own.
   claim every pub method except [set_eligible] {
     keeps_of_members(old @members, @members, (was, now) => now.is_eligible == was.is_eligible)
   }

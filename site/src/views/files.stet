@@ -71,7 +71,7 @@ action start(meeting: Meeting) {
     }
   }
 
-  state.change(it => it = copy meeting)
+  state.replace_meeting(meeting)
   state.select(none)
   state.show_question(meeting.questions.key_at(0))
 }

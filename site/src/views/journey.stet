@@ -2,7 +2,7 @@
 import locale
 import ../rules/explain { explain, names }
 import ../rules/meeting { MemberId, QuestionId, Signature }
-import ../rules/remedies { Offer, Remedy, apply, offers_for }
+import ../rules/remedies { Offer, Remedy, offers_for }
 import ../rules/vote { Vote }
 import ../state
 import ./chips { ChoiceChip, tone_of }
@@ -67,8 +67,8 @@ pub fn when(signed: Signature) -> Text {
 
 view RemedyButton(offer: Offer) {
   fn use_remedy() {
-    (question, report) = (state.question, describe(offer.remedy).1)
-    state.change(it => apply(edit it, question, offer.remedy))
+    report = describe(offer.remedy).1
+    state.take_remedy(offer.remedy)
     state.offer_undo(report)
   }
 

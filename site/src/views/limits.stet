@@ -14,16 +14,16 @@ pub view LimitsForm() {
       label="Chain length"
       hint="How many times a vote may change hands"
       limit={@limits.handoffs}
-      on.set={state.change(it => it.limits.handoffs = value)}
+      on.set={state.set_limit(:handoffs(value))}
     />
     <Stepper
       id="votes-held"
       label="Votes held"
       hint="How many one person may hold for others"
       limit={@limits.votes_held}
-      on.set={state.change(it => it.limits.votes_held = value)}
+      on.set={state.set_limit(:votes_held(value))}
     />
-    <QuorumField quorum={@limits.quorum} on.set={state.change(it => it.limits.quorum = value)}/>
+    <QuorumField quorum={@limits.quorum} on.set={state.set_limit(:quorum(value))}/>
   </section>
 }
 

@@ -1,6 +1,7 @@
 import test_tabs { BrowserTab, css, open_tab }
-import ../driver { open_with, row }
+import ../driver { open_with, row, saved }
 import ../rules/helpers { meeting_of }
+import ../rules/meeting { Limits }
 
 with test_tabs
 
@@ -80,4 +81,26 @@ test "renaming the society leaves the limits as they were set" {
   if each(true, false) { tab.reload() }
   for (field, typed) in fields { expect tab.value(field) == typed }
   expect tab.value("Quorum unit") == "members"
+}
+
+test "each control that may change a limit changes just the one that it names" {
+  set_time_limit(2m)
+  was = Limits { handoffs: 1, votes_held: 5, quorum: :members(12) }
+  var meeting = meeting_of("Ann>Bo Bo>Cy Cy*")
+  meeting.limits = was
+  tab = open_with(meeting)
+  tab.click(row("Ann"))
+  (control, typed, limits) = each(
+    ("Chain length: one fewer", "", Limits { ..was, handoffs: 0 }),
+    ("Votes held: one more", "", Limits { ..was, votes_held: 6 }),
+    ("Votes held", "7", Limits { ..was, votes_held: 7 }),
+    ("Quorum", "9", Limits { ..was, quorum: :members(9) }),
+    ("Quorum unit", "one third", Limits { ..was, quorum: :one_third }),
+    ("the chain length were 2", "", Limits { ..was, handoffs: 2 }),
+    ("Ann came in person", "", was),
+  )
+
+  if typed.is_empty() { tab.click(control) } else { tab.type(control, typed) }
+  tab.focus("Name")
+  expect saved(tab)?.limits == limits
 }

@@ -13,7 +13,8 @@ pub view DraftDialog(heading: Str, is_typed: Bool, on.close, children: view()) {
     skip if running
 
     title = "Discard what you’ve typed?"
-    may_close = not is_typed or await dialog.confirm(title, accept: "Discard", decline: "Go back", is_destructive: true)
+    may_close = not is_typed
+      or await dialog.confirm(title, accept: "Discard", decline: "Go back", is_destructive: true)
     if may_close { await on.close() }
   }
 

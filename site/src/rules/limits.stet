@@ -1,0 +1,26 @@
+// The society's limits are only changed on purpose, and one at a time.
+import ./meeting { Limit, Limits, Meeting, Quorum }
+
+pub type Setting = handoffs(Limit) | votes_held(Limit) | quorum(Quorum)
+
+pub fn apply_setting(edit limits: Limits, setting: Setting) {
+  claim limits == match setting {
+    :handoffs(handoffs) => Limits { ..old limits, handoffs }
+    :votes_held(votes_held) => Limits { ..old limits, votes_held }
+    :quorum(quorum) => Limits { ..old limits, quorum }
+  }
+
+  match setting {
+    :handoffs(limit) => limits.handoffs = limit
+    :votes_held(limit) => limits.votes_held = limit
+    :quorum(quorum) => limits.quorum = quorum
+  }
+}
+
+// Every other edit is made through this, so its claim has to be proved of each one. If the proof
+// fails, look for an edit that sets a limit in a call of `state.change`.
+pub fn keeping_limits<E>(edit meeting: Meeting, make_change: fn(edit Meeting) fails E) fails E {
+  claim meeting.limits == (old meeting).limits
+
+  make_change(edit meeting)
+}
