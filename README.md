@@ -94,15 +94,21 @@ breaks one.
 ### Only tested
 
 The proofs stop at `site/src/rules/`, so they don't cover the values that the page passes to it.
+The one on keeping the limits is the exception.
 
 - **All that the page shows and prints.** The cards, the totals and the unused votes are read back
   and compared with a separate, plain count of two crowded societies, and with figures worked by hand.
 - **That a click records what you meant.** For the member's panel, a drag, a tick, a suggested change,
-  the question editor and the steppers, the whole saved meeting is compared with the one expected.
+  a new form, the question editor and the steppers, the whole saved meeting is compared with the one
+  expected. Each limit's field is tested to set its own limit and no other.
 - **Which names and choices look alike.** They do if they differ only in case, spacing, invisible
   characters, or the way that an accent, an apostrophe or a hyphen was typed. A misspelling, or a
   letter from another alphabet, makes a different member.
-- **That you're asked** before a rewording, and before work is replaced or left behind.
+- **That you're asked** before a rewording, a change of holder, or a removal or a move that would cost
+  others' forms or an instruction, and before work is replaced, discarded or left behind.
+- **That your answer is followed,** so that a new form has the day that you gave and no time, and loses
+  its instructions only if you cleared them.
+- **The warning of forms that are dated after today,** and whom it names.
 - **That a sound question or file is accepted,** and that a saved meeting reads back the same.
 - The wording of the explanations, and the names in them; that a suggested change makes the vote
   count, and whom it would push out; the outline's nesting; the map; how a pasted list is nested;
