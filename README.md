@@ -2,7 +2,8 @@
 
 A page for scrutineers. Enter who has entrusted a vote to whom, and it follows every vote to the
 person who casts it, separately for each ballot question. It checks the quorum, makes the voting
-cards and explains every vote left unused. It has no server, and keeps one meeting in the browser.
+cards, explains every vote left unused, and takes each question's poll through to its result. It has
+no server, and keeps one meeting in the browser.
 
 It's written in Stet, whose pages are experimental. It has only been tried in Chromium.
 
@@ -22,6 +23,8 @@ It opens on a made-up allotment society. **New** starts a blank meeting.
    and to see that vote's journey. For an unused vote, it offers changes that would make it count.
 4. Look at the **Map**, print the **Voting cards** and the **Unused votes**, or compare
    **All questions**.
+5. **Open the poll**, and say how the question is decided. Enter each card under **Returns** as it
+   comes back, **Declare the result**, and print the **Result sheet** for the minutes.
 
 Changes can be undone until the page is reloaded, or another tab changes the meeting. **Download**
 and **Open** keep a meeting in a file. Download a copy of anything that matters, since a browser
@@ -29,6 +32,22 @@ that crashes can lose the last minute's changes. If a save can't be read, the pa
 download until you discard it. The browser asks before you leave a dialog that you've typed in, or
 changes that it couldn't save, but not a single field that you're still typing in. In Add members
 and the question editor, Escape asks before it discards what you've typed, and Cancel doesn't.
+
+## Polls
+
+- A poll needs a quorum. It decides a motion, whose choice needs more than half, at least two thirds
+  or at least three quarters of the deciding votes, or an election, in which most votes wins and a
+  tie names the leaders. Deciding votes are those cast for any choice but the abstention, which can't
+  be the motion's choice. With none, nothing is carried and nobody wins.
+- Opening fixes the question's quorum, cards and unused votes, with their names, instructions and
+  explanations. The question can't then be reworded, removed or marked, ticks for all questions skip
+  it, and it offers no suggested changes. Other edits affect only the questions without a poll.
+- A returned card's instructed votes count as written. Its free votes go to the choices that you
+  enter, in whole numbers from 0 and no more than it has, and the rest are blank. A card that isn't
+  returned casts nothing, and the quorum stays as it was.
+- Declaring locks the returns, and asks first if cards are out. **Reopen** unlocks them. **Cancel the
+  poll** asks, discards the returns and the result, and lets the question follow the meeting again.
+- Polls are saved with the meeting. A file whose poll breaks these rules is refused.
 
 ## The rules
 
@@ -131,7 +150,8 @@ Check these against your own society's rules.
   instruction of a holder who passes it on. A holder who attends is bound only by what others wrote.
 - **A withdrawal** stops every vote that would have traveled on that form. Attendance, withdrawals and
   instructions are each marked by question. A new question starts with the last one's attendance,
-  and a form that's withdrawn from every other question is withdrawn from it too.
+  and a form that's withdrawn from every other question is withdrawn from it too. Both leave out the
+  questions that have a poll, as ticks for all questions do, unless every question has one.
 - **An instruction follows its choice or its question when that's reworded.** The page asks whether
   the new words mean the same, and takes your word for it. A choice that's on a form can't be removed,
   or take another's wording in one save. If a second tab changes a question that you're editing, your
@@ -153,6 +173,14 @@ Check these against your own society's rules.
   written instruction.
 - **Removing a member** removes the forms that name them, even withdrawn ones. If there are any, the
   page asks first, and says whose they are.
+- **A question with a poll shows the meeting as it was at the opening,** in its outline and map too,
+  so its rows can't be moved. Its cards and result sheet keep the society's name and the question's
+  number from then. The limits at the side, and the name, eligibility and form in a member's panel,
+  are always today's.
+- **A new or removed form** still loses its marks for a question that has a poll. That only shows if
+  the poll is canceled.
+- **A return that you're entering is dropped,** with a notice, if a second tab cancels or declares the
+  poll, or changes that card's return.
 
 ## The code
 
