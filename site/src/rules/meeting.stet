@@ -198,6 +198,46 @@ pub fn Meeting.new(title: Str, take question: Question) -> Meeting {
   Meeting { title, questions, next_id: 1 }
 }
 
+// Returns none if these don't make a sound meeting.
+pub fn Meeting.of_one_question(
+  title: Str,
+  limits: Limits,
+  id: QuestionId,
+  take question: Question,
+  take members: Map<MemberId, Member>,
+) -> Meeting? {
+  claim if result is some(meeting) {
+    meeting.title == title
+      and meeting.limits == limits
+      and identical(meeting.questions.get(id), some(question))
+      and identical(meeting.members, members)
+  }
+
+  var questions = Map<QuestionId, Question>()
+  questions[id] = question
+  var next_id = try Int(id).checked_add(1), next_form_number = 1
+  for owner, member in members {
+    if key_of(member.name) is none { return none }
+    next_id = max(next_id, try Int(owner).checked_add(1))
+    form = member.form else continue
+    if form.holder == owner or not members.has(form.holder) { return none }
+    if form.instructions.any((asked, choice) => asked != id or not question.choices.has(choice)) {
+      return none
+    }
+
+    next_form_number = max(next_form_number, try form.number.checked_add(1))
+  }
+
+  is_sound = question.is_sound()
+    and find_duplicate(members, member => key_of(member.name)) is none
+    and find_duplicate(members, member => member.form?.number) is none
+  if is_sound {
+    Meeting { title, limits, questions, members, next_id, next_form_number }
+  } else {
+    none
+  }
+}
+
 // New members, forms and choices are numbered upward, and no amount of use gets near the end. A
 // file that was edited by hand might start there.
 pub fn Meeting.has_numbers_to_spare(self) -> Bool {

@@ -39,6 +39,16 @@ pub spec fn Question.can_be_put(self) -> Bool {
   }
 }
 
+// A question from a file or an older save may have a `problem`, and still be put.
+fn Question.is_sound(self) -> Bool {
+  claim result == @can_be_put()
+
+  key_of(@title) is not none
+    and @choices.size >= min_choices
+    and @choices.all((_, label) => key_of(label) is not none)
+    and find_duplicate(@choices, label => key_of(label)) is none
+}
+
 // What's more, its words all show, and a reader can tell its choices apart on a card.
 spec fn Question.reads_clearly(self) -> Bool {
   look_of(@title) is not none and every id, label in @choices {

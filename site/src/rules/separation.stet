@@ -28,7 +28,7 @@ pub proof fn other_questions_make_no_difference(
 
 // The two have the same roll, forms and limits, and the same marks for this question. Their other
 // questions may differ in any way.
-spec fn agree_on(one: Meeting, other: Meeting, question: QuestionId) -> Bool {
+pub spec fn agree_on(one: Meeting, other: Meeting, question: QuestionId) -> Bool {
   one.limits == other.limits and every id: MemberId {
     one.members.has(id) == other.members.has(id)
       and if one.members.has(id) { members_agree(one.members[id], other.members[id], question) }
