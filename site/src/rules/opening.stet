@@ -21,6 +21,7 @@ pub type Opening {
   claim if count_votes(@meeting, @question) returns votes { identical(@votes, votes) }
   claim if deal_cards(@votes) returns cards { identical(@cards, cards) }
   claim if turnout_of(@votes, @meeting.limits.quorum) returns turnout { @turnout == turnout }
+  claim every holder, _ in @cards { @meeting.members.has(holder) }
 
 pub fn Opening.new(meeting: Meeting, question: QuestionId) -> Opening {
   require meeting.questions.has(question)
