@@ -22,6 +22,8 @@ pub type Opening {
   claim if deal_cards(@votes) returns cards { identical(@cards, cards) }
   claim if turnout_of(@votes, @meeting.limits.quorum) returns turnout { @turnout == turnout }
   claim every holder, _ in @cards { @meeting.members.has(holder) }
+  claim @cards.values().sum(card => card.size) + @turnout.unused
+    == @meeting.members.values().count(member => member.is_eligible)
 
 pub fn Opening.new(meeting: Meeting, question: QuestionId) -> Opening {
   require meeting.questions.has(question)
