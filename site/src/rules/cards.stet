@@ -33,11 +33,13 @@ pub fn deal_cards(votes: Votes) -> Cards {
     not card.is_empty() and card.count(vote => vote.fate == :by_proxy) == held_by(votes, holder)
   }
 
-  claim result.values().sum(card => card.size) == votes.values().count(vote => vote.fate is :in_person | :by_proxy)
+  claim result.values().sum(card => card.size)
+    == votes.values().count(vote => vote.fate is :in_person | :by_proxy)
 
   var cards = Cards()
   for done, vote in votes.values() {
-    invariant cards.values().sum(card => card.size) == votes.values()[..done].count(dealt => dealt.fate is :in_person | :by_proxy)
+    invariant cards.values().sum(card => card.size)
+      == votes.values()[..done].count(dealt => dealt.fate is :in_person | :by_proxy)
     invariant every holder: MemberId {
       (cards.get(holder) else []).count(dealt => dealt.fate == :by_proxy)
         == votes.values()[..done].count(dealt => dealt.is_held_by(holder))

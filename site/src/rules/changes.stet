@@ -62,6 +62,15 @@ spec fn changes_question(before: Meeting, after: Meeting, id: QuestionId) -> Boo
     }
 }
 
+// Nothing has changed but this question's poll.
+spec fn changes_poll(before: Meeting, after: Meeting, id: QuestionId) -> Bool {
+  keeps_setup(before, after)
+    and identical(after.members, before.members)
+    and every other: QuestionId {
+      other == id or identical(after.polls.get(other), before.polls.get(other))
+    }
+}
+
 spec fn differs_only_on(was: Member, now: Member, id: QuestionId) -> Bool {
   identical(now, Member { ..was, present_for: now.present_for, form: now.form })
     and (every other: QuestionId {

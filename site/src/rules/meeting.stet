@@ -1,12 +1,14 @@
-// A meeting as the scrutineers have it on paper: its members, their proxy forms, its questions and
-// the society's limits. Nothing here is worked out. count.stet does that.
+// A meeting as the scrutineers have it on paper: its members, their proxy forms, its questions, the
+// society's limits and the polls. Nothing here is worked out. count.stet and tally.stet do that.
 import json { Json }
 import time
 import unicode
 import ./duplicates { find_duplicate }
+import ./poll { Poll }
 
 part changes
 part members
+part polls
 part questions
 
 pub type MemberId = distinct Int
@@ -54,6 +56,7 @@ pub type Meeting {
   pub readonly members: Map<MemberId, Member> = Map(),
   next_id: Int,
   pub readonly next_form_number: Int = 1,
+  pub readonly polls: Map<QuestionId, Poll> = Map(),
 }
   claim not @questions.is_empty()
   claim every _, question in @questions { question.can_be_put() }
@@ -95,6 +98,15 @@ pub type Meeting {
   // A reader can't try every pair of ids, so it tests these two, from which those claims follow.
   claim find_duplicate(@members, member => key_of(member.name)) is none
   claim find_duplicate(@members, member => member.form?.number) is none
+  // A poll is on one of the questions, as that's worded, and no later member takes an id from it.
+  claim every id, poll in @polls {
+    poll.opening.question == id
+      and @questions.get(id) is some(question)
+      and question == poll.opening.asked()
+  }
+  claim every _, poll in @polls {
+    every id, _ in poll.opening.meeting.members { Int(id) < @next_id }
+  }
 
   // No member, form or question changes as the side effect of some other edit. These cover edits
   // that are added later too, and each exception has claims of its own.
@@ -151,6 +163,26 @@ pub type Meeting {
   }
   claim every pub method except [add_question, revise_question] {
     every id, question in @questions { identical((old @questions).get(id), some(question)) }
+  }
+  claim every pub method except [open_poll, advance_poll, cancel_poll] {
+    identical(@polls, old @polls)
+  }
+  // Nothing is marked for a question that has a poll, though a new form has no withdrawals.
+  claim every pub method {
+    keeps_of_members(old @members, @members, (was, now) => {
+      every question, _ in old @polls {
+        now.present_for.has(question) == was.present_for.has(question)
+      }
+    })
+  }
+  claim every pub method {
+    keeps_of_forms(old @members, @members, (was, now) => {
+      every question, _ in old @polls {
+        now.instructions.get(question) == was.instructions.get(question)
+          and (now.number != was.number
+            or now.withdrawn_from.has(question) == was.withdrawn_from.has(question))
+      }
+    })
   }
 
 // Reading a file or a save tests the claims above, and refuses one that breaks any.
@@ -211,6 +243,7 @@ pub fn Meeting.of_one_question(
       and meeting.limits == limits
       and identical(meeting.questions.get(id), some(question))
       and identical(meeting.members, members)
+      and meeting.polls.is_empty()
   }
 
   var questions = Map<QuestionId, Question>()

@@ -1,5 +1,5 @@
 // Changes to the members of a meeting, and to their forms. A change that names someone who isn't
-// there does nothing.
+// there does nothing, and nor does a mark for a question that has a poll.
 part of meeting
 
 import time
@@ -98,10 +98,16 @@ pub fn Meeting.set_eligible(edit self, id: MemberId, is_eligible: Bool) {
 pub fn Meeting.set_present(edit self, id: MemberId, questions: [QuestionId], is_present: Bool) {
   claim changes_member(old self, self, id, (was, now) => {
     identical(now, Member { ..was, present_for: now.present_for })
-      and marks(was.present_for, now.present_for, questions, is_present)
+      and marks(
+        was.present_for,
+        now.present_for,
+        questions.filter(asked => not @polls.has(asked)),
+        is_present,
+      )
   })
 
-  if edit @members.get(id) is some(member) { mark(edit member.present_for, questions, is_present) }
+  unpolled = questions.filter(asked => not @polls.has(asked))
+  if edit @members.get(id) is some(member) { mark(edit member.present_for, unpolled, is_present) }
 }
 
 // Enters a newly signed form. It replaces any that the member had, and keeps just its instructions.
@@ -162,11 +168,17 @@ pub fn Meeting.set_signed(edit self, id: MemberId, signed: Signature) {
 pub fn Meeting.set_withdrawn(edit self, id: MemberId, questions: [QuestionId], is_withdrawn: Bool) {
   claim changes_form(old self, self, id, (was, now) => {
     identical(now, Form { ..was, withdrawn_from: now.withdrawn_from })
-      and marks(was.withdrawn_from, now.withdrawn_from, questions, is_withdrawn)
+      and marks(
+        was.withdrawn_from,
+        now.withdrawn_from,
+        questions.filter(asked => not @polls.has(asked)),
+        is_withdrawn,
+      )
   })
 
+  unpolled = questions.filter(asked => not @polls.has(asked))
   if edit @members.get(id) is some(member) and edit member.form is some(form) {
-    mark(edit form.withdrawn_from, questions, is_withdrawn)
+    mark(edit form.withdrawn_from, unpolled, is_withdrawn)
   }
 }
 
@@ -177,10 +189,15 @@ pub fn Meeting.instruct(edit self, id: MemberId, question: QuestionId, choice: C
   claim changes_form(old self, self, id, (was, now) => {
     identical(now, Form { ..was, instructions: now.instructions }) and every other: QuestionId {
       now.instructions.get(other)
-        == if other == question and is_on_ballot { choice } else { was.instructions.get(other) }
+        == if other == question and is_on_ballot and not @polls.has(question) {
+          choice
+        } else {
+          was.instructions.get(other)
+        }
     }
   })
 
+  if @polls.has(question) { return }
   asked = @questions.get(question) else return
   if choice is some(chosen) and not asked.choices.has(chosen) { return }
   if edit @members.get(id) is some(member) and edit member.form is some(form) {

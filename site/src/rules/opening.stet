@@ -25,11 +25,18 @@ pub type Opening {
   claim @cards.values().sum(card => card.size) + @turnout.unused
     == @meeting.members.values().count(member => member.is_eligible)
 
+// The opening has this meeting's wording and names, and all that the question's count depends on.
+pub spec fn is_fixed_from(opening: Opening, meeting: Meeting, question: QuestionId) -> Bool {
+  opening.question == question
+    and identical(opening.meeting.questions.get(question), meeting.questions.get(question))
+    and opening.meeting.title == meeting.title
+    and agree_on(opening.meeting, meeting, question)
+    and every id, member in meeting.members { opening.meeting.members[id].name == member.name }
+}
+
 pub fn Opening.new(meeting: Meeting, question: QuestionId) -> Opening {
   require meeting.questions.has(question)
-  claim result.question == question and identical(result.asked(), meeting.questions[question])
-  claim result.meeting.title == meeting.title and agree_on(result.meeting, meeting, question)
-  claim every id, member in meeting.members { result.meeting.members[id].name == member.name }
+  claim is_fixed_from(result, meeting, question)
 
   counted(papers_of(meeting, question, meeting.number_of(question)))
     else panic("one question of a sound meeting is sound")

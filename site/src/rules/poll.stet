@@ -32,6 +32,9 @@ spec fn fits(opening: Opening, holder: MemberId, given: Given) -> Bool {
 }
 
 pub type PollProblem =
+  | no_question
+  | already_open
+  | no_poll
   | no_quorum
   | not_on_ballot
   | abstains_for_the_motion
@@ -43,6 +46,9 @@ pub type PollProblem =
 
 pub fn PollProblem.message(self) -> Text {
   match self {
+    :no_question => "That question has been removed."
+    :already_open => "This question has a poll already."
+    :no_poll => "This question has no poll."
     :no_quorum => "This question has no quorum."
     :not_on_ballot => "That isn’t one of the question’s choices."
     :abstains_for_the_motion => "The motion’s choice can’t also be the abstention."

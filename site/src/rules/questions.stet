@@ -15,6 +15,7 @@ pub type QuestionProblem =
   | repeated(Text)
   | instructed(Text)
   | reworded(List<Rewording>)
+  | polled
 
 pub fn QuestionProblem.message(self) -> Text {
   match self {
@@ -24,6 +25,7 @@ pub fn QuestionProblem.message(self) -> Text {
     :repeated(label) => "“{label}” is there twice."
     :instructed(label) =>
       "“{label}” is written on a form, so it can’t go, or swap with another choice."
+    :polled => "This question has a poll, so it can’t be reworded or removed."
     :reworded(changes) => {
       listed = changes.map(change => "“{change.was}” would become “{change.now}”.")
       "Members have written instructions on this question. {listed.join(" ")}"
@@ -101,9 +103,12 @@ fn tidied(typed: Question) -> Question {
 }
 
 // Whoever was in the room for the last question is taken to have stayed, and a form that was
-// withdrawn from every question is withdrawn from this one too.
+// withdrawn from every question is withdrawn from this one too. The questions that have a poll may
+// have missed the latest marks, so they only count if there are no others.
 pub fn Meeting.add_question(edit self, typed: Question) -> QuestionId {
   spec asked = (old self).questions.keys()
+  spec unpolled = asked.filter(other => not (old @polls).has(other))
+  spec latest = if unpolled.is_empty() { asked } else { unpolled }
   claim if fails { identical(self, old self) }
   claim if succeeds {
     not asked.has(result)
@@ -115,15 +120,16 @@ pub fn Meeting.add_question(edit self, typed: Question) -> QuestionId {
 
   claim if succeeds {
     every id, was in (old self).members {
-      @is_present(id, result) == was.present_for.has(asked[asked.size - 1])
+      @is_present(id, result) == was.present_for.has(latest[latest.size - 1])
         and @is_withdrawn(id, result)
-          == (was.form is some(form) and asked.all(other => form.withdrawn_from.has(other)))
+          == (was.form is some(form) and latest.all(other => form.withdrawn_from.has(other)))
         and @instruction(id, result) is none
     }
   }
 
   question = tidied(typed)
-  earlier = @questions.keys()
+  markable = @without_polls()
+  earlier = if markable.is_empty() { @questions.keys() } else { markable }
   id = QuestionId(@next_id)
   @next_id += 1
   @questions[id] = question
@@ -173,6 +179,7 @@ pub fn Meeting.revise_question(
   means_the_same: Bool = false,
 ) {
   claim identical(@members, old @members)
+  claim if @polls.has(id) { fails }
   claim @questions.keys() == (old @questions).keys() and changes_question(old self, self, id)
   claim if fails { identical(self, old self) }
   claim if succeeds and @questions.get(id) is some(revised) {
@@ -193,6 +200,7 @@ pub fn Meeting.revise_question(
     }
   }
 
+  if @polls.has(id) { fail QuestionProblem.polled }
   question = tidied(typed)
   asked = @questions.get(id) else return
   for choice, label in asked.choices {
@@ -261,13 +269,18 @@ fn keeps_choice(was: Question, now: Question, choice: ChoiceId) -> Bool {
     and not now.has_choice_called(before, except: choice)
 }
 
-// The last question can't be removed.
+// The last question can't be removed, and nor can one that has a poll.
 pub fn Meeting.remove_question(edit self, id: QuestionId) {
   spec others = (old @questions).keys().filter(other => other != id)
-  claim if others.is_empty() { identical(self, old self) } else { @questions.keys() == others }
+  claim if others.is_empty() or @polls.has(id) {
+    identical(self, old self)
+  } else {
+    @questions.keys() == others
+  }
+
   claim changes_question(old self, self, id)
 
-  if @questions.all((other, _) => other == id) { return }
+  if @polls.has(id) or @questions.all((other, _) => other == id) { return }
   for _, edit member in @members { member.forget(id) }
   @questions.retain((other, _) => other != id)
 }

@@ -29,8 +29,9 @@ fn is_read_with(before: Str, after: Str) -> Bool {
   json.try_decode<Meeting>(saved.replace(before, after)) is not none
 }
 
-test "a sound file is read, and counted" {
+test "a sound file is read, with no polls, and counted" {
   meeting = json.decode<Meeting>(saved)
+  expect meeting.polls.is_empty()
   votes = count_votes(meeting, motion)
   expect meeting.members.map((id, _) => votes[id].fate) == [:over_limit, :by_proxy, :in_person]
   expect votes[id_of(meeting, "Bo")].instruction?.choice == against

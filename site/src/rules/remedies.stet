@@ -15,7 +15,9 @@ pub type Remedy =
 pub data Offer { remedy: Remedy, displaced: Map<QuestionId, List<MemberId>> = Map() }
 
 pub fn apply(edit meeting: Meeting, question: QuestionId, remedy: Remedy) {
-  claim match remedy {
+  claim identical(meeting.polls, (old meeting).polls)
+  claim if meeting.polls.has(question) { identical(meeting, old meeting) }
+  claim meeting.polls.has(question) or match remedy {
     :attend(id) => meeting.is_present(id, question) == meeting.members.has(id)
     :restore_form(id) => not meeting.is_withdrawn(id, question)
     :allow_handoffs(limit) => meeting.limits == Limits { ..(old meeting).limits, handoffs: limit }
@@ -42,6 +44,7 @@ pub fn apply(edit meeting: Meeting, question: QuestionId, remedy: Remedy) {
     meeting.members.get(id) is some(now) and is_remedied(was, now, id, remedy)
   }
 
+  if meeting.polls.has(question) { return }
   match remedy {
     :attend(id) => meeting.set_present(id, [question], true)
     :restore_form(id) => meeting.set_withdrawn(id, [question], false)
@@ -64,7 +67,7 @@ spec fn is_remedied(was: Member, now: Member, id: MemberId, remedy: Remedy) -> B
 }
 
 pub fn offers_for(meeting: Meeting, question: QuestionId, votes: Votes, vote: Vote) -> List<Offer> {
-  if not vote.fate.is_unused() { return [] }
+  if meeting.polls.has(question) or not vote.fate.is_unused() { return [] }
   candidates(meeting, votes, vote).filter_map(remedy => {
     var changed = copy meeting
     apply(edit changed, question, remedy)
@@ -73,8 +76,8 @@ pub fn offers_for(meeting: Meeting, question: QuestionId, votes: Votes, vote: Vo
     var displaced = Map<QuestionId, List<MemberId>>()
     displaced[question] = pushed_out(votes, after)
 
-    // A mark is for one question, but the limits are for them all.
-    for other, _ in meeting.questions {
+    // A mark is for one question, but the limits are for all that have no poll.
+    for other in meeting.without_polls() {
       if other == question or changed.limits == meeting.limits { continue }
       displaced[other] = pushed_out(count_votes(meeting, other), count_votes(changed, other))
     }

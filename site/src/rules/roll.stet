@@ -28,6 +28,7 @@ pub fn add_roll(edit meeting: Meeting, text: Str, signed: Signature) -> List<Mem
 
   claim meeting.limits == (old meeting).limits
   claim identical(meeting.questions, (old meeting).questions)
+  claim identical(meeting.polls, (old meeting).polls)
 
   lines = text.lines().map(line => read_line(line)).filter(line => look_of(line.name) is not none)
   var added = List<MemberId>(), holders = List<(Int, MemberId)>()
