@@ -34,7 +34,9 @@ task find_unread {
 pub live meeting = @saved.value
 pub live is_unreadable = @saved.is_unreadable
 pub live is_unsaved = @saved.has_failed
-pub live counts = Map.of(@meeting.questions.keys(), id => (id, count_votes(@meeting, id)))
+pub live counts = Map.of(@meeting.questions.keys(), id => {
+  (id, if @meeting.polls.get(id) is some(poll) { poll.opening.votes } else { count_votes(@meeting, id) })
+})
 
 // The chosen question may since have been removed, and then the first one is shown.
 pub live question = if @chosen_question is some(id) and @meeting.questions.has(id) {
@@ -43,12 +45,17 @@ pub live question = if @chosen_question is some(id) and @meeting.questions.has(i
   @meeting.questions.key_at(0)
 }
 
-pub live asked = @meeting.questions[@question]
+pub live poll = @meeting.polls.get(@question)
+
+// Whatever is shown for the question comes from this, and not from `meeting`, which is for editing.
+pub live counted = @meeting.as_of(@question)
+pub live asked = @counted.questions[@question]
 pub live votes = @counts[@question]
-pub live turnout = turnout_of(@votes, @meeting.limits.quorum)
+pub live turnout = turnout_of(@votes, @counted.limits.quorum)
 pub live cards = deal_cards(@votes)
 
-pub live selected = if @chosen_member is some(id) and @meeting.members.has(id) {
+// A poll may have members who have left the roll, and lack those who have joined it.
+pub live selected = if @chosen_member is some(id) and (@meeting.members.has(id) or @votes.has(id)) {
   some(id)
 } else {
   none

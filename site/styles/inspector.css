@@ -45,6 +45,13 @@
   text-overflow: ellipsis;
 }
 
+.member-panel > header h2 {
+  flex: 1;
+  padding-inline: 0.5rem;
+  font: 700 1.35rem var(--font-heading);
+  overflow-wrap: anywhere;
+}
+
 .member-panel > header input:is(:hover, :focus) { border-color: var(--input) }
 
 .form-fields {

@@ -1,5 +1,6 @@
 // Short ways for the tests to set up a meeting, in which members are known by their names.
 import time
+import ./decision { usual_rule }
 import ./meeting { ChoiceId, Meeting, MemberId, Question, QuestionId, Signature }
 
 pub const motion = QuestionId(0)
@@ -30,4 +31,8 @@ pub fn meeting_of(words: Str) -> Meeting {
   }
 
   meeting
+}
+
+pub fn open_as_offered(edit meeting: Meeting, question: QuestionId) {
+  meeting.open_poll(question, usual_rule(meeting.questions[question]))
 }

@@ -1,15 +1,10 @@
 import json
 import ./count { count_votes }
-import ./decision { usual_rule }
-import ./helpers { against, id_of, meeting_of, motion }
+import ./helpers { against, id_of, meeting_of, motion, open_as_offered }
 import ./poll { given }
 import ./remedies { apply, offers_for }
 import ./sample { sample_meeting }
 import ./tally { tally_of }
-
-fn open_as_offered(edit meeting: Meeting, question: QuestionId) {
-  meeting.open_poll(question, usual_rule(meeting.questions[question]))
-}
 
 test "several polls may be open, but a question has just one" {
   var meeting = sample_meeting()

@@ -30,7 +30,7 @@ pub view Agenda() {
 
 view AgendaItem(id: QuestionId) {
   votes = state.counts.get(id) else return
-  turnout = turnout_of(votes, state.meeting.limits.quorum)
+  turnout = turnout_of(votes, state.meeting.as_of(id).limits.quorum)
 
   <span class="agenda-number">"{state.meeting.number_of(id)}"</span>
   <span class="agenda-title">{state.meeting.questions[id].title}</span>

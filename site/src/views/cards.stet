@@ -5,7 +5,7 @@ import ../rules/explain { names }
 import ../rules/meeting { MemberId }
 import ../rules/vote { Vote }
 import ../state
-import ./chips { ChoiceChip, MemberLink, choices_and_free }
+import ./chips { ChoiceChip, VoterLink, choices_and_free }
 
 pub view Cards() {
   if state.cards.is_empty() {
@@ -23,7 +23,7 @@ pub view Cards() {
     <button on.click={Window.print()}><Icon name={icons.printer}/>"Print the cards"</button>
   </div>
   <div class="voting-cards">
-    for holder in state.meeting.members.keys() {
+    for holder in state.counted.members.keys() {
       card = state.cards.get(holder) else continue
       <Card holder={holder} votes={card}/>
     }
@@ -32,12 +32,13 @@ pub view Cards() {
 
 view Card(holder: MemberId, votes: [Vote]) {
   live turned_away = turned_away_by(state.votes, holder)
+  live number = state.poll?.opening.number else state.meeting.number_of(state.question)
 
   <article class="voting-card">
     <header>
       <div>
-        <small>"{state.meeting.title} · Question {state.meeting.number_of(state.question)}"</small>
-        <h3><MemberLink id={holder}/></h3>
+        <small>"{state.counted.title} · Question {@number}"</small>
+        <h3><VoterLink id={holder}/></h3>
         <p>{state.asked.title}</p>
       </div>
       <p class="total">
@@ -51,7 +52,7 @@ view Card(holder: MemberId, votes: [Vote]) {
     </ul>
     if not @turned_away.is_empty() {
       <p class="notice">
-        "Over the limit, and not to be cast: {names(state.meeting, @turned_away)}"
+        "Over the limit, and not to be cast: {names(state.counted, @turned_away)}"
       </p>
     }
     if not state.turnout.is_quorate() { <p class="notice">"This question has no quorum."</p> }
@@ -69,9 +70,9 @@ view Card(holder: MemberId, votes: [Vote]) {
 view CardLine(vote: Vote) {
   <li>
     <span>
-      if vote.fate == :in_person { "Own vote" } else { <MemberLink id={vote.owner}/> }
+      if vote.fate == :in_person { "Own vote" } else { <VoterLink id={vote.owner}/> }
       if vote.trail.handoffs() > 1 {
-        " "<small>"via {names(state.meeting, vote.trail.between())}"</small>
+        " "<small>"via {names(state.counted, vote.trail.between())}"</small>
       }
     </span>
     " "

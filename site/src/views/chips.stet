@@ -31,6 +31,13 @@ pub view ChoiceChip(question: Question, choice: ChoiceId?) {
   <span class="choice color-{color_of(question, choice)}">{label_of(question, choice)}</span>
 }
 
+// This has the name that the current question knows the member by.
+pub view VoterLink(id: MemberId) {
+  member = state.counted.members.get(id) else return
+
+  <button class="link member-link" on.click={state.select(id)}>{member.name}</button>
+}
+
 pub view MemberLink(id: MemberId) {
   member = state.meeting.members.get(id) else return
 

@@ -4,9 +4,10 @@ import time
 import ../rules/meeting { MemberId, Signature }
 import ../state
 import ./holder { give_holder }
-import ./picker { MemberPicker }
+import ./picker { MemberPicker, names_of }
 
 pub view FormFields(id: MemberId) {
+  live names = names_of(state.meeting)
   live holder_name =
     state.meeting.form(id).map(form => Text(state.meeting.name(form.holder))) else ""
 
@@ -16,6 +17,7 @@ pub view FormFields(id: MemberId) {
       <MemberPicker
         label="Holder"
         placeholder="Nobody. Type a name"
+        names={@names}
         shown={@holder_name}
         except={id}
         on.pick={give_holder(id, value)}

@@ -60,7 +60,12 @@ fn leave_field() {
 
 // In a sheet, the focus starts on Close, since a phone would raise its keyboard for the name.
 view MemberPanel(id: MemberId, is_sheet: Bool = false) {
-  member = state.meeting.members.get(id) else return
+  if not state.meeting.members.has(id) {
+    <FormerMember id={id}/>
+    return
+  }
+
+  member = state.meeting.members[id]
 
   <div class="member-panel">
     <header>
@@ -83,6 +88,9 @@ view MemberPanel(id: MemberId, is_sheet: Bool = false) {
         <Icon name={icons.x}/>
       </button>
     </header>
+    if state.poll is not none {
+      <small class="muted">"Changes here affect only the questions without a poll."</small>
+    }
     <label>
       <input
         type="checkbox"
@@ -93,7 +101,26 @@ view MemberPanel(id: MemberId, is_sheet: Bool = false) {
     </label>
     <FormFields id={id}/>
     <Marks id={id}/>
-    <Journey vote={state.votes[id]}/>
+    if state.votes.get(id) is some(vote) {
+      <Journey vote={vote}/>
+    } else {
+      <p class="journey">"This member wasn’t on the roll when the poll opened, and has no vote in it."</p>
+    }
+  </div>
+}
+
+view FormerMember(id: MemberId) {
+  vote = state.votes.get(id) else return
+
+  <div class="member-panel">
+    <header>
+      <h2>{state.counted.name(id)}</h2>
+      <button class="ghost icon" aria-label="Close" on.click={state.select(none)}>
+        <Icon name={icons.x}/>
+      </button>
+    </header>
+    <small class="muted">"Removed from the roll since this poll opened."</small>
+    <Journey vote={vote}/>
   </div>
 }
 
@@ -134,6 +161,7 @@ fn remove(id: MemberId, agreed: [MemberId]) -> Bool {
   }
 
   state.change(it => it.remove_member(id, agreed: agreed)) catch NotAgreed {} { return false }
+  if state.selected == id { state.select(none) }
   state.offer_undo("{name} was removed{also}.")
   true
 }
@@ -166,7 +194,7 @@ view Guide() {
     </ul>
     if @example is some(vote) {
       <button class="primary" on.click={state.select(vote.owner)}>
-        "Why is {state.meeting.name(vote.owner)}’s vote unused?"
+        "Why is {state.counted.name(vote.owner)}’s vote unused?"
       </button>
     }
   </div>

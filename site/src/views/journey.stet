@@ -11,10 +11,13 @@ pub view Journey(vote: Vote) {
   live offers = offers_for(state.meeting, state.question, state.votes, vote)
 
   <section class="journey tone-{tone_of(vote.fate).name}">
-    <h3 class="eyebrow">"This vote on question {state.meeting.number_of(state.question)}"</h3>
+    <h3 class="eyebrow">
+      "This vote on question {state.meeting.number_of(state.question)}"
+      if state.poll is not none { ", as its poll opened" }
+    </h3>
     <p class="ending">
       <strong>"{vote.fate.label}."</strong>
-      " {explain(state.meeting, state.question, state.votes, vote)}"
+      " {explain(state.counted, state.question, state.votes, vote)}"
     </p>
     if vote.fate != :not_eligible {
       <ol>
@@ -33,9 +36,9 @@ pub view Journey(vote: Vote) {
 }
 
 view Stop(id: MemberId, step: Int, is_last: Bool) {
-  member = state.meeting.members.get(id) else return
+  member = state.counted.members.get(id) else return
   is_present = member.present_for.has(state.question)
-  is_past_limit = step >= state.meeting.limits.handoffs
+  is_past_limit = step >= state.counted.limits.handoffs
 
   <li class.present={is_present} class.past-limit={is_past_limit}>
     if step == 0 {
@@ -69,7 +72,7 @@ view RemedyButton(offer: Offer) {
   fn use_remedy() {
     report = describe(offer.remedy).1
     state.take_remedy(offer.remedy)
-    state.offer_undo(report)
+    if state.poll is none { state.offer_undo(report) }
   }
 
   <button class="remedy" on.click={use_remedy()}>

@@ -1,7 +1,8 @@
 // The society's limits, which apply to every question.
 import icons { Icon }
+import ../rules/count { count_votes }
 import ../rules/meeting { Headcount, Limit, Percent, Quorum }
-import ../rules/turnout { Turnout }
+import ../rules/turnout { Turnout, turnout_of }
 import ../state
 
 pub view LimitsForm() {
@@ -83,6 +84,11 @@ fn quorum_in(unit: QuorumUnit, turnout: Turnout) -> Quorum {
   }
 }
 
+// A poll's own turnout goes by the roll and the quorum of its opening.
+fn turnout_now() -> Turnout {
+  turnout_of(count_votes(state.meeting, state.question), state.meeting.limits.quorum)
+}
+
 view QuorumField(quorum: Quorum, on.set: Quorum) {
   live has_number = quorum is :members(_) | :percent(_)
 
@@ -110,7 +116,7 @@ view QuorumField(quorum: Quorum, on.set: Quorum) {
         id="quorum-unit"
         aria-label="Quorum unit"
         value={unit_of(quorum)}
-        on.change={on.set(quorum_in(value, state.turnout))}
+        on.change={on.set(quorum_in(value, turnout_now()))}
       >
         for unit in QuorumUnit.all { <option value={unit.name}>{unit.label}</option> }
       </select>

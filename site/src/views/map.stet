@@ -10,10 +10,10 @@ const stub_length = 22
 
 pub view VoteMap() {
   var hovered: MemberId? = none
-  live lit = if @hovered is some(id) and state.votes.has(id) { some(id) } else { state.selected }
-  live layout = lay_out(state.meeting, state.question, state.votes)
+  live lit = if is_on_map(@hovered) { @hovered } else if is_on_map(state.selected) { state.selected } else { none }
+  live layout = lay_out(state.counted, state.question, state.votes)
 
-  if state.meeting.members.is_empty() {
+  if state.counted.members.is_empty() {
     <p class="empty">"There are no votes to follow yet. Add members in the outline."</p>
     return
   }
@@ -37,6 +37,8 @@ pub view VoteMap() {
     </svg>
   </Zoomable>
 }
+
+fn is_on_map(member: MemberId?) -> Bool { member is some(id) and state.votes.has(id) }
 
 view Backdrop(layout: Layout) {
   room_x = layout.width - box_width - 2 * margin
@@ -74,7 +76,7 @@ view VoteThread(thread: Thread, lit: MemberId?) {
     class.dimmed={is_dimmed}
     d={outline_of(thread, is_stranded: vote.trail.ending != :in_room)}
   >
-    <title>"{state.meeting.name(thread.owner)}: {vote.fate.label}"</title>
+    <title>"{state.counted.name(thread.owner)}: {vote.fate.label}"</title>
   </path>
 }
 
@@ -92,7 +94,7 @@ fn outline_of(thread: Thread, is_stranded: Bool) -> Text {
 }
 
 view MemberBox(box: Box, on.hover: MemberId?) {
-  member = state.meeting.members.get(box.id) else return
+  member = state.counted.members.get(box.id) else return
   vote = state.votes[box.id]
   is_present = member.present_for.has(state.question)
   middle = box.y + box.height / 2

@@ -13,30 +13,36 @@ import ./add_members { AddMembers }
 import ./chips { ChoiceChip, outcome, tone_of }
 import ./form { remove_form }
 import ./holder { give_holder, report_holder }
-import ./picker { MemberPicker }
+import ./picker { MemberPicker, names_of }
 
 type Reach = this_question | every_question
 
 var tick_reach = Reach.this_question
 
-live parents = parents_of(state.meeting.members.keys(), id => state.meeting.form(id)?.holder)
-live followed = if state.selected is some(id) { state.votes[id].trail.path } else { [] }
+live parents = parents_of(state.counted.members.keys(), id => state.counted.form(id)?.holder)
+live followed = if state.selected is some(id) and state.votes.get(id) is some(vote) { vote.trail.path } else { [] }
 
 pub view Outline() {
   var is_adding = false
+  live findable = names_then_and_now(state.counted, state.meeting)
 
   <div class="toolbar">
-    <label class="reach">
-      "Tick who is in the room for"
-      <select value={edit @tick_reach}>
-        <option value="this_question">"this question"</option>
-        <option value="every_question">"every question"</option>
-      </select>
-    </label>
+    if state.poll is none {
+      <label class="reach">
+        "Tick who is in the room for"
+        <select value={edit @tick_reach}>
+          <option value="this_question">"this question"</option>
+          <option value="every_question">"every question"</option>
+        </select>
+      </label>
+    } else {
+      <p>"This is the roll as it was when the poll opened."</p>
+    }
     <div class="finder">
       <MemberPicker
         label="Find a member"
         placeholder="Find a member"
+        names={@findable}
         on.pick={state.select(value)}
       />
     </div>
@@ -44,7 +50,7 @@ pub view Outline() {
       <Icon name={icons.user_plus}/>"Add members"
     </button>
   </div>
-  if state.meeting.members.is_empty() {
+  if state.counted.members.is_empty() {
     <p class="empty">
       "There’s nobody on the roll yet. Add members by typing or pasting their names."
     </p>
@@ -54,8 +60,17 @@ pub view Outline() {
   if @is_adding { <AddMembers on.close={@is_adding = false}/> }
 }
 
+fn names_then_and_now(counted: Meeting, meeting: Meeting) -> Map<MemberId, Text> {
+  var names = names_of(meeting)
+  for id, member in counted.members {
+    names[id] = if names.get(id) is some(now) and now != member.name { "{member.name} (now {now})" } else { member.name }
+  }
+
+  names
+}
+
 view MemberTree() {
-  live content = outline_of(state.meeting, @parents)
+  live content = outline_of(state.counted, @parents)
   live tree = tree_view.tree(
     @content,
     selected: state.selected.map(row_id),
@@ -93,7 +108,9 @@ fn member_in(row: Str) -> MemberId { MemberId(row.to_int() else panic("a row's i
 fn move(moved: movable.Move) {
   id = member_in(moved.id)
   holder = moved.parent.map(row => member_in(row))
-  if holder == @parents.get(id) {
+  if state.poll is not none {
+    toasts.show("The poll has fixed this outline. To change a form for other questions, use the member’s panel.")
+  } else if holder == @parents.get(id) {
     toasts.show("To pass on a vote, drop it onto its holder. Forms stay in the order of signing.")
   } else if holder is some(chosen) {
     if give_holder(id, chosen) { report_holder(id, chosen) }
@@ -127,7 +144,7 @@ action move_to_top(id: MemberId) {
 }
 
 view MemberRow(id: MemberId, is_top: Bool) {
-  member = state.meeting.members.get(id) else return
+  member = state.counted.members.get(id) else return
   vote = state.votes[id]
   proxies = state.cards.get(id)?.count(held => held.owner != id) else 0
 
@@ -137,6 +154,7 @@ view MemberRow(id: MemberId, is_top: Bool) {
       tabindex="-1"
       aria-label="{member.name} is in the room"
       checked={member.present_for.has(state.question)}
+      disabled={state.poll is not none}
       on.click={event.stop_propagation()}
       on.change={tick(id, checked)}
     />
@@ -144,7 +162,7 @@ view MemberRow(id: MemberId, is_top: Bool) {
     " "
     if is_top and member.form is some(form) {
       <small class="names-too">
-        <Icon name={icons.repeat}/>"names {state.meeting.name(form.holder)}"
+        <Icon name={icons.repeat}/>"names {state.counted.name(form.holder)}"
       </small>
       " "
     }
@@ -154,7 +172,7 @@ view MemberRow(id: MemberId, is_top: Bool) {
       " "
     }
     <span class="leader"></span>
-    <span class="outcome">{outcome(state.meeting, vote)}</span>
+    <span class="outcome">{outcome(state.counted, vote)}</span>
   </span>
 }
 

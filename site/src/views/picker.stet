@@ -1,8 +1,7 @@
 // A field for choosing a member by typing part of their name.
 import text_search
 import widgets/combobox
-import ../rules/meeting { MemberId, look_of }
-import ../state
+import ../rules/meeting { Meeting, MemberId, look_of }
 
 const most_matches = 50
 
@@ -10,12 +9,13 @@ const most_matches = 50
 pub view MemberPicker(
   label: Str,
   placeholder: Str,
+  names: Map<MemberId, Text>,
   shown: Str = "",
   except: MemberId? = none,
   on.pick: MemberId,
 ) {
   var typed: Text? = none
-  live matches = matching(@typed else "", except)
+  live matches = matching(names, @typed else "", except)
 
   <combobox.Combobox
     aria-label={label}
@@ -31,18 +31,22 @@ pub view MemberPicker(
       on.pick(value)
     }
   >
-    view row(id) { {state.meeting.members.get(id)?.name else ""} }
+    view row(id) { {names.get(id) else ""} }
   </combobox.Combobox>
 }
 
 // A name that's typed in full comes first, so that Enter picks Ann and not Anna.
-fn matching(typed: Str, except: MemberId?) -> List<MemberId> {
+fn matching(names: Map<MemberId, Text>, typed: Str, except: MemberId?) -> List<MemberId> {
   wanted = look_of(typed) else ""
-  var found = state.meeting.members.keys()
-  found.retain(id => id != except and text_search.contains(seen_name(id), wanted))
-  found.sort_by(id => seen_name(id) != wanted)
+  var found = names.keys()
+  found.retain(id => id != except and text_search.contains(seen(names[id]), wanted))
+  found.sort_by(id => seen(names[id]) != wanted)
   found.truncate(most_matches)
   found
 }
 
-fn seen_name(id: MemberId) -> Text { look_of(state.meeting.name(id)) else "" }
+fn seen(name: Str) -> Text { look_of(name) else "" }
+
+pub fn names_of(meeting: Meeting) -> Map<MemberId, Text> {
+  Map.of(meeting.members.keys(), id => (id, Text(meeting.name(id))))
+}

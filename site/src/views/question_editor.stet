@@ -1,7 +1,7 @@
 // The dialog for writing a new question, or for rewording or removing one.
 import icons { Icon }
 import widgets/dialog
-import ../rules/meeting { ChoiceId, Question, QuestionId, min_choices }
+import ../rules/meeting { ChoiceId, Question, QuestionId, QuestionProblem, min_choices }
 import ../state
 import ./unsaved { DraftDialog }
 
@@ -62,6 +62,12 @@ pub view QuestionEditor(id: QuestionId? = none, on.close) {
   }
 
   fn remove(known: QuestionId) {
+    state.catch_up()
+    if state.meeting.polls.has(known) {
+      @problem = QuestionProblem.polled.message()
+      return
+    }
+
     on.close()
     state.change(it => it.remove_question(known))
     state.offer_undo("The question was removed, along with its instructions.")

@@ -1,18 +1,19 @@
 // A table of every member against every question, for seeing where the questions differ.
 import fields
 import extra/data_table
-import ../rules/meeting { MemberId, QuestionId }
+import ../rules/meeting { Meeting, MemberId, QuestionId }
 import ../state
 import ./chips { ChoiceChip, MemberLink, outcome, tone_of }
+import ./picker { names_of }
 
 data Entry { id: Int, name: Text, unused: Int }
 Entry is fields.Fields
 
 pub view Register() {
-  live entries = state.meeting.members.map((id, member) => Entry {
+  live entries = everyone(state.meeting).map((id, name) => Entry {
     id: Int(id),
-    name: member.name,
-    unused: state.counts.count((_, votes) => votes[id].fate.is_unused()),
+    name,
+    unused: state.counts.count((_, votes) => votes.get(id) is some(vote) and vote.fate.is_unused()),
   })
 
   live columns = [data_table.column("name", "Member")]
@@ -33,7 +34,8 @@ pub view Register() {
     >
       view cell(entry, field) {
         match field {
-          "name" => <MemberLink id={MemberId(entry.id)}/>
+          "name" if state.meeting.members.has(MemberId(entry.id)) => <MemberLink id={MemberId(entry.id)}/>
+          "name" => "{entry.name} (removed)"
           "unused" => "{entry.unused}"
           else => <Outcome member={MemberId(entry.id)} field={field}/>
         }
@@ -41,6 +43,18 @@ pub view Register() {
     </data_table.Table>
   </div>
   <data_table.Footer table={@table}/>
+}
+
+// Those who have left the roll, but have a vote in a poll, come last.
+fn everyone(meeting: Meeting) -> Map<MemberId, Text> {
+  var names = names_of(meeting)
+  for _, poll in meeting.polls {
+    for id, member in poll.opening.meeting.members {
+      if not names.has(id) { names[id] = member.name }
+    }
+  }
+
+  names
 }
 
 // A question's column is known by the question's id.
@@ -52,9 +66,11 @@ fn question_columns() -> List<data_table.Column> {
 
 view Outcome(member: MemberId, field: Str) {
   question = QuestionId(field.to_int() else panic("every other column is a question's"))
-  vote = state.counts.get(question)?.get(member) else return
+  votes = state.counts.get(question) else return
+  if not votes.has(member) { <span class="outcome tone-no_vote">"Not on the roll"</span> }
+  vote = votes.get(member) else return
 
-  <span class="outcome tone-{tone_of(vote.fate).name}">{outcome(state.meeting, vote)}</span>
+  <span class="outcome tone-{tone_of(vote.fate).name}">{outcome(state.meeting.as_of(question), vote)}</span>
   if vote.fate == :by_proxy and vote.instruction is some(instruction) {
     " "
     <ChoiceChip question={state.meeting.questions[question]} choice={instruction.choice}/>

@@ -20,6 +20,7 @@ pub view Summary() {
         class="ghost icon"
         aria-label="Edit question"
         data-tip="Edit this question"
+        disabled={state.poll is not none}
         on.click={@is_editing = true}
       >
         <Icon name={icons.pencil}/>
@@ -86,7 +87,7 @@ view Seats(turnout: Turnout) {
     for vote in @seated key vote.owner {
       <span
         class="seat tone-{tone_of(vote.fate).name}"
-        data-tip="{state.meeting.name(vote.owner)} · {vote.fate.label}"
+        data-tip="{state.counted.name(vote.owner)} · {vote.fate.label}"
       ></span>
     }
     <span class="quorum-line" class.early={@line_at < 25.0} style.left="{@line_at}%">

@@ -3,15 +3,17 @@ import icons { Icon }
 import ../rules/explain { explain, names }
 import ../rules/vote { Fate }
 import ../state
-import ./chips { MemberLink }
+import ./chips { VoterLink }
 import ./journey { when }
 
 pub view Unused() {
-  live ineligible = state.meeting.members.keys().filter(id => not state.meeting.is_eligible(id))
+  live ineligible = state.counted.members.keys().filter(id => not state.counted.is_eligible(id))
 
   if state.votes.any((_, vote) => vote.fate.is_unused()) {
     <div class="toolbar">
-      <p>"Click a name to see what would make that vote count."</p>
+      <p>
+        if state.poll is none { "Click a name to see what would make that vote count." } else { "Click a name to follow that vote." }
+      </p>
       <button on.click={Window.print()}><Icon name={icons.printer}/>"Print the report"</button>
     </div>
     <div class="unused">
@@ -24,7 +26,7 @@ pub view Unused() {
   }
   if not @ineligible.is_empty() {
     <p class="footnote">
-      "Not eligible, and so without a vote: {names(state.meeting, @ineligible)}."
+      "Not eligible, and so without a vote: {names(state.counted, @ineligible)}."
     </p>
   }
 }
@@ -39,12 +41,12 @@ view Reason(fate: Fate) {
       for vote in @votes key vote.owner {
         <div>
           <dt>
-            <MemberLink id={vote.owner}/>
-            if state.meeting.form(vote.owner) is some(form) {
+            <VoterLink id={vote.owner}/>
+            if state.counted.form(vote.owner) is some(form) {
               " "<small>"Signed {when(form.signed)}"</small>
             }
           </dt>
-          <dd>{explain(state.meeting, state.question, state.votes, vote)}</dd>
+          <dd>{explain(state.counted, state.question, state.votes, vote)}</dd>
         </div>
       }
     </dl>
