@@ -7,6 +7,7 @@
 @import "./styles/inspector.css";
 @import "./styles/map.css";
 @import "./styles/results.css";
+@import "./styles/poll.css";
 @import "./styles/narrow.css";
 @import "./styles/print.css";
 

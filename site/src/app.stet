@@ -11,7 +11,9 @@ import ./views/holder { HolderQuestion }
 import ./views/inspector { Inspector }
 import ./views/limits { LimitsForm }
 import ./views/masthead { Masthead }
+import ./views/poll { PollPanel }
 import ./views/results { Results }
+import ./views/rule { RuleQuestion }
 import ./views/summary { Summary }
 import ./views/unsaved { AskBeforeLeaving }
 import ./views/warnings { Warnings }
@@ -24,13 +26,15 @@ claim never uses Meeting.correct_holder except [HolderQuestion]
 // Nor does a member go, with the forms that name them, but by way of the action that asks.
 claim never uses Meeting.remove_member except [inspector.remove_or_ask]
 
-// `state.change` is proved to keep the limits. These are the only other ways to save a meeting, and
-// each belongs to its own controls.
+// `state.change` is proved to keep the limits and the polls. These are the only other ways to save a
+// meeting, and each belongs to its own controls.
 claim never uses state.save except [
   state.change,
   state.set_limit,
   state.take_remedy,
   state.replace_meeting,
+  state.open_poll,
+  state.cancel_poll,
   state.undo_change,
   state.redo_change,
 ]
@@ -38,6 +42,8 @@ claim never uses state.save except [
 claim never uses state.set_limit except [LimitsForm]
 claim never uses state.take_remedy except [journey.RemedyButton]
 claim never uses state.replace_meeting except [files.FileButtons]
+claim never uses state.open_poll except [RuleQuestion]
+claim before state.cancel_poll(_) { dialog.confirm returned true }
 
 type Command = undo | redo
 
@@ -67,6 +73,7 @@ view Page() {
       <Warnings/>
       <tabs.Panel id="questions">
         <Summary key={state.question}/>
+        <PollPanel key={state.question} question={state.question}/>
         <Results/>
       </tabs.Panel>
     </main>

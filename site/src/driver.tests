@@ -45,3 +45,10 @@ pub fn turnout(tab: BrowserTab) -> Text { tab.texts(css(".legend li")).join(", "
 pub fn show_result(tab: BrowserTab, name: Str) {
   tab.click(css(".results [role=tab]", showing: name))
 }
+
+// With no share, the poll is opened as it's offered.
+pub fn open_poll(tab: BrowserTab, share: Str? = none) {
+  tab.click("Open the poll")
+  if share is some(needed) { tab.type("Share of the deciding votes that it needs", needed) }
+  tab.click("Open with this rule")
+}

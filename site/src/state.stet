@@ -5,7 +5,8 @@ import extra/undo
 import widgets/toasts
 import ./rules/cards { deal_cards }
 import ./rules/count { count_votes }
-import ./rules/limits { Setting, apply_setting, keeping_limits }
+import ./rules/decision { Rule }
+import ./rules/limits { Setting, apply_setting, keeping_limits_and_polls }
 import ./rules/meeting { Meeting, MemberId, QuestionId, Signature }
 import ./rules/remedies { Remedy, apply }
 import ./rules/sample { sample_meeting }
@@ -76,9 +77,9 @@ pub fn signed_today() -> Signature {
 // A tab that was frozen has missed what others saved meanwhile, and would save over it.
 pub fn catch_up() { @saved.read_again() }
 
-// An edit that could change a limit can't be proved here, and needs one of the next three.
+// An edit that could change a limit or a poll can't be proved here, and needs a function below.
 pub fn change<E>(make_change: fn(edit Meeting) fails E) fails E {
-  record(it => keeping_limits(edit it, make_change))
+  record(it => keeping_limits_and_polls(edit it, make_change))
 }
 
 pub fn set_limit(setting: Setting) { record(it => apply_setting(edit it.limits, setting)) }
@@ -89,6 +90,10 @@ pub fn take_remedy(remedy: Remedy) {
 }
 
 pub fn replace_meeting(other: Meeting) { record(it => it = copy other) }
+
+pub fn open_poll(id: QuestionId, rule: Rule) { record(it => it.open_poll(id, rule)) }
+
+pub fn cancel_poll(id: QuestionId) { record(it => it.cancel_poll(id)) }
 
 // The change is made to a copy, so one that fails partway leaves nothing behind.
 fn record<E>(make_change: fn(edit Meeting) fails E) fails E {

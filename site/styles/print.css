@@ -3,7 +3,7 @@
   body { background: none }
   .desk { display: block; min-height: 0; padding: 0; print-color-adjust: exact }
 
-  .setup, .inspector, .toolbar, .commands, .results > [role=tablist], .summary button {
+  .setup, .inspector, .poll, .toolbar, .commands, .results > [role=tablist], .summary button {
     display: none;
   }
 

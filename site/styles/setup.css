@@ -51,6 +51,7 @@
 .agenda-title { font-weight: 600; line-height: 1.3; overflow-wrap: anywhere }
 .agenda-standing { color: var(--met); font-weight: 400 }
 .agenda-standing.short { color: var(--unused); font-weight: 600 }
+.agenda-poll { grid-column: 2; color: var(--in-person); font-weight: 700; overflow-wrap: anywhere }
 
 .limit {
   display: grid;

@@ -17,10 +17,11 @@ pub fn apply_setting(edit limits: Limits, setting: Setting) {
   }
 }
 
-// Every other edit is made through this, so its claim has to be proved of each one. If the proof
-// fails, look for an edit that sets a limit in a call of `state.change`.
-pub fn keeping_limits<E>(edit meeting: Meeting, make_change: fn(edit Meeting) fails E) fails E {
+// Every ordinary edit is made through this, so its claims have to be proved of each one. If a proof
+// fails, look for an edit that sets a limit or changes a poll in a call of `state.change`.
+pub fn keeping_limits_and_polls<E>(edit meeting: Meeting, make_change: fn(edit Meeting) fails E) fails E {
   claim meeting.limits == (old meeting).limits
+  claim identical(meeting.polls, (old meeting).polls)
 
   make_change(edit meeting)
 }

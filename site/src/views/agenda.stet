@@ -4,6 +4,7 @@ import widgets/tabs
 import ../rules/meeting { QuestionId }
 import ../rules/turnout { turnout_of }
 import ../state
+import ./poll { standing_of }
 import ./question_editor { QuestionEditor }
 
 pub view Agenda() {
@@ -38,4 +39,5 @@ view AgendaItem(id: QuestionId) {
     if turnout.is_quorate() { "Quorum met" } else { "No quorum" }
     " · {turnout.represented()} of {turnout.eligible()}"
   </small>
+  if state.meeting.polls.get(id) is some(poll) { <small class="agenda-poll">{standing_of(poll)}</small> }
 }

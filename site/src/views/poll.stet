@@ -1,0 +1,72 @@
+// How the current question's poll stands, and the steps that take it from opening to result.
+import icons { Icon }
+import widgets/dialog
+import ../rules/meeting { QuestionId }
+import ../rules/poll { Poll }
+import ../state
+import ./rule { RuleQuestion }
+
+pub view PollPanel(question: QuestionId) {
+  <section class="poll" aria-label="Poll" tabindex="-1">
+    if state.poll is some(poll) { <Progress question={question} poll={poll}/> } else { <Unopened question={question}/> }
+  </section>
+}
+
+view Unopened(question: QuestionId) {
+  var is_opening = false
+  live turnout = state.turnout
+
+  <header>
+    <p class="muted">
+      if @turnout.is_quorate() {
+        "Opening the poll fixes this question’s cards."
+      } else {
+        "A poll needs a quorum, and this question has {@turnout.represented()} of the {@turnout.needed} needed."
+      }
+    </p>
+    <button disabled={not @turnout.is_quorate()} on.click={@is_opening = true}>
+      <Icon name={icons.vote}/>"Open the poll"
+    </button>
+  </header>
+  if @is_opening { <RuleQuestion question={question} asked={state.asked} on.close={@is_opening = false}/> }
+}
+
+view Progress(question: QuestionId, poll: Poll) {
+  live limits = poll.opening.meeting.limits
+
+  <header>
+    <h3 role="status">{standing_of(poll)}</h3>
+    <button class="ghost" on.click={ask_to_cancel(question)}>"Cancel the poll"</button>
+  </header>
+  <p class="poll-rule muted">
+    {poll.rule.describe(state.asked)}
+    " Its cards were fixed with a chain length of {@limits.handoffs}, and a limit of {@limits.votes_held} on votes held."
+  </p>
+}
+
+pub fn standing_of(poll: Poll) -> Text {
+  out = poll.opening.cards.size - poll.returns.size
+  "Poll open · {if out == 0 { "all cards in" } else { out.with_noun("card out", "cards out") }}"
+}
+
+// This asks again if another tab changes the poll meanwhile.
+action ask_to_cancel(question: QuestionId) {
+  skip if running
+
+  loop {
+    poll = copy (state.meeting.polls.get(question) else return)
+    title = "Cancel the poll on “{poll.opening.asked().title}”?"
+    lost = poll.returns.size.with_noun("return", "returns")
+    also = if poll.is_declared { " and its result" } else { "" }
+    detail = "Its {lost}{also} would be discarded, and the question would follow the meeting again."
+    if not await dialog.confirm(title, detail: detail, accept: "Discard the poll", decline: "Keep it", is_destructive: true) {
+      return
+    }
+
+    state.catch_up()
+    if state.meeting.polls.get(question) == poll { break }
+  }
+
+  state.cancel_poll(question)
+  state.offer_undo("The poll was canceled.")
+}
