@@ -7,6 +7,7 @@ import widgets/tooltips
 import ./rules/meeting { Meeting }
 import ./state
 import ./views/agenda { Agenda }
+import ./views/entry { ReturnDialog }
 import ./views/holder { HolderQuestion }
 import ./views/inspector { Inspector }
 import ./views/limits { LimitsForm }
@@ -26,14 +27,15 @@ claim never uses Meeting.correct_holder except [HolderQuestion]
 // Nor does a member go, with the forms that name them, but by way of the action that asks.
 claim never uses Meeting.remove_member except [inspector.remove_or_ask]
 
-// `state.change` is proved to keep the limits and the polls. These are the only other ways to save a
-// meeting, and each belongs to its own controls.
+// `state.change` is proved to keep the limits and the polls. These are the only other ways to save
+// a meeting, and each belongs to its own controls.
 claim never uses state.save except [
   state.change,
   state.set_limit,
   state.take_remedy,
   state.replace_meeting,
   state.open_poll,
+  state.advance_poll,
   state.cancel_poll,
   state.undo_change,
   state.redo_change,
@@ -79,6 +81,7 @@ view Page() {
     </main>
     <Inspector/>
     <HolderQuestion/>
+    <ReturnDialog/>
     if state.is_unsaved { <AskBeforeLeaving/> }
     <dialog.ConfirmDialog/>
     <toasts.ToastList/>

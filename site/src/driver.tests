@@ -49,6 +49,28 @@ pub fn show_result(tab: BrowserTab, name: Str) {
 // With no share, the poll is opened as it's offered.
 pub fn open_poll(tab: BrowserTab, share: Str? = none) {
   tab.click("Open the poll")
-  if share is some(needed) { tab.type("Share of the deciding votes that it needs", needed) }
+  if share is some(needed) {
+    tab.type("Share of the deciding votes that it needs", needed)
+  }
+
   tab.click("Open with this rule")
 }
+
+// The counts are for For and Against. A refused return leaves its dialog open.
+pub fn enter_card(tab: BrowserTab, holder: Str, in_favor: Str, against: Str) {
+  tab.click("Enter {holder}’s card")
+  tab.type("Free votes for For", in_favor)
+  tab.type("Free votes for Against", against)
+  tab.click("Record the return")
+}
+
+pub fn enter_six_returns(tab: BrowserTab) {
+  enter_card(tab, "Maud Okafor", "1", "1")
+  for holder in ["Dev Raman", "Jonah Pike", "Alice Thorne"] {
+    tab.click("All For on {holder}’s card")
+  }
+
+  for holder in ["Sofia Petrov", "Rosa Quill"] { tab.click("All Against on {holder}’s card") }
+}
+
+pub fn totals(tab: BrowserTab) -> Text { tab.texts(css(".totals li")).join(", ") }

@@ -8,6 +8,7 @@ import ./rules/count { count_votes }
 import ./rules/decision { Rule }
 import ./rules/limits { Setting, apply_setting, keeping_limits_and_polls }
 import ./rules/meeting { Meeting, MemberId, QuestionId, Signature }
+import ./rules/poll { Step }
 import ./rules/remedies { Remedy, apply }
 import ./rules/sample { sample_meeting }
 import ./rules/turnout { turnout_of }
@@ -35,8 +36,16 @@ task find_unread {
 pub live meeting = @saved.value
 pub live is_unreadable = @saved.is_unreadable
 pub live is_unsaved = @saved.has_failed
+
 pub live counts = Map.of(@meeting.questions.keys(), id => {
-  (id, if @meeting.polls.get(id) is some(poll) { poll.opening.votes } else { count_votes(@meeting, id) })
+  (
+    id,
+    if @meeting.polls.get(id) is some(poll) {
+      poll.opening.votes
+    } else {
+      count_votes(@meeting, id)
+    },
+  )
 })
 
 // The chosen question may since have been removed, and then the first one is shown.
@@ -92,6 +101,8 @@ pub fn take_remedy(remedy: Remedy) {
 pub fn replace_meeting(other: Meeting) { record(it => it = copy other) }
 
 pub fn open_poll(id: QuestionId, rule: Rule) { record(it => it.open_poll(id, rule)) }
+
+pub fn advance_poll(id: QuestionId, step: Step) { record(it => it.advance_poll(id, step)) }
 
 pub fn cancel_poll(id: QuestionId) { record(it => it.cancel_poll(id)) }
 

@@ -16,3 +16,29 @@
 .poll > header > :first-child { flex: 1 1 12rem }
 .poll h3 { color: var(--in-person); font: 700 1.25rem / 1.3 var(--font-heading) }
 .poll-rule { font-size: 0.8rem }
+
+.totals { display: flex; flex-wrap: wrap; gap: 0.25rem 1rem; margin: 0; padding: 0; list-style: none }
+.totals li { margin: 0 }
+.totals b { font-size: 1.15rem }
+.totals .choice { max-width: 15rem }
+
+/* These sizes are fixed so that a return doesn't move the buttons from under the pointer. */
+.cards-out { height: 2.8em; overflow-y: auto; font-size: 0.85rem; line-height: 1.4 }
+.cards-out:not(.muted) { color: var(--unused) }
+.returns table { table-layout: fixed }
+.returns thead th:nth-child(1) { width: 32% }
+.returns thead th:nth-child(2) { width: 24% }
+
+.returns .holder { overflow-wrap: anywhere }
+.returns .counts { display: flex; flex-wrap: wrap; align-items: center; gap: 0.15rem 0.5rem }
+.returns .on-card { color: var(--muted-foreground); font-weight: 400 }
+.returns .counts > span { white-space: nowrap }
+.returns .out { color: var(--unused); font-weight: 600 }
+.returns .controls { display: flex; flex-wrap: wrap; gap: 0.25rem; margin: 0; padding: 0.2rem 0; border: 0 }
+.returns .controls button { height: auto; margin: 0; white-space: normal; overflow-wrap: anywhere }
+.returns [aria-pressed=true] { background: var(--in-person); color: var(--sheet) }
+
+.return-form label { display: grid; grid-template-columns: minmax(0, 1fr) 5rem; align-items: center }
+.return-form label .choice { max-width: 100%; font-size: 0.9rem }
+.return-form label small { color: var(--muted-foreground); font-weight: 400 }
+.return-form input { text-align: center }

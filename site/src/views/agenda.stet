@@ -39,5 +39,7 @@ view AgendaItem(id: QuestionId) {
     if turnout.is_quorate() { "Quorum met" } else { "No quorum" }
     " · {turnout.represented()} of {turnout.eligible()}"
   </small>
-  if state.meeting.polls.get(id) is some(poll) { <small class="agenda-poll">{standing_of(poll)}</small> }
+  if state.meeting.polls.get(id) is some(poll) {
+    <small class="agenda-poll">{standing_of(poll)}</small>
+  }
 }

@@ -104,7 +104,9 @@ view MemberPanel(id: MemberId, is_sheet: Bool = false) {
     if state.votes.get(id) is some(vote) {
       <Journey vote={vote}/>
     } else {
-      <p class="journey">"This member wasn’t on the roll when the poll opened, and has no vote in it."</p>
+      <p class="journey">
+        "This member wasn’t on the roll when the poll opened, and has no vote in it."
+      </p>
     }
   </div>
 }

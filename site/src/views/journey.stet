@@ -13,7 +13,7 @@ pub view Journey(vote: Vote) {
   <section class="journey tone-{tone_of(vote.fate).name}">
     <h3 class="eyebrow">
       "This vote on question {state.meeting.number_of(state.question)}"
-      if state.poll is not none { ", as its poll opened" }
+      if state.poll is not none { ", now fixed" }
     </h3>
     <p class="ending">
       <strong>"{vote.fate.label}."</strong>

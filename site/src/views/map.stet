@@ -10,7 +10,14 @@ const stub_length = 22
 
 pub view VoteMap() {
   var hovered: MemberId? = none
-  live lit = if is_on_map(@hovered) { @hovered } else if is_on_map(state.selected) { state.selected } else { none }
+  live lit = if is_on_map(@hovered) {
+    @hovered
+  } else if is_on_map(state.selected) {
+    state.selected
+  } else {
+    none
+  }
+
   live layout = lay_out(state.counted, state.question, state.votes)
 
   if state.counted.members.is_empty() {

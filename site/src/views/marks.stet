@@ -5,7 +5,8 @@ import ../state
 pub view Marks(id: MemberId) {
   live questions = state.meeting.questions.keys()
   live markable = state.meeting.without_polls()
-  live has_form = state.meeting.form(id) is not none or state.meeting.polls.any((_, poll) => poll.opening.meeting.form(id) is not none)
+  live has_form = state.meeting.form(id) is not none
+    or state.meeting.polls.any((_, poll) => poll.opening.meeting.form(id) is not none)
 
   <div class="marks" class.with-form={@has_form}>
     <div class="marks-heading" aria-hidden="true">
@@ -22,12 +23,16 @@ pub view Marks(id: MemberId) {
       <div class.current={question == state.question}>
         <span data-tip={title}><b>"{number}"</b>" {title}"</span>
         <Ticks id={id} questions={[question]} called="question {number}"/>
-        if state.meeting.as_of(question).form(id) is not none { <InstructionField id={id} question={question}/> }
+        if state.meeting.as_of(question).form(id) is not none {
+          <InstructionField id={id} question={question}/>
+        }
       </div>
     }
     if @questions.size > 1 and not @markable.is_empty() {
       <div>
-        <span>if @markable == @questions { "All" } else { "All with no poll" }</span>
+        <span>
+          if @markable == @questions { "All" } else { "All with no poll" }
+        </span>
         <Ticks id={id} questions={@markable} called="all questions"/>
       </div>
     }

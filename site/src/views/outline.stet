@@ -20,7 +20,12 @@ type Reach = this_question | every_question
 var tick_reach = Reach.this_question
 
 live parents = parents_of(state.counted.members.keys(), id => state.counted.form(id)?.holder)
-live followed = if state.selected is some(id) and state.votes.get(id) is some(vote) { vote.trail.path } else { [] }
+
+live followed = if state.selected is some(id) and state.votes.get(id) is some(vote) {
+  vote.trail.path
+} else {
+  []
+}
 
 pub view Outline() {
   var is_adding = false
@@ -63,7 +68,11 @@ pub view Outline() {
 fn names_then_and_now(counted: Meeting, meeting: Meeting) -> Map<MemberId, Text> {
   var names = names_of(meeting)
   for id, member in counted.members {
-    names[id] = if names.get(id) is some(now) and now != member.name { "{member.name} (now {now})" } else { member.name }
+    names[id] = if names.get(id) is some(now) and now != member.name {
+      "{member.name} (now {now})"
+    } else {
+      member.name
+    }
   }
 
   names
@@ -109,7 +118,9 @@ fn move(moved: movable.Move) {
   id = member_in(moved.id)
   holder = moved.parent.map(row => member_in(row))
   if state.poll is not none {
-    toasts.show("The poll has fixed this outline. To change a form for other questions, use the member’s panel.")
+    toasts.show(
+      "The poll has fixed this outline. To change a form for other questions, use the member’s panel."
+    )
   } else if holder == @parents.get(id) {
     toasts.show("To pass on a vote, drop it onto its holder. Forms stay in the order of signing.")
   } else if holder is some(chosen) {

@@ -1,14 +1,21 @@
 // How the current question's poll stands, and the steps that take it from opening to result.
 import icons { Icon }
 import widgets/dialog
+import ../rules/explain { names }
 import ../rules/meeting { QuestionId }
 import ../rules/poll { Poll }
+import ../rules/tally { tally_of }
 import ../state
+import ./chips { ChoiceChip }
 import ./rule { RuleQuestion }
 
 pub view PollPanel(question: QuestionId) {
   <section class="poll" aria-label="Poll" tabindex="-1">
-    if state.poll is some(poll) { <Progress question={question} poll={poll}/> } else { <Unopened question={question}/> }
+    if state.poll is some(poll) {
+      <Progress question={question} poll={poll}/>
+    } else {
+      <Unopened question={question}/>
+    }
   </section>
 }
 
@@ -28,19 +35,38 @@ view Unopened(question: QuestionId) {
       <Icon name={icons.vote}/>"Open the poll"
     </button>
   </header>
-  if @is_opening { <RuleQuestion question={question} asked={state.asked} on.close={@is_opening = false}/> }
+  if @is_opening {
+    <RuleQuestion question={question} asked={state.asked} on.close={@is_opening = false}/>
+  }
 }
 
 view Progress(question: QuestionId, poll: Poll) {
   live limits = poll.opening.meeting.limits
+  live tally = tally_of(poll)
+  live out = poll.cards_out()
 
   <header>
     <h3 role="status">{standing_of(poll)}</h3>
     <button class="ghost" on.click={ask_to_cancel(question)}>"Cancel the poll"</button>
   </header>
+  <ul class="totals" aria-label="Totals">
+    for choice, total in @tally.totals {
+      <li><b>"{total}"</b>" "<ChoiceChip question={state.asked} choice={choice}/></li>
+    }
+    <li><b>"{@tally.blank}"</b>" blank"</li>
+    <li><b>"{@tally.unreturned}"</b>" unreturned"</li>
+    <li><b>"{@tally.unused}"</b>" unused"</li>
+  </ul>
   <p class="poll-rule muted">
     {poll.rule.describe(state.asked)}
     " Its cards were fixed with a chain length of {@limits.handoffs}, and a limit of {@limits.votes_held} on votes held."
+  </p>
+  <p class="cards-out" class.muted={@out.is_empty()}>
+    if @out.is_empty() {
+      "Every card is in."
+    } else {
+      "Still out: {names(poll.opening.meeting, @out)}"
+    }
   </p>
 }
 
@@ -59,7 +85,13 @@ action ask_to_cancel(question: QuestionId) {
     lost = poll.returns.size.with_noun("return", "returns")
     also = if poll.is_declared { " and its result" } else { "" }
     detail = "Its {lost}{also} would be discarded, and the question would follow the meeting again."
-    if not await dialog.confirm(title, detail: detail, accept: "Discard the poll", decline: "Keep it", is_destructive: true) {
+    if not await dialog.confirm(
+      title,
+      detail: detail,
+      accept: "Discard the poll",
+      decline: "Keep it",
+      is_destructive: true,
+    ) {
       return
     }
 

@@ -34,7 +34,9 @@ pub view Register() {
     >
       view cell(entry, field) {
         match field {
-          "name" if state.meeting.members.has(MemberId(entry.id)) => <MemberLink id={MemberId(entry.id)}/>
+          "name" if state.meeting.members.has(MemberId(entry.id)) => <MemberLink
+            id={MemberId(entry.id)}
+          />
           "name" => "{entry.name} (removed)"
           "unused" => "{entry.unused}"
           else => <Outcome member={MemberId(entry.id)} field={field}/>
@@ -67,10 +69,14 @@ fn question_columns() -> List<data_table.Column> {
 view Outcome(member: MemberId, field: Str) {
   question = QuestionId(field.to_int() else panic("every other column is a question's"))
   votes = state.counts.get(question) else return
+
   if not votes.has(member) { <span class="outcome tone-no_vote">"Not on the roll"</span> }
+
   vote = votes.get(member) else return
 
-  <span class="outcome tone-{tone_of(vote.fate).name}">{outcome(state.meeting.as_of(question), vote)}</span>
+  <span class="outcome tone-{tone_of(vote.fate).name}">
+    {outcome(state.meeting.as_of(question), vote)}
+  </span>
   if vote.fate == :by_proxy and vote.instruction is some(instruction) {
     " "
     <ChoiceChip question={state.meeting.questions[question]} choice={instruction.choice}/>

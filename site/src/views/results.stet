@@ -5,26 +5,33 @@ import ./cards { Cards }
 import ./map { VoteMap }
 import ./outline { Outline }
 import ./register { Register }
+import ./returns { Returns }
 import ./unused { Unused }
 
-table Result | label: Str {
-  outline    | "Outline"
-  map        | "Map"
-  cards      | "Voting cards"
-  unused     | "Unused votes"
-  register   | "All questions"
+pub table Result | label: Str {
+  outline        | "Outline"
+  map            | "Map"
+  cards          | "Voting cards"
+  unused         | "Unused votes"
+  returns        | "Returns"
+  register       | "All questions"
 }
 
-pub view Results() {
-  var shown = Result.outline
+var chosen = Result.outline
 
+live offered = Result.all.filter(tab => tab != :returns or state.poll is not none)
+live shown = if @offered.has(@chosen) { @chosen } else { Result.outline }
+
+pub fn show_tab(tab: Result) { @chosen = tab }
+
+pub view Results() {
   <div class="results">
     <tabs.Tabs
       id="results"
       aria-label="Results"
-      items={Result.all}
+      items={@offered}
       selected={@shown}
-      on.select={@shown = value}
+      on.select={@chosen = value}
     >
       view label(tab) {
         {tab.label}
@@ -37,6 +44,7 @@ pub view Results() {
         :map => <VoteMap/>
         :cards => <Cards/>
         :unused => <Unused/>
+        :returns => if state.poll is some(poll) { <Returns key={state.question} poll={poll}/> }
         :register => <Register/>
       }
     </tabs.Panel>

@@ -3,6 +3,7 @@ import widgets/dialog
 import ../rules/decision { Majority, Motion, Rule, usual_rule }
 import ../rules/meeting { ChoiceId, Question, QuestionId }
 import ../state
+import ./results { show_tab }
 
 type Kind = motion | election
 
@@ -53,6 +54,7 @@ pub view RuleQuestion(question: QuestionId, asked: Question, on.close) {
       return
     }
 
+    show_tab(:returns)
     on.close()
   }
 

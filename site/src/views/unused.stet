@@ -12,7 +12,11 @@ pub view Unused() {
   if state.votes.any((_, vote) => vote.fate.is_unused()) {
     <div class="toolbar">
       <p>
-        if state.poll is none { "Click a name to see what would make that vote count." } else { "Click a name to follow that vote." }
+        if state.poll is none {
+          "Click a name to see what would make that vote count."
+        } else {
+          "Click a name to follow that vote."
+        }
       </p>
       <button on.click={Window.print()}><Icon name={icons.printer}/>"Print the report"</button>
     </div>
