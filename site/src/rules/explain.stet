@@ -19,9 +19,12 @@ pub fn explain(meeting: Meeting, question: QuestionId, votes: Votes, vote: Vote)
   }
 }
 
-// Gives "Ann", "Ann and Bo" or "Ann, Bo and Cy".
 pub fn names(meeting: Meeting, ids: [MemberId]) -> Text {
-  all = ids.map(id => Text(meeting.name(id)))
+  listed(ids.map(id => Text(meeting.name(id))))
+}
+
+// Gives "Ann", "Ann and Bo" or "Ann, Bo and Cy".
+pub fn listed(all: [Text]) -> Text {
   if all.size < 2 { return all.join("") }
   "{all[..all.size - 1].join(", ")} and {all[all.size - 1]}"
 }

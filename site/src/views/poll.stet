@@ -1,12 +1,14 @@
 // How the current question's poll stands, and the steps that take it from opening to result.
 import icons { Icon }
 import widgets/dialog
-import ../rules/explain { names }
-import ../rules/meeting { QuestionId }
+import widgets/toasts
+import ../rules/explain { listed, names }
+import ../rules/meeting { MemberId, QuestionId }
 import ../rules/poll { Poll }
-import ../rules/tally { tally_of }
+import ../rules/tally { outcome_of, tally_of }
 import ../state
 import ./chips { ChoiceChip }
+import ./results { show_tab }
 import ./rule { RuleQuestion }
 
 pub view PollPanel(question: QuestionId) {
@@ -47,7 +49,11 @@ view Progress(question: QuestionId, poll: Poll) {
 
   <header>
     <h3 role="status">{standing_of(poll)}</h3>
+    if poll.is_declared { <button on.click={reopen(question)}>"Reopen"</button> }
     <button class="ghost" on.click={ask_to_cancel(question)}>"Cancel the poll"</button>
+    if not poll.is_declared {
+      <button class="primary" on.click={declare_or_ask(question)}>"Declare the result"</button>
+    }
   </header>
   <ul class="totals" aria-label="Totals">
     for choice, total in @tally.totals {
@@ -65,14 +71,55 @@ view Progress(question: QuestionId, poll: Poll) {
     if @out.is_empty() {
       "Every card is in."
     } else {
-      "Still out: {names(poll.opening.meeting, @out)}"
+      "{if poll.is_declared { "Not returned" } else { "Still out" }}: {names(poll.opening.meeting, @out)}"
     }
   </p>
 }
 
 pub fn standing_of(poll: Poll) -> Text {
+  if poll.is_declared { return announce(poll) }
   out = poll.opening.cards.size - poll.returns.size
   "Poll open · {if out == 0 { "all cards in" } else { out.with_noun("card out", "cards out") }}"
+}
+
+pub fn announce(poll: Poll) -> Text {
+  choices = poll.opening.asked().choices
+  match outcome_of(poll) {
+    :carried => "Carried"
+    :not_carried => "Not carried"
+    :won(winner) => "{choices[winner]} wins"
+    :tied(leaders) => "Tied between {listed(leaders.map(leader => choices[leader]))}"
+    :no_winner => "Nobody wins"
+  }
+}
+
+// This asks again if another tab takes back one more card meanwhile.
+action declare_or_ask(question: QuestionId) {
+  skip if running
+
+  var agreed = List<MemberId>()
+  loop {
+    state.advance_poll(question, :declare(agreed)) catch refusal {
+      if refusal != :cards_out { return toasts.show(refusal.message(), kind: :error) }
+    }
+
+    poll = copy state.meeting.polls[question]
+    if poll.is_declared { return }
+    agreed = poll.cards_out()
+    title = "Declare with {agreed.size.with_noun("card", "cards")} still out?"
+    detail = "A card that isn’t returned casts nothing, not even its instructed votes. Still out: {names(poll.opening.meeting, agreed)}."
+    if not await dialog.confirm(title, detail: detail, accept: "Declare", decline: "Go back") {
+      return
+    }
+  }
+}
+
+fn reopen(question: QuestionId) {
+  state.advance_poll(question, :reopen) catch refusal {
+    return toasts.show(refusal.message(), kind: :error)
+  }
+
+  show_tab(:returns)
 }
 
 // This asks again if another tab changes the poll meanwhile.

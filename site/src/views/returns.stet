@@ -39,7 +39,7 @@ pub view Returns(poll: Poll) {
         if not poll.opening.cards.has(holder) { return }
         match field {
           "holder" => <Holder poll={poll} holder={holder}/>
-          "is_back" => <FreeVotes seen={seen_in(poll, holder)}/>
+          "is_back" => <FreeVotes seen={seen_in(poll, holder)} is_declared={poll.is_declared}/>
           else => <Controls seen={seen_in(poll, holder)} is_locked={poll.is_declared}/>
         }
       }
@@ -71,7 +71,7 @@ view Holder(poll: Poll, holder: MemberId) {
   </small>
 }
 
-view FreeVotes(seen: Seen) {
+view FreeVotes(seen: Seen, is_declared: Bool) {
   <span class="counts returned">
     if seen.given is some(given) {
       (asked, free) = (seen.opening.asked(), free_votes(seen.opening.cards[seen.holder]))
@@ -84,7 +84,9 @@ view FreeVotes(seen: Seen) {
       }
       if blank > 0 { <span>"{blank} blank"</span> }
     } else {
-      <span class="out">"Still out"</span>
+      <span class="out">
+        if is_declared { "Not returned" } else { "Still out" }
+      </span>
     }
   </span>
 }
