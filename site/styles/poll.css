@@ -42,3 +42,25 @@
 .return-form label .choice { max-width: 100%; font-size: 0.9rem }
 .return-form label small { color: var(--muted-foreground); font-weight: 400 }
 .return-form input { text-align: center }
+
+.result-sheet {
+  display: grid;
+  grid-template-columns: minmax(0, 1fr);
+  gap: 0.75rem;
+  padding: 1.5rem;
+  border: 1px solid var(--rule);
+  border-radius: 12px;
+  background: var(--sheet);
+  overflow-wrap: anywhere;
+}
+
+.result-sheet h3, .result-sheet .declared { font: 700 1.6rem / 1.3 var(--font-heading) }
+.result-sheet .declared { padding-block: 0.5rem; border-block: 4px double var(--in-person); color: var(--in-person) }
+.result-sheet h4 { margin: 0 0 0.25rem; break-after: avoid }
+.result-sheet dl { display: block; margin: 0 }
+.result-sheet dl > div { display: flex; justify-content: space-between; gap: 1rem; padding: 0.2rem 0; border-bottom: 1px dotted var(--rule) }
+.result-sheet dt { color: inherit }
+.result-sheet dd { flex: none; margin: 0; font-weight: 700 }
+.result-sheet ul { margin: 0 }
+.result-sheet footer { display: grid; grid-template-columns: 2fr 1fr; gap: 2rem; padding-top: 3rem; break-inside: avoid }
+.result-sheet footer span { border-top: 1px solid; font-size: 0.85rem }

@@ -1,5 +1,6 @@
 // Adds up a poll, so that each vote that was eligible at its opening is in the result once.
 import ./decision { Outcome, Totals, is_outcome }
+import ./explain { listed }
 import ./meeting { ChoiceId, MemberId }
 import ./poll { Given, Poll }
 import ./vote { Vote }
@@ -127,4 +128,15 @@ pub fn outcome_of(poll: Poll) -> Outcome {
   claim if tally_of(poll) returns tally { is_outcome(poll.rule, tally.totals, result) }
 
   poll.rule.outcome(tally_of(poll).totals)
+}
+
+pub fn announce(poll: Poll) -> Text {
+  choices = poll.opening.asked().choices
+  match outcome_of(poll) {
+    :carried => "Carried"
+    :not_carried => "Not carried"
+    :won(winner) => "{choices[winner]} wins"
+    :tied(leaders) => "Tied between {listed(leaders.map(leader => choices[leader]))}"
+    :no_winner => "Nobody wins"
+  }
 }

@@ -2,10 +2,10 @@
 import icons { Icon }
 import widgets/dialog
 import widgets/toasts
-import ../rules/explain { listed, names }
+import ../rules/explain { names }
 import ../rules/meeting { MemberId, QuestionId }
 import ../rules/poll { Poll }
-import ../rules/tally { outcome_of, tally_of }
+import ../rules/tally { announce, tally_of }
 import ../state
 import ./chips { ChoiceChip }
 import ./results { show_tab }
@@ -82,17 +82,6 @@ pub fn standing_of(poll: Poll) -> Text {
   "Poll open · {if out == 0 { "all cards in" } else { out.with_noun("card out", "cards out") }}"
 }
 
-pub fn announce(poll: Poll) -> Text {
-  choices = poll.opening.asked().choices
-  match outcome_of(poll) {
-    :carried => "Carried"
-    :not_carried => "Not carried"
-    :won(winner) => "{choices[winner]} wins"
-    :tied(leaders) => "Tied between {listed(leaders.map(leader => choices[leader]))}"
-    :no_winner => "Nobody wins"
-  }
-}
-
 // This asks again if another tab takes back one more card meanwhile.
 action declare_or_ask(question: QuestionId) {
   skip if running
@@ -104,7 +93,7 @@ action declare_or_ask(question: QuestionId) {
     }
 
     poll = copy state.meeting.polls[question]
-    if poll.is_declared { return }
+    if poll.is_declared { return show_tab(:sheet) }
     agreed = poll.cards_out()
     title = "Declare with {agreed.size.with_noun("card", "cards")} still out?"
     detail = "A card that isn’t returned casts nothing, not even its instructed votes. Still out: {names(poll.opening.meeting, agreed)}."

@@ -6,6 +6,7 @@ import ./map { VoteMap }
 import ./outline { Outline }
 import ./register { Register }
 import ./returns { Returns }
+import ./sheet { ResultSheet }
 import ./unused { Unused }
 
 pub table Result | label: Str {
@@ -14,13 +15,22 @@ pub table Result | label: Str {
   cards          | "Voting cards"
   unused         | "Unused votes"
   returns        | "Returns"
+  sheet          | "Result sheet"
   register       | "All questions"
 }
 
 var chosen = Result.outline
 
-live offered = Result.all.filter(tab => tab != :returns or state.poll is not none)
+live offered = Result.all.filter(tab => is_offered(tab))
 live shown = if @offered.has(@chosen) { @chosen } else { Result.outline }
+
+fn is_offered(tab: Result) -> Bool {
+  match tab {
+    :returns => state.poll is not none
+    :sheet => state.poll is some(poll) and poll.is_declared
+    else => true
+  }
+}
 
 pub fn show_tab(tab: Result) { @chosen = tab }
 
@@ -45,6 +55,7 @@ pub view Results() {
         :cards => <Cards/>
         :unused => <Unused/>
         :returns => if state.poll is some(poll) { <Returns key={state.question} poll={poll}/> }
+        :sheet => if state.poll is some(poll) { <ResultSheet poll={poll}/> }
         :register => <Register/>
       }
     </tabs.Panel>
