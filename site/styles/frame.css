@@ -71,6 +71,9 @@ h1, h2, h3, p { margin: 0 }
 .choices small { align-self: center; color: var(--muted-foreground); white-space: nowrap }
 .choices > button, .agenda > button { justify-self: start }
 
+/* A question may name hundreds of members, and its title has to stay in sight. */
+dialog.confirm p { max-height: 50dvh; overflow-y: auto }
+
 .holder-question { overflow-wrap: anywhere }
 .holder-question h2 { outline: none }
 
