@@ -45,7 +45,7 @@ claim never uses state.set_limit except [LimitsForm]
 claim never uses state.take_remedy except [journey.RemedyButton]
 claim never uses state.replace_meeting except [files.FileButtons]
 claim never uses state.open_poll except [RuleQuestion]
-claim before state.cancel_poll(_) { dialog.confirm returned true }
+claim never uses state.cancel_poll except [poll.ask_to_cancel]
 
 type Command = undo | redo
 

@@ -18,9 +18,10 @@ pub type Opening {
   pub readonly turnout: Turnout,
 }
   claim @meeting.questions.has(@question) and @number >= 1
-  claim if count_votes(@meeting, @question) returns votes { identical(@votes, votes) }
-  claim if deal_cards(@votes) returns cards { identical(@cards, cards) }
-  claim if turnout_of(@votes, @meeting.limits.quorum) returns turnout { @turnout == turnout }
+  claim count_votes(@meeting, @question) returns _
+    and identical(@votes, count_votes(@meeting, @question))
+  claim identical(@cards, deal_cards(@votes))
+  claim @turnout == turnout_of(@votes, @meeting.limits.quorum)
   claim every holder, _ in @cards { @meeting.members.has(holder) }
   claim @cards.values().sum(card => card.size) + @turnout.unused
     == @meeting.members.values().count(member => member.is_eligible)

@@ -96,7 +96,7 @@ pub type Step =
   | declare(agreed: List<MemberId>)
   | reopen
 
-spec fn allows(poll: Poll, step: Step) -> Bool {
+pub spec fn allows(poll: Poll, step: Step) -> Bool {
   match step {
     :enter(holder, given) => not poll.is_declared and fits(poll.opening.value, holder, given)
     :take_back(_) => not poll.is_declared

@@ -3,7 +3,7 @@ part of meeting
 
 import ./decision { Rule }
 import ./opening { Opening, is_fixed_from }
-import ./poll { Poll, PollProblem, Step, follows }
+import ./poll { Poll, PollProblem, Step, allows, follows }
 
 // Returns the questions that can still be marked.
 pub fn Meeting.without_polls(self) -> List<QuestionId> {
@@ -34,6 +34,7 @@ pub fn Meeting.open_poll(edit self, question: QuestionId, rule: Rule) {
 
 pub fn Meeting.advance_poll(edit self, question: QuestionId, step: Step) {
   claim changes_poll(old self, self, question)
+  claim succeeds == ((old @polls).get(question) is some(was) and allows(was, step))
   claim if fails { identical(@polls.get(question), (old @polls).get(question)) }
   claim if succeeds {
     (old @polls).get(question) is some(was)

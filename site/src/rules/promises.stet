@@ -4,6 +4,8 @@
 import ./cards { deal_cards }
 import ./count { count_votes, rank }
 import ./meeting { ChoiceId, Form, Meeting, MemberId, QuestionId, Signature }
+import ./opening { Opening, is_fixed_from }
+import ./separation { other_questions_make_no_difference }
 import ./turnout { turnout_of }
 
 pub proof fn no_vote_is_on_the_cards_twice(meeting: Meeting, question: QuestionId) {
@@ -244,4 +246,18 @@ pub proof fn an_earlier_day_ranks_first(early: Form, late: Form) {
   require early.signed.day.day_number() < late.signed.day.day_number()
 
   claim rank(early) < rank(late)
+}
+
+pub proof fn a_poll_has_my_vote_as_it_was_when_it_opened(
+  opening: Opening,
+  meeting: Meeting,
+  question: QuestionId,
+) {
+  require is_fixed_from(opening, meeting, question)
+
+  claim if count_votes(meeting, question) returns votes {
+    every me: MemberId { opening.votes.get(me) == votes.get(me) }
+  }
+
+  other_questions_make_no_difference(opening.meeting, meeting, question)
 }

@@ -130,6 +130,7 @@ pub fn Meeting.add_question(edit self, typed: Question) -> QuestionId {
   question = tidied(typed)
   markable = @without_polls()
   earlier = if markable.is_empty() { @questions.keys() } else { markable }
+  prove earlier == latest
   id = QuestionId(@next_id)
   @next_id += 1
   @questions[id] = question
