@@ -1,6 +1,6 @@
 import json
 import test_tabs { css, open_tab }
-import ../driver { open_poll, open_with, saved, show_question }
+import ../driver { open_poll, open_with, saved, show_question, show_result }
 import ../rules/helpers { against, in_favor, meeting_of, motion, open_as_offered }
 import ../rules/sample { sample_meeting }
 
@@ -55,7 +55,7 @@ test "case 5: a poll needs a quorum, and then locks just its own question" {
   tab.click("Dev Raman is in the room")
   open_poll(tab)
   expect tab.texts(css(".agenda-standing"))[2] == "Quorum met · 15 of 20"
-  tab.click("Find a member")
+  show_result(tab, "Outline")
   tab.type("Find a member", "Clara Voss")
   tab.press("enter")
   expect tab.is_disabled("Edit question") and tab.is_disabled("Instruction for question 3")
