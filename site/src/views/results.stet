@@ -22,7 +22,14 @@ pub table Result | label: Str {
 var chosen = Result.outline
 
 live offered = Result.all.filter(tab => is_offered(tab))
-live shown = if @offered.has(@chosen) { @chosen } else { Result.outline }
+
+live shown = if @offered.has(@chosen) {
+  @chosen
+} else if @chosen == :sheet and state.poll is not none {
+  Result.returns
+} else {
+  Result.outline
+}
 
 fn is_offered(tab: Result) -> Bool {
   match tab {

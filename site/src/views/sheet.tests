@@ -60,6 +60,12 @@ test "the sheet is the same whoever cast which free vote" {
   expect before.size == 1 and tab.texts(css(".result-sheet")) == before
 }
 
+test "undoing the declaration goes back to the returns" {
+  tab = without_devs_card()
+  tab.click("Undo last change")
+  expect tab.count(css(".result-sheet")) == 0 and tab.is_enabled("All For on Dev Raman’s card")
+}
+
 test "the sheet prints by itself" {
   tab = without_devs_card()
   var meeting = saved(tab) else panic("the poll is saved")
