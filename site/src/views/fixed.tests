@@ -165,3 +165,38 @@ test "an editor that was open before another tab's poll can't reword or remove t
   expect tab.has_text(css("dialog .alert"), "This question has a poll")
     and saved(tab) == polled_sample()
 }
+
+test "a suggested change does nothing if another tab has opened the poll" {
+  tab = open_with(sample_meeting())
+  tab.click(row("Priya Nair"))
+  tab.store(:local, "meeting", json.encode(polled_sample()), is_heard: false)
+  tab.click(css(".remedy", showing: each("came in person", "votes held")))
+  expect saved(tab) == polled_sample() and tab.count(css(".toast, .remedy")) == 0
+}
+
+test "no run of clicks and typing breaks a page whose poll and roll have parted" {
+  set_time_limit(5m)
+  tab = open_with(upheaval(polled_sample()))
+  tab.click(row("Maud Okafor"))
+  show_result(tab, each("Outline", "Map", "Returns", "All questions"))
+  tab.run_random_steps(40)
+}
+
+test "every tab survives another tab's canceling of the poll, and its return" {
+  set_time_limit(3m)
+  var declared = upheaval(polled_sample())
+  declared.advance_poll(motion, :declare(declared.polls[motion].cards_out()))
+  var canceled = copy declared
+  canceled.cancel_poll(motion)
+  tab = open_with(declared)
+  tab.click(row("Maud Okafor"))
+  for name in [
+    "Map", "Voting cards", "Unused votes", "Returns", "Result sheet", "All questions", "Outline",
+  ] {
+    show_result(tab, name)
+    for (meeting, standing) in [(canceled, "No quorum"), (declared, "Quorum met")] {
+      tab.store(:local, "meeting", json.encode(meeting))
+      expect tab.texts(css(".verdict strong")) == [standing]
+    }
+  }
+}
