@@ -47,7 +47,9 @@ and the question editor, Escape asks before it discards what you've typed, and C
   returned casts nothing, and the quorum stays as it was.
 - Declaring locks the returns, and asks first if cards are out. **Reopen** unlocks them. **Cancel the
   poll** asks, discards the returns and the result, and lets the question follow the meeting again.
-- Polls are saved with the meeting. A file whose poll breaks these rules is refused.
+- Polls are saved with the meeting. A file whose poll breaks these rules is refused. Each poll keeps
+  its own copy of the roll and forms, from which its cards are counted again when it's read. Ten polls
+  of 2,000 members take about half of the 5 MB that Chromium allows.
 
 ## The rules
 
@@ -84,6 +86,23 @@ breaks one.
 - No two forms have the same number, and a new form's comes after them all.
 - A form names another member, and an instruction is one of its question's choices.
 - There's a question. Each has a title, and two or more choices that aren't blank or repeated.
+- A poll is on one of the questions, as that's worded, and had a quorum at its opening. Its rule names
+  only that question's choices, and the motion's choice isn't the abstention.
+- A return is for one of the poll's cards, and gives its choices no more than that card's free votes.
+
+### Proved of the polls
+
+- A poll starts with the meeting's names and wording, and with every vote as the meeting counted it.
+- No edit changes a poll, except a step of that poll, canceling it, replacing the meeting, undoing or
+  redoing. That covers edits that are added later. No step changes its cards, quorum or rule.
+- A question that has a poll can't be reworded or removed, and no attendance, withdrawal or instruction
+  is marked for it. A form can still be replaced or removed.
+- A return is taken exactly when it fits its card and the poll isn't declared, and it changes no other
+  card. Declaring is refused unless it's given each card that's out as agreed to.
+- A choice's total is the instructed votes for it on the returned cards, and the free votes entered for
+  it. Only free votes are blank. The totals and the blank, unreturned and unused votes add up to the
+  number of members who were eligible at the opening.
+- The outcome is exactly what the rule gives for those totals.
 
 ### Proved of the edits
 
@@ -113,7 +132,7 @@ breaks one.
 ### Only tested
 
 The proofs stop at `site/src/rules/`, so they don't cover the values that the page passes to it.
-The one on keeping the limits is the exception.
+Those on keeping the limits and the polls are the exceptions.
 
 - **All that the page shows and prints.** The cards, the totals and the unused votes are read back
   and compared with a separate, plain count of two crowded societies, and with figures worked by hand.
@@ -128,13 +147,20 @@ The one on keeping the limits is the exception.
 - **That your answer is followed,** so that a new form has the day that you gave and no time, and loses
   its instructions only if you cleared them.
 - **The warning of forms that are dated after today,** and whom it names.
+- **That each view of a question shows its poll's opening,** and not the meeting as it now is. The
+  totals, the words for the outcome and the result sheet are read back in the same way.
+- **Which rule is offered,** that the one you chose is used, and that a poll opens whenever it may.
+- **That you're asked** before a poll is canceled, or declared with cards out, and that a return is
+  dropped when a second tab overtakes it.
+- **That a poll reads back the same,** and that ten polls of 2,000 members can be saved.
 - **That a sound question or file is accepted,** and that a saved meeting reads back the same.
 - The wording of the explanations, and the names in them; that a suggested change makes the vote
   count, and whom it would push out; the outline's nesting; the map; how a pasted list is nested;
   undoing; and using two tabs.
 
 The count itself is compared with the plain one too, on generated societies with three questions,
-and on thousands of ties between three forms.
+and on thousands of ties between three forms. A poll's totals and outcome are compared with a plain
+poll, which puts each vote in one pile.
 
 ## Where the brief was silent
 
@@ -179,12 +205,12 @@ Check these against your own society's rules.
   are always today's.
 - **A new or removed form** still loses its marks for a question that has a poll. That only shows if
   the poll is canceled.
-- **A return that you're entering is dropped,** with a notice, if a second tab cancels or declares the
-  poll, or changes that card's return.
+- **A return that you're entering isn't recorded,** and the page says so, if a second tab cancels or
+  declares the poll, or changes that card's return.
 
 ## The code
 
-`site/src/rules/` has the meeting, the count and the explanations, with no vars or views.
+`site/src/rules/` has the meeting, the count, the explanations and the polls, with no vars or views.
 `site/src/state.stet` saves the meeting and keeps its history, `site/src/views/` draws it, and
 `site/styles/` styles it.
 
@@ -193,4 +219,6 @@ menus, tooltips, shortcuts and combobox. It leaves these:
 
 - sortable, since forms are ordered by their dates and not by hand.
 - panes, since the side columns hold fields of a fixed width, and move away on a narrow screen.
-- data_table, for the ticks in a member's panel alone. Those are a form, with nothing to sort or search.
+- data_table, for the ticks in a member's panel, which are a form, and for the result sheet's figures,
+  which are a list to print. Neither has anything to sort or search.
+- data_table's grid, since a card's numbers are checked and recorded together, and not cell by cell.
