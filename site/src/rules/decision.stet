@@ -29,6 +29,11 @@ pub fn Rule.abstains_for_the_motion(self) -> Bool {
 }
 
 pub fn Rule.is_on_ballot(self, question: Question) -> Bool {
+  claim result == every choice: ChoiceId {
+    is_named = @abstention == choice or (@contest is :motion(motion) and motion.choice == choice)
+    if is_named { question.choices.has(choice) }
+  }
+
   (if @abstention is some(choice) { question.choices.has(choice) } else { true })
     and if @contest is :motion(motion) { question.choices.has(motion.choice) } else { true }
 }
