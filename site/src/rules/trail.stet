@@ -56,6 +56,8 @@ pub fn follow(meeting: Meeting, question: QuestionId, owner: MemberId) -> Trail 
   while next_holder(meeting, question, at) is some(next) {
     invariant path.size > 0 and path[0] == owner and path[path.size - 1] == at
     invariant path.all_distinct(id => id) and every id in path { meeting.members.has(id) }
+
+    // Each step so far is a handoff that a standing form makes.
     invariant every i in 1..path.size { next_holder(meeting, question, path[i - 1]) == path[i] }
     decreases max(meeting.members.size - path.size + 1, 0)
 
