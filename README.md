@@ -40,16 +40,33 @@ and the question editor, Escape asks before it discards what you've typed, and C
   tie names the leaders. Deciding votes are those cast for any choice but the abstention, which can't
   be the motion's choice. With none, nothing is carried and nobody wins.
 - Opening fixes the question's quorum, cards and unused votes, with their names, instructions and
-  explanations. The question can't then be reworded, removed or marked, ticks for all questions skip
-  it, and it offers no suggested changes. Other edits affect only the questions without a poll.
+  explanations. Only a latecomer's own vote can move after that. The question can't be reworded,
+  removed or marked, ticks for all questions skip it, and it offers no suggested changes. Other edits
+  affect only the questions without a poll.
 - A returned card's instructed votes count as written. Its free votes go to the choices that you
   enter, in whole numbers from 0 and no more than it has, and the rest are blank. A card that isn't
   returned casts nothing, and the quorum stays as it was.
-- Declaring locks the returns, and asks first if cards are out. **Reopen** unlocks them. **Cancel the
-  poll** asks, discards the returns and the result, and lets the question follow the meeting again.
+- Declaring locks the returns and admissions, and asks first if cards are out. **Reopen** unlocks them.
+  **Cancel the poll** asks, discards them and the result, and lets the question follow the meeting again.
 - Polls are saved with the meeting. A file whose poll breaks these rules is refused. Each poll keeps
   its own copy of the roll and forms, from which its cards are counted again when it's read. Ten polls
   of 2,000 members take about half of the 5 MB that Chromium allows.
+
+### Latecomers
+
+- While a poll is open, **Admit a latecomer** gives a card to a member who was eligible at the opening
+  and wasn't in the room then. It has one free vote, their own, is marked as late, and can be printed
+  by itself. It's returned and counted like any other. An admission is for that poll alone.
+- No other vote moves. Those entrusted to a latecomer stay as they were at the opening, and so does
+  the quorum, which has the number of latecomers beside it. The result sheet names them.
+- **If a holder has the latecomer's vote, it leaves that holder's card,** with any instruction, since
+  voting in person overrides a proxy and no vote counts twice. Nobody who was over the limit takes
+  its place. A holder who is left with no votes has no card.
+- **If that card has been returned, the vote has been cast,** and the admission is refused. Take back
+  the return, admit the latecomer, and enter the card again without their vote.
+- An admission can be taken back while its card is out, and the vote is then as it was at the opening.
+  If it goes back to a card that has been returned meanwhile, it counts as written, or is blank if
+  it's free, and the page says to check that return.
 
 ## The rules
 
