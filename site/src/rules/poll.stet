@@ -1,6 +1,9 @@
-// The poll on one question: the cards as they were at its opening, and those that have come back.
+// The poll on one question: its opening, who has come late, and the cards that have come back.
 import json { Json }
+import ./cards { Cards, deal_cards }
+import ./count { Votes }
 import ./decision { Rule }
+import ./latecomers { Latecomers, card_with, may_come_late, proxy_of, votes_with }
 import ./meeting { ChoiceId, MemberId }
 import ./opening { Opening }
 import ./vote { Vote }
@@ -14,19 +17,24 @@ pub type Poll {
   pub readonly rule: Rule,
   pub readonly returns: Map<MemberId, Given> = Map(),
   pub readonly is_declared: Bool = false,
+  pub readonly latecomers: Latecomers = Set(),
 }
   claim @opening.turnout.is_quorate()
   claim @rule.is_on_ballot(@opening.asked()) and not @rule.abstains_for_the_motion()
-  claim every holder, given in @returns { fits(@opening.value, holder, given) }
+  claim every id in @latecomers { may_come_late(@opening.value, id) }
+  claim every holder, given in @returns { fits(@opening.value, @latecomers, holder, given) }
   claim every pub method { identical(@opening, old @opening) and @rule == old @rule }
   claim every pub method {
-    if old @is_declared { identical(@returns, old @returns) }
+    if old @is_declared {
+      identical(@returns, old @returns) and identical(@latecomers, old @latecomers)
+    }
   }
 
 pub Poll is Json
 
-spec fn fits(opening: Opening, holder: MemberId, given: Given) -> Bool {
-  opening.cards.get(holder) is some(card)
+spec fn fits(opening: Opening, latecomers: Latecomers, holder: MemberId, given: Given) -> Bool {
+  card = card_with(opening, latecomers, holder)
+  not card.is_empty()
     and (every choice, count in given { opening.asked().choices.has(choice) and count >= 0 })
     and given.values().sum() <= card.count(vote => vote.instruction is none)
 }
@@ -43,6 +51,13 @@ pub type PollProblem =
   | not_whole
   | too_many(free: Int)
   | cards_out
+  | not_on_roll
+  | not_eligible
+  | was_in_room
+  | already_admitted
+  | already_cast(holder: Text)
+  | not_admitted
+  | card_is_back
 
 pub fn PollProblem.message(self) -> Text {
   match self {
@@ -52,11 +67,18 @@ pub fn PollProblem.message(self) -> Text {
     :no_quorum => "This question has no quorum."
     :not_on_ballot => "That isn’t one of the question’s choices."
     :abstains_for_the_motion => "The motion’s choice can’t also be the abstention."
-    :declared => "The result has been declared, so the returns are locked."
+    :declared => "The result has been declared, so the returns and admissions are locked."
     :no_card => "That member has no card."
     :not_whole => "Enter whole numbers, from 0."
     :too_many(free) => "This card has only {free.with_noun("free vote", "free votes")}."
     :cards_out => "More cards are out than you agreed to."
+    :not_on_roll => "They weren’t on the roll when the poll opened."
+    :not_eligible => "They weren’t eligible when the poll opened."
+    :was_in_room => "They were in the room when the poll opened."
+    :already_admitted => "They have a late card already."
+    :already_cast(holder) => "Their vote has been cast on {holder}’s card. To let them vote in person, take back that return first."
+    :not_admitted => "That member isn’t a latecomer."
+    :card_is_back => "That card has been returned. Take back its return first."
   }
 }
 
@@ -80,28 +102,46 @@ pub fn Poll.new(take opening: Opening, rule: Rule) -> Poll {
 
 pub fn free_votes(card: [Vote]) -> Int { card.count(vote => vote.instruction is none) }
 
+pub fn Poll.votes(self) -> Votes { votes_with(@opening.value, @latecomers) }
+
+pub fn Poll.cards(self) -> Cards { deal_cards(@votes()) }
+
+// This is one of `cards`, without the work of dealing them all.
+pub fn Poll.card(self, holder: MemberId) -> List<Vote> {
+  card_with(@opening.value, @latecomers, holder)
+}
+
+pub fn Poll.has_card(self, holder: MemberId) -> Bool { not @card(holder).is_empty() }
+
 // Returns their holders, in the order of the roll.
 pub fn Poll.cards_out(self) -> List<MemberId> {
-  claim every id: MemberId {
-    result.has(id) == (@opening.cards.has(id) and not @returns.has(id))
-  }
+  claim every id: MemberId { result.has(id) == (@has_card(id) and not @returns.has(id)) }
 
-  @opening.meeting.members.keys().filter(id => @opening.cards.has(id) and not @returns.has(id))
+  @opening.meeting.members.keys().filter(id => not @returns.has(id) and @has_card(id))
 }
 
 // `agreed` has the holders whose cards someone has agreed to declare without.
 pub type Step =
   | enter(holder: MemberId, given: Given)
   | take_back(holder: MemberId)
+  | admit(latecomer: MemberId)
+  | take_back_admission(latecomer: MemberId)
   | declare(agreed: List<MemberId>)
   | reopen
 
 pub spec fn allows(poll: Poll, step: Step) -> Bool {
   match step {
-    :enter(holder, given) => not poll.is_declared and fits(poll.opening.value, holder, given)
+    :enter(holder, given) =>
+      not poll.is_declared and fits(poll.opening.value, poll.latecomers, holder, given)
     :take_back(_) => not poll.is_declared
-    :declare(agreed) => every holder, _ in poll.opening.cards {
-      poll.returns.has(holder) or agreed.has(holder)
+    :admit(id) => not poll.is_declared
+      and may_come_late(poll.opening.value, id)
+      and not poll.latecomers.has(id)
+      and not (proxy_of(poll.opening.value, id) is some(holder) and poll.returns.has(holder))
+    :take_back_admission(id) =>
+      not poll.is_declared and poll.latecomers.has(id) and not poll.returns.has(id)
+    :declare(agreed) => every holder: MemberId {
+      if poll.has_card(holder) { poll.returns.has(holder) or agreed.has(holder) }
     }
     :reopen => true
   }
@@ -118,6 +158,11 @@ pub spec fn follows(before: Poll, step: Step, after: Poll) -> Bool {
         :take_back(holder) if holder == id => none
         else => before.returns.get(id)
       })
+        and after.latecomers.has(id) == match step {
+          :admit(latecomer) if latecomer == id => true
+          :take_back_admission(latecomer) if latecomer == id => false
+          else => before.latecomers.has(id)
+        }
     }
 }
 
@@ -126,12 +171,22 @@ pub fn Poll.advance(edit self, step: Step) {
   claim if fails { identical(self, old self) } else { follows(old self, step, self) }
 
   match step {
-    :enter(_, _) | :take_back(_) if @is_declared => fail PollProblem.declared
+    :enter(_, _) | :take_back(_) | :admit(_) | :take_back_admission(_) if @is_declared =>
+      fail PollProblem.declared
     :enter(holder, given) => {
-      check_return(@opening.value, holder, given)
+      check_return(@opening.value, @latecomers, holder, given)
       @returns[holder] = given
     }
     :take_back(holder) => @returns.swap_remove(holder)
+    :admit(id) => {
+      @check_admission(id)
+      @latecomers.add(id)
+    }
+    :take_back_admission(id) => {
+      if not @latecomers.has(id) { fail PollProblem.not_admitted }
+      if @returns.has(id) { fail PollProblem.card_is_back }
+      @latecomers.swap_remove(id)
+    }
     :declare(agreed) => {
       if @cards_out().any(holder => not agreed.has(holder)) { fail PollProblem.cards_out }
       @is_declared = true
@@ -140,10 +195,22 @@ pub fn Poll.advance(edit self, step: Step) {
   }
 }
 
-fn check_return(opening: Opening, holder: MemberId, given: Given) {
-  claim succeeds == fits(opening, holder, given)
+fn Poll.check_admission(self, id: MemberId) {
+  member = @opening.meeting.members.get(id) else fail PollProblem.not_on_roll
+  if not member.is_eligible { fail PollProblem.not_eligible }
+  if member.present_for.has(@opening.question) { fail PollProblem.was_in_room }
+  if @latecomers.has(id) { fail PollProblem.already_admitted }
+  if proxy_of(@opening.value, id) is some(holder) and @returns.has(holder) {
+    fail PollProblem.already_cast(@opening.meeting.name(holder))
+  }
+}
 
-  free = free_votes(opening.cards.get(holder) else fail PollProblem.no_card)
+fn check_return(opening: Opening, latecomers: Latecomers, holder: MemberId, given: Given) {
+  claim succeeds == fits(opening, latecomers, holder, given)
+
+  card = card_with(opening, latecomers, holder)
+  if card.is_empty() { fail PollProblem.no_card }
+  free = free_votes(card)
   if given.any((choice, _) => not opening.asked().choices.has(choice)) {
     fail PollProblem.not_on_ballot
   }

@@ -1,4 +1,5 @@
 // Adds up a poll, so that each vote that was eligible at its opening is in the result once.
+import ./cards { Cards, deal_cards }
 import ./decision { Outcome, Totals, is_outcome }
 import ./explain { listed }
 import ./meeting { ChoiceId, MemberId }
@@ -22,9 +23,9 @@ spec fn left_out(card: [Vote], given: Given?) -> Int {
   if given is none { card.size } else { 0 }
 }
 
-spec fn bound_and_back(poll: Poll, holders: [MemberId], choice: ChoiceId) -> Int {
+spec fn bound_and_back(poll: Poll, cards: Cards, holders: [MemberId], choice: ChoiceId) -> Int {
   holders.sum(holder => {
-    bound = poll.opening.cards[holder].count(vote => vote.instruction?.choice == choice)
+    bound = cards[holder].count(vote => vote.instruction?.choice == choice)
     if poll.returns.has(holder) { bound } else { 0 }
   })
 }
@@ -32,7 +33,7 @@ spec fn bound_and_back(poll: Poll, holders: [MemberId], choice: ChoiceId) -> Int
 spec fn Tally.on_cards(self) -> Int { @totals.values().sum() + @blank + @unreturned }
 
 pub fn tally_of(poll: Poll) -> Tally {
-  spec cards = poll.opening.cards
+  spec cards = poll.cards()
   claim every choice: ChoiceId {
     result.totals.has(choice) == poll.opening.asked().choices.has(choice)
   }
@@ -48,16 +49,20 @@ pub fn tally_of(poll: Poll) -> Tally {
       == cards.keys().sum(holder => left_blank(cards[holder], poll.returns.get(holder)))
   claim result.unreturned
     == cards.keys().sum(holder => left_out(cards[holder], poll.returns.get(holder)))
-  claim result.unused == poll.opening.turnout.unused
+  claim result.unused == poll.votes().values().count(vote => vote.fate.is_unused())
   claim result.on_cards() + result.unused
     == poll.opening.meeting.members.values().count(member => member.is_eligible)
 
   // However the free votes were entered, no choice loses a vote that was bound to it and came back.
-  claim every choice, total in result.totals { total >= bound_and_back(poll, cards.keys(), choice) }
+  claim every choice, total in result.totals {
+    total >= bound_and_back(poll, cards, cards.keys(), choice)
+  }
 
   totals = Map.of(poll.opening.asked().choices.keys(), choice => (choice, 0))
-  var tally = Tally { totals, unused: poll.opening.turnout.unused }
-  for done, holder in poll.opening.cards.keys() {
+  votes = poll.votes()
+  dealt = deal_cards(votes)
+  var tally = Tally { totals, unused: votes.values().count(vote => vote.fate.is_unused()) }
+  for done, holder in dealt.keys() {
     spec seen = cards.keys()[..done]
 
     invariant every choice: ChoiceId {
@@ -73,10 +78,13 @@ pub fn tally_of(poll: Poll) -> Tally {
       and tally.blank == seen.sum(holder => left_blank(cards[holder], poll.returns.get(holder)))
     invariant tally.unreturned
       == seen.sum(holder => left_out(cards[holder], poll.returns.get(holder)))
-    invariant every choice, total in tally.totals { total >= bound_and_back(poll, seen, choice) }
+    invariant every choice, total in tally.totals {
+      total >= bound_and_back(poll, cards, seen, choice)
+    }
+
     invariant tally.on_cards() == seen.sum(holder => cards[holder].size)
 
-    card = poll.opening.cards[holder]
+    card = dealt[holder]
     if poll.returns.get(holder) is some(given) {
       tally.add(card, given)
     } else {

@@ -52,16 +52,36 @@ fn plain_outcome(rule: Rule, piles: [Int]) -> Outcome {
   }
 }
 
+// A latecomer's own vote is theirs to cast, whatever had become of it. No other walk changes.
+fn admit_some(edit poll: Poll, edit walks: List<Walk>, edit rng: random.Rng, chance: F64) {
+  for at, id in poll.opening.meeting.members.keys() {
+    if not rng.chance(chance) { continue }
+    if walks[at].fate is :in_person | :not_eligible {
+      expect poll.advance(:admit(id)) fails _
+      continue
+    }
+
+    poll.advance(:admit(id))
+    if rng.chance(0.2) {
+      poll.advance(:take_back_admission(id))
+    } else {
+      walks[at] = Walk { fate: :in_person, to: at }
+    }
+  }
+}
+
 test "the tally and the outcome agree with a plain poll" (
   seed: Int,
   held: Small,
   needs: Majority?,
   abstention: Small,
+  lateness: Small,
 ) {
   people = crowd(seed, 40)
   var meeting = society(people, 2, held), rng = random.new(seed)
   meeting.limits.quorum = :members(1)
-  (ids, walks) = (meeting.members.keys(), plain_count(people, 1, 2, held))
+  ids = meeting.members.keys()
+  var walks = plain_count(people, 1, 2, held)
   opening = Opening(meeting, meeting.questions.key_at(1))
   if opening.cards.is_empty() { return }
   moved = ChoiceId((abstention + 1) % 3)
@@ -75,8 +95,10 @@ test "the tally and the outcome agree with a plain poll" (
   }
 
   var poll = Poll(opening, rule), marked = Map<Int, List<Int>>()
+  admit_some(edit poll, edit walks, edit rng, F64(lateness) / 3.0)
   for holder, id in ids {
     card = walks.filter(walk => walk.fate is :in_person | :by_proxy and walk.to == holder)
+    expect poll.card(id).size == card.size
     if card.is_empty() or rng.chance(0.3) { continue }
     var marks = List<Int>(), given = Given()
     for _ in 0..rng.below(card.count(walk => walk.choice is none) + 1) { marks.push(rng.below(3)) }
