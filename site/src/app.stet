@@ -6,6 +6,7 @@ import widgets/toasts
 import widgets/tooltips
 import ./rules/meeting { Meeting }
 import ./state
+import ./views/admission { AdmissionDialog }
 import ./views/agenda { Agenda }
 import ./views/entry { ReturnDialog }
 import ./views/holder { HolderQuestion }
@@ -82,6 +83,7 @@ view Page() {
     <Inspector/>
     <HolderQuestion/>
     <ReturnDialog/>
+    <AdmissionDialog/>
     if state.is_unsaved { <AskBeforeLeaving/> }
     <dialog.ConfirmDialog/>
     <toasts.ToastList/>

@@ -73,4 +73,15 @@ pub fn enter_six_returns(tab: BrowserTab) {
   for holder in ["Sofia Petrov", "Rosa Quill"] { tab.click("All Against on {holder}’s card") }
 }
 
+// A refused admission leaves its dialog open.
+pub fn admit(tab: BrowserTab, name: Str) {
+  tab.click("Admit a latecomer")
+  pick_latecomer(tab, name)
+}
+
+pub fn pick_latecomer(tab: BrowserTab, name: Str) {
+  tab.type("Latecomer’s name", name)
+  tab.press("enter")
+}
+
 pub fn totals(tab: BrowserTab) -> Text { tab.texts(css(".totals li")).join(", ") }

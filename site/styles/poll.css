@@ -43,6 +43,18 @@
 .return-form label small { color: var(--muted-foreground); font-weight: 400 }
 .return-form input { text-align: center }
 
+.admission input { width: 100% }
+
+.late {
+  padding: 0 0.5em;
+  border: 1px solid;
+  border-radius: 1em;
+  color: var(--in-person);
+  font-size: 0.75rem;
+  font-weight: 600;
+  white-space: nowrap;
+}
+
 .result-sheet {
   display: grid;
   grid-template-columns: minmax(0, 1fr);

@@ -4,32 +4,39 @@ import ../rules/cards { bound_to }
 import ../rules/meeting { ChoiceId, MemberId }
 import ../rules/opening { Opening }
 import ../rules/poll { Given, Poll, PollProblem, Step, free_votes }
+import ../rules/vote { Vote }
 import ../state
 import ./chips { ChoiceChip }
 import ./unsaved { DraftDialog }
 
 // `given` is none while the card is out.
-pub data Seen { opening: Frozen<Opening>, holder: MemberId, given: Given? }
+pub data Seen { opening: Frozen<Opening>, holder: MemberId, card: List<Vote>, given: Given? }
 
 pub fn seen_in(poll: Poll, holder: MemberId) -> Seen {
-  Seen { opening: poll.opening, holder, given: poll.returns.get(holder) }
+  Seen { opening: poll.opening, holder, card: poll.card(holder), given: poll.returns.get(holder) }
 }
 
 var entering: Seen? = none
 
 pub fn start_entry(seen: Seen) { @entering = seen }
 
+// Says what another tab has done, if this poll is no longer open.
+pub fn closed_elsewhere(opening: Frozen<Opening>) -> Str? {
+  match state.meeting.polls.get(opening.question) {
+    some(poll) if poll.opening == opening => if poll.is_declared { "declared the result" } else { none }
+    else => "canceled the poll"
+  }
+}
+
 // Says why this card can't be recorded any more.
 fn overtaken(seen: Seen) -> Text? {
-  what = match state.meeting.polls.get(seen.opening.question) {
-    some(poll) if poll.opening == seen.opening => if poll.is_declared {
-      "declared the result"
-    } else if poll.returns.get(seen.holder) != seen.given {
-      "changed this card"
-    } else {
+  what = closed_elsewhere(seen.opening) else {
+    poll = state.meeting.polls[seen.opening.question]
+    if poll.card(seen.holder) == seen.card and poll.returns.get(seen.holder) == seen.given {
       return none
     }
-    else => "canceled the poll"
+
+    "changed this card"
   }
 
   "Another tab has {what}, so what you entered for {seen.opening.meeting.name(seen.holder)} isn’t recorded."
@@ -55,12 +62,11 @@ pub view ReturnDialog() {
 
 view ReturnForm(seen: Seen, on.close) {
   live asked = seen.opening.asked()
-  live card = seen.opening.cards[seen.holder]
   var typed = as_typed(seen)
   var problem: Text? = none
 
   fn save() {
-    record_return(seen, read_counts(@typed, free_votes(@card))) catch refusal {
+    record_return(seen, read_counts(@typed, free_votes(seen.card))) catch refusal {
       @problem = refusal.message()
       return
     }
@@ -75,10 +81,10 @@ view ReturnForm(seen: Seen, on.close) {
   >
     <form class="return-form" on.submit={save()} on.input={@problem = none}>
       <p>
-        "It has {free_votes(@card).with_noun("free vote", "free votes")}. Any that you don’t give to a choice are blank."
+        "It has {free_votes(seen.card).with_noun("free vote", "free votes")}. Any that you don’t give to a choice are blank."
       </p>
       for place, choice in @typed.keys() key choice {
-        bound = bound_to(@card, choice)
+        bound = bound_to(seen.card, choice)
         <label>
           <span>
             <ChoiceChip question={@asked} choice={choice}/>

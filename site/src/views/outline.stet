@@ -13,7 +13,7 @@ import ./add_members { AddMembers }
 import ./chips { ChoiceChip, outcome, tone_of }
 import ./form { remove_form }
 import ./holder { give_holder, report_holder }
-import ./picker { MemberPicker, names_of }
+import ./picker { MemberPicker, names_then_and_now }
 
 type Reach = this_question | every_question
 
@@ -63,19 +63,6 @@ pub view Outline() {
     <MemberTree/>
   }
   if @is_adding { <AddMembers on.close={@is_adding = false}/> }
-}
-
-fn names_then_and_now(counted: Meeting, meeting: Meeting) -> Map<MemberId, Text> {
-  var names = names_of(meeting)
-  for id, member in counted.members {
-    names[id] = if names.get(id) is some(now) and now != member.name {
-      "{member.name} (now {now})"
-    } else {
-      member.name
-    }
-  }
-
-  names
 }
 
 view MemberTree() {

@@ -50,3 +50,16 @@ fn seen(name: Str) -> Text { look_of(name) else "" }
 pub fn names_of(meeting: Meeting) -> Map<MemberId, Text> {
   Map.of(meeting.members.keys(), id => (id, Text(meeting.name(id))))
 }
+
+pub fn names_then_and_now(counted: Meeting, meeting: Meeting) -> Map<MemberId, Text> {
+  var names = names_of(meeting)
+  for id, member in counted.members {
+    names[id] = if names.get(id) is some(now) and now != member.name {
+      "{member.name} (now {now})"
+    } else {
+      member.name
+    }
+  }
+
+  names
+}

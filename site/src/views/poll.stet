@@ -2,11 +2,12 @@
 import icons { Icon }
 import widgets/dialog
 import widgets/toasts
-import ../rules/explain { names }
+import ../rules/explain { listed, names }
 import ../rules/meeting { MemberId, QuestionId }
 import ../rules/poll { Poll }
 import ../rules/tally { announce, tally_of }
 import ../state
+import ./admission { start_admission }
 import ./chips { ChoiceChip }
 import ./results { show_tab }
 import ./rule { RuleQuestion }
@@ -52,6 +53,7 @@ view Progress(question: QuestionId, poll: Poll) {
     if poll.is_declared { <button on.click={reopen(question)}>"Reopen"</button> }
     <button class="ghost" on.click={ask_to_cancel(question)}>"Cancel the poll"</button>
     if not poll.is_declared {
+      <button on.click={start_admission(poll.opening)}>"Admit a latecomer"</button>
       <button class="primary" on.click={declare_or_ask(question)}>"Declare the result"</button>
     }
   </header>
@@ -66,6 +68,7 @@ view Progress(question: QuestionId, poll: Poll) {
   <p class="poll-rule muted">
     {poll.rule.describe(state.asked)}
     " Its cards were fixed with a chain length of {@limits.handoffs}, and a limit of {@limits.votes_held} on votes held."
+    if poll.is_declared { " To admit a latecomer, reopen the poll." }
   </p>
   <p class="cards-out" class.muted={@out.is_empty()}>
     if @out.is_empty() {
@@ -78,7 +81,7 @@ view Progress(question: QuestionId, poll: Poll) {
 
 pub fn standing_of(poll: Poll) -> Text {
   if poll.is_declared { return announce(poll) }
-  out = poll.opening.cards.size - poll.returns.size
+  out = poll.cards_out().size
   "Poll open · {if out == 0 { "all cards in" } else { out.with_noun("card out", "cards out") }}"
 }
 
@@ -118,9 +121,14 @@ action ask_to_cancel(question: QuestionId) {
   loop {
     poll = copy (state.meeting.polls.get(question) else return)
     title = "Cancel the poll on “{poll.opening.asked().title}”?"
-    lost = poll.returns.size.with_noun("return", "returns")
-    also = if poll.is_declared { " and its result" } else { "" }
-    detail = "Its {lost}{also} would be discarded, and the question would follow the meeting again."
+    var lost: List<Text> = [poll.returns.size.with_noun("return", "returns")]
+    if not poll.latecomers.is_empty() {
+      lost.push("its {poll.latecomers.size.with_noun("admission", "admissions")}")
+    }
+
+    if poll.is_declared { lost.push("its result") }
+    detail =
+      "Its {listed(lost)} would be discarded, and the question would follow the meeting again."
     if not await dialog.confirm(
       title,
       detail: detail,

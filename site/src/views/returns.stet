@@ -36,7 +36,7 @@ pub view Returns(poll: Poll) {
     <data_table.Table table={@table} label="Returns">
       view cell(entry, field) {
         holder = MemberId(entry.id)
-        if not poll.opening.cards.has(holder) { return }
+        if not poll.has_card(holder) { return }
         match field {
           "holder" => <Holder poll={poll} holder={holder}/>
           "is_back" => <FreeVotes seen={seen_in(poll, holder)} is_declared={poll.is_declared}/>
@@ -49,17 +49,18 @@ pub view Returns(poll: Poll) {
 }
 
 fn entries_of(poll: Poll) -> List<Entry> {
-  poll.opening.meeting.members.keys().filter(id => poll.opening.cards.has(id)).map(id => {
+  poll.opening.meeting.members.keys().filter(id => poll.has_card(id)).map(id => {
     holder = poll.opening.meeting.name(id)
     Entry { id: Int(id), holder, look: look_of(holder) else "", is_back: poll.returns.has(id) }
   })
 }
 
 view Holder(poll: Poll, holder: MemberId) {
-  (asked, card) = (poll.opening.asked(), poll.opening.cards[holder])
+  (asked, card) = (poll.opening.asked(), poll.card(holder))
 
   <b class="holder">{poll.opening.meeting.name(holder)}</b>
   " "
+  if poll.latecomers.has(holder) { <span class="late">"Late"</span>" " }
   <small class="counts on-card">
     <span>"{free_votes(card)} free"</span>
     for choice, _ in asked.choices {
@@ -74,7 +75,7 @@ view Holder(poll: Poll, holder: MemberId) {
 view FreeVotes(seen: Seen, is_declared: Bool) {
   <span class="counts returned">
     if seen.given is some(given) {
-      (asked, free) = (seen.opening.asked(), free_votes(seen.opening.cards[seen.holder]))
+      (asked, free) = (seen.opening.asked(), free_votes(seen.card))
       blank = free - given.values().sum()
       if free == 0 { "Returned" }
       for choice, _ in asked.choices {
@@ -93,7 +94,7 @@ view FreeVotes(seen: Seen, is_declared: Bool) {
 
 // The buttons stay in place once the card is back, so that a double click does no harm.
 view Controls(seen: Seen, is_locked: Bool) {
-  live free = free_votes(seen.opening.cards[seen.holder])
+  live free = free_votes(seen.card)
   live card = "{seen.opening.meeting.name(seen.holder)}’s card"
 
   fn record(given: Given?) {

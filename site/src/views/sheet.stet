@@ -2,7 +2,6 @@
 import icons { Icon }
 import ../rules/explain { listed }
 import ../rules/meeting { MemberId }
-import ../rules/opening { Opening }
 import ../rules/poll { Poll }
 import ../rules/tally { announce, tally_of }
 
@@ -39,7 +38,7 @@ pub view ResultSheet(poll: Poll) {
         <h4>"Votes on cards that weren’t returned"</h4>
         <ul>
           for holder in @out {
-            <li>"{opening.meeting.name(holder)}’s card: {votes_on(opening.value, holder)}"</li>
+            <li>"{opening.meeting.name(holder)}’s card: {votes_on(poll, holder)}"</li>
           }
         </ul>
       </section>
@@ -53,8 +52,9 @@ view Figure(label: Str, votes: Int) {
 }
 
 // The holder's own vote is first, as it is on the card.
-fn votes_on(opening: Opening, holder: MemberId) -> Text {
-  listed(opening.cards[holder].sorted_by(vote => vote.owner != holder).map(vote => {
+fn votes_on(poll: Poll, holder: MemberId) -> Text {
+  opening = poll.opening
+  listed(poll.card(holder).sorted_by(vote => vote.owner != holder).map(vote => {
     name = opening.meeting.name(vote.owner)
     written = vote.instruction else return Text(name)
     "{name} ({opening.asked().choices[written.choice]})"

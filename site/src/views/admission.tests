@@ -1,0 +1,171 @@
+// The cases of the ticket on latecomers, whose figures were worked out by hand from the sample.
+import json
+import test_tabs { BrowserTab, css, open_tab }
+import ../driver {
+  admit, enter_card, enter_six_returns, open_poll, open_with, pick_latecomer, saved, show_question,
+  show_result, totals,
+}
+import ../rules/helpers { id_of, motion, open_as_offered }
+import ../rules/meeting { Meeting }
+import ../rules/sample { sample_meeting }
+
+with test_tabs
+
+fn polling() -> BrowserTab {
+  tab = open_tab("/")
+  open_poll(tab)
+  tab
+}
+
+fn late_returns(tab: BrowserTab) -> List<Text> { tab.texts(css(".returns .holder:has(+ .late)")) }
+
+fn refusal(tab: BrowserTab) -> Text { tab.texts(css("dialog .alert")).join("") }
+
+test "case 1: a latecomer has a seventh card to return, with one free vote" {
+  tab = polling()
+  before = saved(tab)
+  admit(tab, "Walter Finch")
+  expect tab.count(css(".holder")) == 7 and late_returns(tab) == ["Walter Finch"]
+  expect tab.texts(css(".late + .on-card")) == ["1 free"]
+  expect tab.texts(css(".poll h3")) == ["Poll open · 7 cards out"]
+  expect totals(tab) == "0 For, 0 Against, 0 Abstain, 0 blank, 14 unreturned, 6 unused"
+  tab.click("Undo last change")
+  expect saved(tab) == before
+}
+
+test "case 3: declaring asks about a late card, and locks the admissions until a reopening" {
+  set_time_limit(2m)
+  tab = polling()
+  enter_six_returns(tab)
+  admit(tab, "Yusuf Demir")
+  tab.click("Declare the result")
+  expect tab.has_text(css("dialog"), "Still out: Yusuf Demir.")
+  tab.click("Declare")
+  expect tab.texts(css(".poll h3")) == ["Carried"]
+  expect totals(tab) == "8 For, 4 Against, 1 Abstain, 0 blank, 1 unreturned, 6 unused"
+  expect tab.texts(css(".result-sheet li")) == ["Yusuf Demir’s card: Yusuf Demir"]
+  expect not tab.is_visible("Admit a latecomer")
+    and tab.has_text(css(".poll"), "To admit a latecomer, reopen the poll.")
+
+  tab.click("Reopen")
+  admit(tab, "Walter Finch")
+  expect late_returns(tab) == ["Yusuf Demir", "Walter Finch"]
+}
+
+test "case 4: it's the opening that decides who can be admitted, and the others are told why not" {
+  set_time_limit(2m)
+  var meeting = sample_meeting()
+  (walter, edith) = (id_of(meeting, "Walter Finch"), id_of(meeting, "Edith Crane"))
+  meeting.set_eligible(walter, false)
+  meeting.limits.quorum = :members(1)
+  open_as_offered(edit meeting, motion)
+  meeting.set_eligible(walter, true)
+  meeting.set_eligible(edith, false)
+  meeting.rename(edith, "Edie Stork")
+  meeting.remove_member(id_of(meeting, "Yusuf Demir"))
+  _ = meeting.add_member("Zed")
+  tab = open_with(meeting)
+  tab.click("Admit a latecomer")
+  for (name, reason) in [
+    ("Maud Okafor", "They were in the room"),
+    ("Zed", "They weren’t on the roll"),
+    ("Walter Finch", "They weren’t eligible"),
+  ] {
+    pick_latecomer(tab, name)
+    expect refusal(tab) == "{name} can’t be admitted. {reason} when the poll opened."
+    expect saved(tab) == meeting
+  }
+
+  pick_latecomer(tab, "Edie")
+  admit(tab, "Yusuf")
+  show_result(tab, "Returns")
+  expect late_returns(tab) == ["Yusuf Demir", "Edith Crane"]
+}
+
+test "case 6: an admission is for one poll, and goes when that's canceled" {
+  set_time_limit(2m)
+  tab = polling()
+  show_question(tab, 2)
+  open_poll(tab)
+  before = saved(tab) else panic("the polls are saved")
+  admit(tab, "Yusuf Demir")
+  expect tab.count(css(".holder")) == 7 and totals(tab).ends_with(" 16 unreturned, 4 unused")
+  expect saved(tab)?.members == before.members
+  show_question(tab, 1)
+  expect tab.count(css(".holder")) == 6 and totals(tab).ends_with(" 7 unused")
+  expect tab.texts(css(".agenda-standing"))[2] == "No quorum · 12 of 20"
+
+  show_question(tab, 2)
+  tab.click("Cancel the poll")
+  expect tab.has_text(css("dialog"), "Its 0 returns and its 1 admission would be discarded")
+  tab.click("Discard the poll")
+  open_poll(tab)
+  expect tab.count(css(".holder")) == 6 and late_returns(tab) == [] and saved(tab) == before
+}
+
+test "case 7: nobody is admitted once a second tab has declared the poll, and the page says so" {
+  (tab, second) = (polling(), open_tab("/"))
+  tab.click("Admit a latecomer")
+  for control in ["Declare the result", "Declare"] { second.click(control) }
+  declared = saved(second)
+  notice = "Another tab has declared the result, so nobody is admitted."
+  expect refusal(tab) == notice
+  pick_latecomer(tab, "Walter Finch")
+  expect refusal(tab) == notice and saved(tab) == declared
+}
+
+test "a tab that slept admits nobody to a poll that's gone, is another, or has moved on" {
+  set_time_limit(2m)
+  var meeting = sample_meeting()
+  open_as_offered(edit meeting, motion)
+  tab = open_with(meeting)
+  tab.click("Admit a latecomer")
+  (what, reason) = each(
+    ("declared", "declared the result"),
+    ("canceled", "canceled the poll"),
+    ("opened again", "canceled the poll"),
+    ("admitted", "a late card already"),
+    ("cast", "cast on Maud Okafor’s card"),
+  )
+
+  match what {
+    "declared" => meeting.advance_poll(motion, :declare(meeting.members.keys()))
+    "admitted" => meeting.advance_poll(motion, :admit(id_of(meeting, "Hugh Lind")))
+    "cast" => meeting.advance_poll(motion, :enter(id_of(meeting, "Maud Okafor"), Map()))
+    else => meeting.cancel_poll(motion)
+  }
+
+  if what == "opened again" {
+    meeting.limits.votes_held = 4
+    open_as_offered(edit meeting, motion)
+  }
+
+  tab.store(:local, "meeting", json.encode(meeting), is_heard: false)
+  pick_latecomer(tab, "Hugh Lind")
+  expect refusal(tab).contains(reason) and saved(tab) == meeting
+}
+
+test "a vote that a holder has cast is only moved once that return is taken back" {
+  set_time_limit(2m)
+  tab = polling()
+  enter_six_returns(tab)
+  before = saved(tab)
+  admit(tab, "Ben Thorne")
+  expect refusal(tab).contains("cast on Alice Thorne’s card") and saved(tab) == before
+  for control in ["Cancel", "Take back Alice Thorne’s card"] { tab.click(control) }
+  admit(tab, "Ben Thorne")
+  expect tab.has_text(css(".toast"), "Tell Alice Thorne not to cast that vote.")
+  tab.click("All For on Alice Thorne’s card")
+  tab.click("All Against on Ben Thorne’s card")
+  expect totals(tab) == "7 For, 5 Against, 1 Abstain, 0 blank, 0 unreturned, 7 unused"
+}
+
+test "a return isn't recorded once a second tab has moved a vote off its card" {
+  (tab, second) = (polling(), open_tab("/"))
+  tab.click("Enter Maud Okafor’s card")
+  tab.type("Free votes for For", "1")
+  admit(second, "Hugh Lind")
+  admitted = saved(second)
+  tab.click("Record the return")
+  expect tab.has_text(css(".toast"), "Another tab has changed this card") and saved(tab) == admitted
+}
