@@ -36,6 +36,7 @@
 .returns .out { color: var(--unused); font-weight: 600 }
 .returns .controls { display: flex; flex-wrap: wrap; gap: 0.25rem; margin: 0; padding: 0.2rem 0; border: 0 }
 .returns .controls button { height: auto; margin: 0; white-space: normal; overflow-wrap: anywhere }
+.returns .admitted { height: auto; padding-inline: 0; white-space: normal; text-align: start; text-decoration: underline }
 .returns [aria-pressed=true] { background: var(--in-person); color: var(--sheet) }
 
 .return-form label { display: grid; grid-template-columns: minmax(0, 1fr) 5rem; align-items: center }

@@ -1,8 +1,11 @@
-// Admitting a latecomer, which is only done if the poll is still the one that was seen.
+// Admitting a latecomer and taking that back, which are only done if the poll is still the one that
+// was seen.
 import widgets/dialog
+import widgets/toasts
 import ../rules/latecomers { proxy_of }
 import ../rules/meeting { MemberId }
 import ../rules/opening { Opening }
+import ../rules/poll { Poll }
 import ../state
 import ./entry { closed_elsewhere }
 import ./picker { MemberPicker, names_then_and_now }
@@ -60,4 +63,24 @@ fn report_admission(opening: Opening, id: MemberId) -> Text {
   admitted = "{opening.meeting.name(id)} has a late card."
   holder = opening.meeting.name(proxy_of(opening, id) else return admitted)
   "{admitted} Tell {holder} not to cast that vote."
+}
+
+pub fn take_back_admission(opening: Frozen<Opening>, id: MemberId) {
+  state.catch_up()
+  if closed_elsewhere(opening) is some(what) {
+    return toasts.show("Another tab has {what}, so nothing is taken back.", kind: :error)
+  }
+
+  state.advance_poll(opening.question, :take_back_admission(id)) catch refusal {
+    return toasts.show(refusal.message(), kind: :error)
+  }
+
+  state.offer_undo(report_taking_back(state.meeting.polls[opening.question], id))
+}
+
+fn report_taking_back(poll: Poll, id: MemberId) -> Text {
+  taken_back = "{poll.opening.meeting.name(id)}’s admission was taken back."
+  holder = proxy_of(poll.opening.value, id) else return taken_back
+  check = if poll.returns.has(holder) { ", so check its return" } else { "" }
+  "{taken_back} That vote is on {poll.opening.meeting.name(holder)}’s card again{check}."
 }

@@ -7,6 +7,7 @@ import ../driver {
 }
 import ../rules/helpers { id_of, motion, open_as_offered }
 import ../rules/meeting { Meeting }
+import ../rules/poll { Step }
 import ../rules/sample { sample_meeting }
 
 with test_tabs
@@ -46,6 +47,8 @@ test "case 3: declaring asks about a late card, and locks the admissions until a
   expect tab.texts(css(".result-sheet li")) == ["Yusuf Demir’s card: Yusuf Demir"]
   expect not tab.is_visible("Admit a latecomer")
     and tab.has_text(css(".poll"), "To admit a latecomer, reopen the poll.")
+  show_result(tab, "Returns")
+  expect tab.is_disabled("Take back Yusuf Demir’s admission")
 
   tab.click("Reopen")
   admit(tab, "Walter Finch")
@@ -80,6 +83,23 @@ test "case 4: it's the opening that decides who can be admitted, and the others 
   admit(tab, "Yusuf")
   show_result(tab, "Returns")
   expect late_returns(tab) == ["Yusuf Demir", "Edith Crane"]
+}
+
+test "case 5: an admission is taken back only while its card is out, and that can be undone" {
+  tab = polling()
+  admit(tab, "Walter Finch")
+  tab.click("All For on Walter Finch’s card")
+  returned = saved(tab)
+  tab.click("Take back Walter Finch’s admission")
+  expect tab.is_visible("That card has been returned. Take back its return first.")
+  expect saved(tab) == returned
+
+  tab.click("Take back Walter Finch’s card")
+  tab.click("Take back Walter Finch’s admission")
+  expect tab.count(css(".holder")) == 6 and totals(tab).ends_with(" 13 unreturned, 7 unused")
+  tab.click("Undo last change")
+  expect late_returns(tab) == ["Walter Finch"]
+  expect totals(tab) == "0 For, 0 Against, 0 Abstain, 0 blank, 14 unreturned, 6 unused"
 }
 
 test "case 6: an admission is for one poll, and goes when that's canceled" {
@@ -168,4 +188,38 @@ test "a return isn't recorded once a second tab has moved a vote off its card" {
   admitted = saved(second)
   tab.click("Record the return")
   expect tab.has_text(css(".toast"), "Another tab has changed this card") and saved(tab) == admitted
+}
+
+test "a vote that goes back to a returned card is pointed out" {
+  tab = polling()
+  admit(tab, "Ben Thorne")
+  tab.click("All For on Alice Thorne’s card")
+  tab.click("Take back Ben Thorne’s admission")
+  expect tab.has_text(css(".toast"), "on Alice Thorne’s card again, so check its return.")
+  expect totals(tab) == "1 For, 0 Against, 0 Abstain, 1 blank, 11 unreturned, 7 unused"
+}
+
+test "a double click takes back one admission" {
+  tab = polling()
+  for name in ["Noor Haddad", "Felix Grant"] { admit(tab, name) }
+  tab.double_click("Take back Noor Haddad’s admission")
+  expect late_returns(tab) == ["Felix Grant"]
+}
+
+test "a tab that slept takes back no admission once it's declared, or its card is in" {
+  var meeting = sample_meeting()
+  walter = id_of(meeting, "Walter Finch")
+  open_as_offered(edit meeting, motion)
+  meeting.advance_poll(motion, :admit(walter))
+  tab = open_with(meeting)
+  show_result(tab, "Returns")
+  (step, reason) = each(
+    (Step.declare(meeting.members.keys()), "Another tab has declared"),
+    (Step.enter(walter, Map()), "has been returned"),
+  )
+
+  meeting.advance_poll(motion, step)
+  tab.store(:local, "meeting", json.encode(meeting), is_heard: false)
+  tab.click("Take back Walter Finch’s admission")
+  expect tab.has_text(css(".toast"), reason) and saved(tab) == meeting
 }

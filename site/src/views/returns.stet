@@ -5,6 +5,7 @@ import widgets/toasts
 import ../rules/cards { bound_to }
 import ../rules/meeting { ChoiceId, MemberId, look_of }
 import ../rules/poll { Given, Poll, free_votes }
+import ./admission { take_back_admission }
 import ./chips { ChoiceChip }
 import ./entry { Seen, record_return, seen_in, start_entry }
 
@@ -25,7 +26,7 @@ pub view Returns(poll: Poll) {
   <div class="toolbar">
     <p>
       if poll.is_declared {
-        "The returns are locked. Reopen the poll to change one."
+        "The returns and admissions are locked. Reopen the poll to change one."
       } else {
         "Enter each card’s free votes. Its instructed votes count as written."
       }
@@ -70,6 +71,17 @@ view Holder(poll: Poll, holder: MemberId) {
       }
     }
   </small>
+  if poll.latecomers.has(holder) {
+    // The row goes, so a double click could reach the next latecomer's button.
+    <button
+      class="small ghost admitted"
+      aria-label="Take back {poll.opening.meeting.name(holder)}’s admission"
+      disabled={poll.is_declared}
+      on.click={if event.click_count <= 1 { take_back_admission(poll.opening, holder) }}
+    >
+      "Take back the admission"
+    </button>
+  }
 }
 
 view FreeVotes(seen: Seen, is_declared: Bool) {
