@@ -6,12 +6,14 @@ import widgets/toasts
 import ./rules/cards { deal_cards }
 import ./rules/count { count_votes }
 import ./rules/decision { Rule }
+import ./rules/explain { explain, explain_in }
 import ./rules/limits { Setting, apply_setting, keeping_limits_and_polls }
 import ./rules/meeting { Meeting, MemberId, QuestionId, Signature }
 import ./rules/poll { Step }
 import ./rules/remedies { Remedy, apply }
 import ./rules/sample { sample_meeting }
-import ./rules/turnout { turnout_of }
+import ./rules/turnout { Turnout, turnout_of }
+import ./rules/vote { Vote }
 
 const undo_steps = 200
 const storage_key = "meeting"
@@ -41,7 +43,7 @@ pub live counts = Map.of(@meeting.questions.keys(), id => {
   (
     id,
     if @meeting.polls.get(id) is some(poll) {
-      poll.opening.votes
+      poll.votes()
     } else {
       count_votes(@meeting, id)
     },
@@ -61,7 +63,7 @@ pub live poll = @meeting.polls.get(@question)
 pub live counted = @meeting.as_of(@question)
 pub live asked = @counted.questions[@question]
 pub live votes = @counts[@question]
-pub live turnout = turnout_of(@votes, @counted.limits.quorum)
+pub live turnout = turnout_on(@question)
 pub live cards = deal_cards(@votes)
 
 // A poll may have members who have left the roll, and lack those who have joined it.
@@ -73,6 +75,17 @@ pub live selected = if @chosen_member is some(id) and (@meeting.members.has(id) 
 
 pub live can_undo = @history.can_undo()
 pub live can_redo = @history.can_redo()
+
+// A poll's turnout is that of its opening, whoever has come since.
+pub fn turnout_on(id: QuestionId) -> Turnout {
+  @meeting.polls.get(id)?.opening.turnout else turnout_of(@counts[id], @meeting.limits.quorum)
+}
+
+pub fn is_late(id: MemberId) -> Bool { @poll is some(poll) and poll.latecomers.has(id) }
+
+pub fn explanation(vote: Vote) -> Text {
+  if @poll is some(poll) { explain_in(poll, vote.owner) } else { explain(@meeting, @question, @votes, vote) }
+}
 
 pub fn show_question(id: QuestionId) { @chosen_question = id }
 

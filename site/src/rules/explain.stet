@@ -1,6 +1,7 @@
 // Says in plain words what became of a vote, and why.
 import ./count { Votes, rank }
 import ./meeting { Meeting, MemberId, QuestionId }
+import ./poll { Poll }
 import ./trail { next_holder }
 import ./vote { Vote }
 
@@ -17,6 +18,28 @@ pub fn explain(meeting: Meeting, question: QuestionId, votes: Votes, vote: Vote)
     :no_form => "{owner} is absent and has signed no form."
     :not_eligible => "{owner} isn’t eligible, and has no vote to cast or pass on."
   }
+}
+
+// A vote is explained as it was at the opening, and then by what latecomers have to do with it.
+pub fn explain_in(poll: Poll, owner: MemberId) -> Text {
+  opening = poll.opening
+  (meeting, question, vote) = (opening.meeting, opening.question, opening.votes[owner])
+  if poll.latecomers.has(owner) {
+    return "{meeting.name(owner)} votes in person, on a late card.{overridden(meeting, question, vote)}"
+  }
+
+  var story = explain(meeting, question, opening.votes, vote)
+  entrusted_to = vote.trail.path.filter(id => poll.latecomers.has(id))
+  if vote.fate != :not_eligible and not entrusted_to.is_empty() {
+    story.add(" {names(meeting, entrusted_to)} came after the opening, and can’t cast it.")
+  }
+
+  gone = poll.taken_from(vote.trail.last())
+  if vote.fate == :over_limit and not gone.is_empty() {
+    story.add(" {names(meeting, gone)} came late, but that makes no room for it.")
+  }
+
+  story
 }
 
 pub fn names(meeting: Meeting, ids: [MemberId]) -> Text {

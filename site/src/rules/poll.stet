@@ -113,6 +113,16 @@ pub fn Poll.card(self, holder: MemberId) -> List<Vote> {
 
 pub fn Poll.has_card(self, holder: MemberId) -> Bool { not @card(holder).is_empty() }
 
+// Returns them in the order of the roll.
+pub fn Poll.came_late(self) -> List<MemberId> {
+  @opening.meeting.members.keys().filter(id => @latecomers.has(id))
+}
+
+// Returns the latecomers whose votes were on this holder's card at the opening.
+pub fn Poll.taken_from(self, holder: MemberId) -> List<MemberId> {
+  (@opening.cards.get(holder) else return []).map(vote => vote.owner).filter(id => @latecomers.has(id))
+}
+
 // Returns their holders, in the order of the roll.
 pub fn Poll.cards_out(self) -> List<MemberId> {
   claim every id: MemberId { result.has(id) == (@has_card(id) and not @returns.has(id)) }

@@ -2,8 +2,8 @@
 import icons { Icon }
 import widgets/tabs
 import ../rules/meeting { QuestionId }
-import ../rules/turnout { turnout_of }
 import ../state
+import ./chips { latecomer_count }
 import ./poll { standing_of }
 import ./question_editor { QuestionEditor }
 
@@ -30,14 +30,15 @@ pub view Agenda() {
 }
 
 view AgendaItem(id: QuestionId) {
-  votes = state.counts.get(id) else return
-  turnout = turnout_of(votes, state.meeting.as_of(id).limits.quorum)
+  if not state.meeting.questions.has(id) { return }
+  turnout = state.turnout_on(id)
 
   <span class="agenda-number">"{state.meeting.number_of(id)}"</span>
   <span class="agenda-title">{state.meeting.questions[id].title}</span>
   <small class="agenda-standing" class.short={not turnout.is_quorate()}>
     if turnout.is_quorate() { "Quorum met" } else { "No quorum" }
     " · {turnout.represented()} of {turnout.eligible()}"
+    if latecomer_count(id) is some(late) { " · {late}" }
   </small>
   if state.meeting.polls.get(id) is some(poll) {
     <small class="agenda-poll">{standing_of(poll)}</small>

@@ -1,5 +1,5 @@
 // The small colored labels that several views share.
-import ../rules/meeting { ChoiceId, Meeting, MemberId, Question }
+import ../rules/meeting { ChoiceId, Meeting, MemberId, Question, QuestionId }
 import ../rules/vote { Fate, Vote }
 import ../state
 
@@ -51,4 +51,10 @@ pub fn choices_and_free(question: Question) -> List<ChoiceId?> {
 // Says in a few words who casts a vote, or why nobody does.
 pub fn outcome(meeting: Meeting, vote: Vote) -> Text {
   if vote.fate == :by_proxy { "→ {meeting.name(vote.trail.last())}" } else { vote.fate.label }
+}
+
+// This goes beside the quorum, if anyone has come late.
+pub fn latecomer_count(question: QuestionId) -> Text? {
+  count = (try state.meeting.polls.get(question)).latecomers.size
+  if count == 0 { none } else { count.with_noun("latecomer", "latecomers") }
 }

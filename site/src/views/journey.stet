@@ -1,6 +1,6 @@
 // One vote's journey on the current question: each hand that it passes through, and how it ends.
 import locale
-import ../rules/explain { explain, names }
+import ../rules/explain { names }
 import ../rules/meeting { MemberId, QuestionId, Signature }
 import ../rules/remedies { Offer, Remedy, offers_for }
 import ../rules/vote { Vote }
@@ -17,7 +17,7 @@ pub view Journey(vote: Vote) {
     </h3>
     <p class="ending">
       <strong>"{vote.fate.label}."</strong>
-      " {explain(state.counted, state.question, state.votes, vote)}"
+      " {state.explanation(vote)}"
     </p>
     if vote.fate != :not_eligible {
       <ol>

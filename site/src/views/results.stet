@@ -72,7 +72,7 @@ pub view Results() {
 fn badge(tab: Result) -> Int? {
   match tab {
     :cards => state.cards.size
-    :unused => state.turnout.unused
+    :unused => state.votes.count((_, vote) => vote.fate.is_unused())
     else => none
   }
 }

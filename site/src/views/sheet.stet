@@ -1,6 +1,6 @@
 // A declared poll's result, to print for the minutes. It has no card's free votes.
 import icons { Icon }
-import ../rules/explain { listed }
+import ../rules/explain { listed, names }
 import ../rules/meeting { MemberId }
 import ../rules/poll { Poll }
 import ../rules/tally { announce, tally_of }
@@ -22,7 +22,13 @@ pub view ResultSheet(poll: Poll) {
     <p>
       <b>"Quorum."</b>
       " {turnout.represented()} of {turnout.eligible().with_noun("eligible member", "eligible members")} represented, and {turnout.needed} needed."
+      if not poll.latecomers.is_empty() {
+        " That leaves out {poll.latecomers.size.with_noun("latecomer", "latecomers")}."
+      }
     </p>
+    if not poll.latecomers.is_empty() {
+      <p><b>"Latecomers."</b>" {names(opening.meeting, poll.came_late())}."</p>
+    }
     <p><b>"Rule."</b>" {poll.rule.describe(asked)}"</p>
     <p class="declared">{announce(poll)}</p>
     <dl>

@@ -3,7 +3,7 @@ import icons { Icon }
 import ../rules/cards { bound_to }
 import ../rules/turnout { Turnout }
 import ../state
-import ./chips { ChoiceChip, choices_and_free, tone_of }
+import ./chips { ChoiceChip, choices_and_free, latecomer_count, tone_of }
 import ./question_editor { QuestionEditor }
 
 // Past this many seats, the gaps between them would take up the whole bar.
@@ -12,6 +12,7 @@ const most_spaced_seats = 60
 pub view Summary() {
   var is_editing = false
   live turnout = state.turnout
+  live latecomers = latecomer_count(state.question)
 
   <section class="summary">
     <header>
@@ -37,13 +38,17 @@ pub view Summary() {
       }
       " "
       <span>{standing(@turnout)}</span>
+      if @latecomers is some(count) { " "<span class="late">{count}</span> }
     </p>
     <Seats turnout={@turnout}/>
     <div class="figures">
       <ul class="legend" aria-label="Turnout">
         <li class="tone-in_person"><b>"{@turnout.in_person}"</b>" in person"</li>
         <li class="tone-by_proxy"><b>"{@turnout.by_proxy}"</b>" by proxy"</li>
-        <li class="tone-unused"><b>"{@turnout.unused}"</b>" unused"</li>
+        <li class="tone-unused">
+          <b>"{@turnout.unused}"</b>" unused"
+          if @latecomers is not none { " at the opening" }
+        </li>
       </ul>
       <ul class="tally" aria-label="Counted votes, by instruction">
         for i, choice in choices_and_free(state.asked) key i {
@@ -71,9 +76,9 @@ fn standing(turnout: Turnout) -> Text {
   "{turnout.represented()} of {eligible} represented, {gap}."
 }
 
-// One seat for each eligible member, with a line where the quorum falls.
+// One seat for each eligible member, with a line where the quorum falls. Latecomers keep the seats that they had at the opening.
 view Seats(turnout: Turnout) {
-  live seated = state.votes.values()
+  live seated = (state.poll?.opening.votes else state.votes).values()
     .filter(vote => vote.fate != :not_eligible)
     .sorted_by(vote => Int(tone_of(vote.fate)))
   live line_at = F64(min(turnout.needed, @seated.size)) * 100.0 / F64(max(@seated.size, 1))
@@ -85,9 +90,10 @@ view Seats(turnout: Turnout) {
     aria-label="{turnout.represented()} represented, {turnout.needed} needed"
   >
     for vote in @seated key vote.owner {
+      late = if state.is_late(vote.owner) { ", then came late" } else { "" }
       <span
         class="seat tone-{tone_of(vote.fate).name}"
-        data-tip="{state.counted.name(vote.owner)} · {vote.fate.label}"
+        data-tip="{state.counted.name(vote.owner)} · {vote.fate.label}{late}"
       ></span>
     }
     <span class="quorum-line" class.early={@line_at < 25.0} style.left="{@line_at}%">

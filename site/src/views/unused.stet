@@ -1,6 +1,6 @@
 // Every vote that's left unused on the current question, by name and with its reason.
 import icons { Icon }
-import ../rules/explain { explain, names }
+import ../rules/explain { names }
 import ../rules/vote { Fate }
 import ../state
 import ./chips { VoterLink }
@@ -28,6 +28,9 @@ pub view Unused() {
   } else {
     <p class="empty">"No vote is left unused on this question."</p>
   }
+  if state.poll is some(poll) and not poll.latecomers.is_empty() {
+    <p class="footnote">"Came late, and voting in person: {names(state.counted, poll.came_late())}."</p>
+  }
   if not @ineligible.is_empty() {
     <p class="footnote">
       "Not eligible, and so without a vote: {names(state.counted, @ineligible)}."
@@ -50,7 +53,7 @@ view Reason(fate: Fate) {
               " "<small>"Signed {when(form.signed)}"</small>
             }
           </dt>
-          <dd>{explain(state.counted, state.question, state.votes, vote)}</dd>
+          <dd>{state.explanation(vote)}</dd>
         </div>
       }
     </dl>

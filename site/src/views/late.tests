@@ -1,0 +1,90 @@
+// What each view of a question shows once latecomers have been admitted.
+import test_tabs { BrowserTab, css, open_tab }
+import ../driver {
+  admit, enter_six_returns, open_file, open_poll, open_with, show_question, show_result, totals,
+  turnout,
+}
+import ../rules/helpers { id_of, motion, open_as_offered }
+import ../rules/sample { sample_meeting }
+
+with test_tabs
+
+fn with_latecomers(names: [Str]) -> BrowserTab {
+  var meeting = sample_meeting()
+  open_as_offered(edit meeting, motion)
+  for name in names { meeting.advance_poll(motion, :admit(id_of(meeting, name))) }
+  open_with(meeting)
+}
+
+fn why_unused(tab: BrowserTab, name: Str) -> Text? {
+  tab.texts(css(".unused dd")).get(try tab.texts(css(".unused dt button")).find(name))
+}
+
+test "case 1: the quorum is as it was, and a vote that was entrusted to the latecomer stays unused" {
+  tab = with_latecomers(["Walter Finch"])
+  expect tab.texts(css(".verdict"))
+    == ["Quorum met 13 of 20 eligible members represented, just enough. 1 latecomer"]
+  expect tab.texts(css(".agenda-standing"))
+    == ["Quorum met · 13 of 20 · 1 latecomer", "Quorum met · 15 of 20", "No quorum · 12 of 20"]
+  expect turnout(tab) == "5 in person, 8 by proxy, 7 unused at the opening"
+  expect tab.count(css(".seat.tone-unused")) == 7
+    and tab.count(css(".seat[data-tip$='then came late']")) == 1
+  expect tab.texts(css(".results [role=tab] .badge")) == ["7", "6"]
+
+  show_result(tab, "Unused votes")
+  expect why_unused(tab, "Walter Finch") is none and tab.count(css(".unused dd")) == 6
+  expect why_unused(tab, "Edith Crane")
+    == "It stops with Walter Finch, who is absent and has signed no form. Walter Finch came after the opening, and can’t cast it."
+  expect tab.is_visible("Came late, and voting in person: Walter Finch.")
+}
+
+test "a latecomer's place with a holder goes to nobody else" {
+  tab = with_latecomers(["Tom Bell"])
+  expect turnout(tab) == "5 in person, 8 by proxy, 7 unused at the opening"
+  expect tab.texts(css(".tally li")) == ["2 For", "1 Against", "1 Abstain", "9 Free"]
+  show_result(tab, "Unused votes")
+  expect why_unused(tab, "Priya Nair")
+    == "It reaches Maud Okafor, who may hold 3 votes for others. Tom Bell, Ines Duarte and Hugh Lind signed earlier. Tom Bell came late, but that makes no room for it."
+}
+
+fn has_result_of_case_2(tab: BrowserTab) -> Bool {
+  show_result(tab, "Result sheet")
+  totals(tab) == "8 For, 8 Against, 1 Abstain, 0 blank, 0 unreturned, 3 unused"
+    and tab.texts(css(".result-sheet :is(p, dl > div, li)"))[1..] == [
+      "Quorum. 13 of 20 eligible members represented, and 13 needed. That leaves out 4 latecomers.",
+      "Latecomers. Yusuf Demir, Noor Haddad, Walter Finch and Edith Crane.",
+      "Rule. A motion, in which “For” needs more than half of the deciding votes. “Abstain” is an abstention, and decides nothing.",
+      "Not carried",
+      "For 8",
+      "Against 8",
+      "Abstain 1",
+      "Blank votes 0",
+      "Unreturned votes 0",
+      "Unused votes 3",
+    ]
+}
+
+test "cases 2 and 7: four latecomers turn the result, which outlasts a reload and a file" {
+  set_time_limit(2m)
+  tab = open_tab("/")
+  open_poll(tab)
+  enter_six_returns(tab)
+  for name in ["Walter Finch", "Edith Crane", "Yusuf Demir", "Noor Haddad"] {
+    admit(tab, name)
+    tab.click("All Against on {name}’s card")
+  }
+
+  tab.click("Declare the result")
+  expect has_result_of_case_2(tab)
+  tab.reload()
+  expect has_result_of_case_2(tab)
+
+  tab.click("Download a copy")
+  file = tab.downloads()[0].text()
+  for control in ["New", "Blank meeting", "Replace"] { tab.click(control) }
+  maud = Int(id_of(sample_meeting(), "Maud Okafor"))
+  open_file(tab, file.replace(`"latecomers":[`, "\"latecomers\":[{maud},"))
+  expect tab.has_text(css(".toast"), "That file isn’t a meeting") and totals(tab) == ""
+  open_file(tab, file)
+  expect has_result_of_case_2(tab)
+}
