@@ -81,7 +81,9 @@ pub fn turnout_on(id: QuestionId) -> Turnout {
   @meeting.polls.get(id)?.opening.turnout else turnout_of(@counts[id], @meeting.limits.quorum)
 }
 
-pub fn is_late(id: MemberId) -> Bool { @poll is some(poll) and poll.latecomers.has(id) }
+pub fn is_late(id: MemberId, polled: QuestionId) -> Bool {
+  @meeting.polls.get(polled) is some(poll) and poll.latecomers.has(id)
+}
 
 pub fn explanation(vote: Vote) -> Text {
   if @poll is some(poll) { explain_in(poll, vote.owner) } else { explain(@meeting, @question, @votes, vote) }

@@ -44,4 +44,5 @@
 .box.present rect { fill: var(--tone) }
 .box.present text { fill: var(--sheet); font-weight: 600 }
 .box .cast { font-size: 14px; text-anchor: end }
+.box .came-late { fill: var(--tone); font-weight: 700; text-anchor: end }
 .box.selected rect { stroke: var(--foreground); stroke-width: 3; stroke-dasharray: none }

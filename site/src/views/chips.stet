@@ -1,5 +1,5 @@
 // The small colored labels that several views share.
-import ../rules/meeting { ChoiceId, Meeting, MemberId, Question, QuestionId }
+import ../rules/meeting { ChoiceId, MemberId, Question, QuestionId }
 import ../rules/vote { Fate, Vote }
 import ../state
 
@@ -48,9 +48,14 @@ pub fn choices_and_free(question: Question) -> List<ChoiceId?> {
   question.choices.keys().map(id => some(id)) + [none]
 }
 
+pub fn fate_label(question: QuestionId, vote: Vote) -> Str {
+  if state.is_late(vote.owner, question) { "Came late" } else { vote.fate.label }
+}
+
 // Says in a few words who casts a vote, or why nobody does.
-pub fn outcome(meeting: Meeting, vote: Vote) -> Text {
-  if vote.fate == :by_proxy { "→ {meeting.name(vote.trail.last())}" } else { vote.fate.label }
+pub fn outcome(question: QuestionId, vote: Vote) -> Text {
+  if vote.fate != :by_proxy { return fate_label(question, vote) }
+  "→ {state.meeting.as_of(question).name(vote.trail.last())}"
 }
 
 // This goes beside the quorum, if anyone has come late.

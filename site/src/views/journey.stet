@@ -5,7 +5,7 @@ import ../rules/meeting { MemberId, QuestionId, Signature }
 import ../rules/remedies { Offer, Remedy, offers_for }
 import ../rules/vote { Vote }
 import ../state
-import ./chips { ChoiceChip, tone_of }
+import ./chips { ChoiceChip, fate_label, tone_of }
 
 pub view Journey(vote: Vote) {
   live offers = offers_for(state.meeting, state.question, state.votes, vote)
@@ -16,7 +16,7 @@ pub view Journey(vote: Vote) {
       if state.poll is not none { ", now fixed" }
     </h3>
     <p class="ending">
-      <strong>"{vote.fate.label}."</strong>
+      <strong>"{fate_label(state.question, vote)}."</strong>
       " {state.explanation(vote)}"
     </p>
     if vote.fate != :not_eligible {
@@ -48,7 +48,13 @@ view Stop(id: MemberId, step: Int, is_last: Bool) {
     }
     " "
     <small>
-      if is_present { "in the room" } else { "absent" }
+      if is_present {
+        "in the room"
+      } else if state.is_late(id, state.question) {
+        "came late"
+      } else {
+        "absent"
+      }
     </small>
     if not is_last and member.form is some(form) {
       " "

@@ -1,8 +1,8 @@
 // What each view of a question shows once latecomers have been admitted.
-import test_tabs { BrowserTab, css, open_tab }
+import test_tabs { BrowserTab, becomes_true, css, open_tab }
 import ../driver {
-  admit, enter_six_returns, open_file, open_poll, open_with, show_question, show_result, totals,
-  turnout,
+  admit, enter_six_returns, open_file, open_poll, open_with, outline, row, show_question,
+  show_result, totals, turnout,
 }
 import ../rules/helpers { id_of, motion, open_as_offered }
 import ../rules/sample { sample_meeting }
@@ -87,4 +87,41 @@ test "cases 2 and 7: four latecomers turn the result, which outlasts a reload an
   expect tab.has_text(css(".toast"), "That file isn’t a meeting") and totals(tab) == ""
   open_file(tab, file)
   expect has_result_of_case_2(tab)
+}
+
+test "the outline and a vote's journey show who came late, on that question alone" {
+  tab = with_latecomers(["Tom Bell", "Walter Finch"])
+  expect outline(tab)[..3] == [
+    "Maud Okafor holds 2 In person",
+    ". Tom Bell Came late",
+    ". . Ines Duarte Against → Maud Okafor",
+  ]
+  expect outline(tab).has("Walter Finch Came late")
+    and not tab.is_checked("Tom Bell is in the room")
+  tab.click(row("Tom Bell"))
+  expect tab.texts(css(".ending")) == [
+    "Came late. Tom Bell votes in person, on a late card. That overrides the form naming Maud Okafor.",
+  ]
+  tab.click(row("Ines Duarte"))
+  expect tab.texts(css(".journey li > small")) == ["absent", "came late", "in the room"]
+  expect tab.has_text(css(".ending"), "Tom Bell came after the opening, and can’t cast it.")
+
+  show_question(tab, 2)
+  expect outline(tab)[1] == ". Tom Bell Dev Raman → Maud Okafor"
+  show_result(tab, "All questions")
+  tab.type("Search the members", "Walter")
+  expect becomes_true(2s, () => {
+    tab.texts(css("tbody :is(th, td)")).join(", ")
+      == "Walter Finch, Came late, In person, In person, 0"
+  })
+}
+
+test "the map marks each latecomer, and has no thread for their own vote" {
+  tab = with_latecomers(["Tom Bell", "Yusuf Demir", "Walter Finch"])
+  show_result(tab, "Map")
+  expect tab.texts(css(".box:has(.came-late) text:not(.came-late)")).sorted()
+    == ["Tom Bell", "Walter Finch", "Yusuf Demir"]
+  expect tab.count(css(".box[aria-label$='Came late']")) == 3 and tab.count(css(".thread")) == 18
+  expect tab.texts(css(".box[aria-label^=Maud] .cast")) == ["3"]
+  expect tab.texts(css(".dead-end")).sorted() == ["✕ Absent at the opening", "✕ Goes in a circle"]
 }

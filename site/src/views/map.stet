@@ -3,7 +3,7 @@ import extra/zoomable { Zoomable }
 import ../rules/map_layout { Box, Layout, Thread, box_width, heading_height, lay_out, margin }
 import ../rules/meeting { MemberId }
 import ../state
-import ./chips { choices_and_free, color_of, label_of, tone_of }
+import ./chips { choices_and_free, color_of, fate_label, label_of, tone_of }
 
 const most_letters = 15
 const stub_length = 22
@@ -76,6 +76,10 @@ view Backdrop(layout: Layout) {
 // While a member is lit, the threads that don't go through them are dimmed.
 view VoteThread(thread: Thread, lit: MemberId?) {
   vote = state.votes.get(thread.owner) else return
+
+  // A latecomer's own vote doesn't travel.
+  if state.is_late(thread.owner, state.question) { return }
+
   is_dimmed = lit is some(id) and not thread.crossings.any(crossing => crossing.box == id)
 
   <path
@@ -104,6 +108,7 @@ view MemberBox(box: Box, on.hover: MemberId?) {
   member = state.counted.members.get(box.id) else return
   vote = state.votes[box.id]
   is_present = member.present_for.has(state.question)
+  is_late = state.is_late(box.id, state.question)
   middle = box.y + box.height / 2
 
   <g
@@ -112,24 +117,26 @@ view MemberBox(box: Box, on.hover: MemberId?) {
     class.selected={state.selected == box.id}
     role="button"
     tabindex="0"
-    aria-label="{member.name}: {vote.fate.label}"
+    aria-label="{member.name}: {fate_label(state.question, vote)}"
     on.click={state.select(box.id)}
     on.keydown.enter={state.select(box.id)}
     on.pointerenter={on.hover(box.id)}
     on.pointerleave={on.hover(none)}
   >
-    <title>"{member.name}: {vote.fate.label}"</title>
+    <title>"{member.name}: {fate_label(state.question, vote)}"</title>
     <rect x="{box.x}" y="{box.y}" width="{box_width}" height="{box.height}" rx="7"/>
     <text x="{box.x + 8}" y="{middle}">
-      {shortened(member.name, most_letters - 2 * Int(is_present))}
+      {shortened(member.name, most_letters - 2 * Int(is_present) - 3 * Int(is_late))}
     </text>
     if is_present {
       <text class="cast" x="{box.x + box_width - 7}" y="{middle}">
         "{state.cards.get(box.id)?.size else 0}"
       </text>
+    } else if is_late {
+      <text class="came-late" x="{box.x + box_width - 7}" y="{middle}">"late"</text>
     }
   </g>
-  if box.is_dead_end {
+  if box.is_dead_end and not (is_late and box.threads == 1) {
     <text class="dead-end" x="{box.x + box_width + stub_length + 4}" y="{middle}">
       "✕ {dead_end(box.id)}"
     </text>
@@ -137,6 +144,7 @@ view MemberBox(box: Box, on.hover: MemberId?) {
 }
 
 fn dead_end(id: MemberId) -> Str {
+  if state.is_late(id, state.question) { return "Absent at the opening" }
   match state.votes[id].trail.ending {
     :circle => "Goes in a circle"
     :withdrawn => "Form withdrawn"

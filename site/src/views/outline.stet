@@ -170,7 +170,7 @@ view MemberRow(id: MemberId, is_top: Bool) {
       " "
     }
     <span class="leader"></span>
-    <span class="outcome">{outcome(state.counted, vote)}</span>
+    <span class="outcome">{outcome(state.question, vote)}</span>
   </span>
 }
 

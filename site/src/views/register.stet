@@ -75,7 +75,7 @@ view Outcome(member: MemberId, field: Str) {
   vote = votes.get(member) else return
 
   <span class="outcome tone-{tone_of(vote.fate).name}">
-    {outcome(state.meeting.as_of(question), vote)}
+    {outcome(question, vote)}
   </span>
   if vote.fate == :by_proxy and vote.instruction is some(instruction) {
     " "

@@ -90,7 +90,7 @@ view Seats(turnout: Turnout) {
     aria-label="{turnout.represented()} represented, {turnout.needed} needed"
   >
     for vote in @seated key vote.owner {
-      late = if state.is_late(vote.owner) { ", then came late" } else { "" }
+      late = if state.is_late(vote.owner, state.question) { ", then came late" } else { "" }
       <span
         class="seat tone-{tone_of(vote.fate).name}"
         data-tip="{state.counted.name(vote.owner)} · {vote.fate.label}{late}"
