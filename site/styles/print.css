@@ -9,7 +9,8 @@
   }
 
   .desk:has(.voting-cards) :is(.masthead, .summary) { display: none }
-  .desk:has(.result-sheet) :is(.masthead, .summary, .alert, .toasts) { display: none }
+  .voting-card footer button { display: none }
+  .desk:has(.result-sheet, .voting-cards.alone) :is(.masthead, .summary, .alert, .toasts) { display: none }
   .result-sheet { padding: 0; border: 0; background: none }
   .voting-cards { grid-template-columns: 1fr 1fr }
   .voting-card { border-color: var(--in-person) }

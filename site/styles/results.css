@@ -71,6 +71,9 @@
   border-top: 1px dashed var(--rule);
 }
 
+.voting-card footer:has(button) { align-items: center }
+.voting-card footer button { margin-inline-start: auto }
+
 .unused {
   padding: 0 1.25rem;
   border: 1px solid var(--rule);

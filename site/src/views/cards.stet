@@ -8,6 +8,28 @@ import ../state
 import ./chips { ChoiceChip, VoterLink, choices_and_free }
 
 pub view Cards() {
+  var singled_out: MemberId? = none
+
+  // It stays by itself afterward, since some browsers go on before they've read the page.
+  action print_alone(holder: MemberId) {
+    skip if running
+
+    @singled_out = holder
+    await next_draw()
+    Window.print()
+  }
+
+  if @singled_out is some(holder) and state.cards.get(holder) is some(card) {
+    <div class="toolbar">
+      <p>"This card prints by itself."</p>
+      <button autofocus on.click={@singled_out = none}>"Show all the cards"</button>
+    </div>
+    <div class="voting-cards alone">
+      <Card holder={holder} votes={card} on.print={print_alone(holder)}/>
+    </div>
+    return
+  }
+
   if state.cards.is_empty() {
     <p class="empty">
       "Nobody in the room has a vote to cast. Tick who is present in the outline."
@@ -23,14 +45,17 @@ pub view Cards() {
     <button on.click={Window.print()}><Icon name={icons.printer}/>"Print the cards"</button>
   </div>
   <div class="voting-cards">
-    for holder in state.counted.members.keys() {
+    // Late cards are first, since they're the ones left to print.
+    for holder in state.counted.members.keys().sorted_by(id => not state.is_late(id, state.question)) {
       card = state.cards.get(holder) else continue
-      <Card holder={holder} votes={card}/>
+      <Card holder={holder} votes={card} on.print={print_alone(holder)}/>
     }
   </div>
 }
 
-view Card(holder: MemberId, votes: [Vote]) {
+view Card(holder: MemberId, votes: [Vote], on.print) {
+  live is_late = state.is_late(holder, state.question)
+  live taken = state.poll?.taken_from(holder) else []
   live turned_away = turned_away_by(state.votes, holder)
   live number = state.poll?.opening.number else state.meeting.number_of(state.question)
 
@@ -40,6 +65,7 @@ view Card(holder: MemberId, votes: [Vote]) {
         <small>"{state.counted.title} · Question {@number}"</small>
         <h3><VoterLink id={holder}/></h3>
         <p>{state.asked.title}</p>
+        if @is_late { <span class="late">"Late"</span> }
       </div>
       <p class="total">
         <b>"{votes.size}"</b>if votes.size == 1 { " vote" } else { " votes" }
@@ -55,6 +81,9 @@ view Card(holder: MemberId, votes: [Vote]) {
         "Over the limit, and not to be cast: {names(state.counted, @turned_away)}"
       </p>
     }
+    if not @taken.is_empty() {
+      <p class="notice">"Came late to vote in person, and not to be cast: {names(state.counted, @taken)}"</p>
+    }
     if not state.turnout.is_quorate() { <p class="notice">"This question has no quorum."</p> }
     <footer>
       for i, choice in choices_and_free(state.asked) key i {
@@ -62,6 +91,11 @@ view Card(holder: MemberId, votes: [Vote]) {
         if bound > 0 {
           <span><b>"{bound}"</b>" "<ChoiceChip question={state.asked} choice={choice}/></span>
         }
+      }
+      if @is_late or not @taken.is_empty() {
+        <button class="small" aria-label="Print {state.counted.name(holder)}’s card" on.click={on.print()}>
+          <Icon name={icons.printer}/>"Print this card"
+        </button>
       }
     </footer>
   </article>

@@ -38,6 +38,44 @@ test "case 1: the quorum is as it was, and a vote that was entrusted to the late
   expect tab.is_visible("Came late, and voting in person: Walter Finch.")
 }
 
+test "case 1: the late card has one vote, is marked, and prints without the other six" {
+  tab = open_tab("/")
+  open_poll(tab)
+  admit(tab, "Walter Finch")
+  show_result(tab, "Voting cards")
+  expect tab.count(css(".voting-card")) == 7
+  expect tab.texts(css(".voting-card:has(.late) :is(h3, .late, .total, li)"))
+    == ["Walter Finch", "Late", "1 vote", "Own vote Free"]
+
+  tab.click("Print Walter Finch’s card")
+  others = [".masthead", ".summary", ".poll", ".toolbar", ".toast", ".voting-card footer button"]
+  expect others.all(part => tab.is_visible(css(part)))
+  tab.set_printing(true)
+  expect tab.texts(css(".voting-card h3")) == ["Walter Finch"]
+    and tab.is_visible(css(".voting-card .late"))
+  expect not others.any(part => tab.is_visible(css(part)))
+  tab.set_printing(false)
+  tab.click("Show all the cards")
+  expect tab.count(css(".voting-card")) == 7
+}
+
+test "a holder's card names the vote that has left it, and can be printed again" {
+  tab = with_latecomers(["Tom Bell", "Sam Ito"])
+  show_result(tab, "Voting cards")
+  expect tab.texts(css(".voting-card h3")) == [
+    "Tom Bell", "Sam Ito", "Maud Okafor", "Dev Raman", "Sofia Petrov", "Jonah Pike", "Alice Thorne",
+  ]
+  tab.click("Print Maud Okafor’s card")
+  expect tab.texts(css(".voting-card :is(.total, li, .notice)")) == [
+    "3 votes",
+    "Own vote Free",
+    "Ines Duarte via Tom Bell Against",
+    "Hugh Lind Free",
+    "Over the limit, and not to be cast: Priya Nair",
+    "Came late to vote in person, and not to be cast: Tom Bell",
+  ]
+}
+
 test "a latecomer's place with a holder goes to nobody else" {
   tab = with_latecomers(["Tom Bell"])
   expect turnout(tab) == "5 in person, 8 by proxy, 7 unused at the opening"

@@ -59,7 +59,7 @@ pub view Results() {
       match @shown {
         :outline => <Outline/>
         :map => <VoteMap/>
-        :cards => <Cards/>
+        :cards => <Cards key={state.question}/>
         :unused => <Unused/>
         :returns => if state.poll is some(poll) { <Returns key={state.question} poll={poll}/> }
         :sheet => if state.poll is some(poll) { <ResultSheet poll={poll}/> }
