@@ -2,7 +2,7 @@
 import json
 import test_tabs { css }
 import time
-import ./driver { open_with, show_question, totals }
+import ./driver { admit, open_with, show_question, totals }
 import ./rules/helpers { against, in_favor, march, open_as_offered }
 import ./rules/meeting { Meeting, Question, Signature }
 import ./rules/poll { given }
@@ -68,4 +68,23 @@ test "case 8: ten declared polls of 2,000 members are saved, and are the same af
     expect totals(tab)
       == "{995 + number} For, {1005 - number} Against, 0 Abstain, 0 blank, 0 unreturned, 0 unused"
   }
+}
+
+test "everyone who was absent from ten polls of 2,000 members can come late" {
+  set_time_limit(5m)
+  var meeting = large_meeting()
+  absent = meeting.members.keys().filter(id => meeting.form(id) is not none)
+  for question in meeting.questions.keys() {
+    open_as_offered(edit meeting, question)
+    for id in absent[1..] {
+      meeting.advance_poll(question, :admit(id))
+      meeting.advance_poll(question, :enter(id, given([0, 1])))
+    }
+  }
+
+  tab = open_with(meeting)
+  admit(tab, "Bartholomew Cholmondeley 0-0")
+  tab.reload()
+  expect tab.texts(css(".verdict .late")) == ["1,500 latecomers"]
+  expect totals(tab) == "0 For, 1499 Against, 0 Abstain, 0 blank, 501 unreturned, 0 unused"
 }

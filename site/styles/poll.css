@@ -44,7 +44,8 @@
 .return-form label small { color: var(--muted-foreground); font-weight: 400 }
 .return-form input { text-align: center }
 
-.admission input { width: 100% }
+.admission input { width: 100%; margin-top: 0.75rem }
+.agenda-late { white-space: nowrap }
 
 .late {
   padding: 0 0.5em;

@@ -44,17 +44,18 @@ view AdmissionForm(opening: Frozen<Opening>, on.close) {
       "They get a card for “{opening.asked().title}” with one free vote, their own. "
       "If a holder has that vote, it leaves the holder’s card."
     </p>
+    // This is above the field, since the list of names would cover it.
+    if closed_elsewhere(opening) is some(what) {
+      <p class="alert danger" role="alert">"Another tab has {what}, so nobody is admitted."</p>
+    } else if @problem is some(message) {
+      <p class="alert danger" role="alert">{message}</p>
+    }
     <MemberPicker
       label="Latecomer’s name"
       placeholder="Find a member"
       names={@names}
       on.pick={admit(value)}
     />
-    if closed_elsewhere(opening) is some(what) {
-      <p class="alert danger" role="alert">"Another tab has {what}, so nobody is admitted."</p>
-    } else if @problem is some(message) {
-      <p class="alert danger" role="alert">{message}</p>
-    }
     <footer><button type="button" on.click={on.close()}>"Cancel"</button></footer>
   </dialog.Dialog>
 }

@@ -38,7 +38,7 @@ view AgendaItem(id: QuestionId) {
   <small class="agenda-standing" class.short={not turnout.is_quorate()}>
     if turnout.is_quorate() { "Quorum met" } else { "No quorum" }
     " · {turnout.represented()} of {turnout.eligible()}"
-    if latecomer_count(id) is some(late) { " · {late}" }
+    if latecomer_count(id) is some(late) { " · "<span class="agenda-late">{late}</span> }
   </small>
   if state.meeting.polls.get(id) is some(poll) {
     <small class="agenda-poll">{standing_of(poll)}</small>

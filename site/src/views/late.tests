@@ -163,3 +163,20 @@ test "the map marks each latecomer, and has no thread for their own vote" {
   expect tab.texts(css(".box[aria-label^=Maud] .cast")) == ["3"]
   expect tab.texts(css(".dead-end")).sorted() == ["✕ Absent at the opening", "✕ Goes in a circle"]
 }
+
+test "no run of clicks and typing breaks a poll that has latecomers" {
+  set_time_limit(5m)
+  tab = with_latecomers(["Tom Bell", "Sam Ito", "Noor Haddad"])
+  tab.click(row("Tom Bell"))
+  show_result(tab, each("Voting cards", "Returns"))
+  tab.run_random_steps(40)
+}
+
+test "the late cards and their returns fit a phone" {
+  tab = with_latecomers(["Tom Bell"])
+  tab.resize(360, 740)
+  for name in ["Voting cards", "Returns"] {
+    show_result(tab, name)
+    expect not tab.overflows_horizontally(css("html"))
+  }
+}

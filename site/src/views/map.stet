@@ -3,7 +3,7 @@ import extra/zoomable { Zoomable }
 import ../rules/map_layout { Box, Layout, Thread, box_width, heading_height, lay_out, margin }
 import ../rules/meeting { MemberId }
 import ../state
-import ./chips { choices_and_free, color_of, fate_label, label_of, tone_of }
+import ./chips { choices_and_free, color_of, fate_label, label_of, latecomer_count, tone_of }
 
 const most_letters = 15
 const stub_length = 22
@@ -68,7 +68,7 @@ view Backdrop(layout: Layout) {
       y2="{layout.room_height + 14}"
     />
     <text class="heading" x="{margin}" y="{layout.room_height + heading_height}">
-      "Never reaches the room"
+      if latecomer_count(state.question) is none { "Never reaches the room" } else { "Not in the room at the opening" }
     </text>
   }
 }

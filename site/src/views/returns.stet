@@ -72,12 +72,11 @@ view Holder(poll: Poll, holder: MemberId) {
     }
   </small>
   if poll.latecomers.has(holder) {
-    // The row goes, so a double click could reach the next latecomer's button.
     <button
       class="small ghost admitted"
       aria-label="Take back {poll.opening.meeting.name(holder)}’s admission"
       disabled={poll.is_declared}
-      on.click={if event.click_count <= 1 { take_back_admission(poll.opening, holder) }}
+      on.click={take_back_admission(poll.opening, holder)}
     >
       "Take back the admission"
     </button>
