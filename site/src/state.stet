@@ -40,14 +40,7 @@ pub live is_unreadable = @saved.is_unreadable
 pub live is_unsaved = @saved.has_failed
 
 pub live counts = Map.of(@meeting.questions.keys(), id => {
-  (
-    id,
-    if @meeting.polls.get(id) is some(poll) {
-      poll.votes()
-    } else {
-      count_votes(@meeting, id)
-    },
-  )
+  (id, if @meeting.polls.get(id) is some(poll) { poll.votes() } else { count_votes(@meeting, id) })
 })
 
 // The chosen question may since have been removed, and then the first one is shown.
@@ -86,7 +79,11 @@ pub fn is_late(id: MemberId, polled: QuestionId) -> Bool {
 }
 
 pub fn explanation(vote: Vote) -> Text {
-  if @poll is some(poll) { explain_in(poll, vote.owner) } else { explain(@meeting, @question, @votes, vote) }
+  if @poll is some(poll) {
+    explain_in(poll, vote.owner)
+  } else {
+    explain(@meeting, @question, @votes, vote)
+  }
 }
 
 pub fn show_question(id: QuestionId) { @chosen_question = id }

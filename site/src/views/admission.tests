@@ -6,7 +6,6 @@ import ../driver {
   show_result, totals,
 }
 import ../rules/helpers { id_of, motion, open_as_offered }
-import ../rules/meeting { Meeting }
 import ../rules/poll { Step }
 import ../rules/sample { sample_meeting }
 

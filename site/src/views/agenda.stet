@@ -31,6 +31,7 @@ pub view Agenda() {
 
 view AgendaItem(id: QuestionId) {
   if not state.meeting.questions.has(id) { return }
+
   turnout = state.turnout_on(id)
 
   <span class="agenda-number">"{state.meeting.number_of(id)}"</span>

@@ -46,7 +46,8 @@ pub view Cards() {
   </div>
   <div class="voting-cards">
     // Late cards are first, since they're the ones left to print.
-    for holder in state.counted.members.keys().sorted_by(id => not state.is_late(id, state.question)) {
+    for holder in state.counted.members.keys()
+        .sorted_by(id => not state.is_late(id, state.question)) {
       card = state.cards.get(holder) else continue
       <Card holder={holder} votes={card} on.print={print_alone(holder)}/>
     }
@@ -82,7 +83,9 @@ view Card(holder: MemberId, votes: [Vote], on.print) {
       </p>
     }
     if not @taken.is_empty() {
-      <p class="notice">"Came late to vote in person, and not to be cast: {names(state.counted, @taken)}"</p>
+      <p class="notice">
+        "Came late to vote in person, and not to be cast: {names(state.counted, @taken)}"
+      </p>
     }
     if not state.turnout.is_quorate() { <p class="notice">"This question has no quorum."</p> }
     <footer>
@@ -93,7 +96,11 @@ view Card(holder: MemberId, votes: [Vote], on.print) {
         }
       }
       if @is_late or not @taken.is_empty() {
-        <button class="small" aria-label="Print {state.counted.name(holder)}’s card" on.click={on.print()}>
+        <button
+          class="small"
+          aria-label="Print {state.counted.name(holder)}’s card"
+          on.click={on.print()}
+        >
           <Icon name={icons.printer}/>"Print this card"
         </button>
       }

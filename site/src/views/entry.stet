@@ -23,7 +23,11 @@ pub fn start_entry(seen: Seen) { @entering = seen }
 // Says what another tab has done, if this poll is no longer open.
 pub fn closed_elsewhere(opening: Frozen<Opening>) -> Str? {
   match state.meeting.polls.get(opening.question) {
-    some(poll) if poll.opening == opening => if poll.is_declared { "declared the result" } else { none }
+    some(poll) if poll.opening == opening => if poll.is_declared {
+      "declared the result"
+    } else {
+      none
+    }
     else => "canceled the poll"
   }
 }

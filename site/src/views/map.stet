@@ -68,7 +68,11 @@ view Backdrop(layout: Layout) {
       y2="{layout.room_height + 14}"
     />
     <text class="heading" x="{margin}" y="{layout.room_height + heading_height}">
-      if latecomer_count(state.question) is none { "Never reaches the room" } else { "Not in the room at the opening" }
+      if latecomer_count(state.question) is none {
+        "Never reaches the room"
+      } else {
+        "Not in the room at the opening"
+      }
     </text>
   }
 }

@@ -74,9 +74,7 @@ view Outcome(member: MemberId, field: Str) {
 
   vote = votes.get(member) else return
 
-  <span class="outcome tone-{tone_of(vote.fate).name}">
-    {outcome(question, vote)}
-  </span>
+  <span class="outcome tone-{tone_of(vote.fate).name}">{outcome(question, vote)}</span>
   if vote.fate == :by_proxy and vote.instruction is some(instruction) {
     " "
     <ChoiceChip question={state.meeting.questions[question]} choice={instruction.choice}/>

@@ -76,7 +76,8 @@ fn standing(turnout: Turnout) -> Text {
   "{turnout.represented()} of {eligible} represented, {gap}."
 }
 
-// One seat for each eligible member, with a line where the quorum falls. Latecomers keep the seats that they had at the opening.
+// One seat for each eligible member, with a line where the quorum falls. Latecomers keep the seats
+// that they had at the opening.
 view Seats(turnout: Turnout) {
   live seated = (state.poll?.opening.votes else state.votes).values()
     .filter(vote => vote.fate != :not_eligible)

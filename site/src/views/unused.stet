@@ -29,7 +29,9 @@ pub view Unused() {
     <p class="empty">"No vote is left unused on this question."</p>
   }
   if state.poll is some(poll) and not poll.latecomers.is_empty() {
-    <p class="footnote">"Came late, and voting in person: {names(state.counted, poll.came_late())}."</p>
+    <p class="footnote">
+      "Came late, and voting in person: {names(state.counted, poll.came_late())}."
+    </p>
   }
   if not @ineligible.is_empty() {
     <p class="footnote">
