@@ -12,6 +12,10 @@ pub spec fn belongs_on_card(votes: Votes, holder: MemberId, vote: Vote) -> Bool 
     and vote.trail.last() == holder
 }
 
+pub spec fn cast_by(votes: [Vote], holder: MemberId) -> [Vote] {
+  votes.filter(vote => (vote.fate is :in_person | :by_proxy) and vote.trail.last() == holder)
+}
+
 pub fn deal_cards(votes: Votes) -> Cards {
   require every id, vote in votes { vote.owner == id }
 
@@ -36,8 +40,16 @@ pub fn deal_cards(votes: Votes) -> Cards {
   claim result.values().sum(card => card.size)
     == votes.values().count(vote => vote.fate is :in_person | :by_proxy)
 
+  claim every holder: MemberId {
+    (result.get(holder) else []) == cast_by(votes.values(), holder)
+  }
+
   var cards = Cards()
   for done, vote in votes.values() {
+    invariant every holder: MemberId {
+      (cards.get(holder) else []) == cast_by(votes.values()[..done], holder)
+    }
+
     invariant cards.values().sum(card => card.size)
       == votes.values()[..done].count(dealt => dealt.fate is :in_person | :by_proxy)
     invariant every holder: MemberId {

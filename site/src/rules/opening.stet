@@ -20,7 +20,7 @@ pub type Opening {
   claim @meeting.questions.has(@question) and @number >= 1
   claim count_votes(@meeting, @question) returns _
     and identical(@votes, count_votes(@meeting, @question))
-  claim identical(@cards, deal_cards(@votes))
+  claim deal_cards(@votes) returns _ and identical(@cards, deal_cards(@votes))
   claim @turnout == turnout_of(@votes, @meeting.limits.quorum)
   claim every holder, _ in @cards { @meeting.members.has(holder) }
   claim @cards.values().sum(card => card.size) + @turnout.unused

@@ -3,7 +3,10 @@ import json { Json }
 import ./cards { Cards, deal_cards }
 import ./count { Votes }
 import ./decision { Rule }
-import ./latecomers { Latecomers, card_with, may_come_late, proxy_of, votes_with }
+import ./latecomers {
+  Latecomers, an_absentee_has_no_card, card_with, may_come_late, only_the_proxy_loses_a_vote,
+  proxy_of, taking_back_shrinks_no_other_card, unused_with, votes_with,
+}
 import ./meeting { ChoiceId, MemberId }
 import ./opening { Opening }
 import ./vote { Vote }
@@ -104,7 +107,18 @@ pub fn free_votes(card: [Vote]) -> Int { card.count(vote => vote.instruction is 
 
 pub fn Poll.votes(self) -> Votes { votes_with(@opening.value, @latecomers) }
 
-pub fn Poll.cards(self) -> Cards { deal_cards(@votes()) }
+pub fn Poll.cards(self) -> Cards {
+  claim every holder: MemberId {
+    result.has(holder) == @has_card(holder) and (result.get(holder) else []) == @card(holder)
+  }
+
+  claim result.values().sum(card => card.size) + @unused()
+    == @opening.meeting.members.values().count(member => member.is_eligible)
+
+  deal_cards(@votes())
+}
+
+pub fn Poll.unused(self) -> Int { unused_with(@opening.value, @latecomers) }
 
 // This is one of `cards`, without the work of dealing them all.
 pub fn Poll.card(self, holder: MemberId) -> List<Vote> {
@@ -120,7 +134,9 @@ pub fn Poll.came_late(self) -> List<MemberId> {
 
 // Returns the latecomers whose votes were on this holder's card at the opening.
 pub fn Poll.taken_from(self, holder: MemberId) -> List<MemberId> {
-  (@opening.cards.get(holder) else return []).map(vote => vote.owner).filter(id => @latecomers.has(id))
+  (@opening.cards.get(holder) else return [])
+    .map(vote => vote.owner)
+    .filter(id => @latecomers.has(id))
 }
 
 // Returns their holders, in the order of the roll.
@@ -190,12 +206,25 @@ pub fn Poll.advance(edit self, step: Step) {
     :take_back(holder) => @returns.swap_remove(holder)
     :admit(id) => {
       @check_admission(id)
+      proof an_absentee_has_no_card(@opening.value, id)
+      prove may_come_late(@opening.value, id) and not @returns.has(id)
       @latecomers.add(id)
+      prove every holder, _ in @returns {
+        card_with(@opening.value, @latecomers, holder)
+          == card_with(@opening.value, old @latecomers, holder)
+      } by {
+        only_the_proxy_loses_a_vote(@opening.value, old @latecomers, @latecomers, id, holder)
+      }
     }
     :take_back_admission(id) => {
       if not @latecomers.has(id) { fail PollProblem.not_admitted }
       if @returns.has(id) { fail PollProblem.card_is_back }
       @latecomers.swap_remove(id)
+      prove every holder, given in @returns {
+        fits(@opening.value, @latecomers, holder, given)
+      } by {
+        taking_back_shrinks_no_other_card(@opening.value, old @latecomers, @latecomers, holder)
+      }
     }
     :declare(agreed) => {
       if @cards_out().any(holder => not agreed.has(holder)) { fail PollProblem.cards_out }
@@ -206,6 +235,11 @@ pub fn Poll.advance(edit self, step: Step) {
 }
 
 fn Poll.check_admission(self, id: MemberId) {
+  claim succeeds
+    == (may_come_late(@opening.value, id)
+      and not @latecomers.has(id)
+      and not (proxy_of(@opening.value, id) is some(holder) and @returns.has(holder)))
+
   member = @opening.meeting.members.get(id) else fail PollProblem.not_on_roll
   if not member.is_eligible { fail PollProblem.not_eligible }
   if member.present_for.has(@opening.question) { fail PollProblem.was_in_room }

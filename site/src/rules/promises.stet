@@ -1,12 +1,15 @@
 // What a member can rely on, worded from their side and not from how the count is done. Nothing
 // calls these. They're proved for every meeting. They read the members' own fields, so that a slip
 // in a helper such as `is_present` isn't shared with the count.
-import ./cards { deal_cards }
+import ./cards { belongs_on_card, deal_cards }
 import ./count { count_votes, rank }
+import ./latecomers { an_absentee_has_no_card, only_the_proxy_loses_a_vote }
 import ./meeting { ChoiceId, Form, Meeting, MemberId, QuestionId, Signature }
 import ./opening { Opening, is_fixed_from }
+import ./poll { Poll, allows, follows }
 import ./separation { other_questions_make_no_difference }
 import ./turnout { turnout_of }
+import ./vote { Vote }
 
 pub proof fn no_vote_is_on_the_cards_twice(meeting: Meeting, question: QuestionId) {
   claim if count_votes(meeting, question) returns votes {
@@ -260,4 +263,81 @@ pub proof fn a_poll_has_my_vote_as_it_was_when_it_opened(
   }
 
   other_questions_make_no_difference(opening.meeting, meeting, question)
+}
+
+pub proof fn a_latecomer_has_just_their_own_free_vote(poll: Poll, late: MemberId) {
+  require poll.latecomers.has(late)
+
+  claim poll.card(late) is [vote] and vote.owner == late and vote.instruction is none
+}
+
+pub proof fn no_vote_is_on_a_polls_cards_twice(poll: Poll, one: MemberId, other: MemberId) {
+  claim poll.card(one).all_distinct(vote => vote.owner)
+  claim every mine in poll.card(one) {
+    poll.opening.meeting.is_eligible(mine.owner)
+      and every theirs in poll.card(other) { one == other or mine.owner != theirs.owner }
+  }
+
+  prove every holder: MemberId {
+    every vote in poll.card(holder) {
+      if poll.latecomers.has(vote.owner) {
+        holder == vote.owner
+      } else {
+        belongs_on_card(poll.opening.votes, holder, vote)
+      }
+    }
+  }
+}
+
+pub proof fn admitting_someone_else_leaves_my_vote_alone(
+  before: Poll,
+  late: MemberId,
+  after: Poll,
+  me: MemberId,
+) {
+  require allows(before, :admit(late)) and follows(before, :admit(late), after) and me != late
+
+  claim if before.votes() returns was and after.votes() returns now { now.get(me) == was.get(me) }
+  claim after.card(me) == before.card(me).filter(vote => vote.owner != late)
+  claim after.opening.turnout == before.opening.turnout
+
+  if not before.latecomers.has(me) and before.opening.cards.get(me) is some(card) {
+    filtering_twice(
+      card,
+      vote => not before.latecomers.has(vote.owner),
+      vote => vote.owner != late,
+      vote => not after.latecomers.has(vote.owner),
+    )
+  }
+}
+
+pub proof fn admitting_someone_changes_no_card_that_is_back(
+  before: Poll,
+  late: MemberId,
+  after: Poll,
+  holder: MemberId,
+) {
+  require allows(before, :admit(late)) and follows(before, :admit(late), after)
+  require before.returns.has(holder)
+
+  claim after.card(holder) == before.card(holder)
+  claim identical(after.returns.get(holder), before.returns.get(holder))
+
+  an_absentee_has_no_card(before.opening.value, late)
+  only_the_proxy_loses_a_vote(
+    before.opening.value, before.latecomers, after.latecomers, late, holder,
+  )
+}
+
+proof fn filtering_twice(
+  card: [Vote],
+  first: fn(Vote) -> Bool,
+  second: fn(Vote) -> Bool,
+  both: fn(Vote) -> Bool,
+) {
+  require every vote in card { both(vote) == (first(vote) and second(vote)) }
+
+  claim card.filter(first).filter(second) == card.filter(both)
+
+  if card.size > 0 { filtering_twice(card[..card.size - 1], first, second, both) }
 }

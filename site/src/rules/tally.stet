@@ -1,5 +1,5 @@
 // Adds up a poll, so that each vote that was eligible at its opening is in the result once.
-import ./cards { Cards, deal_cards }
+import ./cards { Cards }
 import ./decision { Outcome, Totals, is_outcome }
 import ./explain { listed }
 import ./meeting { ChoiceId, MemberId }
@@ -49,7 +49,8 @@ pub fn tally_of(poll: Poll) -> Tally {
       == cards.keys().sum(holder => left_blank(cards[holder], poll.returns.get(holder)))
   claim result.unreturned
     == cards.keys().sum(holder => left_out(cards[holder], poll.returns.get(holder)))
-  claim result.unused == poll.votes().values().count(vote => vote.fate.is_unused())
+  claim result.unused == poll.opening.votes.values()
+    .count(vote => vote.fate.is_unused() and not poll.latecomers.has(vote.owner))
   claim result.on_cards() + result.unused
     == poll.opening.meeting.members.values().count(member => member.is_eligible)
 
@@ -59,9 +60,8 @@ pub fn tally_of(poll: Poll) -> Tally {
   }
 
   totals = Map.of(poll.opening.asked().choices.keys(), choice => (choice, 0))
-  votes = poll.votes()
-  dealt = deal_cards(votes)
-  var tally = Tally { totals, unused: votes.values().count(vote => vote.fate.is_unused()) }
+  dealt = poll.cards()
+  var tally = Tally { totals, unused: poll.unused() }
   for done, holder in dealt.keys() {
     spec seen = cards.keys()[..done]
 
