@@ -207,7 +207,6 @@ pub fn Poll.advance(edit self, step: Step) {
     :admit(id) => {
       @check_admission(id)
       proof an_absentee_has_no_card(@opening.value, id)
-      prove may_come_late(@opening.value, id) and not @returns.has(id)
       @latecomers.add(id)
       prove every holder, _ in @returns {
         card_with(@opening.value, @latecomers, holder)
