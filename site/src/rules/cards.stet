@@ -63,6 +63,9 @@ pub fn deal_cards(votes: Votes) -> Cards {
       }
     }
 
+    // This vote is on no card yet, which the prover is slow to see for itself.
+    prove vote.owner == votes.keys()[done] and not votes.keys()[..done].has(vote.owner)
+
     if vote.fate.is_counted() { cards.get_or_insert(vote.trail.last(), []).push(vote) }
   }
 

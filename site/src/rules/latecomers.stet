@@ -95,6 +95,7 @@ pub fn proxy_of(opening: Opening, id: MemberId) -> MemberId? {
   if vote.fate == :by_proxy { vote.trail.last() } else { none }
 }
 
+// The next three show that a poll's returns still fit their cards when its latecomers change.
 pub proof fn an_absentee_has_no_card(opening: Opening, id: MemberId) {
   require may_come_late(opening, id)
   claim not opening.cards.has(id)
@@ -148,6 +149,7 @@ proof fn fewer_latecomers_leave_more(card: [Vote], before: Latecomers, after: La
   }
 }
 
+// The rest tie the cards that are dealt from `votes_with` to those that `card_with` gives.
 proof fn each_card_is_as_dealt(opening: Opening, latecomers: Latecomers, holder: MemberId) {
   require every id in latecomers { may_come_late(opening, id) }
   claim cast_by(overridden(opening.votes.values(), latecomers), holder)
