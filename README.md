@@ -25,6 +25,8 @@ It opens on a made-up allotment society. **New** starts a blank meeting.
    **All questions**.
 5. **Open the poll**, and say how the question is decided. Enter each card under **Returns** as it
    comes back, **Declare the result**, and print the **Result sheet** for the minutes.
+6. If someone walks in meanwhile, **Admit a latecomer**. Their card is first under **Voting cards**,
+   with **Print this card**. A mistaken admission is taken back under **Returns**.
 
 Changes can be undone until the page is reloaded, or another tab changes the meeting. **Download**
 and **Open** keep a meeting in a file. Download a copy of anything that matters, since a browser
@@ -61,12 +63,17 @@ and the question editor, Escape asks before it discards what you've typed, and C
   the quorum, which has the number of latecomers beside it. The result sheet names them.
 - **If a holder has the latecomer's vote, it leaves that holder's card,** with any instruction, since
   voting in person overrides a proxy and no vote counts twice. Nobody who was over the limit takes
-  its place. A holder who is left with no votes has no card.
+  its place. The holder's card names the vote that has left it, and can be printed again. A holder who
+  is left with no votes has no card.
 - **If that card has been returned, the vote has been cast,** and the admission is refused. Take back
   the return, admit the latecomer, and enter the card again without their vote.
 - An admission can be taken back while its card is out, and the vote is then as it was at the opening.
   If it goes back to a card that has been returned meanwhile, it counts as written, or is blank if
   it's free, and the page says to check that return.
+- It's the opening that decides who can be admitted, so someone who has since been removed or marked
+  as not eligible still can be. Nobody is admitted if a second tab declares or cancels the poll first.
+- The quorum's bar and its key stay as they were at the opening. The cards, the totals, the unused
+  votes and the count of instructions follow the admissions.
 
 ## The rules
 
@@ -106,16 +113,24 @@ breaks one.
 - A poll is on one of the questions, as that's worded, and had a quorum at its opening. Its rule names
   only that question's choices, and the motion's choice isn't the abstention.
 - A return is for one of the poll's cards, and gives its choices no more than that card's free votes.
+- A poll's latecomers were eligible at its opening, and weren't in the room then.
 
 ### Proved of the polls
 
 - A poll starts with the meeting's names and wording, and with every vote as the meeting counted it.
 - No edit changes a poll, except a step of that poll, canceling it, replacing the meeting, undoing or
-  redoing. That covers edits that are added later. No step changes its cards, quorum or rule.
+  redoing. That covers edits that are added later. No step changes its opening, quorum or rule,
+  or anything outside that poll. While it's declared, no step changes its returns or its latecomers.
 - A question that has a poll can't be reworded or removed, and no attendance, withdrawal or instruction
   is marked for it. A form can still be replaced or removed.
 - A return is taken exactly when it fits its card and the poll isn't declared, and it changes no other
   card. Declaring is refused unless it's given each card that's out as agreed to.
+- A latecomer is admitted exactly when the poll isn't declared, they were eligible and absent at the
+  opening, they aren't admitted already, and their vote isn't on a card that has been returned. An
+  admission is taken back exactly when the poll isn't declared and its card is out.
+- A late card has just its holder's own vote, with no instruction. Every other card is as it was at the
+  opening, without the latecomers' own votes. No vote is on the cards twice.
+- Admitting a latecomer changes no other member's vote, and no card that has been returned.
 - A choice's total is the instructed votes for it on the returned cards, and the free votes entered for
   it. Only free votes are blank. The totals and the blank, unreturned and unused votes add up to the
   number of members who were eligible at the opening.
@@ -166,10 +181,13 @@ Those on keeping the limits and the polls are the exceptions.
 - **The warning of forms that are dated after today,** and whom it names.
 - **That each view of a question shows its poll's opening,** and not the meeting as it now is. The
   totals, the words for the outcome and the result sheet are read back in the same way.
+- **That the member you chose is the one admitted,** the reason that's given for a refusal, how each
+  view shows latecomers, and that a late card prints by itself.
 - **Which rule is offered,** that the one you chose is used, and that a poll opens whenever it may.
-- **That you're asked** before a poll is canceled, or declared with cards out, and that a return is
-  dropped when a second tab overtakes it.
-- **That a poll reads back the same,** and that ten polls of 2,000 members can be saved.
+- **That you're asked** before a poll is canceled, or declared with cards out, and that a return or an
+  admission is dropped when a second tab overtakes it.
+- **That a poll reads back the same,** even one from before there were latecomers, and that ten polls
+  of 2,000 members can be saved.
 - **That a sound question or file is accepted,** and that a saved meeting reads back the same.
 - The wording of the explanations, and the names in them; that a suggested change makes the vote
   count, and whom it would push out; the outline's nesting; the map; how a pasted list is nested;
@@ -177,7 +195,7 @@ Those on keeping the limits and the polls are the exceptions.
 
 The count itself is compared with the plain one too, on generated societies with three questions,
 and on thousands of ties between three forms. A poll's totals and outcome are compared with a plain
-poll, which puts each vote in one pile.
+poll, which puts each vote in one pile, with and without latecomers.
 
 ## Where the brief was silent
 
@@ -217,13 +235,13 @@ Check these against your own society's rules.
 - **Removing a member** removes the forms that name them, even withdrawn ones. If there are any, the
   page asks first, and says whose they are.
 - **A question with a poll shows the meeting as it was at the opening,** in its outline and map too,
-  so its rows can't be moved. Its cards and result sheet keep the society's name and the question's
-  number from then. The limits at the side, and the name, eligibility and form in a member's panel,
-  are always today's.
+  so its rows can't be moved and a latecomer isn't ticked. Its cards and result sheet keep the
+  society's name and the question's number from then. The limits at the side, and the name, eligibility
+  and form in a member's panel, are always today's.
 - **A new or removed form** still loses its marks for a question that has a poll. That only shows if
   the poll is canceled.
 - **A return that you're entering isn't recorded,** and the page says so, if a second tab cancels or
-  declares the poll, or changes that card's return.
+  declares the poll, or changes that card's votes or its return.
 
 ## The code
 
