@@ -12,7 +12,7 @@
   overflow-wrap: anywhere;
 }
 
-.poll > header { display: flex; flex-wrap: wrap; align-items: center; gap: 0.5rem }
+.poll > header, .poll .steps { display: flex; flex-wrap: wrap; align-items: center; gap: 0.5rem }
 .poll > header > :first-child { flex: 1 1 12rem }
 .poll h3 { color: var(--in-person); font: 700 1.25rem / 1.3 var(--font-heading) }
 .poll-rule { font-size: 0.8rem }
@@ -44,7 +44,8 @@
 .return-form label small { color: var(--muted-foreground); font-weight: 400 }
 .return-form input { text-align: center }
 
-.admission input { width: 100%; margin-top: 0.75rem }
+.admission input { width: 100% }
+.admission input, .admission .alert { margin-top: 0.75rem }
 .agenda-late { white-space: nowrap }
 
 .late {

@@ -89,7 +89,7 @@ fn has_result_of_case_2(tab: BrowserTab) -> Bool {
   show_result(tab, "Result sheet")
   totals(tab) == "8 For, 8 Against, 1 Abstain, 0 blank, 0 unreturned, 3 unused"
     and tab.texts(css(".result-sheet :is(p, dl > div, li)"))[1..] == [
-      "Quorum. 13 of 20 eligible members represented, and 13 needed. That leaves out 4 latecomers.",
+      "Quorum. 13 of 20 eligible members represented, and 13 needed. 4 latecomers came after that was counted.",
       "Latecomers. Yusuf Demir, Noor Haddad, Walter Finch and Edith Crane.",
       "Rule. A motion, in which “For” needs more than half of the deciding votes. “Abstain” is an abstention, and decides nothing.",
       "Not carried",

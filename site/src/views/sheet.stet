@@ -23,7 +23,7 @@ pub view ResultSheet(poll: Poll) {
       <b>"Quorum."</b>
       " {turnout.represented()} of {turnout.eligible().with_noun("eligible member", "eligible members")} represented, and {turnout.needed} needed."
       if not poll.latecomers.is_empty() {
-        " That leaves out {poll.latecomers.size.with_noun("latecomer", "latecomers")}."
+        " {poll.latecomers.size.with_noun("latecomer", "latecomers")} came after that was counted."
       }
     </p>
     if not poll.latecomers.is_empty() {
