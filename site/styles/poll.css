@@ -12,7 +12,7 @@
   overflow-wrap: anywhere;
 }
 
-.poll > header, .poll .steps { display: flex; flex-wrap: wrap; align-items: center; gap: 0.5rem }
+.poll > header { display: flex; flex-wrap: wrap; align-items: center; gap: 0.5rem }
 .poll > header > :first-child { flex: 1 1 12rem }
 .poll h3 { color: var(--in-person); font: 700 1.25rem / 1.3 var(--font-heading) }
 .poll-rule { font-size: 0.8rem }

@@ -50,14 +50,12 @@ view Progress(question: QuestionId, poll: Poll) {
 
   <header>
     <h3 role="status">{standing_of(poll)}</h3>
-    <div class="steps">
-      if poll.is_declared { <button on.click={reopen(question)}>"Reopen"</button> }
-      <button class="ghost" on.click={ask_to_cancel(question)}>"Cancel the poll"</button>
-      if not poll.is_declared {
-        <button on.click={start_admission(poll.opening)}>"Admit a latecomer"</button>
-        <button class="primary" on.click={declare_or_ask(question)}>"Declare the result"</button>
-      }
-    </div>
+    if poll.is_declared { <button on.click={reopen(question)}>"Reopen"</button> }
+    <button class="ghost" on.click={ask_to_cancel(question)}>"Cancel the poll"</button>
+    if not poll.is_declared {
+      <button on.click={start_admission(poll.opening)}>"Admit a latecomer"</button>
+      <button class="primary" on.click={declare_or_ask(question)}>"Declare the result"</button>
+    }
   </header>
   <ul class="totals" aria-label="Totals">
     for choice, total in @tally.totals {
