@@ -77,11 +77,17 @@ and the question editor, Escape asks before it discards what you've typed, and C
 
 ## The rules
 
+The proofs cover the count and the edits that one tab makes. What the page shows, what it makes of
+your clicks, saving, undoing and using two tabs are only tested. A proof says that an answer is right
+if there is one, and not that the page never stops with an error.
+
 The claims are in `site/src/rules/`: in `promises.stet`, in `separation.stet`, and beside the code.
-Those on which controls may make which edits are in `site/src/app.stet`.
-They say what a call gives when it ends without a panic. Only following the forms is proved to end.
+Those on which controls may make which edits are in `site/src/app.stet`. The claims on what may change
+a member, a question, a limit or a poll also cover edits that are added later.
 
 ### Proved of the count, for every meeting and question
+
+For a question that has a poll, these hold of the meeting as it was at the opening.
 
 - No vote is on the cards twice, and no vote that counts is left off them. Only eligible members'
   votes count, and only someone in the room casts one.
@@ -96,8 +102,8 @@ They say what a call gives when it ends without a panic. Only following the form
   time, with no time last, and then by order of entry.
 - Those listed for a card as over the limit are exactly the ones whom its holder turned away.
 - Each unused vote is given a kind of reason, such as "Chain too long", that is true of its path.
-- The quorum is met exactly when enough of the roll's eligible members are represented. The total
-  for a choice is the number of counted votes that are bound to it.
+- The quorum is met exactly when enough of the roll's eligible members are represented.
+- The count of instructions for a choice is the number of counted votes that are bound to it.
 - Each question is settled separately. No attendance, withdrawal or instruction on one question can
   change what becomes of a vote on another.
 
@@ -117,20 +123,27 @@ breaks one.
 
 ### Proved of the polls
 
-- A poll starts with the meeting's names and wording, and with every vote as the meeting counted it.
-- No edit changes a poll, except a step of that poll, canceling it, replacing the meeting, undoing or
-  redoing. That covers edits that are added later. No step changes its opening, quorum or rule,
-  or anything outside that poll. While it's declared, no step changes its returns or its latecomers.
+A poll's steps are entering a return, admitting a latecomer, taking either back, declaring and
+reopening.
+
+- A poll starts with the meeting's names and wording, with every vote as the meeting counted it, and
+  with no returns. That it starts with no latecomers is only tested.
+- Only its own steps change a poll, apart from canceling it, New, Open, Undo and Redo. No step changes
+  its opening, quorum or rule, or anything outside that poll.
+- While a poll is declared, no step changes its returns or its latecomers. Undo can still take back
+  the declaration, and a second tab whose save had failed can overwrite it (see REVIEWS.md).
 - A question that has a poll can't be reworded or removed, and no attendance, withdrawal or instruction
   is marked for it. A form can still be replaced or removed.
 - A return is taken exactly when it fits its card and the poll isn't declared, and it changes no other
-  card. Declaring is refused unless it's given each card that's out as agreed to.
+  card.
+- A poll can't be declared with a card out, unless that's agreed to.
 - A latecomer is admitted exactly when the poll isn't declared, they were eligible and absent at the
   opening, they aren't admitted already, and their vote isn't on a card that has been returned. An
   admission is taken back exactly when the poll isn't declared and its card is out.
 - A late card has just its holder's own vote, with no instruction. Every other card is as it was at the
   opening, without the latecomers' own votes. No vote is on the cards twice.
-- Admitting a latecomer changes no other member's vote, and no card that has been returned.
+- Admitting a latecomer changes no other member's vote, and no card that has been returned. Taking
+  back an admission can add their vote to a returned card, and so change the result.
 - A choice's total is the instructed votes for it on the returned cards, and the free votes entered for
   it. Only free votes are blank. The totals and the blank, unreturned and unused votes add up to the
   number of members who were eligible at the opening.
@@ -144,27 +157,20 @@ breaks one.
 - A new form has the next number, no withdrawals and the old one's instructions. It comes after every
   form of an earlier day and, having no time, after those already entered for its own.
 - Adding a member, or a pasted list, changes nobody who is on the roll already. Removing one changes
-  nobody else, except that the forms naming them go. It's refused unless it's given each of those as
-  agreed to.
+  nobody else, except that the forms naming them go, and is refused unless that's agreed to.
 - No edit gives a member a name that looks like another's, or a question two choices that look alike.
-  A file or an older save may have either. It still opens, and the page warns of such names.
+  A file or an older save may have either.
 - Adding, rewording or removing a question changes no other question, nor anything marked for one.
 - A written instruction and its question read as they did, unless the rewording is confirmed as
   meaning the same. Even then, one save can't give it the wording that another choice had.
 - A suggested change sets the one mark or limit that it names, and nothing else.
-- A public method that's added to `Meeting` later can't change a name or a question, an existing
-  member's eligibility, their form's holder or date, or what's marked for an existing question, unless
-  it's listed as an exception.
-- No edit that the page makes changes a limit, unless it sets that one, takes a suggestion that names
-  it, replaces the meeting, undoes or redoes. That covers edits that are added later. Only the limits'
-  fields can set one, only a suggestion's button can take it, and only the file buttons can replace
-  the meeting.
+- A member's name or eligibility, their form's holder or date, a question, and what's marked for it
+  are changed only by the edits that are meant for them.
+- A limit is changed only by the limits' fields, a suggested change that names it, New, Open, Undo or
+  Redo. Setting one changes no other.
 - The words for a vote with no instruction never look like one of the question's choices.
 
 ### Only tested
-
-The proofs stop at `site/src/rules/`, so they don't cover the values that the page passes to it.
-Those on keeping the limits and the polls are the exceptions.
 
 - **All that the page shows and prints.** The cards, the totals and the unused votes are read back
   and compared with a separate, plain count of two crowded societies, and with figures worked by hand.
@@ -173,9 +179,12 @@ Those on keeping the limits and the polls are the exceptions.
   expected. Each limit's field is tested to set its own limit and no other.
 - **Which names and choices look alike.** They do if they differ only in case, spacing, invisible
   characters, or the way that an accent, an apostrophe or a hyphen was typed. A misspelling, or a
-  letter from another alphabet, makes a different member.
-- **That you're asked** before a rewording, a change of holder, or a removal or a move that would cost
-  others' forms or an instruction, and before work is replaced, discarded or left behind.
+  letter from another alphabet, makes a different member. A file or a save with names that look alike
+  gets a warning, unless it's refused as above.
+- **That you're asked** before a rewording of what members have written, a change of holder, removing
+  a member whom others' forms name, or a move that would cost an instruction, and before work is
+  replaced, discarded or left behind. Otherwise, removing a form, a member or a question doesn't ask,
+  even if instructions go with it, but offers Undo.
 - **That your answer is followed,** so that a new form has the day that you gave and no time, and loses
   its instructions only if you cleared them.
 - **The warning of forms that are dated after today,** and whom it names.
