@@ -76,3 +76,74 @@ open.
 10. **Should Declare be dropped if a second tab replaces the poll, as a return is?** While "Declare with
     6 cards still out?" is showing, cancel the poll in another tab and open it again at three quarters.
     Declare then declares that poll, under a rule that this tab never chose.
+
+## 2027-01-09, second review, of da50920
+
+The code is as it was for the review above, whose bugs I didn't try again. I drove the built page in
+Chromium and looked elsewhere, and found nothing wrong in the count or in a poll's totals. These held:
+
+- 9,000 random clicks, entries and moves in two tabs, with no error, no unreadable save, and no
+  declared poll changed but by the controls that may change it.
+- Saves from five earlier builds, and an edit in a tab on each of them, which left the newer save alone.
+- A chair with 1,500 forms, under limits of 3, 500 and 9,999. No step took over 2 s. A card of 101
+  votes printed over four pages.
+- Double clicks and taps on sorted returns, their second page, slipped clicks and swipes in the
+  outline, a frozen tab, storage that's turned off, and the day of a new form in five time zones.
+- Files with repeated entries, fractions or far dates, names with markup or control characters, and
+  limits such as 2.5 and 1,000.
+
+### Bugs, worst first
+
+**1. "Remove Maud Okafor?" can remove someone else, if a second tab has started another meeting.**
+
+- Input: in tab A, select Maud Okafor in the sample and press Remove member. Leave its question open.
+  In tab B, start a blank meeting, and add Ann Ash, with Bob Ash and Cy Ash nested under her. In tab A,
+  which still asks "Remove Maud Okafor?", press Remove.
+- Right: nobody is removed. Maud isn't in this meeting, and nobody agreed to lose Cy Ash or that form.
+- Seen: Cy Ash is gone from both tabs, with the form. Tab A says "Cy Ash was removed" and offers Undo,
+  and tab B says nothing.
+
+**2. On a phone, a choice of three words hides members' names in the outline.**
+
+- Input: at a width of 360 px, reword For in the sample's question 1 to "Approve the accounts", and
+  say that it means the same.
+- Right: each row shows whose it is, since that's where you tick who is in the room.
+- Seen: Tom Bell, Clara Voss and Otto Marsh have a tick box and the choice, but no name. Their names
+  get 2, 2 and 0 px. At 390 px they get 32, 32 and 16.
+
+**3. A second save that can't be read stops being offered, though it was never discarded.**
+
+- Input: set `meeting` in local storage to `{"title":"First`, as if it were cut short. Reload, and raise
+  Votes held. Leave the warning, and do the same again with `{"title":"Second`. Press Download it.
+- Right: the second can still be downloaded. README.md says "If a save can't be read, the page offers
+  it for download until you discard it".
+- Seen: the same warning now gives the first save. Once that's discarded there's no warning, even after
+  a reload. The second is still in storage, as `meeting.unread.2`, where the page never offers it.
+
+### For the owner to decide
+
+I saw each of these happen. They start from the sample, unless they say otherwise.
+
+1. **Should "Abstention" be offered as the abstention?** Only "Abstain" is. Reword it, and open the
+   poll as offered: 6 For, 5 Against and 2 Abstention is Not carried. The dialog and the sheet do say
+   "No choice is an abstention".
+2. **Should a tab on an older build offer to discard a newer save?** Leave a tab open on 177b9ae, and in
+   a current one admit a latecomer and enter their card. The old tab says that a saved meeting can't be
+   read, and Discard it, once confirmed, erases the live meeting from both. Today's build has that button too.
+3. **Should a vote stand on a form that was turned away?** Set Votes held to 2, and date Tom Bell's
+   form December 20. Maud's card lists Tom as over the limit, yet has Ines Duarte's vote "via Tom Bell",
+   ahead of Priya Nair, who named Maud six days before he did. README.md chooses this.
+4. **Should someone who isn't eligible be able to bind a vote?** Mark Clara Voss as not eligible. Otto
+   Marsh wrote nothing, but his vote "must be cast as “For”, as Clara Voss wrote".
+5. **Should Enter in an empty Holder field enter a form?** Select Walter Finch, click the field, which
+   reads "Nobody", and press Enter. He now has a form naming Maud Okafor, who is first in the list.
+   Unlike a drag, it gives no message.
+6. **Should Add members say how many forms it entered?** Paste Ann Ash, Bob Ash and Cy Ash as in the
+   room, with one stray space before Bob. He's absent, Ann has his vote, and it says "Added 3 members".
+   Two columns from a spreadsheet become one name, such as "Ann Ash Maud Okafor".
+7. **Should two polls share a number?** Open question 2's poll, and remove question 1. Tick Dev Raman
+   for the hens, and open that poll. The cards for both read "Question 2".
+8. **Should a tick be lost when a date moves the rows?** Type December 1 as Priya Nair's day, and go
+   straight to Hugh Lind's tick box. The date is saved and the rows move, but he isn't ticked.
+9. **Should each vote over the limit name every form that stood?** With 400 forms for one chair and a
+   limit of 100, the report on unused votes prints on 150 pages.
