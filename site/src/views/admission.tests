@@ -222,3 +222,46 @@ test "a tab that slept takes back no admission once it's declared, or its card i
   tab.click("Take back Walter Finch’s admission")
   expect tab.has_text(css(".toast"), reason) and saved(tab) == meeting
 }
+
+// Maud has been told not to cast Tom's vote, which he had bound to For.
+fn tied_with_toms_card_out() -> BrowserTab {
+  tab = polling()
+  for name in ["Tom Bell", "Walter Finch"] { admit(tab, name) }
+  for holder in ["Maud Okafor", "Sofia Petrov", "Rosa Quill", "Walter Finch"] {
+    tab.click("All Against on {holder}’s card")
+  }
+
+  for holder in ["Dev Raman", "Jonah Pike", "Alice Thorne"] {
+    tab.click("All For on {holder}’s card")
+  }
+
+  tab
+}
+
+test "an admission isn't taken back while the card that its vote would go back to is in" {
+  set_time_limit(2m)
+  tab = tied_with_toms_card_out()
+  (tied, before) = ("6 For, 6 Against, 1 Abstain, 0 blank, 1 unreturned, 6 unused", saved(tab))
+  expect totals(tab) == tied
+  tab.click("Take back Tom Bell’s admission")
+  expect totals(tab) == tied and saved(tab) == before
+  expect tab.is_visible(
+    "Their vote would go back to Maud Okafor’s card, which has been returned. Take back that return first."
+  )
+
+  for control in ["Declare the result", "Declare"] { tab.click(control) }
+  expect tab.texts(css(".poll h3")) == ["Not carried"]
+}
+
+test "any other admission can be taken back, and so can that one once the return has been" {
+  set_time_limit(2m)
+  tab = tied_with_toms_card_out()
+  admit(tab, "Edith Crane")
+  tab.click("Take back Edith Crane’s admission")
+  expect late_returns(tab) == ["Tom Bell", "Walter Finch"]
+  tab.click("Take back Maud Okafor’s card")
+  tab.click("Take back Tom Bell’s admission")
+  expect tab.has_text(css(".toast"), "That vote is on Maud Okafor’s card again.")
+  tab.click("All Against on Maud Okafor’s card")
+  expect totals(tab) == "7 For, 6 Against, 1 Abstain, 0 blank, 0 unreturned, 6 unused"
+}
