@@ -32,6 +32,13 @@ pub type Poll {
       identical(@returns, old @returns) and identical(@latecomers, old @latecomers)
     }
   }
+  // A card that's in has been cast, so no vote joins it or leaves it.
+  claim every pub method {
+    every holder, _ in old @returns {
+      card_with(@opening.value, @latecomers, holder)
+        == card_with(@opening.value, old @latecomers, holder)
+    }
+  }
 
 pub Poll is Json
 

@@ -111,3 +111,27 @@ test "the tally and the outcome agree with a plain poll" (
   expect tally.totals.values() + [tally.blank, tally.unreturned, tally.unused] == piles
   expect outcome_of(poll) == plain_outcome(rule, piles)
 }
+
+// Admissions, takings back and returns come in any order here, and many are refused.
+test "only a return, or taking one back, changes what has been cast" (seed: Int, held: Small) {
+  var meeting = society(crowd(seed, 12), 2, held), rng = random.new(seed)
+  meeting.limits.quorum = :members(1)
+  (ids, opening) = (meeting.members.keys(), Opening(meeting, meeting.questions.key_at(0)))
+  if opening.cards.is_empty() { return }
+  var poll = Poll(opening, Rule { contest: :election })
+  for _ in 0..100 {
+    (id, before, is_adding) = (ids[rng.below(ids.size)], copy poll, rng.chance(0.6))
+    if rng.chance(0.5) {
+      poll.advance(if is_adding { :enter(id, Given()) } else { :take_back(id) }) catch _ {
+        continue
+      }
+
+      continue
+    }
+
+    poll.advance(if is_adding { :admit(id) } else { :take_back_admission(id) }) catch _ { continue }
+    (was, now) = (tally_of(before), tally_of(poll))
+    expect (now.totals, now.blank) == (was.totals, was.blank)
+    for holder, _ in before.returns { expect poll.card(holder) == before.card(holder) }
+  }
+}
