@@ -68,8 +68,8 @@ and the question editor, Escape asks before it discards what you've typed, and C
 - **If that card has been returned, the vote has been cast,** and the admission is refused. Take back
   the return, admit the latecomer, and enter the card again without their vote.
 - An admission can be taken back while its card is out, and the vote is then as it was at the opening.
-  If it goes back to a card that has been returned meanwhile, it counts as written, or is blank if
-  it's free, and the page says to check that return.
+  **That's refused while the card that the vote would go back to has been returned.** The page names
+  that card. Take back its return first.
 - It's the opening that decides who can be admitted, so someone who has since been removed or marked
   as not eligible still can be. Nobody is admitted if a second tab declares or cancels the poll first.
 - The quorum's bar and its key stay as they were at the opening. The cards, the totals, the unused
@@ -139,11 +139,12 @@ reopening.
 - A poll can't be declared with a card out, unless that's agreed to.
 - A latecomer is admitted exactly when the poll isn't declared, they were eligible and absent at the
   opening, they aren't admitted already, and their vote isn't on a card that has been returned. An
-  admission is taken back exactly when the poll isn't declared and its card is out.
+  admission is taken back exactly when the poll isn't declared, its card is out, and so is any card
+  that its vote would go back to.
 - A late card has just its holder's own vote, with no instruction. Every other card is as it was at the
   opening, without the latecomers' own votes. No vote is on the cards twice.
-- Admitting a latecomer changes no other member's vote, and no card that has been returned. Taking
-  back an admission can add their vote to a returned card, and so change the result.
+- Admitting a latecomer changes no other member's vote. No step adds a vote to a card that has been
+  returned, or takes one off it.
 - A choice's total is the instructed votes for it on the returned cards, and the free votes entered for
   it. Only free votes are blank. The totals and the blank, unreturned and unused votes add up to the
   number of members who were eligible at the opening.

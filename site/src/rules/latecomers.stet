@@ -95,7 +95,7 @@ pub fn proxy_of(opening: Opening, id: MemberId) -> MemberId? {
   if vote.fate == :by_proxy { vote.trail.last() } else { none }
 }
 
-// The next three show that a poll's returns still fit their cards when its latecomers change.
+// The next two show that a poll's returned cards stay as they are when its latecomers change.
 pub proof fn an_absentee_has_no_card(opening: Opening, id: MemberId) {
   require may_come_late(opening, id)
   claim not opening.cards.has(id)
@@ -117,35 +117,6 @@ pub proof fn only_the_proxy_loses_a_vote(
   if opening.cards.get(holder) is some(card) {
     prove every vote in card { vote.owner != late }
     filter_same(card, vote => not after.has(vote.owner), vote => not before.has(vote.owner))
-  }
-}
-
-pub proof fn taking_back_shrinks_no_other_card(
-  opening: Opening,
-  before: Latecomers,
-  after: Latecomers,
-  holder: MemberId,
-) {
-  require after.has(holder) == before.has(holder) and every id in after { before.has(id) }
-
-  spec was = card_with(opening, before, holder)
-  spec now = card_with(opening, after, holder)
-  claim now.size >= was.size
-  claim now.count(vote => vote.instruction is none) >= was.count(vote => vote.instruction is none)
-
-  if opening.cards.get(holder) is some(card) { fewer_latecomers_leave_more(card, before, after) }
-}
-
-proof fn fewer_latecomers_leave_more(card: [Vote], before: Latecomers, after: Latecomers) {
-  require every id in after { before.has(id) }
-
-  spec was = card.filter(vote => not before.has(vote.owner))
-  spec now = card.filter(vote => not after.has(vote.owner))
-  claim now.size >= was.size
-  claim now.count(vote => vote.instruction is none) >= was.count(vote => vote.instruction is none)
-
-  if card.size > 0 {
-    fewer_latecomers_leave_more(card[..card.size - 1], before, after)
   }
 }
 

@@ -72,14 +72,21 @@ test "each refusal has its reason, and changes nothing" {
   poll.advance(:admit(named("Priya Nair")))
 }
 
-test "a vote that goes back to a returned card counts as written, or is blank" {
+test "no vote goes back to a returned card, but a save in which one did keeps its result" {
   var poll = sample_poll()
   late = [named("Tom Bell"), named("Hugh Lind")]
   for id in late { poll.advance(:admit(id)) }
   expect poll.advance(:enter(named("Maud Okafor"), given([2]))) fails PollProblem.too_many(1)
   poll.advance(:enter(named("Maud Okafor"), given([0, 0, 1])))
-  for id in late { poll.advance(:take_back_admission(id)) }
-  expect figures(poll) == [1, 1, 1, 1, 9, 7]
+  for id in late {
+    expect poll.advance(:take_back_admission(id)) fails PollProblem.holders_card_is_back(
+      "Maud Okafor"
+    )
+  }
+
+  // An older page took both back, and saved this.
+  saved = json.encode(poll).replace(json.encode(late), "[]")
+  expect figures(json.decode<Poll>(saved)) == [1, 1, 1, 1, 9, 7]
 }
 
 test "declaring needs agreement to a late card that's out, and locks the admissions" {

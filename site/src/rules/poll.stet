@@ -5,7 +5,7 @@ import ./count { Votes }
 import ./decision { Rule }
 import ./latecomers {
   Latecomers, an_absentee_has_no_card, card_with, may_come_late, only_the_proxy_loses_a_vote,
-  proxy_of, taking_back_shrinks_no_other_card, unused_with, votes_with,
+  proxy_of, unused_with, votes_with,
 }
 import ./meeting { ChoiceId, MemberId }
 import ./opening { Opening }
@@ -68,6 +68,7 @@ pub type PollProblem =
   | already_cast(holder: Text)
   | not_admitted
   | card_is_back
+  | holders_card_is_back(holder: Text)
 
 pub fn PollProblem.message(self) -> Text {
   match self {
@@ -89,6 +90,7 @@ pub fn PollProblem.message(self) -> Text {
     :already_cast(holder) => "Their vote has been cast on {holder}’s card. To let them vote in person, take back that return first."
     :not_admitted => "That member isn’t a latecomer."
     :card_is_back => "That card has been returned. Take back its return first."
+    :holders_card_is_back(holder) => "Their vote would go back to {holder}’s card, which has been returned. Take back that return first."
   }
 }
 
@@ -171,8 +173,10 @@ pub spec fn allows(poll: Poll, step: Step) -> Bool {
       and may_come_late(poll.opening.value, id)
       and not poll.latecomers.has(id)
       and not (proxy_of(poll.opening.value, id) is some(holder) and poll.returns.has(holder))
-    :take_back_admission(id) =>
-      not poll.is_declared and poll.latecomers.has(id) and not poll.returns.has(id)
+    :take_back_admission(id) => not poll.is_declared
+      and poll.latecomers.has(id)
+      and not poll.returns.has(id)
+      and not (proxy_of(poll.opening.value, id) is some(holder) and poll.returns.has(holder))
     :declare(agreed) => every holder: MemberId {
       if poll.has_card(holder) { poll.returns.has(holder) or agreed.has(holder) }
     }
@@ -224,12 +228,17 @@ pub fn Poll.advance(edit self, step: Step) {
     }
     :take_back_admission(id) => {
       if not @latecomers.has(id) { fail PollProblem.not_admitted }
+      if proxy_of(@opening.value, id) is some(proxy) and @returns.has(proxy) {
+        fail PollProblem.holders_card_is_back(@opening.meeting.name(proxy))
+      }
+
       if @returns.has(id) { fail PollProblem.card_is_back }
       @latecomers.swap_remove(id)
-      prove every holder, given in @returns {
-        fits(@opening.value, @latecomers, holder, given)
+      prove every holder, _ in @returns {
+        card_with(@opening.value, @latecomers, holder)
+          == card_with(@opening.value, old @latecomers, holder)
       } by {
-        taking_back_shrinks_no_other_card(@opening.value, old @latecomers, @latecomers, holder)
+        only_the_proxy_loses_a_vote(@opening.value, @latecomers, old @latecomers, id, holder)
       }
     }
     :declare(agreed) => {

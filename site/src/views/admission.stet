@@ -82,6 +82,5 @@ pub fn take_back_admission(opening: Frozen<Opening>, id: MemberId) {
 fn report_taking_back(poll: Poll, id: MemberId) -> Text {
   taken_back = "{poll.opening.meeting.name(id)}’s admission was taken back."
   holder = proxy_of(poll.opening.value, id) else return taken_back
-  check = if poll.returns.has(holder) { ", so check its return" } else { "" }
-  "{taken_back} That vote is on {poll.opening.meeting.name(holder)}’s card again{check}."
+  "{taken_back} That vote is on {poll.opening.meeting.name(holder)}’s card again."
 }

@@ -189,15 +189,6 @@ test "a return isn't recorded once a second tab has moved a vote off its card" {
   expect tab.has_text(css(".toast"), "Another tab has changed this card") and saved(tab) == admitted
 }
 
-test "a vote that goes back to a returned card is pointed out" {
-  tab = polling()
-  admit(tab, "Ben Thorne")
-  tab.click("All For on Alice Thorne’s card")
-  tab.click("Take back Ben Thorne’s admission")
-  expect tab.has_text(css(".toast"), "on Alice Thorne’s card again, so check its return.")
-  expect totals(tab) == "1 For, 0 Against, 0 Abstain, 1 blank, 11 unreturned, 7 unused"
-}
-
 test "a double click takes back one admission" {
   tab = polling()
   for name in ["Noor Haddad", "Felix Grant"] { admit(tab, name) }
@@ -205,21 +196,23 @@ test "a double click takes back one admission" {
   expect late_returns(tab) == ["Felix Grant"]
 }
 
-test "a tab that slept takes back no admission once it's declared, or its card is in" {
+test "a tab that slept takes back no admission once it's declared, or either card is in" {
+  set_time_limit(2m)
   var meeting = sample_meeting()
-  walter = id_of(meeting, "Walter Finch")
+  ben = id_of(meeting, "Ben Thorne")
   open_as_offered(edit meeting, motion)
-  meeting.advance_poll(motion, :admit(walter))
+  meeting.advance_poll(motion, :admit(ben))
   tab = open_with(meeting)
   show_result(tab, "Returns")
   (step, reason) = each(
     (Step.declare(meeting.members.keys()), "Another tab has declared"),
-    (Step.enter(walter, Map()), "has been returned"),
+    (Step.enter(ben, Map()), "That card has been returned"),
+    (Step.enter(id_of(meeting, "Alice Thorne"), Map()), "Alice Thorne’s card, which has been"),
   )
 
   meeting.advance_poll(motion, step)
   tab.store(:local, "meeting", json.encode(meeting), is_heard: false)
-  tab.click("Take back Walter Finch’s admission")
+  tab.click("Take back Ben Thorne’s admission")
   expect tab.has_text(css(".toast"), reason) and saved(tab) == meeting
 }
 
