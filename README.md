@@ -162,6 +162,9 @@ reopening.
 - No edit gives a member a name that looks like another's, or a question two choices that look alike.
   A file or an older save may have either.
 - Adding, rewording or removing a question changes no other question, nor anything marked for one.
+- A form is withdrawn from a new question exactly when it's withdrawn outright. Only a withdrawal that
+  covers every question with no poll makes it so, and only restoring, replacing or removing the form
+  ends that. Judging an older save's withdrawals is only tested.
 - A written instruction and its question read as they did, unless the rewording is confirmed as
   meaning the same. Even then, one save can't give it the wording that another choice had.
 - A suggested change sets the one mark or limit that it names, and nothing else.
@@ -221,8 +224,16 @@ Check these against your own society's rules.
   instruction of a holder who passes it on. A holder who attends is bound only by what others wrote.
 - **A withdrawal** stops every vote that would have traveled on that form. Attendance, withdrawals and
   instructions are each marked by question. A new question starts with the last one's attendance,
-  and a form that's withdrawn from every other question is withdrawn from it too. Both leave out the
-  questions that have a poll, as ticks for all questions do, unless every question has one.
+  leaving out the questions that have a poll, unless every question has one.
+- **A form is withdrawn outright** when you withdraw it from every question that then has no poll, at
+  once or one by one. It's then withdrawn from each question that's added, whatever polls open
+  meanwhile, until you restore it for any question or replace it. No other withdrawal reaches a new
+  question, even if it comes to be the only one with no poll. To make that one outright, untick it and
+  tick it again.
+- **An older save or file** doesn't say which withdrawals were outright. As it's read, a form counts as
+  withdrawn outright if it's withdrawn from every question with no poll, or from them all if each has
+  one. That can be wrong either way if a poll was opened or canceled, or a question removed, after the
+  withdrawal, so check the next question that you add.
 - **An instruction follows its choice or its question when that's reworded.** The page asks whether
   the new words mean the same, and takes your word for it. A choice that's on a form can't be removed,
   or take another's wording in one save. If a second tab changes a question that you're editing, your

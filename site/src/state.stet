@@ -8,7 +8,7 @@ import ./rules/count { count_votes }
 import ./rules/decision { Rule }
 import ./rules/explain { explain, explain_in }
 import ./rules/limits { Setting, apply_setting, keeping_limits_and_polls }
-import ./rules/meeting { Meeting, MemberId, QuestionId, Signature }
+import ./rules/meeting { Meeting, MemberId, QuestionId, Signature, read_meeting }
 import ./rules/poll { Step }
 import ./rules/remedies { Remedy, apply }
 import ./rules/sample { sample_meeting }
@@ -18,7 +18,13 @@ import ./rules/vote { Vote }
 const undo_steps = 200
 const storage_key = "meeting"
 
-live saved = storage.slot(storage_key, sample_meeting(), on.outside_change: forget_history())
+live saved = storage.slot(
+  storage_key,
+  sample_meeting(),
+  from_text: read_save,
+  on.outside_change: forget_history(),
+)
+
 var history = undo.History<Meeting>.new(max_steps: undo_steps)
 var chosen_question: QuestionId? = none
 var chosen_member: MemberId? = none
@@ -151,6 +157,10 @@ pub action offer_undo(report: Text) {
   restart if running
 
   if await toasts.show_with_button(report, "Undo") { undo_change() }
+}
+
+fn read_save(text: Str) -> Meeting? {
+  read_meeting(text) catch _ { none }
 }
 
 fn save(changed: Meeting) {

@@ -118,7 +118,14 @@ pub fn Meeting.entrust(edit self, id: MemberId, holder: MemberId, signed: Signat
 
   claim changes_member(old self, self, id, (was, now) => {
     instructions = was.form?.instructions else Map()
-    entered = Form { number: old @next_form_number, holder, signed, instructions }
+    entered = Form {
+      number: old @next_form_number,
+      holder,
+      signed,
+      instructions,
+      is_withdrawn_outright: false,
+    }
+
     is_allowed = id != holder and @members.has(holder)
     identical(now, if is_allowed { Member { ..was, form: entered } } else { was })
   })
@@ -132,7 +139,14 @@ pub fn Meeting.entrust(edit self, id: MemberId, holder: MemberId, signed: Signat
 
   if id == holder or not @members.has(id) or not @members.has(holder) { return }
   instructions = @members[id].form?.instructions else Map()
-  @members[id].form = Form { number: @next_form_number, holder, signed, instructions }
+  @members[id].form = Form {
+    number: @next_form_number,
+    holder,
+    signed,
+    instructions,
+    is_withdrawn_outright: false,
+  }
+
   @next_form_number += 1
 }
 
@@ -165,9 +179,21 @@ pub fn Meeting.set_signed(edit self, id: MemberId, signed: Signature) {
   }
 }
 
+// A withdrawal is outright once it covers every question that has no poll, and until any is
+// restored.
 pub fn Meeting.set_withdrawn(edit self, id: MemberId, questions: [QuestionId], is_withdrawn: Bool) {
   claim changes_form(old self, self, id, (was, now) => {
-    identical(now, Form { ..was, withdrawn_from: now.withdrawn_from })
+    marks_any = any asked, _ in @questions { questions.has(asked) and not @polls.has(asked) }
+    covers_all = every asked, _ in @questions { @polls.has(asked) or now.withdrawn_from.has(asked) }
+    is_withdrawn_outright = if marks_any and not is_withdrawn {
+      some(false)
+    } else if marks_any and covers_all {
+      some(true)
+    } else {
+      was.is_withdrawn_outright
+    }
+
+    identical(now, Form { ..was, withdrawn_from: now.withdrawn_from, is_withdrawn_outright })
       and marks(
         was.withdrawn_from,
         now.withdrawn_from,
@@ -177,8 +203,29 @@ pub fn Meeting.set_withdrawn(edit self, id: MemberId, questions: [QuestionId], i
   })
 
   unpolled = questions.filter(asked => not @polls.has(asked))
+  markable = @without_polls()
   if edit @members.get(id) is some(member) and edit member.form is some(form) {
     mark(edit form.withdrawn_from, unpolled, is_withdrawn)
+    if not markable.any(asked => questions.has(asked)) { return }
+    if not is_withdrawn { form.is_withdrawn_outright = false }
+    if form.is_withdrawn_from_all(markable) { form.is_withdrawn_outright = true }
+  }
+}
+
+fn Form.is_withdrawn_from_all(self, questions: [QuestionId]) -> Bool {
+  questions.all(question => @withdrawn_from.has(question))
+}
+
+// Where a save doesn't say, this goes by its marks for the `latest` questions.
+fn Form.is_outright(self, latest: [QuestionId]) -> Bool {
+  @is_withdrawn_outright else @is_withdrawn_from_all(latest)
+}
+
+// This is done as a save is read, since a poll that opened later could change the answer.
+fn Meeting.settle_withdrawals(edit self) {
+  latest = @latest_marked()
+  for _, edit member in @members {
+    if edit member.form is some(form) { form.is_withdrawn_outright = form.is_outright(latest) }
   }
 }
 

@@ -102,9 +102,8 @@ fn tidied(typed: Question) -> Question {
   question
 }
 
-// Whoever was in the room for the last question is taken to have stayed, and a form that was
-// withdrawn from every question is withdrawn from this one too. The questions that have a poll may
-// have missed the latest marks, so they only count if there are no others.
+// Whoever was in the room for the last question is taken to have stayed, and a form that's
+// withdrawn outright is withdrawn from this one too.
 pub fn Meeting.add_question(edit self, typed: Question) -> QuestionId {
   spec asked = (old self).questions.keys()
   spec unpolled = asked.filter(other => not (old @polls).has(other))
@@ -121,15 +120,13 @@ pub fn Meeting.add_question(edit self, typed: Question) -> QuestionId {
   claim if succeeds {
     every id, was in (old self).members {
       @is_present(id, result) == was.present_for.has(latest[latest.size - 1])
-        and @is_withdrawn(id, result)
-          == (was.form is some(form) and latest.all(other => form.withdrawn_from.has(other)))
+        and @is_withdrawn(id, result) == (was.form is some(form) and form.is_outright(latest))
         and @instruction(id, result) is none
     }
   }
 
   question = tidied(typed)
-  markable = @without_polls()
-  earlier = if markable.is_empty() { @questions.keys() } else { markable }
+  earlier = @latest_marked()
   prove earlier == latest
   id = QuestionId(@next_id)
   @next_id += 1
@@ -144,13 +141,13 @@ fn Member.carry_over(edit self, earlier: [QuestionId], question: QuestionId) {
   claim @present_for.has(question) == (old @present_for).has(earlier[earlier.size - 1])
   claim if old @form is some(was) and @form is some(now) {
     identical(now.instructions, was.instructions)
-      and now.withdrawn_from.has(question) == earlier.all(asked => was.withdrawn_from.has(asked))
+      and now.withdrawn_from.has(question) == was.is_outright(earlier)
   }
 
   has_stayed = @present_for.has(earlier[earlier.size - 1])
   mark(edit @present_for, [question], has_stayed)
   if edit @form is some(form) {
-    is_outright = earlier.all(asked => form.withdrawn_from.has(asked))
+    is_outright = form.is_outright(earlier)
     mark(edit form.withdrawn_from, [question], is_outright)
   }
 }

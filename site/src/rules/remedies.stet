@@ -20,6 +20,9 @@ pub fn apply(edit meeting: Meeting, question: QuestionId, remedy: Remedy) {
   claim meeting.polls.has(question) or match remedy {
     :attend(id) => meeting.is_present(id, question) == meeting.members.has(id)
     :restore_form(id) => not meeting.is_withdrawn(id, question)
+      and if meeting.questions.has(question) and meeting.form(id) is some(form) {
+        form.is_withdrawn_outright == false
+      }
     :allow_handoffs(limit) => meeting.limits == Limits { ..(old meeting).limits, handoffs: limit }
     :allow_holding(limit) => meeting.limits == Limits { ..(old meeting).limits, votes_held: limit }
   }
@@ -59,7 +62,11 @@ spec fn is_remedied(was: Member, now: Member, id: MemberId, remedy: Remedy) -> B
   } else if remedy == :restore_form(id) and was.form is some(form) {
     now.form is some(restored) and identical(now, Member {
       ..was,
-      form: Form { ..form, withdrawn_from: restored.withdrawn_from },
+      form: Form {
+        ..form,
+        withdrawn_from: restored.withdrawn_from,
+        is_withdrawn_outright: restored.is_withdrawn_outright,
+      },
     })
   } else {
     identical(now, was)

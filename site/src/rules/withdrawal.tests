@@ -2,8 +2,9 @@
 import json
 import ./count { count_votes }
 import ./helpers { id_of, march, meeting_of, open_as_offered }
-import ./meeting { Meeting, Question }
+import ./meeting { Meeting, Question, read_meeting }
 import ./model { Small }
+import ./sample { sample_meeting }
 
 // A number is a question's place in the list, which wraps around.
 type Event =
@@ -57,11 +58,55 @@ test "a form carries a vote on a new question unless it was withdrawn outright" 
         meeting.correct_holder(ann, cy)
         meeting.set_signed(ann, march(3))
       }
-      :reload => meeting = json.decode<Meeting>(json.encode(meeting))
+      :reload => meeting = read_meeting(json.encode(meeting))
     }
 
     var later = copy meeting
     floor = later.add_question(Question("From the floor"))
     expect count_votes(later, floor)[ann].fate == if is_outright { :withdrawn } else { :by_proxy }
   }
+}
+
+pub fn as_older_save(meeting: Meeting) -> Text {
+  field = `,"is_withdrawn_outright":`
+  text = json.encode(meeting).replace("{field}true", "").replace("{field}false", "")
+  if text.contains("outright") { panic("the field is saved in another way") }
+  text
+}
+
+fn withdrawn_from_a_new_question(take meeting: Meeting) -> List<Text> {
+  floor = meeting.add_question(Question("From the floor"))
+  meeting.members.keys()
+    .filter(id => meeting.is_withdrawn(id, floor))
+    .map(id => Text(meeting.name(id)))
+}
+
+test "an older save's withdrawals are judged as it's read, whatever polls open after that" {
+  var meeting = sample_meeting()
+  expect read_meeting(as_older_save(meeting)) == meeting
+
+  questions = meeting.questions.keys()
+  meeting.limits.quorum = :members(1)
+  open_as_offered(edit meeting, questions[0])
+  meeting.set_withdrawn(id_of(meeting, "Lena Hart"), questions, true)
+  meeting = read_meeting(as_older_save(meeting))
+  for question in each([questions[2]][..], questions[1..]) {
+    open_as_offered(edit meeting, question)
+  }
+
+  expect withdrawn_from_a_new_question(meeting) == ["Lena Hart", "Yusuf Demir"]
+}
+
+test "where an older save can't tell, its marks for the questions with no poll decide, or for all" {
+  var meeting = sample_meeting()
+  questions = meeting.questions.keys()
+  meeting.limits.quorum = :members(1)
+  open_as_offered(edit meeting, questions[0])
+  meeting.set_withdrawn(id_of(meeting, "Lena Hart"), questions, true)
+  open_as_offered(edit meeting, questions[2])
+  expect withdrawn_from_a_new_question(read_meeting(as_older_save(meeting)))
+    == ["Hugh Lind", "Lena Hart", "Yusuf Demir"]
+
+  open_as_offered(edit meeting, questions[1])
+  expect withdrawn_from_a_new_question(read_meeting(as_older_save(meeting))) == ["Yusuf Demir"]
 }

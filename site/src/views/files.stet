@@ -6,7 +6,7 @@ import uploads
 import widgets/dialog
 import widgets/menus
 import widgets/toasts
-import ../rules/meeting { Meeting, Question }
+import ../rules/meeting { Meeting, Question, read_meeting }
 import ../rules/sample { sample_meeting }
 import ../state
 
@@ -44,7 +44,7 @@ action open(file: File) {
   queue if running
 
   text = await Files.read_text(file) else ""
-  meeting = json.decode<Meeting>(text) catch error { return refuse(error.public_message()) }
+  meeting = read_meeting(text) catch error { return refuse(error.public_message()) }
   if meeting.has_numbers_to_spare() {
     start(meeting)
   } else {

@@ -1,6 +1,8 @@
 // Which withdrawals reach a question from the floor. The figures were worked out by hand.
 import test_tabs { BrowserTab, css, open_tab }
 import ../driver { open_file, open_poll, outline, row, show_question, show_result }
+import ../rules/sample { sample_meeting }
+import ../rules/withdrawal { as_older_save }
 
 with test_tabs
 
@@ -48,7 +50,13 @@ test "a form that's withdrawn from all with no poll stays withdrawn, until it's 
 
 test "a withdrawal from one question of three doesn't spread once it's the last with no poll" {
   set_time_limit(2m)
-  tab = open_tab("/")
+  (tab, older) = (open_tab("/"), as_older_save(sample_meeting()))
+  match each("the sample", "an older save", "an older file") {
+    "an older save" => tab.store(:local, "meeting", older)
+    "an older file" => open_file(tab, older)
+    else => {}
+  }
+
   show_question(tab, 3)
   for control in ["Edit question", "Remove question"] { tab.click(control) }
   open_poll(tab)
