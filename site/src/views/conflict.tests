@@ -1,7 +1,9 @@
 // A tab whose save has failed, and another that has saved since.
 import json
+import random
 import test_tabs { BrowserTab, css, open_tab }
-import ../driver { open_poll, saved, show_result, totals }
+import ../driver { open_poll, open_with, saved, show_result, totals }
+import ../rules/helpers { meeting_of }
 import ../rules/meeting { Meeting }
 
 with test_tabs
@@ -50,4 +52,63 @@ test "a tab whose save failed says that another has saved since, and keeps the c
 
   first.reload()
   expect (standing(first), first.value("Votes held")) == expected and first.browser_messages() == []
+}
+
+// These two limits stand for the whole meeting.
+fn shown(tab: BrowserTab) -> Text { "{tab.value("Chain length")} {tab.value("Votes held")}" }
+
+fn stored(tab: BrowserTab) -> Text {
+  limits = saved(tab)?.limits else panic("a meeting is saved")
+  "{limits.handoffs} {limits.votes_held}"
+}
+
+const edits: List<Text> = [
+  "Chain length: one more",
+  "Votes held: one more",
+  "Undo last change",
+  "Redo",
+]
+
+test "however two tabs edit and the storage fills, neither saves over what it hasn't shown" {
+  set_time_limit(5m)
+  tabs = [open_with(meeting_of("Ann")), open_tab("/")]
+  var rng = random.new(each(1..=3)), is_full = false
+
+  // Each is the last save that its tab has shown, or has been told to replace.
+  var known = [stored(tabs[0]), stored(tabs[0])], has_unsaved = [false, false], questions = 0
+  for _ in 0..50 {
+    if rng.chance(0.35) {
+      is_full = not is_full
+      for tab in tabs { tab.set_storage_full(is_full) }
+    }
+
+    at = rng.below(2)
+    (tab, before, mine) = (tabs[at], stored(tabs[at]), shown(tabs[at]))
+    if before == mine { known[at] = before }
+    if tab.is_visible(notice) {
+      keeps_mine = rng.chance(0.5)
+      tab.click(if keeps_mine { "Keep this tab’s copy" } else { "Keep the other tab’s copy" })
+      expect shown(tab) == if keeps_mine { mine } else { before }
+      known[at] = before
+      questions += 1
+    } else {
+      usable = edits.filter(control => tab.is_enabled(control))
+      tab.click(usable[rng.below(usable.size)])
+    }
+
+    now = stored(tab)
+    expect now == before or before == known[at]
+    expect is_full or now == shown(tab)
+    has_unsaved[at] = shown(tab) != now
+    for which, any_tab in tabs {
+      if not has_unsaved[which] {
+        expect shown(any_tab) == now
+        known[which] = now
+      }
+
+      expect any_tab.is_visible(notice) == (now != known[which] and now != shown(any_tab))
+    }
+  }
+
+  expect questions > 0
 }
