@@ -35,6 +35,11 @@ download until you discard it. The browser asks before you leave a dialog that y
 changes that it couldn't save, but not a single field that you're still typing in. In Add members
 and the question editor, Escape asks before it discards what you've typed, and Cancel doesn't.
 
+If a tab has changes that it couldn't save, and another tab has saved since, it says so and saves
+nothing until you choose which copy to keep. You can download the unsaved copy first. The one that you
+don't keep is lost, and Undo doesn't bring it back. With no other tab's work at stake, it saves at the
+next change.
+
 ## Polls
 
 - A poll needs a quorum. It decides a motion, whose choice needs more than half, at least two thirds
@@ -131,7 +136,7 @@ reopening.
 - Only its own steps change a poll, apart from canceling it, New, Open, Undo and Redo. No step changes
   its opening, quorum or rule, or anything outside that poll.
 - While a poll is declared, no step changes its returns or its latecomers. Undo can still take back
-  the declaration, and a second tab whose save had failed can overwrite it (see REVIEWS.md).
+  the declaration, and so can keeping the copy of a tab whose save had failed.
 - A question that has a poll can't be reworded or removed, and no attendance, withdrawal or instruction
   is marked for it. A form can still be replaced or removed.
 - A return is taken exactly when it fits its card and the poll isn't declared, and it changes no other
@@ -199,6 +204,8 @@ reopening.
 - **Which rule is offered,** that the one you chose is used, and that a poll opens whenever it may.
 - **That you're asked** before a poll is canceled, or declared with cards out, and that a return or an
   admission is dropped when a second tab overtakes it.
+- **That no tab saves over work that it hasn't shown,** unless you agree. Two tabs edit and undo at
+  random while the storage fills and is freed.
 - **That a poll reads back the same,** even one from before there were latecomers, and that ten polls
   of 2,000 members can be saved.
 - **That a sound question or file is accepted,** and that a saved meeting reads back the same.

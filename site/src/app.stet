@@ -8,6 +8,7 @@ import ./rules/meeting { Meeting }
 import ./state
 import ./views/admission { AdmissionDialog }
 import ./views/agenda { Agenda }
+import ./views/conflict { ConflictQuestion }
 import ./views/entry { ReturnDialog }
 import ./views/holder { HolderQuestion }
 import ./views/inspector { Inspector }
@@ -48,6 +49,11 @@ claim never uses state.replace_meeting except [files.FileButtons]
 claim never uses state.open_poll except [RuleQuestion]
 claim never uses state.cancel_poll except [poll.ask_to_cancel]
 
+// `state.save` holds back while there's a conflict. Only the answers to its question go around that.
+claim never uses state.overwrite except [state.save, state.keep_this_copy, state.keep_other_copy]
+claim never uses state.keep_this_copy except [ConflictQuestion]
+claim never uses state.keep_other_copy except [ConflictQuestion]
+
 type Command = undo | redo
 
 const commands: List<shortcuts.Command<Command>> = [
@@ -84,6 +90,7 @@ view Page() {
     <HolderQuestion/>
     <ReturnDialog/>
     <AdmissionDialog/>
+    if state.has_conflict { <ConflictQuestion/> }
     if state.is_unsaved { <AskBeforeLeaving/> }
     <dialog.ConfirmDialog/>
     <toasts.ToastList/>

@@ -1,4 +1,5 @@
 // The meeting, which is saved in the browser, and the part of it that's being looked at.
+import json
 import locale
 import storage
 import extra/undo
@@ -25,6 +26,7 @@ live saved = storage.slot(
   on.outside_change: forget_history(),
 )
 
+live other_tabs = storage.watch(storage_key, on.outside_change: catch_up())
 var history = undo.History<Meeting>.new(max_steps: undo_steps)
 var chosen_question: QuestionId? = none
 var chosen_member: MemberId? = none
@@ -41,7 +43,15 @@ task find_unread {
   @unread = Storage.get(:local, @unread_key)
 }
 
-pub live meeting = @saved.value
+// Once a save has failed, the slot takes nothing from other tabs. This is the text that it failed
+// to replace, so any other is work that this tab hasn't shown.
+var replaceable: Text? = none
+
+// Another tab has saved since this one failed to. Until a copy is chosen, changes are only held.
+pub var has_conflict = false
+var held: Meeting? = none
+
+pub live meeting = @held else @saved.value
 pub live is_unreadable = @saved.is_unreadable
 pub live is_unsaved = @saved.has_failed
 
@@ -102,7 +112,25 @@ pub fn signed_today() -> Signature {
 }
 
 // A tab that was frozen has missed what others saved meanwhile, and would save over it.
-pub fn catch_up() { @saved.read_again() }
+pub fn catch_up() {
+  @saved.read_again()
+  @has_conflict = @is_unsaved
+    and Storage.get(:local, storage_key) is some(text)
+    and text != @replaceable
+    and text != json.encode(@meeting)
+}
+
+pub fn keep_this_copy() { overwrite(copy @meeting) }
+
+pub fn keep_other_copy() {
+  catch_up()
+  text = Storage.get(:local, storage_key) else return
+
+  // A newer page may have saved it, and the slot only drops its own value for one that it's given.
+  other = read_save(text) else return Nav.reload()
+  forget_history()
+  overwrite(other)
+}
 
 // An edit that could change a limit or a poll can't be proved here, and needs a function below.
 pub fn change<E>(make_change: fn(edit Meeting) fails E) fails E {
@@ -148,6 +176,7 @@ pub fn redo_change() {
 
 pub fn discard_unread() {
   catch_up()
+  if @has_conflict { return }
   if Storage.set(:local, @unread_key, none) { @unread = none }
 }
 
@@ -165,7 +194,13 @@ fn read_save(text: Str) -> Meeting? {
 
 fn save(changed: Meeting) {
   offer_undo.stop()
-  @saved.set(changed)
+  if @has_conflict { @held = changed } else { overwrite(changed) }
+}
+
+fn overwrite(kept: Meeting) {
+  @saved.set(kept)
+  (@held, @has_conflict) = (none, false)
+  @replaceable = if @is_unsaved { Storage.get(:local, storage_key) } else { none }
 }
 
 // Going back past another tab's change would erase it.

@@ -75,7 +75,8 @@ h1, h2, h3, p { margin: 0 }
 dialog.confirm p { max-height: 50dvh; overflow-y: auto }
 
 .holder-question { overflow-wrap: anywhere }
-.holder-question h2 { outline: none }
+.holder-question h2, .conflict h2 { outline: none }
+.conflict > button { margin-top: 0.75rem }
 
 .holder-question .answer {
   display: grid;

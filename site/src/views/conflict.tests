@@ -8,7 +8,7 @@ import ../rules/meeting { Meeting }
 
 with test_tabs
 
-const notice = "Another tab has saved since"
+const notice = "Another tab has saved other work"
 
 fn standing(tab: BrowserTab) -> Text { tab.texts(css(".agenda-poll")).join("") }
 
@@ -52,6 +52,69 @@ test "a tab whose save failed says that another has saved since, and keeps the c
 
   first.reload()
   expect (standing(first), first.value("Votes held")) == expected and first.browser_messages() == []
+}
+
+fn unsaved_tab() -> BrowserTab {
+  tab = open_with(meeting_of("Ann"))
+  tab.set_storage_full(true)
+  tab.click("Votes held: one more")
+  tab.set_storage_full(false)
+  tab
+}
+
+test "a tab that slept asks at its next change, and holds that with the rest" {
+  set_time_limit(3m)
+  (tab, theirs) = (unsaved_tab(), meeting_of("Ann Bo"))
+  tab.store(:local, "meeting", json.encode(theirs), is_heard: false)
+  (control, mine) = each(("Chain length: one more", "3 4"), ("Undo last change", "2 3"))
+  tab.click(control)
+  for key in ["enter", "escape", "escape", "escape"] { tab.press(key) }
+  expect tab.is_visible(notice) and saved(tab) == theirs
+  if each(true, false) {
+    tab.click("Keep this tab’s copy")
+    expect stored(tab) == mine and saved(tab)?.members.size == 1
+  } else {
+    tab.click("Keep the other tab’s copy")
+    expect tab.is_visible("Bo is in the room") and tab.is_disabled("Undo last change")
+    expect saved(tab) == theirs
+  }
+}
+
+test "with no other tab's work at stake, the next change is saved without asking" {
+  set_time_limit(2m)
+  tab = unsaved_tab()
+  var same = meeting_of("Ann")
+  same.limits.votes_held = 4
+  match each("untouched", "cleared", "changed back", "the same change") {
+    "cleared" => tab.store(:local, "meeting", none)
+    "changed back" => for names in ["Ann Bo", "Ann"] {
+      tab.store(:local, "meeting", json.encode(meeting_of(names)))
+    }
+    "the same change" => tab.store(:local, "meeting", json.encode(same))
+    else => {}
+  }
+
+  tab.click("Chain length: one more")
+  expect not tab.is_visible(notice) and stored(tab) == "3 4"
+}
+
+test "another tab's copy can be kept even if this page can't read it" {
+  tab = unsaved_tab()
+  tab.store(:local, "meeting", "from a newer page")
+  tab.click("Keep the other tab’s copy")
+  expect tab.has_text(css("main .alert"), "can’t be read")
+  expect tab.stored(:local, "meeting") == "from a newer page"
+}
+
+test "discarding a save that can't be read spares what another tab has saved in its place" {
+  (tab, theirs) = (open_tab("/"), meeting_of("Ann Bo"))
+  tab.store(:local, "meeting", "damaged")
+  tab.reload()
+  tab.set_storage_full(true)
+  for control in ["Votes held: one more", "Discard it"] { tab.click(control) }
+  tab.store(:local, "meeting", json.encode(theirs), is_heard: false)
+  tab.click("Discard")
+  expect tab.is_visible(notice) and saved(tab) == theirs
 }
 
 // These two limits stand for the whole meeting.

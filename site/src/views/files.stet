@@ -32,11 +32,13 @@ pub view FileButtons() {
   <button
     class="ghost"
     aria-label="Download a copy"
-    on.click={Files.download(File([json.encode(state.meeting)], file_name))}
+    on.click={download_copy()}
   >
     <Icon name={icons.download}/><span class="word">"Download"</span>
   </button>
 }
+
+pub fn download_copy() { Files.download(File([json.encode(state.meeting)], file_name)) }
 
 fn blank_meeting() -> Meeting { Meeting("Our society", Question("The first motion")) }
 
