@@ -28,6 +28,12 @@ It opens on a made-up allotment society. **New** starts a blank meeting.
 6. If someone walks in meanwhile, **Admit a latecomer**. Their card is first under **Voting cards**,
    with **Print this card**. A mistaken admission is taken back under **Returns**.
 
+In **Find a member**, **Holder** and **Admit a latecomer**, a whole name comes before any partial
+match, even if it's typed without its accents. In a poll, a name from the opening comes before one of
+today's, though Holder knows only today's. A row that would read like another gets a note or a number.
+With nothing typed, Enter picks nobody until you've moved to a name. The searches over the two tables
+pick nobody, and keep the table's order.
+
 Changes can be undone until the page is reloaded, or another tab changes the meeting. **Download**
 and **Open** keep a meeting in a file. Download a copy of anything that matters, since a browser
 that crashes can lose the last minute's changes. If a save can't be read, the page offers it for
@@ -178,6 +184,7 @@ reopening.
 - A limit is changed only by the limits' fields, a suggested change that names it, New, Open, Undo or
   Redo. Setting one changes no other.
 - The words for a vote with no instruction never look like one of the question's choices.
+- In the list for choosing a member, no two rows' words look alike. Their order is only tested.
 
 ### Only tested
 

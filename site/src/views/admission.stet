@@ -2,13 +2,14 @@
 // was seen.
 import widgets/dialog
 import widgets/toasts
+import ../rules/finding { candidates_of }
 import ../rules/latecomers { proxy_of }
 import ../rules/meeting { MemberId }
 import ../rules/opening { Opening }
 import ../rules/poll { Poll }
 import ../state
 import ./entry { closed_elsewhere }
-import ./picker { MemberPicker, names_then_and_now }
+import ./picker { MemberPicker }
 
 var admitting: Frozen<Opening>? = none
 
@@ -22,11 +23,11 @@ pub view AdmissionDialog() {
 }
 
 view AdmissionForm(opening: Frozen<Opening>, on.close) {
-  live names = names_then_and_now(opening.meeting, state.meeting)
+  live candidates = candidates_of(opening.meeting, state.meeting)
   var problem: Text? = none
 
   fn admit(id: MemberId) {
-    name = copy @names[id]
+    name = copy @candidates[id].label
     state.catch_up()
     if closed_elsewhere(opening) is not none { return }
     state.advance_poll(opening.question, :admit(id)) catch refusal {
@@ -53,7 +54,7 @@ view AdmissionForm(opening: Frozen<Opening>, on.close) {
     <MemberPicker
       label="Latecomer’s name"
       placeholder="Find a member"
-      names={@names}
+      candidates={@candidates}
       on.pick={admit(value)}
     />
     <footer><button type="button" on.click={on.close()}>"Cancel"</button></footer>

@@ -1,13 +1,14 @@
 // The fields of a member's proxy form: whom it names, and when it was signed.
 import icons { Icon }
 import time
+import ../rules/finding { candidates_of }
 import ../rules/meeting { MemberId, Signature }
 import ../state
 import ./holder { give_holder }
-import ./picker { MemberPicker, names_of }
+import ./picker { MemberPicker }
 
 pub view FormFields(id: MemberId) {
-  live names = names_of(state.meeting)
+  live candidates = candidates_of(state.meeting, state.meeting)
   live holder_name =
     state.meeting.form(id).map(form => Text(state.meeting.name(form.holder))) else ""
 
@@ -17,7 +18,7 @@ pub view FormFields(id: MemberId) {
       <MemberPicker
         label="Holder"
         placeholder="Nobody. Type a name"
-        names={@names}
+        candidates={@candidates}
         shown={@holder_name}
         except={id}
         on.pick={give_holder(id, value)}

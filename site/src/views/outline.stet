@@ -6,6 +6,7 @@ import extra/viewers/trees
 import widgets/dialog
 import widgets/toasts
 import ../rules/count { member_rank }
+import ../rules/finding { candidates_of }
 import ../rules/forest { parents_of }
 import ../rules/meeting { Form, Meeting, MemberId }
 import ../state
@@ -13,7 +14,7 @@ import ./add_members { AddMembers }
 import ./chips { ChoiceChip, outcome, tone_of }
 import ./form { remove_form }
 import ./holder { give_holder, report_holder }
-import ./picker { MemberPicker, names_then_and_now }
+import ./picker { MemberPicker }
 
 type Reach = this_question | every_question
 
@@ -29,7 +30,7 @@ live followed = if state.selected is some(id) and state.votes.get(id) is some(vo
 
 pub view Outline() {
   var is_adding = false
-  live findable = names_then_and_now(state.counted, state.meeting)
+  live findable = candidates_of(state.counted, state.meeting)
 
   <div class="toolbar">
     if state.poll is none {
@@ -47,7 +48,7 @@ pub view Outline() {
       <MemberPicker
         label="Find a member"
         placeholder="Find a member"
-        names={@findable}
+        candidates={@findable}
         on.pick={state.select(value)}
       />
     </div>

@@ -1,7 +1,7 @@
 // A field for choosing a member by typing part of their name.
-import text_search
 import widgets/combobox
-import ../rules/meeting { Meeting, MemberId, look_of }
+import ../rules/finding { Candidates, matching }
+import ../rules/meeting { MemberId, look_of }
 
 const most_matches = 50
 
@@ -9,18 +9,18 @@ const most_matches = 50
 pub view MemberPicker(
   label: Str,
   placeholder: Str,
-  names: Map<MemberId, Text>,
+  candidates: Candidates,
   shown: Str = "",
   except: MemberId? = none,
   on.pick: MemberId,
 ) {
   var typed: Text? = none
-  live matches = matching(names, @typed else "", except)
+  live matches = offered(candidates, @typed else "", except)
 
   <combobox.Combobox
     aria-label={label}
     placeholder={placeholder}
-    mode={:auto_highlight}
+    mode={if look_of(@typed else "") is none { :suggest } else { :auto_highlight }}
     no_options="Nobody has that name."
     text={@typed else Text(shown)}
     options={@matches}
@@ -31,35 +31,12 @@ pub view MemberPicker(
       on.pick(value)
     }
   >
-    view row(id) { {names.get(id) else ""} }
+    view row(id) { {candidates.get(id)?.label else ""} }
   </combobox.Combobox>
 }
 
-// A name that's typed in full comes first, so that Enter picks Ann and not Anna.
-fn matching(names: Map<MemberId, Text>, typed: Str, except: MemberId?) -> List<MemberId> {
-  wanted = look_of(typed) else ""
-  var found = names.keys()
-  found.retain(id => id != except and text_search.contains(seen(names[id]), wanted))
-  found.sort_by(id => seen(names[id]) != wanted)
+fn offered(candidates: Candidates, typed: Str, except: MemberId?) -> List<MemberId> {
+  var found = matching(candidates, typed).filter(id => id != except)
   found.truncate(most_matches)
   found
-}
-
-fn seen(name: Str) -> Text { look_of(name) else "" }
-
-pub fn names_of(meeting: Meeting) -> Map<MemberId, Text> {
-  Map.of(meeting.members.keys(), id => (id, Text(meeting.name(id))))
-}
-
-pub fn names_then_and_now(counted: Meeting, meeting: Meeting) -> Map<MemberId, Text> {
-  var names = names_of(meeting)
-  for id, member in counted.members {
-    names[id] = if names.get(id) is some(now) and now != member.name {
-      "{member.name} (now {now})"
-    } else {
-      member.name
-    }
-  }
-
-  names
 }

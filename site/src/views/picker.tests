@@ -4,7 +4,7 @@ import random
 import test_tabs { BrowserTab, css }
 import ../driver { open_with, pick_holder, pick_latecomer, row, saved }
 import ../rules/helpers { id_of, meeting_of, motion, open_as_offered }
-import ../rules/meeting { look_of }
+import ../rules/meeting { Meeting, look_of }
 import ../rules/sample { sample_meeting }
 
 with test_tabs

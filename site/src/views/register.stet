@@ -4,7 +4,6 @@ import extra/data_table
 import ../rules/meeting { Meeting, MemberId, QuestionId }
 import ../state
 import ./chips { ChoiceChip, MemberLink, outcome, tone_of }
-import ./picker { names_of }
 
 data Entry { id: Int, name: Text, unused: Int }
 Entry is fields.Fields
@@ -49,7 +48,7 @@ pub view Register() {
 
 // Those who have left the roll, but have a vote in a poll, come last.
 fn everyone(meeting: Meeting) -> Map<MemberId, Text> {
-  var names = names_of(meeting)
+  var names = Map.of(meeting.members.keys(), id => (id, Text(meeting.name(id))))
   for _, poll in meeting.polls {
     for id, member in poll.opening.meeting.members {
       if not names.has(id) { names[id] = member.name }
