@@ -59,6 +59,19 @@ test "case 1: the late card has one vote, is marked, and prints without the othe
   expect tab.count(css(".voting-card")) == 7
 }
 
+test "after one late card is printed, the next shows with its holder's, and each prints by itself" {
+  set_time_limit(2m)
+  tab = with_latecomers(["Walter Finch"])
+  show_result(tab, "Voting cards")
+  tab.click("Print Walter Finch’s card")
+  admit(tab, "Tom Bell")
+  expect tab.count(css(".voting-card")) == 8
+  (holder, total) = each(("Tom Bell", "1 vote"), ("Maud Okafor", "3 votes"))
+  tab.click("Print {holder}’s card")
+  tab.set_printing(true)
+  expect tab.texts(css(".voting-card :is(h3, .total)")) == [holder, total]
+}
+
 test "a holder's card names the vote that has left it, and can be printed again" {
   tab = with_latecomers(["Tom Bell", "Sam Ito"])
   show_result(tab, "Voting cards")
