@@ -1,4 +1,5 @@
 // What each view of a question shows once latecomers have been admitted.
+import random
 import test_tabs { BrowserTab, becomes_true, css, open_tab }
 import ../driver {
   admit, enter_six_returns, open_file, open_poll, open_with, outline, row, show_question,
@@ -70,6 +71,34 @@ test "after one late card is printed, the next shows with its holder's, and each
   tab.click("Print {holder}’s card")
   tab.set_printing(true)
   expect tab.texts(css(".voting-card :is(h3, .total)")) == [holder, total]
+}
+
+// Each latecomer is paired with the holder whose card they change. Rosa is left with none.
+const arrivals: List<(Text, Text?)> = [
+  ("Ben Thorne", "Alice Thorne"),
+  ("Edith Crane", none),
+  ("Ines Duarte", "Maud Okafor"),
+  ("Sam Ito", none),
+  ("Hugh Lind", "Maud Okafor"),
+  ("Lena Hart", "Jonah Pike"),
+]
+
+test "whatever was on show, and whichever tab admits, the cards that changed come first" {
+  set_time_limit(5m)
+  (tab, second) = (with_latecomers([]), open_tab("/"))
+  var rng = random.new(each(1, 2)), order = copy arrivals
+  rng.shuffle(edit order)
+  show_result(tab, "Voting cards")
+  for (name, holder) in order {
+    admit(if rng.chance(0.7) { tab } else { second }, name)
+    if rng.chance(0.3) {
+      for other in ["Returns", "Voting cards"] { show_result(tab, other) }
+    }
+
+    changed = [some(name), holder].filter_map(who => who)
+    expect tab.texts(css(".voting-card h3")).starts_with(changed)
+    if rng.chance(0.7) { tab.click("Print {changed[rng.below(changed.size)]}’s card") }
+  }
 }
 
 test "a holder's card names the vote that has left it, and can be printed again" {
