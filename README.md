@@ -26,7 +26,8 @@ It opens on a made-up allotment society. **New** starts a blank meeting.
 5. **Open the poll**, and say how the question is decided. Enter each card under **Returns** as it
    comes back, **Declare the result**, and print the **Result sheet** for the minutes.
 6. If someone walks in meanwhile, **Admit a latecomer**. Their card is first under **Voting cards**,
-   with **Print this card**. A mistaken admission is taken back under **Returns**.
+   and then any holder's that it changed, each with **Print this card**. A mistaken admission is taken
+   back under **Returns**.
 
 In **Find a member**, **Holder** and **Admit a latecomer**, a whole name comes before any partial
 match, even if it's typed without its accents. In a poll, a name from the opening comes before one of
@@ -207,7 +208,8 @@ reopening.
 - **That each view of a question shows its poll's opening,** and not the meeting as it now is. The
   totals, the words for the outcome and the result sheet are read back in the same way.
 - **That the member you chose is the one admitted,** the reason that's given for a refusal, how each
-  view shows latecomers, and that a late card prints by itself.
+  view shows latecomers, that the cards which an admission changes come first, and that each prints
+  by itself.
 - **Which rule is offered,** that the one you chose is used, and that a poll opens whenever it may.
 - **That you're asked** before a poll is canceled, or declared with cards out, and that a return or an
   admission is dropped when a second tab overtakes it.

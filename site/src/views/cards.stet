@@ -2,6 +2,7 @@
 import icons { Icon }
 import ../rules/cards { bound_to, turned_away_by }
 import ../rules/explain { names }
+import ../rules/latecomers { proxy_of }
 import ../rules/meeting { MemberId }
 import ../rules/vote { Vote }
 import ../state
@@ -9,6 +10,14 @@ import ./chips { ChoiceChip, VoterLink, choices_and_free }
 
 pub view Cards() {
   var singled_out: MemberId? = none
+  live latecomers = state.poll?.latecomers.keys() else []
+
+  // A card that stayed by itself would hide the next latecomer's.
+  task show_all {
+    restart on @latecomers
+
+    @singled_out = none
+  }
 
   // It stays by itself afterward, since some browsers go on before they've read the page.
   action print_alone(holder: MemberId) {
@@ -45,13 +54,23 @@ pub view Cards() {
     <button on.click={Window.print()}><Icon name={icons.printer}/>"Print the cards"</button>
   </div>
   <div class="voting-cards">
-    // Late cards are first, since they're the ones left to print.
-    for holder in state.counted.members.keys()
-        .sorted_by(id => not state.is_late(id, state.question)) {
+    for holder in printing_order(@latecomers) {
       card = state.cards.get(holder) else continue
       <Card holder={holder} votes={card} on.print={print_alone(holder)}/>
     }
   </div>
+}
+
+// The cards that admissions have changed are the ones left to print, so they're first, from the newest.
+fn printing_order(latecomers: [MemberId]) -> List<MemberId> {
+  var order = Set<MemberId>()
+  for late in reverse latecomers {
+    order.add(late)
+    if state.poll is some(poll) and proxy_of(poll.opening.value, late) is some(holder) { order.add(holder) }
+  }
+
+  for id, _ in state.counted.members { order.add(id) }
+  order.keys()
 }
 
 view Card(holder: MemberId, votes: [Vote], on.print) {

@@ -105,7 +105,7 @@ test "a holder's card names the vote that has left it, and can be printed again"
   tab = with_latecomers(["Tom Bell", "Sam Ito"])
   show_result(tab, "Voting cards")
   expect tab.texts(css(".voting-card h3")) == [
-    "Tom Bell", "Sam Ito", "Maud Okafor", "Dev Raman", "Sofia Petrov", "Jonah Pike", "Alice Thorne",
+    "Sam Ito", "Tom Bell", "Maud Okafor", "Dev Raman", "Sofia Petrov", "Jonah Pike", "Alice Thorne",
   ]
   tab.click("Print Maud Okafor’s card")
   expect tab.texts(css(".voting-card :is(.total, li, .notice)")) == [
