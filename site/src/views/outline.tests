@@ -1,7 +1,9 @@
 import json
-import test_tabs { css, open_tab, wait }
+import test_tabs { BrowserTab, css, open_tab, wait }
 import ../driver { open_with, outline, row, saved, show_question, turnout }
 import ../rules/helpers { against, id_of, meeting_of, motion }
+import ../rules/meeting { Question }
+import ../rules/sample { sample_meeting }
 
 with test_tabs
 
@@ -118,5 +120,35 @@ test "no move loses an instruction unasked, even one that this tab hasn't heard 
   tab.press("alt+shift+{each("left", "right", "up", "down")}")
   for id in ids {
     expect saved(tab)?.instruction(id, motion) == meeting.instruction(id, motion)
+  }
+}
+
+// The window has to be tall, since only the rows near it are drawn.
+fn shows_whole_names(tab: BrowserTab, count: Int) -> Bool {
+  (frame, names) = (tab.bounding_box(css(".outline")), tab.bounding_boxes(css(".member .name")))
+  names.size == count
+    and names.all(name => name.x + name.width <= frame.x + frame.width)
+    and ["html", ".outline", ".member", ".member .name"].all(
+      part => not tab.overflows_horizontally(css(part))
+    )
+}
+
+test "on a phone, long choices leave every name whole" {
+  set_time_limit(2m)
+  var meeting = sample_meeting()
+  for question, choices in [
+    ["Approve the accounts", "Against", "Abstain"],
+    ["Alice Thorne", "Devendra Ramanathan-Whitfield", "Abstain"],
+  ] {
+    id = meeting.questions.key_at(question)
+    reworded = Question(meeting.questions[id].title, choices: choices.map(label => Text(label)))
+    meeting.revise_question(id, reworded, means_the_same: true)
+  }
+
+  tab = open_with(meeting)
+  tab.resize(360, 2400)
+  for number in [1, 2] {
+    show_question(tab, number)
+    expect shows_whole_names(tab, 21)
   }
 }
