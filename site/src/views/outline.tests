@@ -1,8 +1,9 @@
 import json
+import random
 import test_tabs { BrowserTab, css, open_tab, wait }
 import ../driver { open_with, outline, row, saved, show_question, turnout }
-import ../rules/helpers { against, id_of, meeting_of, motion }
-import ../rules/meeting { Question }
+import ../rules/helpers { against, id_of, march, meeting_of, motion }
+import ../rules/meeting { MemberId, Question }
 import ../rules/sample { sample_meeting }
 
 with test_tabs
@@ -150,5 +151,41 @@ test "on a phone, long choices leave every name whole" {
   for number in [1, 2] {
     show_question(tab, number)
     expect shows_whole_names(tab, 21)
+  }
+}
+
+const name_parts: List<Text> = [
+  "Jo", "Okafor", "Ramanathan-Whitfield", "Wolfeschlegelsteinhausenbergerdorff",
+]
+
+fn some_words(edit rng: random.Rng) -> Text {
+  var words = List<Text>()
+  for _ in 0..=rng.below(3) { words.push(name_parts[rng.below(name_parts.size)]) }
+  words.join(" ")
+}
+
+// One chain of 24 ends in a circle, so the rows have every kind of note, at every depth.
+test "from 360 px up, no wording or depth cuts a name, or squeezes it into a sliver" {
+  set_time_limit(3m)
+  var meeting = meeting_of(""), rng = random.new(each(1, 2)), ids = List<MemberId>()
+  meeting.revise_question(motion, Question("Motion", choices: [
+    "For",
+    "Not {some_words(edit rng)} at all",
+  ]))
+  for at in 0..24 { ids.push(meeting.add_member("{some_words(edit rng)} {at}")) }
+  for at, id in ids {
+    meeting.entrust(id, ids[if at == 0 { 1 } else { at - 1 }], march(1))
+    meeting.instruct(id, motion, against)
+    meeting.set_present(id, [motion], at % 4 == 0)
+  }
+
+  tab = open_with(meeting)
+  for width in [360, 480, 680, 960, 1200, 1600] {
+    tab.resize(width, 6000)
+    expect shows_whole_names(tab, ids.size)
+
+    // A name that takes more than one line has had the room for some 20 letters.
+    expect tab.bounding_boxes(css(".member .name"))
+      .all(name => name.height < 30.0 or name.width >= 130.0)
   }
 }
