@@ -204,6 +204,8 @@ reopening.
   even if instructions go with it, but offers Undo.
 - **That your answer is followed,** so that a new form has the day that you gave and no time, and loses
   its instructions only if you cleared them.
+- **That every name in the outline is whole,** from 360 px up. The rest of its row wraps, or a long
+  choice is shortened. Rows stop moving in after 12 levels of nesting, or 6 on a phone.
 - **The warning of forms that are dated after today,** and whom it names.
 - **That each view of a question shows its poll's opening,** and not the meeting as it now is. The
   totals, the words for the outcome and the result sheet are read back in the same way.

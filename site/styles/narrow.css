@@ -64,13 +64,12 @@
   .finder { max-width: none }
   .results > [role=tablist] { flex-wrap: wrap; row-gap: 0 }
 
-  .outline [role=treeitem] { --step: 1rem; min-height: 2.5rem }
+  .outline [role=treeitem] { --step: 1rem; --deepest: 6; min-height: 2.5rem }
   .member { gap: 0.35rem }
   .names-too, .leader { display: none }
 
   .member .outcome {
     width: 5.2rem;
-    margin-inline-start: auto;
     font-size: 0.72rem;
     line-height: 1.15;
     text-align: end;

@@ -157,21 +157,23 @@ view MemberRow(id: MemberId, is_top: Bool) {
       on.click={event.stop_propagation()}
       on.change={tick(id, checked)}
     />
-    <span class="name">{member.name}</span>
-    " "
-    if is_top and member.form is some(form) {
-      <small class="names-too">
-        <Icon name={icons.repeat}/>"names {state.counted.name(form.holder)}"
-      </small>
+    <span class="words">
+      <span class="name">{member.name}</span>
       " "
-    }
-    if proxies > 0 { <span class="holds">"holds {proxies}"</span>" " }
-    if vote.fate == :by_proxy and vote.instruction is some(instruction) {
-      <ChoiceChip question={state.asked} choice={instruction.choice}/>
-      " "
-    }
-    <span class="leader"></span>
-    <span class="outcome">{outcome(state.question, vote)}</span>
+      if is_top and member.form is some(form) {
+        <small class="names-too">
+          <Icon name={icons.repeat}/>"names {state.counted.name(form.holder)}"
+        </small>
+        " "
+      }
+      if proxies > 0 { <span class="holds">"holds {proxies}"</span>" " }
+      if vote.fate == :by_proxy and vote.instruction is some(instruction) {
+        <ChoiceChip question={state.asked} choice={instruction.choice}/>
+        " "
+      }
+      <span class="leader"></span>
+      <span class="outcome">{outcome(state.question, vote)}</span>
+    </span>
   </span>
 }
 

@@ -124,11 +124,21 @@ test "no move loses an instruction unasked, even one that this tab hasn't heard 
   }
 }
 
+fn every_row_holds_its_words(tab: BrowserTab) -> Bool {
+  rows = tab.bounding_boxes(css("[role=treeitem]"))
+  for at, words in tab.bounding_boxes(css(".member")) {
+    if words.height > rows[at].height { return false }
+  }
+
+  true
+}
+
 // The window has to be tall, since only the rows near it are drawn.
 fn shows_whole_names(tab: BrowserTab, count: Int) -> Bool {
   (frame, names) = (tab.bounding_box(css(".outline")), tab.bounding_boxes(css(".member .name")))
   names.size == count
     and names.all(name => name.x + name.width <= frame.x + frame.width)
+    and every_row_holds_its_words(tab)
     and ["html", ".outline", ".member", ".member .name"].all(
       part => not tab.overflows_horizontally(css(part))
     )
@@ -152,6 +162,10 @@ test "on a phone, long choices leave every name whole" {
     show_question(tab, number)
     expect shows_whole_names(tab, 21)
   }
+
+  // The rows above these two have wrapped, and are taller than the rest.
+  tab.drag(row("Walter Finch"), row("Lena Hart"))
+  expect saved(tab)?.form(id_of(meeting, "Walter Finch"))?.holder == id_of(meeting, "Lena Hart")
 }
 
 const name_parts: List<Text> = [
@@ -187,5 +201,25 @@ test "from 360 px up, no wording or depth cuts a name, or squeezes it into a sli
     // A name that takes more than one line has had the room for some 20 letters.
     expect tab.bounding_boxes(css(".member .name"))
       .all(name => name.height < 30.0 or name.width >= 130.0)
+  }
+}
+
+test "on a phone, rows that wrap can still be found and ticked far down a long roll" {
+  set_time_limit(3m)
+  var meeting = meeting_of("")
+  for at in 0..300 {
+    _ = meeting.add_member("{name_parts[at % 4]} {name_parts[2]} no. {at}.")
+  }
+
+  tab = open_with(meeting)
+  tab.resize(360, 740)
+  for at in [299, 150, 3] {
+    name = meeting.name(meeting.members.key_at(at))
+    tab.type("Find a member", "no. {at}.")
+    expect not tab.overflows_horizontally(css(".candidate"))
+    tab.press("enter")
+    tab.click("Close")
+    tab.click("{name} is in the room")
+    expect saved(tab)?.is_present(id_of(meeting, name), motion) == true
   }
 }

@@ -21,6 +21,7 @@ pub view MemberPicker(
     aria-label={label}
     placeholder={placeholder}
     mode={if look_of(@typed else "") is none { :suggest } else { :auto_highlight }}
+    option_class="candidate"
     no_options="Nobody has that name."
     text={@typed else Text(shown)}
     options={@matches}
