@@ -49,7 +49,8 @@ claim never uses state.replace_meeting except [files.FileButtons]
 claim never uses state.open_poll except [RuleQuestion]
 claim never uses state.cancel_poll except [poll.ask_to_cancel]
 
-// `state.save` holds back while there's a conflict. Only the answers to its question go around that.
+// `state.save` holds back while there's a conflict. Only the answers to its question go around
+// that.
 claim never uses state.overwrite except [state.save, state.keep_this_copy, state.keep_other_copy]
 claim never uses state.keep_this_copy except [ConflictQuestion]
 claim never uses state.keep_other_copy except [ConflictQuestion]

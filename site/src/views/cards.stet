@@ -61,12 +61,15 @@ pub view Cards() {
   </div>
 }
 
-// The cards that admissions have changed are the ones left to print, so they're first, from the newest.
+// The cards that admissions have changed are the ones left to print, so they're first, from the
+// newest.
 fn printing_order(latecomers: [MemberId]) -> List<MemberId> {
   var order = Set<MemberId>()
   for late in reverse latecomers {
     order.add(late)
-    if state.poll is some(poll) and proxy_of(poll.opening.value, late) is some(holder) { order.add(holder) }
+    if state.poll is some(poll) and proxy_of(poll.opening.value, late) is some(holder) {
+      order.add(holder)
+    }
   }
 
   for id, _ in state.counted.members { order.add(id) }

@@ -29,16 +29,14 @@ pub view FileButtons() {
   >
     <Icon name={icons.folder_open}/><span class="word">"Open"</span>
   </uploads.FileButton>
-  <button
-    class="ghost"
-    aria-label="Download a copy"
-    on.click={download_copy()}
-  >
+  <button class="ghost" aria-label="Download a copy" on.click={download_copy()}>
     <Icon name={icons.download}/><span class="word">"Download"</span>
   </button>
 }
 
-pub fn download_copy() { Files.download(File([json.encode(state.meeting)], file_name)) }
+pub fn download_copy() {
+  Files.download(File([json.encode(state.meeting)], file_name))
+}
 
 fn blank_meeting() -> Meeting { Meeting("Our society", Question("The first motion")) }
 
