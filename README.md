@@ -156,7 +156,7 @@ reopening.
 - A late card has just its holder's own vote, with no instruction. Every other card is as it was at the
   opening, without the latecomers' own votes. No vote is on the cards twice.
 - Admitting a latecomer changes no other member's vote. No step adds a vote to a card that has been
-  returned, or takes one off it.
+  returned, or takes one off it. Neither an admission nor taking one back changes any choice's total.
 - A choice's total is the instructed votes for it on the returned cards, and the free votes entered for
   it. Only free votes are blank. The totals and the blank, unreturned and unused votes add up to the
   number of members who were eligible at the opening.

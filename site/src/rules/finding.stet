@@ -18,7 +18,16 @@ pub fn candidates_of(counted: Meeting, meeting: Meeting) -> Candidates {
   }
 
   var candidates = Candidates(), taken = Set<Text?>()
-  for id in counted.members.keys() + meeting.members.keys() {
+  ids = counted.members.keys() + meeting.members.keys()
+  for done, id in ids {
+    invariant every other: MemberId { candidates.has(other) == ids[..done].has(other) }
+    invariant every _, one in candidates { taken.has(look_of(one.label)) }
+    invariant every one_id, one in candidates {
+      every other_id, other in candidates {
+        one_id == other_id or look_of(one.label) != look_of(other.label)
+      }
+    }
+
     if candidates.has(id) { continue }
     (then, now) = (counted.members.get(id)?.name, meeting.members.get(id)?.name)
     label = free_label(then, now, taken)

@@ -7,6 +7,10 @@ import ./poll { Poll, PollProblem, Step, allows, follows }
 
 // Returns the questions that can still be marked.
 pub fn Meeting.without_polls(self) -> List<QuestionId> {
+  claim every id: QuestionId {
+    result.has(id) == (@questions.has(id) and not @polls.has(id))
+  }
+
   @questions.keys().filter(question => not @polls.has(question))
 }
 

@@ -6,8 +6,9 @@ import ./count { count_votes, rank }
 import ./latecomers { an_absentee_has_no_card, only_the_proxy_loses_a_vote }
 import ./meeting { ChoiceId, Form, Meeting, MemberId, QuestionId, Signature }
 import ./opening { Opening, is_fixed_from }
-import ./poll { Poll, allows, follows }
+import ./poll { Poll, Step, allows, follows }
 import ./separation { other_questions_make_no_difference }
+import ./tally { tally_of, totals_go_by_the_cards_that_are_back }
 import ./turnout { turnout_of }
 import ./vote { Vote }
 
@@ -327,6 +328,31 @@ pub proof fn admitting_someone_changes_no_card_that_is_back(
   only_the_proxy_loses_a_vote(
     before.opening.value, before.latecomers, after.latecomers, late, holder,
   )
+}
+
+pub proof fn no_admission_or_taking_back_changes_a_total(
+  before: Poll,
+  step: Step,
+  after: Poll,
+  choice: ChoiceId,
+) {
+  require step is :admit(_) | :take_back_admission(_)
+  require allows(before, step) and follows(before, step, after)
+
+  claim if tally_of(before) returns was and tally_of(after) returns now {
+    now.totals.get(choice) == was.totals.get(choice)
+  }
+
+  if step is :admit(late) | :take_back_admission(late) {
+    an_absentee_has_no_card(before.opening.value, late)
+    prove every holder, _ in before.returns { before.card(holder) == after.card(holder) } by {
+      only_the_proxy_loses_a_vote(
+        before.opening.value, before.latecomers, after.latecomers, late, holder,
+      )
+    }
+
+    totals_go_by_the_cards_that_are_back(before, after, choice)
+  }
 }
 
 proof fn filtering_twice(

@@ -20,11 +20,16 @@ pub fn apply(edit meeting: Meeting, question: QuestionId, remedy: Remedy) {
   claim meeting.polls.has(question) or match remedy {
     :attend(id) => meeting.is_present(id, question) == meeting.members.has(id)
     :restore_form(id) => not meeting.is_withdrawn(id, question)
-      and if meeting.questions.has(question) and meeting.form(id) is some(form) {
-        form.is_withdrawn_outright == false
-      }
     :allow_handoffs(limit) => meeting.limits == Limits { ..(old meeting).limits, handoffs: limit }
     :allow_holding(limit) => meeting.limits == Limits { ..(old meeting).limits, votes_held: limit }
+  }
+
+  // Restoring a form for one question ends an outright withdrawal, as it does in the member's
+  // panel.
+  claim if remedy is :restore_form(id) and meeting.form(id) is some(form) {
+    form.is_withdrawn_outright == false
+      or meeting.polls.has(question)
+      or not meeting.questions.has(question)
   }
 
   // A remedy for one question marks nothing for another, and frees no vote from its instruction.

@@ -34,6 +34,7 @@ spec fn Tally.on_cards(self) -> Int { @totals.values().sum() + @blank + @unretur
 
 pub fn tally_of(poll: Poll) -> Tally {
   spec cards = poll.cards()
+  claim poll.cards() returns _
   claim every choice: ChoiceId {
     result.totals.has(choice) == poll.opening.asked().choices.has(choice)
   }
@@ -129,6 +130,75 @@ fn Tally.add(edit self, card: [Vote], given: Given) {
 
     @totals[choice] += given[choice]
     @blank -= given[choice]
+  }
+}
+
+// The cards that are out have no part in a total, so they may differ in any way.
+pub proof fn totals_go_by_the_cards_that_are_back(one: Poll, other: Poll, choice: ChoiceId) {
+  require every id: MemberId { identical(one.returns.get(id), other.returns.get(id)) }
+  require every holder, _ in one.returns { one.card(holder) == other.card(holder) }
+  claim if tally_of(one) returns tally and tally_of(other) returns other_tally {
+    if tally.totals.has(choice) and other_tally.totals.has(choice) {
+      tally.totals[choice] == other_tally.totals[choice]
+    }
+  }
+
+  if tally_of(one) returns tally
+      and tally_of(other) returns other_tally
+      and tally.totals.has(choice)
+      and other_tally.totals.has(choice) {
+    (cards, others) = (one.cards(), other.cards())
+    prove tally.totals[choice] == cards.keys().sum(id => cast_on(one, id, choice))
+    prove other_tally.totals[choice] == others.keys().sum(id => cast_on(other, id, choice))
+    prove every id: MemberId { cast_on(one, id, choice) == cast_on(other, id, choice) }
+    prove every id: MemberId { cards.keys().has(id) or cast_on(one, id, choice) == 0 }
+    prove every id: MemberId { others.keys().has(id) or cast_on(other, id, choice) == 0 }
+    holders_are_distinct(cards)
+    holders_are_distinct(others)
+    same_terms_give_the_same_sum(
+      cards.keys(),
+      others.keys(),
+      id => cast_on(one, id, choice),
+      id => cast_on(other, id, choice),
+    )
+    prove tally.totals[choice] == other_tally.totals[choice]
+  }
+}
+
+spec fn cast_on(poll: Poll, holder: MemberId, choice: ChoiceId) -> Int {
+  cast_for(poll.card(holder), poll.returns.get(holder), choice)
+}
+
+proof fn holders_are_distinct(cards: Cards) {
+  claim cards.keys().all_distinct(id => id)
+
+  prove every i in 0..cards.size { cards.position(cards.keys()[i]) == i }
+}
+
+// The two may be in any order, and each may have terms of 0 that the other lacks.
+proof fn same_terms_give_the_same_sum(
+  ids: [MemberId],
+  others: [MemberId],
+  term: fn(MemberId) -> Int,
+  other_term: fn(MemberId) -> Int,
+) {
+  require ids.all_distinct(id => id), others.all_distinct(id => id)
+  require every id in ids {
+    term(id) == if others.has(id) { other_term(id) } else { 0 }
+  }
+
+  require every id in others { other_term(id) == 0 or ids.has(id) }
+  claim ids.sum(term) == others.sum(other_term)
+
+  if ids.size > 0 {
+    rest = ids[..ids.size - 1]
+    if others.find(ids[ids.size - 1]) is some(at) {
+      sum_without(others, at, other_term)
+      distinct_without(others, at, id => id)
+      same_terms_give_the_same_sum(rest, others.without(at), term, other_term)
+    } else {
+      same_terms_give_the_same_sum(rest, others, term, other_term)
+    }
   }
 }
 
