@@ -140,8 +140,8 @@ reopening.
 
 - A poll starts with the meeting's names and wording, with every vote as the meeting counted it, and
   with no returns. That it starts with no latecomers is only tested.
-- Only its own steps change a poll, apart from canceling it, New, Open, Undo and Redo. No step changes
-  its opening, quorum or rule, or anything outside that poll.
+- Only its own steps change a poll, apart from canceling it, New, Open, Undo, Redo and choosing between
+  two tabs' copies. No step changes its opening, quorum or rule, or anything outside that poll.
 - While a poll is declared, no step changes its returns or its latecomers. Undo can still take back
   the declaration, and so can keeping the copy of a tab whose save had failed.
 - A question that has a poll can't be reworded or removed, and no attendance, withdrawal or instruction
@@ -174,16 +174,16 @@ reopening.
 - No edit gives a member a name that looks like another's, or a question two choices that look alike.
   A file or an older save may have either.
 - Adding, rewording or removing a question changes no other question, nor anything marked for one.
-- A form is withdrawn from a new question exactly when it's withdrawn outright. Only a withdrawal that
-  covers every question with no poll makes it so, and only restoring, replacing or removing the form
-  ends that. Judging an older save's withdrawals is only tested.
+- A form is withdrawn from a new question exactly when it's withdrawn outright. It becomes so just when
+  a withdrawal leaves it withdrawn from every question with no poll, and stays so until it's restored
+  for any of those, replaced or removed. Judging an older save's withdrawals is only tested.
 - A written instruction and its question read as they did, unless the rewording is confirmed as
   meaning the same. Even then, one save can't give it the wording that another choice had.
 - A suggested change sets the one mark or limit that it names, and nothing else.
 - A member's name or eligibility, their form's holder or date, a question, and what's marked for it
   are changed only by the edits that are meant for them.
-- A limit is changed only by the limits' fields, a suggested change that names it, New, Open, Undo or
-  Redo. Setting one changes no other.
+- A limit is changed only by the limits' fields, a suggested change that names it, New, Open, Undo,
+  Redo or choosing between two tabs' copies. Setting one changes no other.
 - The words for a vote with no instruction never look like one of the question's choices.
 - In the list for choosing a member, no two rows' words look alike. Their order is only tested.
 
@@ -281,6 +281,34 @@ Check these against your own society's rules.
   the poll is canceled.
 - **A return that you're entering isn't recorded,** and the page says so, if a second tab cancels or
   declares the poll, or changes that card's votes or its return.
+
+## Known limits
+
+REVIEWS.md has the steps for most of these.
+
+- **A question that's left open** can act on what a second tab has put in its place. If that tab starts
+  another meeting, "Remove Maud Okafor?" removes someone else, and offers Undo. If it cancels a poll and
+  opens it again, Declare declares the new one.
+- **The message of a failed save can be dismissed,** and then nothing shows until you leave the page,
+  or another tab saves.
+- **Only one unreadable save is kept on offer.** A second stays in storage, out of reach, after the
+  next edit. A tab on an older build may call a newer save unreadable, and Discard there erases the
+  live meeting, so reload old tabs.
+- **Two tabs that save within milliseconds** can lose one change, since a browser has no lock for that.
+- **Undo doesn't say what it undid,** even if that's a declaration on another question.
+- **Canceling a poll doesn't warn of the marks that its question missed.** A form that was withdrawn
+  from "All with no poll" meanwhile, even outright, carries its vote there again.
+- **Only "Abstain" is offered as the abstention.** For "Abstention" or any other word, choose it as the
+  poll opens, or its votes are deciding ones.
+- **Admitting someone who has since been removed,** or marked as not eligible, gives no warning.
+- **Two polls' cards can have the same question number,** if a question was removed between them.
+- **A member who isn't eligible can bind a vote** that they pass on, by their instruction.
+- **Near names get no warning,** such as "Tom Bell.", or "1. Tom Bell" in a pasted list. In such a
+  list, one stray space enters a form, and two columns become one name. Add members doesn't say how
+  many forms it entered.
+- **A tick can be missed** if you go straight to it from a date that moves the rows.
+- **Each vote over the limit names every form that stood,** so with hundreds of forms for one holder,
+  Unused votes can print on over a hundred pages.
 
 ## The code
 
