@@ -64,4 +64,6 @@ test "a withdrawal from one question of three doesn't spread once it's the last 
   expect outline(tab)[3..5] == [". Hugh Lind → Maud Okafor", ". Priya Nair Over the holding limit"]
   expect outline(tab).has(". Yusuf Demir Form withdrawn")
   expect standings(tab)[2..] == ["Quorum met · 15 of 20"]
+  tab.reload()
+  expect standings(tab)[2..] == ["Quorum met · 15 of 20"] and tab.stored_keys(:local) == ["meeting"]
 }
