@@ -284,8 +284,8 @@ Check these against your own society's rules.
 
 ## Known limits
 
-REVIEWS.md has the steps for most of these.
-
+- **Undo goes back 200 changes,** and no further.
+- **The list for choosing a member shows 50 matches at most.** Type more of the name to find the rest.
 - **A question that's left open** can act on what a second tab has put in its place. If that tab starts
   another meeting, "Remove Maud Okafor?" removes someone else, and offers Undo. If it cancels a poll and
   opens it again, Declare declares the new one.
