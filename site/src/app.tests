@@ -1,7 +1,6 @@
 // The figures in these tests were worked out by hand from the sample in rules/sample.stet.
-import json
 import test_tabs { css, open_tab }
-import ./driver { open_with, row, show_result, turnout }
+import ./driver { open_with, row, save_elsewhere, set_saved_text, show_result, turnout }
 import ./rules/helpers { meeting_of }
 
 with test_tabs
@@ -97,7 +96,7 @@ test "a tab that slept through another's work doesn't save over it" {
   tab = open_with(meeting_of("Ann"))
   for _ in 0..2 { tab.click("Votes held: one more") }
   tab.click("Undo last change")
-  tab.store(:local, "meeting", json.encode(meeting_of("Ann Bo*")), is_heard: false)
+  save_elsewhere(tab, meeting_of("Ann Bo*"), is_heard: false)
   (control, expected) = each(
     ("Ann is in the room", "2 in person, 0 by proxy, 0 unused"),
     ("Undo last change", "1 in person, 0 by proxy, 1 unused"),
@@ -147,7 +146,7 @@ test "on a phone every tab fits, and a member opens in a sheet" {
 test "a saved meeting that's damaged is reported, and isn't passed off as the sample" {
   tab = open_tab("/")
   expect tab.count(css("main .alert")) == 0
-  tab.store(:local, "meeting", `{"title":"Chess Club"}`)
+  set_saved_text(tab, `{"title":"Chess Club"}`)
   tab.reload()
   expect tab.has_text(css("main .alert"), "can’t be read")
 }

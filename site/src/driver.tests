@@ -3,9 +3,11 @@ import json
 import test_tabs { BrowserTab, css, open_tab }
 import ./rules/meeting { Meeting }
 
+const save_key = "meeting"
+
 pub fn open_with(meeting: Meeting) -> BrowserTab {
   tab = open_tab("/")
-  tab.store(:local, "meeting", json.encode(meeting))
+  save_elsewhere(tab, meeting)
   tab.reload()
   tab
 }
@@ -15,9 +17,17 @@ pub fn open_file(tab: BrowserTab, text: Str) {
   tab.type(css("input[type=file]"), "meeting.json")
 }
 
-pub fn saved(tab: BrowserTab) -> Meeting? {
-  json.try_decode<Meeting>(try tab.stored(:local, "meeting"))
+pub fn saved(tab: BrowserTab) -> Meeting? { json.try_decode<Meeting>(try saved_text(tab)) }
+
+pub fn saved_text(tab: BrowserTab) -> Text? { tab.stored(:local, save_key) }
+
+// Another tab saves this meeting. A tab that the browser has frozen doesn't hear of it.
+pub fn save_elsewhere(tab: BrowserTab, meeting: Meeting, is_heard: Bool = true) {
+  tab.store(:local, save_key, json.encode(meeting), is_heard: is_heard)
 }
+
+// This is for a save that today's page wouldn't write, such as an older or a damaged one.
+pub fn set_saved_text(tab: BrowserTab, text: Str?) { tab.store(:local, save_key, text) }
 
 pub fn pick_holder(tab: BrowserTab, typed: Str) {
   tab.type("Holder", typed)
@@ -54,6 +64,13 @@ pub fn open_poll(tab: BrowserTab, share: Str? = none) {
   }
 
   tab.click("Open with this rule")
+}
+
+// Returns a tab that has just opened the poll on the sample's question 1, and shows its returns.
+pub fn polling(share: Str? = none) -> BrowserTab {
+  tab = open_tab("/")
+  open_poll(tab, share: share)
+  tab
 }
 
 // The counts are for For and Against. A refused return leaves its dialog open.

@@ -2,10 +2,9 @@
 import json
 import test_tabs { css }
 import time
-import ./driver { admit, open_with, show_question, totals }
-import ./rules/helpers { against, in_favor, march, open_as_offered }
+import ./driver { admit, open_with, saved_text, show_question, totals }
+import ./rules/helpers { against, given, in_favor, march, open_as_offered }
 import ./rules/meeting { Meeting, Question, Signature }
-import ./rules/poll { given }
 
 with test_tabs
 
@@ -59,7 +58,7 @@ test "case 8: ten declared polls of 2,000 members are saved, and are the same af
   tab = open_with(meeting)
   show_question(tab, 10)
   tab.click("Declare the result")
-  expect tab.stored(:local, "meeting") == whole
+  expect saved_text(tab) == whole
   tab.reload()
   expect tab.texts(css(".agenda-poll"))
     == List.filled(5, Text("Not carried")) + List.filled(5, Text("Carried"))

@@ -1,14 +1,11 @@
 import json
 import ./decision { usual_rule }
-import ./helpers { id_of, meeting_of, motion }
-import ./poll { Poll, PollProblem, given }
+import ./helpers { given, id_of, meeting_of, motion, polled_sample }
+import ./poll { Poll, PollProblem }
 import ./sample { sample_meeting }
 import ./tally { announce, tally_of }
 
-fn sample_poll() -> Poll {
-  meeting = sample_meeting()
-  Poll(Opening(meeting, motion), usual_rule(meeting.questions[motion]))
-}
+fn sample_poll() -> Poll { polled_sample().polls[motion] }
 
 fn named(name: Str) -> MemberId { id_of(sample_meeting(), name) }
 

@@ -1,6 +1,6 @@
 import json
 import ./decision { Motion, usual_rule }
-import ./helpers { against, id_of, in_favor, meeting_of, motion }
+import ./helpers { against, given, in_favor, meeting_of, motion }
 
 const ann = MemberId(1)
 const cy = MemberId(3)
@@ -11,13 +11,6 @@ fn open_poll() -> Poll {
   var meeting = meeting_of("Ann>Cy Bo>Cy Cy* Di*")
   meeting.instruct(ann, motion, against)
   Poll(Opening(meeting, motion), usual_rule(meeting.questions[motion]))
-}
-
-// The counts are in the order of the question's choices.
-pub fn given(counts: [Int]) -> Given {
-  var listed = Given()
-  for at, count in counts { listed[ChoiceId(at)] = count }
-  listed
 }
 
 test "a poll needs a quorum, and a rule that suits its question" {

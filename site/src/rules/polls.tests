@@ -1,7 +1,6 @@
 import json
 import ./count { count_votes }
-import ./helpers { against, id_of, meeting_of, motion, open_as_offered }
-import ./poll { given }
+import ./helpers { against, given, id_of, meeting_of, motion, open_as_offered, polled_sample }
 import ./remedies { apply, offers_for }
 import ./sample { sample_meeting }
 import ./tally { tally_of }
@@ -24,8 +23,7 @@ test "several polls may be open, but a question has just one" {
 }
 
 test "a question that has a poll can't be reworded, removed or marked" {
-  var meeting = sample_meeting()
-  open_as_offered(edit meeting, motion)
+  var meeting = polled_sample()
   (before, tom) = (copy meeting, id_of(meeting, "Tom Bell"))
   expect meeting.revise_question(
     motion,
@@ -47,8 +45,7 @@ test "a question that has a poll can't be reworded, removed or marked" {
 }
 
 test "a poll outlasts the whole roll, and its limits" {
-  var meeting = sample_meeting()
-  open_as_offered(edit meeting, motion)
+  var meeting = polled_sample()
   before = copy meeting.polls
   meeting.limits = Limits { handoffs: 0, votes_held: 0, quorum: :members(99) }
   for id in meeting.members.keys() { meeting.remove_member(id, agreed: meeting.members.keys()) }

@@ -1,7 +1,7 @@
 // Follows one form through a meeting, beside a plain record of what its owner has asked for.
 import json
 import ./count { count_votes }
-import ./helpers { id_of, march, meeting_of, open_as_offered }
+import ./helpers { as_older_save, id_of, march, meeting_of, open_as_offered }
 import ./meeting { Meeting, Question, read_meeting }
 import ./model { Small }
 import ./sample { sample_meeting }
@@ -65,13 +65,6 @@ test "a form carries a vote on a new question unless it was withdrawn outright" 
     floor = later.add_question(Question("From the floor"))
     expect count_votes(later, floor)[ann].fate == if is_outright { :withdrawn } else { :by_proxy }
   }
-}
-
-pub fn as_older_save(meeting: Meeting) -> Text {
-  field = `,"is_withdrawn_outright":`
-  text = json.encode(meeting).replace("{field}true", "").replace("{field}false", "")
-  if text.contains("outright") { panic("the field is saved in another way") }
-  text
 }
 
 fn withdrawn_from_a_new_question(take meeting: Meeting) -> List<Text> {

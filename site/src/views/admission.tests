@@ -1,21 +1,14 @@
 // The cases of the ticket on latecomers, whose figures were worked out by hand from the sample.
-import json
 import test_tabs { BrowserTab, css, open_tab }
 import ../driver {
-  admit, enter_card, enter_six_returns, open_poll, open_with, pick_latecomer, saved, show_question,
-  show_result, totals,
+  admit, enter_six_returns, open_poll, open_with, pick_latecomer, polling, save_elsewhere, saved,
+  show_question, show_result, totals,
 }
-import ../rules/helpers { id_of, motion, open_as_offered }
+import ../rules/helpers { id_of, motion, open_as_offered, polled_sample }
 import ../rules/poll { Step }
 import ../rules/sample { sample_meeting }
 
 with test_tabs
-
-fn polling() -> BrowserTab {
-  tab = open_tab("/")
-  open_poll(tab)
-  tab
-}
 
 fn late_returns(tab: BrowserTab) -> List<Text> { tab.texts(css(".returns .holder:has(+ .late)")) }
 
@@ -135,8 +128,7 @@ test "case 7: nobody is admitted once a second tab has declared the poll, and th
 
 test "a tab that slept admits nobody to a poll that's gone, is another, or has moved on" {
   set_time_limit(2m)
-  var meeting = sample_meeting()
-  open_as_offered(edit meeting, motion)
+  var meeting = polled_sample()
   tab = open_with(meeting)
   tab.click("Admit a latecomer")
   (what, reason) = each(
@@ -159,7 +151,7 @@ test "a tab that slept admits nobody to a poll that's gone, is another, or has m
     open_as_offered(edit meeting, motion)
   }
 
-  tab.store(:local, "meeting", json.encode(meeting), is_heard: false)
+  save_elsewhere(tab, meeting, is_heard: false)
   pick_latecomer(tab, "Hugh Lind")
   expect refusal(tab).contains(reason) and saved(tab) == meeting
 }
@@ -198,10 +190,8 @@ test "a double click takes back one admission" {
 
 test "a tab that slept takes back no admission once it's declared, or either card is in" {
   set_time_limit(2m)
-  var meeting = sample_meeting()
+  var meeting = polled_sample(latecomers: ["Ben Thorne"])
   ben = id_of(meeting, "Ben Thorne")
-  open_as_offered(edit meeting, motion)
-  meeting.advance_poll(motion, :admit(ben))
   tab = open_with(meeting)
   show_result(tab, "Returns")
   (step, reason) = each(
@@ -211,7 +201,7 @@ test "a tab that slept takes back no admission once it's declared, or either car
   )
 
   meeting.advance_poll(motion, step)
-  tab.store(:local, "meeting", json.encode(meeting), is_heard: false)
+  save_elsewhere(tab, meeting, is_heard: false)
   tab.click("Take back Ben Thorne’s admission")
   expect tab.has_text(css(".toast"), reason) and saved(tab) == meeting
 }

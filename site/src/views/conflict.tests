@@ -2,7 +2,9 @@
 import json
 import random
 import test_tabs { BrowserTab, css, open_tab }
-import ../driver { open_poll, open_with, saved, show_result, totals }
+import ../driver {
+  open_with, polling, save_elsewhere, saved, saved_text, set_saved_text, show_result, totals,
+}
 import ../rules/helpers { meeting_of }
 import ../rules/meeting { Meeting }
 
@@ -14,8 +16,7 @@ fn standing(tab: BrowserTab) -> Text { tab.texts(css(".agenda-poll")).join("") }
 
 // The first tab has raised Votes held and couldn't save that. The second has declared the poll.
 fn overtaken() -> (BrowserTab, BrowserTab) {
-  (first, second) = (open_tab("/"), open_tab("/"))
-  open_poll(first)
+  (first, second) = (polling(), open_tab("/"))
   first.set_storage_full(true)
   first.click("Votes held: one more")
   first.set_storage_full(false)
@@ -65,7 +66,7 @@ fn unsaved_tab() -> BrowserTab {
 test "a tab that slept asks at its next change, and holds that with the rest" {
   set_time_limit(3m)
   (tab, theirs) = (unsaved_tab(), meeting_of("Ann Bo"))
-  tab.store(:local, "meeting", json.encode(theirs), is_heard: false)
+  save_elsewhere(tab, theirs, is_heard: false)
   (control, mine) = each(("Chain length: one more", "3 4"), ("Undo last change", "2 3"))
   tab.click(control)
   for key in ["enter", "escape", "escape", "escape"] { tab.press(key) }
@@ -86,11 +87,9 @@ test "with no other tab's work at stake, the next change is saved without asking
   var same = meeting_of("Ann")
   same.limits.votes_held = 4
   match each("untouched", "cleared", "changed back", "the same change") {
-    "cleared" => tab.store(:local, "meeting", none)
-    "changed back" => for names in ["Ann Bo", "Ann"] {
-      tab.store(:local, "meeting", json.encode(meeting_of(names)))
-    }
-    "the same change" => tab.store(:local, "meeting", json.encode(same))
+    "cleared" => set_saved_text(tab, none)
+    "changed back" => for names in ["Ann Bo", "Ann"] { save_elsewhere(tab, meeting_of(names)) }
+    "the same change" => save_elsewhere(tab, same)
     else => {}
   }
 
@@ -100,19 +99,19 @@ test "with no other tab's work at stake, the next change is saved without asking
 
 test "another tab's copy can be kept even if this page can't read it" {
   tab = unsaved_tab()
-  tab.store(:local, "meeting", "from a newer page")
+  set_saved_text(tab, "from a newer page")
   tab.click("Keep the other tab’s copy")
   expect tab.has_text(css("main .alert"), "can’t be read")
-  expect tab.stored(:local, "meeting") == "from a newer page"
+  expect saved_text(tab) == "from a newer page"
 }
 
 test "discarding a save that can't be read spares what another tab has saved in its place" {
   (tab, theirs) = (open_tab("/"), meeting_of("Ann Bo"))
-  tab.store(:local, "meeting", "damaged")
+  set_saved_text(tab, "damaged")
   tab.reload()
   tab.set_storage_full(true)
   for control in ["Votes held: one more", "Discard it"] { tab.click(control) }
-  tab.store(:local, "meeting", json.encode(theirs), is_heard: false)
+  save_elsewhere(tab, theirs, is_heard: false)
   tab.click("Discard")
   expect tab.is_visible(notice) and saved(tab) == theirs
 }

@@ -1,6 +1,6 @@
 import json
 import test_tabs { BrowserTab, css, open_tab }
-import ../driver { open_file, outline, turnout }
+import ../driver { open_file, outline, save_elsewhere, saved_text, turnout }
 import ../rules/meeting { Meeting, Question }
 
 with test_tabs
@@ -94,11 +94,11 @@ test "New and Open ask first just when there's work to lose, even if a second ta
   set_time_limit(2m)
   tab = open_tab("/")
   start_new(tab, "Blank meeting")
-  blank = tab.stored(:local, "meeting") else panic("the blank meeting is saved")
+  blank = saved_text(tab) else panic("the blank meeting is saved")
   work = each(Work.all)
   var meeting = json.decode<Meeting>(blank)
   do_work(edit meeting, work)
-  tab.store(:local, "meeting", json.encode(meeting), is_heard: each(true, false))
+  save_elsewhere(tab, meeting, is_heard: each(true, false))
   if each(true, false) { start_new(tab, "Sample meeting") } else { open_file(tab, blank) }
   expect tab.is_visible("Replace") == (work != :none_yet)
 }

@@ -1,18 +1,11 @@
 // Nothing that's shown for a question with a poll may follow a later edit.
-import json
 import test_tabs { BrowserTab, becomes_true, css }
-import ../driver { open_with, row, saved, show_question, show_result }
-import ../rules/helpers { id_of, march, motion, open_as_offered }
+import ../driver { open_with, row, save_elsewhere, saved, show_question, show_result }
+import ../rules/helpers { id_of, march, motion, open_as_offered, polled_sample }
 import ../rules/meeting { Meeting }
 import ../rules/sample { sample_meeting }
 
 with test_tabs
-
-fn polled_sample() -> Meeting {
-  var meeting = sample_meeting()
-  open_as_offered(edit meeting, motion)
-  meeting
-}
 
 // Each kind of edit is here, and each would show on question 1 if it had no poll.
 fn upheaval(take meeting: Meeting) -> Meeting {
@@ -58,7 +51,7 @@ test "every view of a question stays as it was at the opening" {
   set_time_limit(2m)
   tab = open_with(polled_sample())
   before = all_of_question_1(tab)
-  tab.store(:local, "meeting", json.encode(upheaval(polled_sample())))
+  save_elsewhere(tab, upheaval(polled_sample()))
   expect tab.value("Society’s name") == "Chess Club"
   expect all_of_question_1(tab) == before
 }
@@ -160,7 +153,7 @@ test "an editor that was open before another tab's poll can't reword or remove t
   tab = open_with(sample_meeting())
   tab.click("Edit question")
   tab.type("Question", "Lower the rent")
-  tab.store(:local, "meeting", json.encode(polled_sample()), is_heard: each(true, false))
+  save_elsewhere(tab, polled_sample(), is_heard: each(true, false))
   tab.click(each("Save", "Remove question"))
   expect tab.has_text(css("dialog .alert"), "This question has a poll")
     and saved(tab) == polled_sample()
@@ -169,7 +162,7 @@ test "an editor that was open before another tab's poll can't reword or remove t
 test "a suggested change does nothing if another tab has opened the poll" {
   tab = open_with(sample_meeting())
   tab.click(row("Priya Nair"))
-  tab.store(:local, "meeting", json.encode(polled_sample()), is_heard: false)
+  save_elsewhere(tab, polled_sample(), is_heard: false)
   tab.click(css(".remedy", showing: each("came in person", "votes held")))
   expect saved(tab) == polled_sample() and tab.count(css(".toast, .remedy")) == 0
 }
@@ -195,7 +188,7 @@ test "every tab survives another tab's canceling of the poll, and its return" {
   ] {
     show_result(tab, name)
     for (meeting, standing) in [(canceled, "No quorum"), (declared, "Quorum met")] {
-      tab.store(:local, "meeting", json.encode(meeting))
+      save_elsewhere(tab, meeting)
       expect tab.texts(css(".verdict strong")) == [standing]
     }
   }

@@ -1,6 +1,5 @@
-import json
 import test_tabs { BrowserTab, css, open_tab }
-import ../driver { open_with, pick_holder, row, saved, show_question, show_result }
+import ../driver { open_with, pick_holder, row, save_elsewhere, saved, show_question, show_result }
 import ../rules/helpers { against, id_of, meeting_of, motion }
 import ../rules/sample { sample_meeting }
 
@@ -135,7 +134,7 @@ test "a form that another tab has entered isn't replaced unasked" {
   tab = open_with(meeting_of("Ann Bo Cy"))
   tab.click(row("Ann"))
   theirs = meeting_of("Ann>Bo Bo Cy")
-  tab.store(:local, "meeting", json.encode(theirs), is_heard: false)
+  save_elsewhere(tab, theirs, is_heard: false)
   pick_holder(tab, "Cy")
   expect tab.is_visible("It’s a new form") and saved(tab) == theirs
 }
@@ -154,7 +153,7 @@ test "the question is dropped if another tab changes what it's about" {
   }
 
   is_heard = each(true, false)
-  tab.store(:local, "meeting", json.encode(theirs), is_heard: is_heard)
+  save_elsewhere(tab, theirs, is_heard: is_heard)
   if not is_heard { tab.click(each("It’s a new form", "It’s a correction")) }
   expect tab.count(css("dialog")) == 0 and saved(tab) == theirs
   expect tab.has_text(css(".toast"), "Another tab has changed that form")

@@ -1,7 +1,8 @@
-import json
 import test_tabs { BrowserTab, css, open_tab }
 import time
-import ../driver { open_with, outline, pick_holder, row, saved, show_question, turnout }
+import ../driver {
+  open_with, outline, pick_holder, row, save_elsewhere, saved, saved_text, show_question, turnout,
+}
 import ../rules/helpers { id_of, march, meeting_of, motion }
 import ../rules/meeting { Signature }
 
@@ -182,12 +183,12 @@ test "a removal asks about a withdrawn form, and again about one that another ta
   tab = open_with(meeting_of("Ann Bo Cy"))
   tab.click(row("Cy"))
   is_heard = each(true, false)
-  tab.store(:local, "meeting", json.encode(theirs), is_heard: is_heard)
+  save_elsewhere(tab, theirs, is_heard: is_heard)
   tab.click("Remove member")
   expect tab.has_text(css("dialog"), "The form of Ann would go too")
 
   theirs.entrust(id_of(theirs, "Bo"), id_of(theirs, "Cy"), march(1))
-  tab.store(:local, "meeting", json.encode(theirs), is_heard: is_heard)
+  save_elsewhere(tab, theirs, is_heard: is_heard)
   tab.click("Remove")
   expect tab.has_text(css("dialog"), "The forms of Ann and Bo would go too")
     and saved(tab) == theirs
@@ -206,5 +207,5 @@ test "a name or a date that's being typed is kept when the panel moves, or its s
   if field == "Name" { tab.type(field, typed) } else { tab.press_in(field, "up") }
   if before == after { tab.press("escape") } else { tab.resize(after, 900) }
   expect tab.count(css("dialog")) == Int(before == wide)
-  expect tab.stored(:local, "meeting") is some(saved) and saved.contains(typed)
+  expect saved_text(tab) is some(saved) and saved.contains(typed)
 }

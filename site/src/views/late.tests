@@ -2,27 +2,20 @@
 import random
 import test_tabs { BrowserTab, becomes_true, css, open_tab }
 import ../driver {
-  admit, enter_six_returns, open_file, open_poll, open_with, outline, row, show_question,
-  show_result, totals, turnout,
+  admit, enter_six_returns, open_file, open_with, outline, polling, row, show_question, show_result,
+  totals, turnout,
 }
-import ../rules/helpers { id_of, motion, open_as_offered }
+import ../rules/helpers { id_of, motion, polled_sample }
 import ../rules/sample { sample_meeting }
 
 with test_tabs
-
-fn with_latecomers(names: [Str]) -> BrowserTab {
-  var meeting = sample_meeting()
-  open_as_offered(edit meeting, motion)
-  for name in names { meeting.advance_poll(motion, :admit(id_of(meeting, name))) }
-  open_with(meeting)
-}
 
 fn why_unused(tab: BrowserTab, name: Str) -> Text? {
   tab.texts(css(".unused dd")).get(try tab.texts(css(".unused dt button")).find(name))
 }
 
 test "case 1: the quorum is as it was, and a vote that was entrusted to the latecomer stays unused" {
-  tab = with_latecomers(["Walter Finch"])
+  tab = open_with(polled_sample(latecomers: ["Walter Finch"]))
   expect tab.texts(css(".verdict"))
     == ["Quorum met 13 of 20 eligible members represented, just enough. 1 latecomer"]
   expect tab.texts(css(".agenda-standing"))
@@ -40,8 +33,7 @@ test "case 1: the quorum is as it was, and a vote that was entrusted to the late
 }
 
 test "case 1: the late card has one vote, is marked, and prints without the other six" {
-  tab = open_tab("/")
-  open_poll(tab)
+  tab = polling()
   admit(tab, "Walter Finch")
   show_result(tab, "Voting cards")
   expect tab.count(css(".voting-card")) == 7
@@ -62,7 +54,7 @@ test "case 1: the late card has one vote, is marked, and prints without the othe
 
 test "after one late card is printed, the next shows with its holder's, and each prints by itself" {
   set_time_limit(2m)
-  tab = with_latecomers(["Walter Finch"])
+  tab = open_with(polled_sample(latecomers: ["Walter Finch"]))
   show_result(tab, "Voting cards")
   tab.click("Print Walter Finch’s card")
   admit(tab, "Tom Bell")
@@ -85,7 +77,7 @@ const arrivals: List<(Text, Text?)> = [
 
 test "whatever was on show, and whichever tab admits, the cards that changed come first" {
   set_time_limit(5m)
-  (tab, second) = (with_latecomers([]), open_tab("/"))
+  (tab, second) = (open_with(polled_sample()), open_tab("/"))
   var rng = random.new(each(1, 2)), order = copy arrivals
   rng.shuffle(edit order)
   show_result(tab, "Voting cards")
@@ -102,7 +94,7 @@ test "whatever was on show, and whichever tab admits, the cards that changed com
 }
 
 test "a holder's card names the vote that has left it, and can be printed again" {
-  tab = with_latecomers(["Tom Bell", "Sam Ito"])
+  tab = open_with(polled_sample(latecomers: ["Tom Bell", "Sam Ito"]))
   show_result(tab, "Voting cards")
   expect tab.texts(css(".voting-card h3")) == [
     "Sam Ito", "Tom Bell", "Maud Okafor", "Dev Raman", "Sofia Petrov", "Jonah Pike", "Alice Thorne",
@@ -119,7 +111,7 @@ test "a holder's card names the vote that has left it, and can be printed again"
 }
 
 test "a latecomer's place with a holder goes to nobody else" {
-  tab = with_latecomers(["Tom Bell"])
+  tab = open_with(polled_sample(latecomers: ["Tom Bell"]))
   expect turnout(tab) == "5 in person, 8 by proxy, 7 unused at the opening"
   expect tab.texts(css(".tally li")) == ["2 For", "1 Against", "1 Abstain", "9 Free"]
   show_result(tab, "Unused votes")
@@ -146,8 +138,7 @@ fn has_result_of_case_2(tab: BrowserTab) -> Bool {
 
 test "cases 2 and 7: four latecomers turn the result, which outlasts a reload and a file" {
   set_time_limit(2m)
-  tab = open_tab("/")
-  open_poll(tab)
+  tab = polling()
   enter_six_returns(tab)
   for name in ["Walter Finch", "Edith Crane", "Yusuf Demir", "Noor Haddad"] {
     admit(tab, name)
@@ -170,7 +161,7 @@ test "cases 2 and 7: four latecomers turn the result, which outlasts a reload an
 }
 
 test "the outline and a vote's journey show who came late, on that question alone" {
-  tab = with_latecomers(["Tom Bell", "Walter Finch"])
+  tab = open_with(polled_sample(latecomers: ["Tom Bell", "Walter Finch"]))
   expect outline(tab)[..3] == [
     "Maud Okafor holds 2 In person",
     ". Tom Bell Came late",
@@ -197,7 +188,7 @@ test "the outline and a vote's journey show who came late, on that question alon
 }
 
 test "the map marks each latecomer, and has no thread for their own vote" {
-  tab = with_latecomers(["Tom Bell", "Yusuf Demir", "Walter Finch"])
+  tab = open_with(polled_sample(latecomers: ["Tom Bell", "Yusuf Demir", "Walter Finch"]))
   show_result(tab, "Map")
   expect tab.texts(css(".box:has(.came-late) text:not(.came-late)")).sorted()
     == ["Tom Bell", "Walter Finch", "Yusuf Demir"]
@@ -208,14 +199,14 @@ test "the map marks each latecomer, and has no thread for their own vote" {
 
 test "no run of clicks and typing breaks a poll that has latecomers" {
   set_time_limit(5m)
-  tab = with_latecomers(["Tom Bell", "Sam Ito", "Noor Haddad"])
+  tab = open_with(polled_sample(latecomers: ["Tom Bell", "Sam Ito", "Noor Haddad"]))
   tab.click(row("Tom Bell"))
   show_result(tab, each("Voting cards", "Returns"))
   tab.run_random_steps(40)
 }
 
 test "the late cards and their returns fit a phone" {
-  tab = with_latecomers(["Tom Bell"])
+  tab = open_with(polled_sample(latecomers: ["Tom Bell"]))
   tab.resize(360, 740)
   for name in ["Voting cards", "Returns"] {
     show_result(tab, name)

@@ -1,7 +1,6 @@
-import json
 import random
 import test_tabs { BrowserTab, css, open_tab, wait }
-import ../driver { open_with, outline, row, saved, show_question, turnout }
+import ../driver { open_with, outline, row, save_elsewhere, saved, show_question, turnout }
 import ../rules/helpers { against, id_of, march, meeting_of, motion }
 import ../rules/meeting { MemberId, Question }
 import ../rules/sample { sample_meeting }
@@ -117,7 +116,7 @@ test "no move loses an instruction unasked, even one that this tab hasn't heard 
   tab.click(row(each("Cy", "Di")))
   ids = meeting.members.keys()
   for id in ids { meeting.instruct(id, motion, against) }
-  tab.store(:local, "meeting", json.encode(meeting), is_heard: false)
+  save_elsewhere(tab, meeting, is_heard: false)
   tab.press("alt+shift+{each("left", "right", "up", "down")}")
   for id in ids {
     expect saved(tab)?.instruction(id, motion) == meeting.instruction(id, motion)

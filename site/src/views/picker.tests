@@ -2,7 +2,7 @@
 import json
 import random
 import test_tabs { BrowserTab, css }
-import ../driver { open_with, pick_holder, pick_latecomer, row, saved }
+import ../driver { open_with, pick_holder, pick_latecomer, row, saved, set_saved_text }
 import ../rules/helpers { id_of, meeting_of, motion, open_as_offered }
 import ../rules/meeting { Meeting, look_of }
 import ../rules/sample { sample_meeting }
@@ -128,7 +128,7 @@ test "however the roll has changed, rows read differently and a whole name picks
 test "two names that look alike in an older save have rows that read differently" {
   tab = open_with(meeting_of(""))
   text = json.encode(meeting_of("Ann Bo")).replace("Ann", "Jo Day").replace("Bo", "Jo  Day")
-  tab.store(:local, "meeting", text)
+  set_saved_text(tab, text)
   tab.click("Find a member")
   expect Set.of(rows(tab).map(label => look_of(label))).size == 2
 }

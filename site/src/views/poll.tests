@@ -1,9 +1,8 @@
 // The ticket's cases, whose figures were worked out by hand from the sample.
-import json
 import test_tabs { BrowserTab, css, open_tab }
 import ../driver {
-  enter_card, enter_six_returns, open_poll, open_with, row, saved, show_question, show_result,
-  totals,
+  enter_card, enter_six_returns, open_poll, open_with, polling, row, save_elsewhere, saved,
+  show_question, show_result, totals,
 }
 import ../rules/helpers { meeting_of, motion, open_as_offered }
 import ../rules/meeting { Meeting }
@@ -13,8 +12,7 @@ with test_tabs
 const first_result = "8 For, 4 Against, 1 Abstain, 0 blank, 0 unreturned, 7 unused"
 
 fn with_six_returns(share: Str? = none) -> BrowserTab {
-  tab = open_tab("/")
-  open_poll(tab, share: share)
+  tab = polling(share: share)
   enter_six_returns(tab)
   tab
 }
@@ -178,12 +176,12 @@ test "declaring asks again if another tab takes a card back, and stops if it can
   is_heard = each(true, false)
   tab.click("Declare the result")
   meeting.advance_poll(motion, :take_back(ann))
-  tab.store(:local, "meeting", json.encode(meeting), is_heard: is_heard)
+  save_elsewhere(tab, meeting, is_heard: is_heard)
   tab.click("Declare")
   expect tab.has_text(css("dialog"), "Still out: Ann and Bo.") and saved(tab) == meeting
 
   meeting.cancel_poll(motion)
-  tab.store(:local, "meeting", json.encode(meeting), is_heard: is_heard)
+  save_elsewhere(tab, meeting, is_heard: is_heard)
   tab.click("Declare")
   expect tab.has_text(css(".toast"), "has no poll") and saved(tab) == meeting
 }

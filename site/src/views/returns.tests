@@ -1,18 +1,12 @@
-import json
-import test_tabs { BrowserTab, becomes_true, css, open_tab }
+import test_tabs { becomes_true, css, open_tab }
 import ../driver {
-  enter_card, enter_six_returns, open_file, open_poll, open_with, saved, show_result, totals,
+  enter_card, enter_six_returns, open_file, open_poll, open_with, polling, save_elsewhere, saved,
+  show_result, totals,
 }
 import ../rules/helpers { against, id_of, meeting_of, motion, open_as_offered }
 import ../rules/sample { sample_meeting }
 
 with test_tabs
-
-fn polling() -> BrowserTab {
-  tab = open_tab("/")
-  open_poll(tab)
-  tab
-}
 
 test "the running totals follow each return, correction and taking back" {
   tab = polling()
@@ -129,7 +123,7 @@ test "a tab that slept enters nothing in a poll that's gone, is another, or has 
     open_as_offered(edit meeting, motion)
   }
 
-  tab.store(:local, "meeting", json.encode(meeting), is_heard: false)
+  save_elsewhere(tab, meeting, is_heard: false)
   if each(true, false) {
     tab.click("All For on Ann’s card")
   } else {

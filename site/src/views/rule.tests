@@ -1,14 +1,14 @@
-import json
 import test_tabs { css, open_tab }
-import ../driver { open_poll, open_with, saved, show_question, show_result }
+import ../driver {
+  open_poll, open_with, polling, save_elsewhere, saved, show_question, show_result,
+}
 import ../rules/helpers { against, in_favor, meeting_of, motion, open_as_offered }
 import ../rules/sample { sample_meeting }
 
 with test_tabs
 
 test "a motion is offered for question 1 and an election for question 2, and both may be open" {
-  tab = open_tab("/")
-  open_poll(tab)
+  tab = polling()
   expect tab.has_text(
     css(".poll-rule"),
     "A motion, in which “For” needs more than half of the deciding votes. “Abstain” is an abstention",
@@ -75,7 +75,7 @@ test "a poll isn't opened if another tab has cost it the quorum, or reworded its
     meeting.limits.quorum = :members(2)
   }
 
-  tab.store(:local, "meeting", json.encode(meeting), is_heard: false)
+  save_elsewhere(tab, meeting, is_heard: false)
   tab.click("Open with this rule")
   expect tab.has_text(css("dialog .alert"), if is_reworded { "Another tab" } else { "no quorum" })
   expect saved(tab) == meeting
@@ -96,7 +96,7 @@ test "canceling asks first, and again if another tab has changed the poll" {
 
   tab.click("Cancel the poll")
   meeting.advance_poll(motion, :enter(meeting.members.key_at(0), Map()))
-  tab.store(:local, "meeting", json.encode(meeting), is_heard: each(true, false))
+  save_elsewhere(tab, meeting, is_heard: each(true, false))
   tab.click("Discard the poll")
   expect tab.has_text(css("dialog"), "Its 1 return would be discarded") and saved(tab) == meeting
   tab.click("Discard the poll")

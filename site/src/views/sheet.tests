@@ -1,13 +1,11 @@
-import json
-import test_tabs { BrowserTab, css, open_tab }
-import ../driver { enter_card, enter_six_returns, open_poll, saved, show_result }
+import test_tabs { BrowserTab, css }
+import ../driver { enter_card, enter_six_returns, polling, save_elsewhere, saved, show_result }
 import ../rules/helpers { id_of, march }
 
 with test_tabs
 
 fn without_devs_card() -> BrowserTab {
-  tab = open_tab("/")
-  open_poll(tab)
+  tab = polling()
   enter_six_returns(tab)
   for control in ["Take back Dev Raman’s card", "Declare the result", "Declare"] {
     tab.click(control)
@@ -44,7 +42,7 @@ test "case 3: the sheet has the result, and names each unreturned vote, whatever
   (meeting.title, meeting.limits.quorum) = ("Chess Club", :members(2))
   meeting.rename(id_of(meeting, "Otto Marsh"), "Otto Moss")
   meeting.remove_member(id_of(meeting, "Dev Raman"), agreed: meeting.members.keys())
-  tab.store(:local, "meeting", json.encode(meeting))
+  save_elsewhere(tab, meeting)
   expect tab.value("Society’s name") == "Chess Club" and sheet(tab) == expected
 }
 
@@ -70,7 +68,7 @@ test "the sheet prints by itself" {
   tab = without_devs_card()
   var meeting = saved(tab) else panic("the poll is saved")
   meeting.set_signed(id_of(meeting, "Sam Ito"), march(31))
-  tab.store(:local, "meeting", json.encode(meeting))
+  save_elsewhere(tab, meeting)
   others = [
     ".masthead",
     ".setup",

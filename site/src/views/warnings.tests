@@ -1,7 +1,7 @@
 import json
 import test_tabs { BrowserTab, css, open_blank_tab, open_tab, wait }
 import time
-import ../driver { open_file, open_with, pick_holder, row }
+import ../driver { open_file, open_with, pick_holder, row, save_elsewhere, set_saved_text }
 import ../rules/helpers { meeting_of }
 import ../rules/model { crowd, society }
 
@@ -10,7 +10,7 @@ with test_tabs
 test "a save with two names that look alike still opens, and says so until one is renamed" {
   tab = open_tab("/")
   saved = json.encode(meeting_of("Ann Bo")).replace("Ann", "Jo Day").replace("Bo", "Jo  Day")
-  tab.store(:local, "meeting", saved)
+  set_saved_text(tab, saved)
   tab.reload()
   expect tab.has_text(css("main .alert"), "Jo Day and Jo Day are both on the roll.")
   tab.click(css("main .alert button:first-child"))
@@ -26,7 +26,7 @@ test "a save that can't be read can be downloaded, whatever is done next, until 
   set_time_limit(2m)
   damaged = json.encode(meeting_of("Ann Bo")).replace("Bo", "Ann")
   tab = open_tab("/")
-  tab.store(:local, "meeting", damaged)
+  set_saved_text(tab, damaged)
   tab.reload()
   if each(true, false) { tab.click("Votes held: one more") }
   if each(true, false) { tab.reload() }
@@ -98,7 +98,7 @@ test "the warning doesn't depend on how the form came in" {
   tab.click("Add to the roll")
   expect warned_of(tab) == ["Ann", "Di"]
 
-  tab.store(:local, "meeting", json.encode(meeting_of("Ann>Cy Bo>Cy Cy")))
+  save_elsewhere(tab, meeting_of("Ann>Cy Bo>Cy Cy"))
   expect warned_of(tab) == ["Bo"]
 }
 
@@ -106,7 +106,7 @@ test "today is the day where the scrutineer is" {
   tab = open_blank_tab()
   tab.set_time_zone("Asia/Tokyo")
   tab.visit("/")
-  tab.store(:local, "meeting", json.encode(meeting_of("Ann>Cy Bo>Cy Cy")))
+  save_elsewhere(tab, meeting_of("Ann>Cy Bo>Cy Cy"))
   wait_until("2027-03-01T14:59:59Z")
   expect warned_of(tab) == ["Bo"]
   wait(2s)

@@ -1,8 +1,10 @@
 // Which withdrawals reach a question from the floor. The figures were worked out by hand.
 import test_tabs { BrowserTab, css, open_tab }
-import ../driver { open_file, open_poll, outline, row, show_question, show_result }
+import ../driver {
+  open_file, open_poll, outline, polling, row, set_saved_text, show_question, show_result,
+}
+import ../rules/helpers { as_older_save }
 import ../rules/sample { sample_meeting }
-import ../rules/withdrawal { as_older_save }
 
 with test_tabs
 
@@ -17,8 +19,7 @@ fn standings(tab: BrowserTab) -> List<Text> { tab.texts(css(".agenda-standing"))
 
 test "a form that's withdrawn from all with no poll stays withdrawn, until it's restored" {
   set_time_limit(4m)
-  tab = open_tab("/")
-  open_poll(tab)
+  tab = polling()
   show_question(tab, 3)
   show_result(tab, "Outline")
   tab.click(row("Lena Hart"))
@@ -52,7 +53,7 @@ test "a withdrawal from one question of three doesn't spread once it's the last 
   set_time_limit(2m)
   (tab, older) = (open_tab("/"), as_older_save(sample_meeting()))
   match each("the sample", "an older save", "an older file") {
-    "an older save" => tab.store(:local, "meeting", older)
+    "an older save" => set_saved_text(tab, older)
     "an older file" => open_file(tab, older)
     else => {}
   }
