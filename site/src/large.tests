@@ -1,4 +1,4 @@
-// The ticket's largest meeting has to fit in what a browser will keep.
+// Ten polls of 2,000 members have to fit in what a browser will keep.
 import json
 import test_tabs { css }
 import time
@@ -47,7 +47,7 @@ fn declared_meeting() -> Meeting {
   meeting
 }
 
-test "case 8: ten declared polls of 2,000 members are saved, and are the same after a reload" {
+test "ten declared polls of 2,000 members are saved, and are the same after a reload" {
   set_time_limit(5m)
   var meeting = declared_meeting()
   whole = json.encode(meeting)

@@ -1,4 +1,5 @@
-// Compares a poll with a plain one that's written from the ticket, and puts each vote in one pile.
+// Compares a poll with a plain one, which follows the README's rules and puts each vote in one
+// pile.
 import random
 import ./decision { Majority, Motion, Rule }
 import ./model { Small, Walk, crowd, plain_count, society }

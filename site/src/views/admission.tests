@@ -1,4 +1,4 @@
-// The cases of the ticket on latecomers, whose figures were worked out by hand from the sample.
+// Admitting a latecomer, and taking that back. The figures were worked out by hand from the sample.
 import test_tabs { BrowserTab, css, open_tab }
 import ../driver {
   admit, enter_six_returns, open_poll, open_with, pick_latecomer, polling, save_elsewhere, saved,
@@ -14,7 +14,7 @@ fn late_returns(tab: BrowserTab) -> List<Text> { tab.texts(css(".returns .holder
 
 fn refusal(tab: BrowserTab) -> Text { tab.texts(css("dialog .alert")).join("") }
 
-test "case 1: a latecomer has a seventh card to return, with one free vote" {
+test "a latecomer has a seventh card to return, with one free vote" {
   tab = polling()
   before = saved(tab)
   admit(tab, "Walter Finch")
@@ -26,7 +26,7 @@ test "case 1: a latecomer has a seventh card to return, with one free vote" {
   expect saved(tab) == before
 }
 
-test "case 3: declaring asks about a late card, and locks the admissions until a reopening" {
+test "declaring asks about a late card, and locks the admissions until a reopening" {
   set_time_limit(2m)
   tab = polling()
   enter_six_returns(tab)
@@ -47,7 +47,7 @@ test "case 3: declaring asks about a late card, and locks the admissions until a
   expect late_returns(tab) == ["Yusuf Demir", "Walter Finch"]
 }
 
-test "case 4: it's the opening that decides who can be admitted, and the others are told why not" {
+test "it's the opening that decides who can be admitted, and the others are told why not" {
   set_time_limit(2m)
   var meeting = sample_meeting()
   (walter, edith) = (id_of(meeting, "Walter Finch"), id_of(meeting, "Edith Crane"))
@@ -77,7 +77,7 @@ test "case 4: it's the opening that decides who can be admitted, and the others 
   expect late_returns(tab) == ["Yusuf Demir", "Edith Crane"]
 }
 
-test "case 5: an admission is taken back only while its card is out, and that can be undone" {
+test "an admission is taken back only while its card is out, and that can be undone" {
   tab = polling()
   admit(tab, "Walter Finch")
   tab.click("All For on Walter Finch’s card")
@@ -94,7 +94,7 @@ test "case 5: an admission is taken back only while its card is out, and that ca
   expect totals(tab) == "0 For, 0 Against, 0 Abstain, 0 blank, 14 unreturned, 6 unused"
 }
 
-test "case 6: an admission is for one poll, and goes when that's canceled" {
+test "an admission is for one poll, and goes when that's canceled" {
   set_time_limit(2m)
   tab = polling()
   show_question(tab, 2)
@@ -115,7 +115,7 @@ test "case 6: an admission is for one poll, and goes when that's canceled" {
   expect tab.count(css(".holder")) == 6 and late_returns(tab) == [] and saved(tab) == before
 }
 
-test "case 7: nobody is admitted once a second tab has declared the poll, and the page says so" {
+test "nobody is admitted once a second tab has declared the poll, and the page says so" {
   (tab, second) = (polling(), open_tab("/"))
   tab.click("Admit a latecomer")
   for control in ["Declare the result", "Declare"] { second.click(control) }

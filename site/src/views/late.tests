@@ -14,7 +14,7 @@ fn why_unused(tab: BrowserTab, name: Str) -> Text? {
   tab.texts(css(".unused dd")).get(try tab.texts(css(".unused dt button")).find(name))
 }
 
-test "case 1: the quorum is as it was, and a vote that was entrusted to the latecomer stays unused" {
+test "the quorum is as it was, and a vote that was entrusted to the latecomer stays unused" {
   tab = open_with(polled_sample(latecomers: ["Walter Finch"]))
   expect tab.texts(css(".verdict"))
     == ["Quorum met 13 of 20 eligible members represented, just enough. 1 latecomer"]
@@ -32,7 +32,7 @@ test "case 1: the quorum is as it was, and a vote that was entrusted to the late
   expect tab.is_visible("Came late, and voting in person: Walter Finch.")
 }
 
-test "case 1: the late card has one vote, is marked, and prints without the other six" {
+test "the late card has one vote, is marked, and prints without the other six" {
   tab = polling()
   admit(tab, "Walter Finch")
   show_result(tab, "Voting cards")
@@ -119,7 +119,7 @@ test "a latecomer's place with a holder goes to nobody else" {
     == "It reaches Maud Okafor, who may hold 3 votes for others. Tom Bell, Ines Duarte and Hugh Lind signed earlier. Tom Bell came late, but that makes no room for it."
 }
 
-fn has_result_of_case_2(tab: BrowserTab) -> Bool {
+fn shows_the_turned_result(tab: BrowserTab) -> Bool {
   show_result(tab, "Result sheet")
   totals(tab) == "8 For, 8 Against, 1 Abstain, 0 blank, 0 unreturned, 3 unused"
     and tab.texts(css(".result-sheet :is(p, dl > div, li)"))[1..] == [
@@ -136,7 +136,7 @@ fn has_result_of_case_2(tab: BrowserTab) -> Bool {
     ]
 }
 
-test "cases 2 and 7: four latecomers turn the result, which outlasts a reload and a file" {
+test "four latecomers turn the result, which outlasts a reload and a file" {
   set_time_limit(2m)
   tab = polling()
   enter_six_returns(tab)
@@ -146,9 +146,9 @@ test "cases 2 and 7: four latecomers turn the result, which outlasts a reload an
   }
 
   tab.click("Declare the result")
-  expect has_result_of_case_2(tab)
+  expect shows_the_turned_result(tab)
   tab.reload()
-  expect has_result_of_case_2(tab)
+  expect shows_the_turned_result(tab)
 
   tab.click("Download a copy")
   file = tab.downloads()[0].text()
@@ -157,7 +157,7 @@ test "cases 2 and 7: four latecomers turn the result, which outlasts a reload an
   open_file(tab, file.replace(`"latecomers":[`, "\"latecomers\":[{maud},"))
   expect tab.has_text(css(".toast"), "That file isn’t a meeting") and totals(tab) == ""
   open_file(tab, file)
-  expect has_result_of_case_2(tab)
+  expect shows_the_turned_result(tab)
 }
 
 test "the outline and a vote's journey show who came late, on that question alone" {

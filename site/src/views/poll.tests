@@ -1,4 +1,4 @@
-// The ticket's cases, whose figures were worked out by hand from the sample.
+// Declaring, reopening and canceling a poll. The figures were worked out by hand from the sample.
 import test_tabs { BrowserTab, css, open_tab }
 import ../driver {
   enter_card, enter_six_returns, open_poll, open_with, polling, row, save_elsewhere, saved,
@@ -22,7 +22,7 @@ fn is_announced(tab: BrowserTab, words: Str) -> Bool {
   tab.texts(css(".poll h3, .agenda-poll")) == [words, words]
 }
 
-test "case 1: the six returns carry question 1, but not by three quarters" {
+test "the six returns carry question 1, but not by three quarters" {
   set_time_limit(2m)
   (share, words) = each(
     (none, "Carried"),
@@ -34,7 +34,7 @@ test "case 1: the six returns carry question 1, but not by three quarters" {
   expect is_announced(tab, words) and totals(tab) == first_result
 }
 
-test "case 2: a declared poll is locked, until it's reopened and corrected" {
+test "a declared poll is locked, until it's reopened and corrected" {
   set_time_limit(2m)
   (share, last_words) = each((none, "Carried"), (some("at least two thirds"), "Not carried"))
   tab = with_six_returns(share: share)
@@ -62,7 +62,7 @@ test "case 2: a declared poll is locked, until it's reopened and corrected" {
   expect totals(tab) == "7 For, 4 Against, 1 Abstain, 1 blank, 0 unreturned, 7 unused"
 }
 
-test "case 3: declaring asks about a card that's out, which then casts nothing" {
+test "declaring asks about a card that's out, which then casts nothing" {
   tab = with_six_returns()
   tab.click("Take back Dev Raman’s card")
   tab.click("Declare the result")
@@ -75,7 +75,7 @@ test "case 3: declaring asks about a card that's out, which then casts nothing" 
   expect tab.texts(css(".agenda-standing"))[0] == "Quorum met · 13 of 20"
 }
 
-test "case 3: with no card returned, nothing is carried and nobody wins" {
+test "with no card returned, nothing is carried and nobody wins" {
   tab = open_tab("/")
   for number in [2, 1] {
     show_question(tab, number)
@@ -87,7 +87,7 @@ test "case 3: with no card returned, nothing is carried and nobody wins" {
   expect totals(tab) == "0 For, 0 Against, 0 Abstain, 0 blank, 13 unreturned, 7 unused"
 }
 
-test "case 4: an election is tied, won, or left to the instructed votes" {
+test "an election is tied, won, or left to the instructed votes" {
   set_time_limit(2m)
   tab = open_tab("/")
   show_question(tab, 2)
@@ -115,7 +115,7 @@ test "case 4: an election is tied, won, or left to the instructed votes" {
   expect totals(tab) == "2 Alice Thorne, 2 Dev Raman, 11 Abstain, 0 blank, 0 unreturned, 5 unused"
 }
 
-test "case 6: later edits reach question 1 only once its poll is canceled" {
+test "later edits reach question 1 only once its poll is canceled" {
   set_time_limit(2m)
   tab = with_six_returns()
   tab.type("Votes held", "1")

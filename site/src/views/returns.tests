@@ -71,7 +71,7 @@ test "one click returns a card that has no free votes, and a card is found by it
   expect tab.texts(css(".returned")) == ["Returned"]
 }
 
-test "case 7: returns outlast a reload and a file, unless that gives a card too many" {
+test "returns outlast a reload and a file, unless that gives a card too many" {
   set_time_limit(2m)
   tab = polling()
   enter_card(tab, "Maud Okafor", "1", "1")
@@ -93,7 +93,7 @@ test "case 7: returns outlast a reload and a file, unless that gives a card too 
     == ["Still out: Sofia Petrov, Jonah Pike, Alice Thorne and Rosa Quill"]
 }
 
-test "case 7: a return isn't recorded once a second tab has canceled the poll, and the page says so" {
+test "a return isn't recorded once a second tab has canceled the poll, and the page says so" {
   (tab, second) = (polling(), open_tab("/"))
   tab.click("Enter Sofia Petrov’s card")
   tab.type("Free votes for Against", "1")

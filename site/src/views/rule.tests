@@ -48,7 +48,7 @@ test "the rule that's chosen is the one recorded, but the motion's choice can't 
   expect saved(tab) == meant
 }
 
-test "case 5: a poll needs a quorum, and then locks just its own question" {
+test "a poll needs a quorum, and then locks just its own question" {
   tab = open_tab("/")
   show_question(tab, 3)
   expect tab.is_disabled("Open the poll") and tab.has_text(css(".poll"), "12 of the 13 needed")

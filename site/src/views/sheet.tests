@@ -18,7 +18,7 @@ fn sheet(tab: BrowserTab) -> List<Text> {
   tab.texts(css(".result-sheet :is(p, h3, h4, dl > div, li, footer)"))
 }
 
-test "case 3: the sheet has the result, and names each unreturned vote, whatever is edited later" {
+test "the sheet has the result, and names each unreturned vote, whatever is edited later" {
   tab = without_devs_card()
   expected: List<Text> = [
     "Larkhill Allotment Society · Result of the poll on question 1",
