@@ -1,6 +1,6 @@
 // The figures in these tests were worked out by hand from the sample in rules/sample.stet.
 import test_tabs { css, open_tab }
-import ./driver { open_with, row, save_elsewhere, set_saved_text, show_result, turnout }
+import ./driver { open_with, row, save_elsewhere, show_result, turnout }
 import ./rules/helpers { meeting_of }
 
 with test_tabs
@@ -141,14 +141,6 @@ test "on a phone every tab fits, and a member opens in a sheet" {
   tab.click("In the room for question 1")
   tab.click("Close")
   expect tab.count(css("dialog")) == 0 and tab.is_checked("Priya Nair is in the room")
-}
-
-test "a saved meeting that's damaged is reported, and isn't passed off as the sample" {
-  tab = open_tab("/")
-  expect tab.count(css("main .alert")) == 0
-  set_saved_text(tab, `{"title":"Chess Club"}`)
-  tab.reload()
-  expect tab.has_text(css("main .alert"), "can’t be read")
 }
 
 test "no run of clicks and typing breaks the page" {

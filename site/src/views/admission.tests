@@ -1,8 +1,8 @@
 // Admitting a latecomer, and taking that back. The figures were worked out by hand from the sample.
 import test_tabs { BrowserTab, css, open_tab }
 import ../driver {
-  admit, enter_six_returns, open_poll, open_with, pick_latecomer, polling, save_elsewhere, saved,
-  show_question, show_result, totals,
+  admit, enter_six_returns, open_poll, open_with, pick_latecomer, polling, row, save_elsewhere,
+  saved, show_question, show_result, totals,
 }
 import ../rules/helpers { id_of, motion, open_as_offered, polled_sample }
 import ../rules/poll { Step }
@@ -247,4 +247,21 @@ test "any other admission can be taken back, and so can that one once the return
   expect tab.has_text(css(".toast"), "That vote is on Maud Okafor’s card again.")
   tab.click("All Against on Maud Okafor’s card")
   expect totals(tab) == "7 For, 6 Against, 1 Abstain, 0 blank, 0 unreturned, 6 unused"
+}
+
+test "no run of clicks and typing breaks a poll that has latecomers" {
+  set_time_limit(5m)
+  tab = open_with(polled_sample(latecomers: ["Tom Bell", "Sam Ito", "Noor Haddad"]))
+  tab.click(row("Tom Bell"))
+  show_result(tab, each("Voting cards", "Returns"))
+  tab.run_random_steps(40)
+}
+
+test "the late cards and their returns fit a phone" {
+  tab = open_with(polled_sample(latecomers: ["Tom Bell"]))
+  tab.resize(360, 740)
+  for name in ["Voting cards", "Returns"] {
+    show_result(tab, name)
+    expect not tab.overflows_horizontally(css("html"))
+  }
 }

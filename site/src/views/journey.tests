@@ -1,6 +1,6 @@
-import test_tabs { css, open_tab }
-import ../driver { open_with, row, show_question, turnout }
-import ../rules/helpers { id_of, meeting_of, motion }
+import test_tabs { becomes_true, css, open_tab }
+import ../driver { open_with, outline, row, show_question, show_result, turnout }
+import ../rules/helpers { id_of, meeting_of, motion, polled_sample }
 import ../rules/meeting { Question }
 
 with test_tabs
@@ -60,4 +60,31 @@ test "a longer chain warns of whoever it would push out on another question" {
   tab.click(row("Ann"))
   expect tab.texts(css(".remedy"))[0]
     == "the chain length were 2 That would push out Di on question 2."
+}
+
+test "the outline and a vote's journey show who came late, on that question alone" {
+  tab = open_with(polled_sample(latecomers: ["Tom Bell", "Walter Finch"]))
+  expect outline(tab)[..3] == [
+    "Maud Okafor holds 2 In person",
+    ". Tom Bell Came late",
+    ". . Ines Duarte Against → Maud Okafor",
+  ]
+  expect outline(tab).has("Walter Finch Came late")
+    and not tab.is_checked("Tom Bell is in the room")
+  tab.click(row("Tom Bell"))
+  expect tab.texts(css(".ending")) == [
+    "Came late. Tom Bell votes in person, on a late card. That overrides the form naming Maud Okafor.",
+  ]
+  tab.click(row("Ines Duarte"))
+  expect tab.texts(css(".journey li > small")) == ["absent", "came late", "in the room"]
+  expect tab.has_text(css(".ending"), "Tom Bell came after the opening, and can’t cast it.")
+
+  show_question(tab, 2)
+  expect outline(tab)[1] == ". Tom Bell Dev Raman → Maud Okafor"
+  show_result(tab, "All questions")
+  tab.type("Search the members", "Walter")
+  expect becomes_true(2s, () => {
+    tab.texts(css("tbody :is(th, td)")).join(", ")
+      == "Walter Finch, Came late, In person, In person, 0"
+  })
 }

@@ -1,5 +1,5 @@
 import test_tabs { css, open_tab }
-import ../rules/helpers { meeting_of }
+import ../rules/helpers { meeting_of, polled_sample }
 import ../driver { open_with, show_question, show_result }
 
 with test_tabs
@@ -43,4 +43,14 @@ test "a thread runs from its owner's box into its own lane of the holder's" {
   expect corners == ["14 40 28", "14 80 28", "546 59 30"]
   expect tab.attribute(css(".thread:nth-of-type(2)"), "d") == "M134 54 C340 54 340 74 546 74 h120"
   expect tab.attribute(css(".thread:nth-of-type(3)"), "d") == "M134 94 C340 94 340 80 546 80 h120"
+}
+
+test "the map marks each latecomer, and has no thread for their own vote" {
+  tab = open_with(polled_sample(latecomers: ["Tom Bell", "Yusuf Demir", "Walter Finch"]))
+  show_result(tab, "Map")
+  expect tab.texts(css(".box:has(.came-late) text:not(.came-late)")).sorted()
+    == ["Tom Bell", "Walter Finch", "Yusuf Demir"]
+  expect tab.count(css(".box[aria-label$='Came late']")) == 3 and tab.count(css(".thread")) == 18
+  expect tab.texts(css(".box[aria-label^=Maud] .cast")) == ["3"]
+  expect tab.texts(css(".dead-end")).sorted() == ["✕ Absent at the opening", "✕ Goes in a circle"]
 }

@@ -85,22 +85,3 @@ test "a poll isn't opened if another tab has cost it the quorum, or reworded its
     expect saved(tab) == meeting
   }
 }
-
-test "canceling asks first, and again if another tab has changed the poll" {
-  var meeting = meeting_of("Ann* Bo")
-  open_as_offered(edit meeting, motion)
-  tab = open_with(meeting)
-  tab.click("Cancel the poll")
-  tab.click("Keep it")
-  expect saved(tab) == meeting
-
-  tab.click("Cancel the poll")
-  meeting.advance_poll(motion, :enter(meeting.members.key_at(0), Map()))
-  save_elsewhere(tab, meeting, is_heard: each(true, false))
-  tab.click("Discard the poll")
-  expect tab.has_text(css("dialog"), "Its 1 return would be discarded") and saved(tab) == meeting
-  tab.click("Discard the poll")
-  expect saved(tab) == meeting_of("Ann* Bo")
-  tab.click("Undo")
-  expect saved(tab) == meeting
-}

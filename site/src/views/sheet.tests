@@ -1,6 +1,10 @@
 import test_tabs { BrowserTab, css }
-import ../driver { enter_card, enter_six_returns, polling, save_elsewhere, saved, show_result }
+import ../driver {
+  admit, enter_card, enter_six_returns, open_file, polling, save_elsewhere, saved, show_result,
+  totals,
+}
 import ../rules/helpers { id_of, march }
+import ../rules/sample { sample_meeting }
 
 with test_tabs
 
@@ -91,4 +95,45 @@ test "the returns and the sheet fit a phone" {
     show_result(tab, name)
     expect not tab.overflows_horizontally(css("html"))
   }
+}
+
+fn shows_the_turned_result(tab: BrowserTab) -> Bool {
+  show_result(tab, "Result sheet")
+  totals(tab) == "8 For, 8 Against, 1 Abstain, 0 blank, 0 unreturned, 3 unused"
+    and tab.texts(css(".result-sheet :is(p, dl > div, li)"))[1..] == [
+      "Quorum. 13 of 20 eligible members represented, and 13 needed. 4 latecomers came after that was counted.",
+      "Latecomers. Yusuf Demir, Noor Haddad, Walter Finch and Edith Crane.",
+      "Rule. A motion, in which “For” needs more than half of the deciding votes. “Abstain” is an abstention, and decides nothing.",
+      "Not carried",
+      "For 8",
+      "Against 8",
+      "Abstain 1",
+      "Blank votes 0",
+      "Unreturned votes 0",
+      "Unused votes 3",
+    ]
+}
+
+test "four latecomers turn the result, which outlasts a reload and a file" {
+  set_time_limit(2m)
+  tab = polling()
+  enter_six_returns(tab)
+  for name in ["Walter Finch", "Edith Crane", "Yusuf Demir", "Noor Haddad"] {
+    admit(tab, name)
+    tab.click("All Against on {name}’s card")
+  }
+
+  tab.click("Declare the result")
+  expect shows_the_turned_result(tab)
+  tab.reload()
+  expect shows_the_turned_result(tab)
+
+  tab.click("Download a copy")
+  file = tab.downloads()[0].text()
+  for control in ["New", "Blank meeting", "Replace"] { tab.click(control) }
+  maud = Int(id_of(sample_meeting(), "Maud Okafor"))
+  open_file(tab, file.replace(`"latecomers":[`, "\"latecomers\":[{maud},"))
+  expect tab.has_text(css(".toast"), "That file isn’t a meeting") and totals(tab) == ""
+  open_file(tab, file)
+  expect shows_the_turned_result(tab)
 }

@@ -112,3 +112,11 @@ test "today is the day where the scrutineer is" {
   wait(2s)
   expect warned_of(tab) == []
 }
+
+test "a saved meeting that's damaged is reported, and isn't passed off as the sample" {
+  tab = open_tab("/")
+  expect tab.count(css("main .alert")) == 0
+  set_saved_text(tab, `{"title":"Chess Club"}`)
+  tab.reload()
+  expect tab.has_text(css("main .alert"), "can’t be read")
+}
