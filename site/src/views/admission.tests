@@ -171,6 +171,17 @@ test "a vote that a holder has cast is only moved once that return is taken back
   expect totals(tab) == "7 For, 5 Against, 1 Abstain, 0 blank, 0 unreturned, 7 unused"
 }
 
+test "a member who was over the limit of a returned card is admitted, and that can be taken back" {
+  set_time_limit(2m)
+  tab = polling()
+  tab.click("All For on Maud Okafor’s card")
+  admit(tab, "Priya Nair")
+  expect tab.is_visible("Priya Nair has a late card.") and not tab.screen().contains("Tell Maud")
+  expect totals(tab) == "3 For, 1 Against, 0 Abstain, 0 blank, 10 unreturned, 6 unused"
+  tab.click("Take back Priya Nair’s admission")
+  expect totals(tab) == "3 For, 1 Against, 0 Abstain, 0 blank, 9 unreturned, 7 unused"
+}
+
 test "a return isn't recorded once a second tab has moved a vote off its card" {
   (tab, second) = (polling(), open_tab("/"))
   tab.click("Enter Maud Okafor’s card")

@@ -55,6 +55,26 @@ test "a tab whose save failed says that another has saved since, and keeps the c
   expect (standing(first), first.value("Votes held")) == expected and first.browser_messages() == []
 }
 
+test "keeping this tab's copy ends the question even if it can't be saved, until the other saves again" {
+  set_time_limit(3m)
+  (first, second) = (polling(), open_tab("/"))
+  first.set_storage_full(true)
+  first.click("Votes held: one more")
+  first.set_storage_full(false)
+  show_result(second, "Returns")
+  second.click("All For on Dev Raman’s card")
+  first.set_storage_full(true)
+  first.click("Keep this tab’s copy")
+  expect not first.is_visible(notice) and totals(second).starts_with("3 For")
+
+  first.set_storage_full(false)
+  second.click("All For on Alice Thorne’s card")
+  expect first.is_visible(notice)
+  first.click("Keep the other tab’s copy")
+  expect totals(first).starts_with("5 For") and first.value("Votes held") == "3"
+  expect first.is_disabled("Undo last change")
+}
+
 fn unsaved_tab() -> BrowserTab {
   tab = open_with(meeting_of("Ann"))
   tab.set_storage_full(true)

@@ -1,6 +1,6 @@
-import test_tabs { css, open_tab }
+import test_tabs { BrowserTab, css, open_tab }
 import ../rules/helpers { meeting_of, polled_sample }
-import ../driver { open_with, show_question, show_result }
+import ../driver { admit, open_poll, open_with, row, show_question, show_result }
 
 with test_tabs
 
@@ -53,4 +53,24 @@ test "the map marks each latecomer, and has no thread for their own vote" {
   expect tab.count(css(".box[aria-label$='Came late']")) == 3 and tab.count(css(".thread")) == 18
   expect tab.texts(css(".box[aria-label^=Maud] .cast")) == ["3"]
   expect tab.texts(css(".dead-end")).sorted() == ["✕ Absent at the opening", "✕ Goes in a circle"]
+}
+
+fn walters_box(tab: BrowserTab) -> List<Text> { tab.texts(css(".box[aria-label^=Walter] text")) }
+
+test "a long name is cut shorter to make room for a count of votes, or for the mark of a latecomer" {
+  set_time_limit(2m)
+  tab = open_tab("/")
+  tab.click(row("Walter Finch"))
+  tab.type("Name", "Walter Featherstonehaugh")
+  tab.press("enter")
+  show_result(tab, "Map")
+  expect walters_box(tab) == ["Walter Feather…"]
+  show_question(tab, 2)
+  expect walters_box(tab) == ["Walter Feath…", "2"]
+
+  show_question(tab, 1)
+  open_poll(tab)
+  admit(tab, "Walter Featherstonehaugh")
+  show_result(tab, "Map")
+  expect walters_box(tab) == ["Walter Feat…", "late"]
 }

@@ -109,6 +109,24 @@ test "a member who is moved to the top keeps their instructions, unless that's a
   expect tab.is_enabled("Undo last change") == agrees
 }
 
+test "a move to the top asks again if another tab adds an instruction meanwhile" {
+  set_time_limit(2m)
+  (tab, second) = (open_tab("/"), open_tab("/"))
+  for either in [tab, second] { either.click(row("Clara Voss")) }
+  tab.press("alt+shift+left")
+  expect tab.has_text(css("dialog"), "Its 2 written instructions would go too.")
+  second.type("Instruction for question 2", "Abstain")
+  tab.click("Remove")
+  expect tab.has_text(css("dialog"), "Its 3 written instructions would go too.")
+  for either in [tab, second] { expect either.value("Holder") == "Dev Raman" }
+
+  tab.click("Remove")
+  for either in [tab, second] {
+    expect either.value("Holder") == ""
+    expect either.texts(css(".agenda-standing"))[0] == "No quorum · 11 of 20"
+  }
+}
+
 test "no move loses an instruction unasked, even one that this tab hasn't heard of" {
   set_time_limit(3m)
   var meeting = meeting_of("Ann Bo>Ann Cy>Ann Di>Cy")

@@ -1,7 +1,7 @@
 // Choosing a member by name, in each of the fields that do it.
 import json
 import random
-import test_tabs { BrowserTab, css }
+import test_tabs { BrowserTab, css, open_tab }
 import ../driver { open_with, pick_holder, pick_latecomer, row, saved, set_saved_text }
 import ../rules/helpers { id_of, meeting_of, motion, open_as_offered }
 import ../rules/meeting { Meeting, look_of }
@@ -155,4 +155,16 @@ test "in any field with nothing typed, Enter picks nobody until an arrow has mov
     "Holder" => tab.value("Holder") == "Ann"
     else => admitted(tab) == [id_of(meeting, "Ann")]
   }
+}
+
+test "the list shows fifty matches at most, and a whole name finds one that's past those" {
+  set_time_limit(2m)
+  plots = List.filled_by(60, n => "Plot {n + 1}")
+  tab = open_tab("/")
+  tab.click("Add members")
+  tab.paste(css("textarea"), plots.join("\n"))
+  tab.click("Add to the roll")
+  tab.type("Find a member", "Plot")
+  expect rows(tab) == plots[..50]
+  expect found(tab, "Plot 60") == "Plot 60"
 }

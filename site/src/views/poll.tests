@@ -1,7 +1,7 @@
 // Declaring, reopening and canceling a poll. The figures were worked out by hand from the sample.
 import test_tabs { BrowserTab, css, open_tab }
 import ../driver {
-  enter_card, enter_six_returns, open_poll, open_with, polling, row, save_elsewhere, saved,
+  admit, enter_card, enter_six_returns, open_poll, open_with, polling, row, save_elsewhere, saved,
   show_question, show_result, totals,
 }
 import ../rules/helpers { meeting_of, motion, open_as_offered }
@@ -87,8 +87,7 @@ test "with no card returned, nothing is carried and nobody wins" {
   expect totals(tab) == "0 For, 0 Against, 0 Abstain, 0 blank, 13 unreturned, 7 unused"
 }
 
-test "an election is tied, won, or left to the instructed votes" {
-  set_time_limit(2m)
+fn tied_election() -> BrowserTab {
   tab = open_tab("/")
   show_question(tab, 2)
   open_poll(tab)
@@ -97,6 +96,12 @@ test "an election is tied, won, or left to the instructed votes" {
   for holder in for_alice { tab.click("All Alice Thorne on {holder}’s card") }
   for holder in for_dev { tab.click("All Dev Raman on {holder}’s card") }
   tab.click("All Abstain on Rosa Quill’s card")
+  tab
+}
+
+test "an election is tied, won, or left to the instructed votes" {
+  set_time_limit(2m)
+  tab = tied_election()
   tab.click("Declare the result")
   expect is_announced(tab, "Tied between Alice Thorne and Dev Raman")
   expect totals(tab) == "7 Alice Thorne, 7 Dev Raman, 1 Abstain, 0 blank, 0 unreturned, 5 unused"
@@ -113,6 +118,21 @@ test "an election is tied, won, or left to the instructed votes" {
   tab.click("Declare the result")
   expect is_announced(tab, "Tied between Alice Thorne and Dev Raman")
   expect totals(tab) == "2 Alice Thorne, 2 Dev Raman, 11 Abstain, 0 blank, 0 unreturned, 5 unused"
+}
+
+test "a latecomer breaks a tie, and canceling then names all that would be discarded" {
+  set_time_limit(2m)
+  tab = tied_election()
+  expect totals(tab).starts_with("7 Alice Thorne, 7 Dev Raman, ")
+  admit(tab, "Hugh Lind")
+  for control in ["All Dev Raman on Hugh Lind’s card", "Declare the result"] { tab.click(control) }
+  expect is_announced(tab, "Dev Raman wins")
+  expect totals(tab) == "7 Alice Thorne, 8 Dev Raman, 1 Abstain, 0 blank, 0 unreturned, 4 unused"
+  tab.click("Cancel the poll")
+  expect tab.has_text(
+    css("dialog"),
+    "Its 7 returns, its 1 admission and its result would be discarded",
+  )
 }
 
 test "later edits reach question 1 only once its poll is canceled" {
