@@ -81,6 +81,14 @@ test "changes can be undone and redone, by button or by key" {
   expect tab.value("Votes held") == "5" and tab.is_disabled("Redo")
 }
 
+test "Undo goes back 200 changes, and no further" {
+  set_time_limit(5m)
+  tab = open_with(meeting_of(""))
+  for _ in 0..201 { tab.click("Votes held: one more") }
+  for _ in 0..200 { tab.click("Undo last change") }
+  expect tab.value("Votes held") == "4" and tab.is_disabled("Undo last change")
+}
+
 test "two tabs share the meeting, and Undo in one can't erase the other's work" {
   (first, second) = (open_tab("/"), open_tab("/"))
   first.click("Votes held: one more")

@@ -1,7 +1,7 @@
 // Follows one form through a meeting, beside a plain record of what its owner has asked for.
 import json
 import ./count { count_votes }
-import ./helpers { as_older_save, id_of, march, meeting_of, open_as_offered }
+import ./helpers { as_older_save, id_of, march, meeting_of, motion, open_as_offered }
 import ./meeting { Meeting, Question, read_meeting }
 import ./model { Small }
 import ./sample { sample_meeting }
@@ -102,4 +102,20 @@ test "where an older save can't tell, its marks for the questions with no poll d
 
   open_as_offered(edit meeting, questions[1])
   expect withdrawn_from_a_new_question(read_meeting(as_older_save(meeting))) == ["Yusuf Demir"]
+}
+
+test "a form that says whether it's withdrawn outright is believed, beside one that doesn't say" {
+  var meeting = meeting_of("Ann>Di Bo>Di Cy>Di Di*")
+  second = meeting.add_question(Question("Second"))
+  for name in ["Ann", "Bo"] { meeting.set_withdrawn(id_of(meeting, name), [motion], true) }
+  meeting.set_withdrawn(id_of(meeting, "Cy"), [motion, second], true)
+  meeting.remove_question(second)
+  text = json.encode(meeting)
+  expect read_meeting(text) == meeting
+
+  // Ann's form is the first.
+  (before, some(after)) =
+    text.cut_text(`,"is_withdrawn_outright":false`) else panic("no such field")
+  silent = each("", `,"is_withdrawn_outright":null`)
+  expect withdrawn_from_a_new_question(read_meeting("{before}{silent}{after}")) == ["Ann", "Cy"]
 }

@@ -117,6 +117,18 @@ test "with no other tab's work at stake, the next change is saved without asking
   expect not tab.is_visible(notice) and stored(tab) == "3 4"
 }
 
+test "the question goes if the other tab takes its work back, and what was held is saved next time" {
+  set_time_limit(2m)
+  tab = unsaved_tab()
+  save_elsewhere(tab, meeting_of("Ann Bo"), is_heard: false)
+  tab.click("Chain length: one more")
+  expect tab.is_visible(notice)
+  save_elsewhere(tab, meeting_of("Ann"))
+  expect not tab.is_visible(notice) and (shown(tab), stored(tab)) == ("3 4", "2 3")
+  tab.click("Votes held: one more")
+  expect stored(tab) == "3 5"
+}
+
 test "another tab's copy can be kept even if this page can't read it" {
   tab = unsaved_tab()
   set_saved_text(tab, "from a newer page")

@@ -196,6 +196,25 @@ test "a removal asks about a withdrawn form, and again about one that another ta
   expect outline(tab) == ["Ann Absent with no form", "Bo Absent with no form"]
 }
 
+test "a removal doesn't ask again if another tab removes one of the forms, or the member" {
+  var theirs = meeting_of("Ann>Cy Bo>Cy Cy")
+  (ann, cy) = (id_of(theirs, "Ann"), id_of(theirs, "Cy"))
+  tab = open_with(theirs)
+  for control in [row("Cy"), "Remove member"] { tab.click(control) }
+  is_gone = each(true, false)
+  if is_gone {
+    theirs.remove_member(cy, agreed: theirs.members.keys())
+  } else {
+    theirs.remove_form(ann)
+  }
+
+  save_elsewhere(tab, theirs, is_heard: false)
+  tab.click("Remove")
+  expect outline(tab) == ["Ann Absent with no form", "Bo Absent with no form"]
+  expect tab.count(css("dialog")) == 0
+  expect tab.is_visible("Cy was removed, along with 1 form naming them.") == not is_gone
+}
+
 test "a name or a date that's being typed is kept when the panel moves, or its sheet is dismissed" {
   set_time_limit(2m)
   (narrow, wide) = (800, 1100)

@@ -6,6 +6,7 @@ import ../driver {
 }
 import ../rules/helpers { meeting_of, motion, open_as_offered }
 import ../rules/meeting { Meeting }
+import ../rules/poll { Step }
 
 with test_tabs
 
@@ -223,4 +224,42 @@ test "canceling asks first, and again if another tab has changed the poll" {
   expect saved(tab) == meeting_of("Ann* Bo")
   tab.click("Undo")
   expect saved(tab) == meeting
+}
+
+test "a tab that slept asks about the poll that it shows, and then about the one that's saved" {
+  var meeting = meeting_of("Ann* Bo")
+  open_as_offered(edit meeting, motion)
+  tab = open_with(meeting)
+  meeting.advance_poll(motion, :enter(meeting.members.key_at(0), Map()))
+  save_elsewhere(tab, meeting, is_heard: false)
+  tab.click("Cancel the poll")
+  expect tab.has_text(css("dialog"), "Its 0 returns would be discarded")
+  tab.click("Discard the poll")
+  expect tab.has_text(css("dialog"), "Its 1 return would be discarded") and saved(tab) == meeting
+
+  meeting.cancel_poll(motion)
+  save_elsewhere(tab, meeting, is_heard: false)
+  tab.click("Discard the poll")
+  expect tab.count(css("dialog, .toast")) == 0 and saved(tab) == meeting
+}
+
+test "declaring doesn't ask again if another tab enters a card, or declares without one more" {
+  var meeting = meeting_of("Ann* Bo* Cy*")
+  ids = meeting.members.keys()
+  open_as_offered(edit meeting, motion)
+  meeting.advance_poll(motion, :enter(ids[0], Map()))
+  tab = open_with(meeting)
+  tab.click("Declare the result")
+  for step in each(
+    [Step.enter(ids[1], Map())][..],
+    [Step.take_back(ids[0]), Step.declare(ids)][..],
+  ) {
+    meeting.advance_poll(motion, step)
+  }
+
+  save_elsewhere(tab, meeting, is_heard: false)
+  tab.click("Declare")
+  meeting.advance_poll(motion, :declare(ids))
+  expect tab.count(css("dialog, .toast")) == 0 and saved(tab) == meeting
+  expect tab.is_visible(css(".result-sheet"))
 }
