@@ -6,6 +6,9 @@ import widgets/toasts
 import widgets/tooltips
 import ./rules/meeting { Meeting }
 import ./state
+import ./state/edits
+import ./state/history
+import ./state/saving
 import ./views/admission { AdmissionDialog }
 import ./views/agenda { Agenda }
 import ./views/conflict { ConflictQuestion }
@@ -29,31 +32,36 @@ claim never uses Meeting.correct_holder except [HolderQuestion]
 // Nor does a member go, with the forms that name them, but by way of the action that asks.
 claim never uses Meeting.remove_member except [inspector.remove_or_ask]
 
-// `state.change` is proved to keep the limits and the polls. These are the only other ways to save
+// `edits.change` is proved to keep the limits and the polls. These are the only other ways to save
 // a meeting, and each belongs to its own controls.
-claim never uses state.save except [
-  state.change,
-  state.set_limit,
-  state.take_remedy,
-  state.replace_meeting,
-  state.open_poll,
-  state.advance_poll,
-  state.cancel_poll,
-  state.undo_change,
-  state.redo_change,
+claim never uses saving.save except [
+  edits.change,
+  edits.set_limit,
+  edits.take_remedy,
+  edits.replace_meeting,
+  edits.open_poll,
+  edits.advance_poll,
+  edits.cancel_poll,
+  history.undo_change,
+  history.redo_change,
 ]
 
-claim never uses state.set_limit except [LimitsForm]
-claim never uses state.take_remedy except [journey.RemedyButton]
-claim never uses state.replace_meeting except [files.FileButtons]
-claim never uses state.open_poll except [RuleQuestion]
-claim never uses state.cancel_poll except [poll.ask_to_cancel]
+claim never uses edits.set_limit except [LimitsForm]
+claim never uses edits.take_remedy except [journey.RemedyButton]
+claim never uses edits.replace_meeting except [files.FileButtons]
+claim never uses edits.open_poll except [RuleQuestion]
+claim never uses edits.cancel_poll except [poll.ask_to_cancel]
 
-// `state.save` holds back while there's a conflict. Only the answers to its question go around
+// `saving.save` holds back while there's a conflict. Only the answers to its question go around
 // that.
-claim never uses state.overwrite except [state.save, state.keep_this_copy, state.keep_other_copy]
-claim never uses state.keep_this_copy except [ConflictQuestion]
-claim never uses state.keep_other_copy except [ConflictQuestion]
+claim never uses saving.overwrite except [
+  saving.save,
+  saving.keep_this_copy,
+  saving.keep_other_copy,
+]
+
+claim never uses saving.keep_this_copy except [ConflictQuestion]
+claim never uses saving.keep_other_copy except [ConflictQuestion]
 
 type Command = undo | redo
 
@@ -68,8 +76,8 @@ view Page() {
   fn press(key: KeyEvent) {
     command = @listener.press(key, commands) else return
     match command {
-      :undo => state.undo_change()
-      :redo => state.redo_change()
+      :undo => history.undo_change()
+      :redo => history.redo_change()
     }
   }
 
@@ -91,8 +99,8 @@ view Page() {
     <HolderQuestion/>
     <ReturnDialog/>
     <AdmissionDialog/>
-    if state.has_conflict { <ConflictQuestion/> }
-    if state.is_unsaved { <AskBeforeLeaving/> }
+    if saving.has_conflict { <ConflictQuestion/> }
+    if saving.is_unsaved { <AskBeforeLeaving/> }
     <dialog.ConfirmDialog/>
     <toasts.ToastList/>
     <tooltips.Tooltips/>

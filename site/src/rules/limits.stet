@@ -18,7 +18,7 @@ pub fn apply_setting(edit limits: Limits, setting: Setting) {
 }
 
 // Every ordinary edit is made through this, so its claims have to be proved of each one. If a proof
-// fails, look for an edit that sets a limit or changes a poll in a call of `state.change`.
+// fails, look for an edit that sets a limit or changes a poll in a call of `edits.change`.
 pub fn keeping_limits_and_polls<E>(edit meeting: Meeting, make_change: fn(edit Meeting) fails E)
     fails E {
   claim meeting.limits == (old meeting).limits

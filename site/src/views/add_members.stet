@@ -3,6 +3,9 @@ import time
 import ../rules/meeting { Signature }
 import ../rules/roll { add_roll }
 import ../state
+import ../state/edits
+import ../state/history
+import ../state/saving
 import ./unsaved { DraftDialog }
 
 const example = "Ada Brook\n  Bill Chen\n    Cora Dale\nDan Ellis"
@@ -17,9 +20,9 @@ pub view AddMembers(on.close) {
   fn add() {
     signed = Signature { day: @day else return }
     (typed, marks_present) = (copy @names, @are_present)
-    state.catch_up()
+    saving.catch_up()
     before = state.meeting.members.size
-    state.change(it => {
+    edits.change(it => {
       for id in add_roll(edit it, typed, signed) {
         if marks_present and it.form(id) is none { it.set_present(id, it.questions.keys(), true) }
       }
@@ -34,7 +37,7 @@ pub view AddMembers(on.close) {
       return
     }
 
-    state.offer_undo("Added {added.with_noun("member", "members")}.")
+    history.offer_undo("Added {added.with_noun("member", "members")}.")
     on.close()
   }
 

@@ -8,6 +8,9 @@ import ../rules/meeting { MemberId }
 import ../rules/opening { Opening }
 import ../rules/poll { Poll }
 import ../state
+import ../state/edits
+import ../state/history
+import ../state/saving
 import ./entry { closed_elsewhere }
 import ./picker { MemberPicker }
 
@@ -28,14 +31,14 @@ view AdmissionForm(opening: Frozen<Opening>, on.close) {
 
   fn admit(id: MemberId) {
     name = copy @candidates[id].label
-    state.catch_up()
+    saving.catch_up()
     if closed_elsewhere(opening) is not none { return }
-    state.advance_poll(opening.question, :admit(id)) catch refusal {
+    edits.advance_poll(opening.question, :admit(id)) catch refusal {
       @problem = "{name} can’t be admitted. {refusal.message()}"
       return
     }
 
-    state.offer_undo(report_admission(opening.value, id))
+    history.offer_undo(report_admission(opening.value, id))
     on.close()
   }
 
@@ -68,16 +71,16 @@ fn report_admission(opening: Opening, id: MemberId) -> Text {
 }
 
 pub fn take_back_admission(opening: Frozen<Opening>, id: MemberId) {
-  state.catch_up()
+  saving.catch_up()
   if closed_elsewhere(opening) is some(what) {
     return toasts.show("Another tab has {what}, so nothing is taken back.", kind: :error)
   }
 
-  state.advance_poll(opening.question, :take_back_admission(id)) catch refusal {
+  edits.advance_poll(opening.question, :take_back_admission(id)) catch refusal {
     return toasts.show(refusal.message(), kind: :error)
   }
 
-  state.offer_undo(report_taking_back(state.meeting.polls[opening.question], id))
+  history.offer_undo(report_taking_back(state.meeting.polls[opening.question], id))
 }
 
 fn report_taking_back(poll: Poll, id: MemberId) -> Text {

@@ -1,6 +1,6 @@
 // The question of which copy to keep, when this tab couldn't save and another has saved since.
 import widgets/dialog
-import ../state
+import ../state/saving
 import ./files { download_copy }
 
 // Escape doesn't close this, since nothing can be saved until it's answered.
@@ -18,8 +18,8 @@ pub view ConflictQuestion() {
     </p>
     <button on.click={download_copy()}>"Download this tab’s copy"</button>
     <footer>
-      <button on.click={state.keep_this_copy()}>"Keep this tab’s copy"</button>
-      <button on.click={state.keep_other_copy()}>"Keep the other tab’s copy"</button>
+      <button on.click={saving.keep_this_copy()}>"Keep this tab’s copy"</button>
+      <button on.click={saving.keep_other_copy()}>"Keep the other tab’s copy"</button>
     </footer>
   </dialog.AlertDialog>
 }

@@ -6,6 +6,8 @@ import ../rules/opening { Opening }
 import ../rules/poll { Given, Poll, PollProblem, Step, free_votes }
 import ../rules/vote { Vote }
 import ../state
+import ../state/edits
+import ../state/saving
 import ./chips { ChoiceChip }
 import ./unsaved { DraftDialog }
 
@@ -48,7 +50,7 @@ fn overtaken(seen: Seen) -> Text? {
 
 // With nothing given, this takes the return back.
 pub fn record_return(seen: Seen, given: Given?) {
-  state.catch_up()
+  saving.catch_up()
   if overtaken(seen) is some(message) { return toasts.show(message, kind: :error) }
   step: Step = if given is some(entered) {
     :enter(seen.holder, entered)
@@ -56,7 +58,7 @@ pub fn record_return(seen: Seen, given: Given?) {
     :take_back(seen.holder)
   }
 
-  state.advance_poll(seen.opening.question, step)
+  edits.advance_poll(seen.opening.question, step)
 }
 
 // This stays open if it's overtaken, so that someone who was in the other tab still sees why.

@@ -9,6 +9,8 @@ import widgets/toasts
 import ../rules/meeting { Meeting, Question, read_meeting }
 import ../rules/sample { sample_meeting }
 import ../state
+import ../state/edits
+import ../state/saving
 
 const file_name = "proxy-votes.json"
 
@@ -61,7 +63,7 @@ fn refuse(reason: Str) {
 action start(meeting: Meeting) {
   queue if running
 
-  state.catch_up()
+  saving.catch_up()
   has_work = state.meeting != blank_meeting() and state.meeting != sample_meeting()
   if has_work {
     title = "Replace “{state.meeting.title}”?"
@@ -71,7 +73,7 @@ action start(meeting: Meeting) {
     }
   }
 
-  state.replace_meeting(meeting)
+  edits.replace_meeting(meeting)
   state.select(none)
   state.show_question(meeting.questions.key_at(0))
 }

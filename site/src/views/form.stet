@@ -4,6 +4,8 @@ import time
 import ../rules/finding { candidates_of }
 import ../rules/meeting { MemberId, Signature }
 import ../state
+import ../state/edits
+import ../state/history
 import ./holder { give_holder }
 import ./picker { MemberPicker }
 
@@ -36,15 +38,15 @@ pub view FormFields(id: MemberId) {
     </div>
     if state.meeting.form(id) is some(form) {
       <span>"Signed"</span>
-      <SignatureFields signed={form.signed} on.set={state.change(it => it.set_signed(id, value))}/>
+      <SignatureFields signed={form.signed} on.set={edits.change(it => it.set_signed(id, value))}/>
     }
   </div>
 }
 
 pub fn remove_form(id: MemberId) {
   report = "{state.meeting.name(id)}’s form was removed."
-  state.change(it => it.remove_form(id))
-  state.offer_undo(report)
+  edits.change(it => it.remove_form(id))
+  history.offer_undo(report)
 }
 
 // A year of under four digits was left half typed.

@@ -5,6 +5,9 @@ import widgets/dialog
 import widgets/toasts
 import ../rules/meeting { Form, MemberId, Signature }
 import ../state
+import ../state/edits
+import ../state/history
+import ../state/saving
 import ./chips { ChoiceChip }
 import ./journey { when }
 import ./unsaved { AskBeforeLeaving }
@@ -28,19 +31,19 @@ task drop_overtaken {
 
 // Returns whether this entered the member's first form, which needs no question.
 pub fn give_holder(id: MemberId, holder: MemberId) -> ignorable Bool {
-  state.catch_up()
+  saving.catch_up()
   if state.meeting.form(id) is some(form) {
     if form.holder != holder { @proposed = Proposal { id, form, holder } }
     return false
   }
 
   signed = state.signed_today()
-  state.change(it => it.entrust(id, holder, signed))
+  edits.change(it => it.entrust(id, holder, signed))
   state.meeting.form(id) is not none
 }
 
 pub fn report_holder(id: MemberId, holder: MemberId) {
-  state.offer_undo("{state.meeting.name(id)}’s form now names {state.meeting.name(holder)}.")
+  history.offer_undo("{state.meeting.name(id)}’s form now names {state.meeting.name(holder)}.")
 }
 
 pub view HolderQuestion() {
@@ -56,9 +59,9 @@ view NewOrCorrected(id: MemberId, form: Form, holder: MemberId) {
 
   fn enter_new_form() {
     (signed, clears) = (Signature { day: @day else return }, @clears_instructions)
-    state.catch_up()
+    saving.catch_up()
     if @is_overtaken { return }
-    state.change(it => {
+    edits.change(it => {
       if clears { it.remove_form(id) }
       it.entrust(id, holder, signed)
     })
@@ -67,9 +70,9 @@ view NewOrCorrected(id: MemberId, form: Form, holder: MemberId) {
   }
 
   fn correct() {
-    state.catch_up()
+    saving.catch_up()
     if @is_overtaken { return }
-    state.change(it => it.correct_holder(id, holder))
+    edits.change(it => it.correct_holder(id, holder))
     finish()
   }
 

@@ -5,6 +5,9 @@ import widgets/toasts
 import ../rules/explain { names }
 import ../rules/meeting { MemberId, NotAgreed }
 import ../state
+import ../state/edits
+import ../state/history
+import ../state/saving
 import ./form { FormFields }
 import ./journey { Journey }
 import ./marks { Marks }
@@ -95,7 +98,7 @@ view MemberPanel(id: MemberId, is_sheet: Bool = false) {
       <input
         type="checkbox"
         checked={member.is_eligible}
-        on.change={state.change(it => it.set_eligible(id, checked))}
+        on.change={edits.change(it => it.set_eligible(id, checked))}
       />
       "Eligible to vote"
     </label>
@@ -127,7 +130,7 @@ view FormerMember(id: MemberId) {
 }
 
 fn rename(id: MemberId, typed: Str) {
-  state.change(it => it.rename(id, typed)) catch problem {
+  edits.change(it => it.rename(id, typed)) catch problem {
     toasts.show(problem.message(), kind: :error)
   }
 }
@@ -153,7 +156,7 @@ action remove_or_ask(id: MemberId) {
 
 // Returns false if that would take a form that hasn't been agreed to.
 fn remove(id: MemberId, agreed: [MemberId]) -> Bool {
-  state.catch_up()
+  saving.catch_up()
   name = Text(state.meeting.members.get(id)?.name else return true)
   forms = state.meeting.forms_naming(id).size
   also = if forms == 0 {
@@ -162,9 +165,9 @@ fn remove(id: MemberId, agreed: [MemberId]) -> Bool {
     ", along with {forms.with_noun("form", "forms")} naming them"
   }
 
-  state.change(it => it.remove_member(id, agreed: agreed)) catch NotAgreed {} { return false }
+  edits.change(it => it.remove_member(id, agreed: agreed)) catch NotAgreed {} { return false }
   if state.selected == id { state.select(none) }
-  state.offer_undo("{name} was removed{also}.")
+  history.offer_undo("{name} was removed{also}.")
   true
 }
 

@@ -5,6 +5,8 @@ import ../rules/meeting { MemberId, QuestionId, Signature }
 import ../rules/remedies { Offer, Remedy, offers_for }
 import ../rules/vote { Vote }
 import ../state
+import ../state/edits
+import ../state/history
 import ./chips { ChoiceChip, fate_label, tone_of }
 
 pub view Journey(vote: Vote) {
@@ -77,8 +79,8 @@ pub fn when(signed: Signature) -> Text {
 view RemedyButton(offer: Offer) {
   fn use_remedy() {
     report = describe(offer.remedy).1
-    state.take_remedy(offer.remedy)
-    if state.poll is none { state.offer_undo(report) }
+    edits.take_remedy(state.question, offer.remedy)
+    if state.poll is none { history.offer_undo(report) }
   }
 
   <button class="remedy" on.click={use_remedy()}>

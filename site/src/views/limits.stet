@@ -4,6 +4,7 @@ import ../rules/count { count_votes }
 import ../rules/meeting { Headcount, Limit, Percent, Quorum }
 import ../rules/turnout { Turnout, turnout_of }
 import ../state
+import ../state/edits
 
 pub view LimitsForm() {
   live limits = state.meeting.limits
@@ -15,16 +16,16 @@ pub view LimitsForm() {
       label="Chain length"
       hint="How many times a vote may change hands"
       limit={@limits.handoffs}
-      on.set={state.set_limit(:handoffs(value))}
+      on.set={edits.set_limit(:handoffs(value))}
     />
     <Stepper
       id="votes-held"
       label="Votes held"
       hint="How many one person may hold for others"
       limit={@limits.votes_held}
-      on.set={state.set_limit(:votes_held(value))}
+      on.set={edits.set_limit(:votes_held(value))}
     />
-    <QuorumField quorum={@limits.quorum} on.set={state.set_limit(:quorum(value))}/>
+    <QuorumField quorum={@limits.quorum} on.set={edits.set_limit(:quorum(value))}/>
   </section>
 }
 

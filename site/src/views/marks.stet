@@ -1,6 +1,7 @@
 // A member's attendance, withdrawals and instructions, with a line for each question.
 import ../rules/meeting { ChoiceId, MemberId, QuestionId }
 import ../state
+import ../state/edits
 
 pub view Marks(id: MemberId) {
   live questions = state.meeting.questions.keys()
@@ -49,7 +50,7 @@ view Ticks(id: MemberId, questions: List<QuestionId>, called: Str) {
     aria-label="In the room for {called}"
     checked={questions.all(question => marked.is_present(id, question))}
     disabled={is_fixed}
-    on.change={state.change(it => it.set_present(id, questions, checked))}
+    on.change={edits.change(it => it.set_present(id, questions, checked))}
   />
   if marked.form(id) is not none {
     <input
@@ -57,7 +58,7 @@ view Ticks(id: MemberId, questions: List<QuestionId>, called: Str) {
       aria-label="Form withdrawn for {called}"
       checked={questions.all(question => marked.is_withdrawn(id, question))}
       disabled={is_fixed}
-      on.change={state.change(it => it.set_withdrawn(id, questions, checked))}
+      on.change={edits.change(it => it.set_withdrawn(id, questions, checked))}
     />
   }
 }
@@ -67,7 +68,7 @@ view InstructionField(id: MemberId, question: QuestionId) {
   live written = state.meeting.as_of(question).instruction(id, question).map(choice => Int(choice))
 
   fn instruct(choice: Int?) {
-    state.change(it => it.instruct(id, question, choice.map(number => ChoiceId(number))))
+    edits.change(it => it.instruct(id, question, choice.map(number => ChoiceId(number))))
   }
 
   <select

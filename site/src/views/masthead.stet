@@ -2,12 +2,14 @@
 import icons { Icon }
 import unicode
 import ../state
+import ../state/edits
+import ../state/history
 import ./files { FileButtons }
 
 pub view Masthead() {
   fn retitle(typed: Str) {
     title = unicode.trim(typed)
-    if not title.is_empty() { state.change(it => it.title = Text(title)) }
+    if not title.is_empty() { edits.change(it => it.title = Text(title)) }
   }
 
   <header class="masthead">
@@ -24,8 +26,8 @@ pub view Masthead() {
         class="ghost icon"
         aria-label="Undo last change"
         data-tip="Undo"
-        disabled={not state.can_undo}
-        on.click={state.undo_change()}
+        disabled={not history.can_undo}
+        on.click={history.undo_change()}
       >
         <Icon name={icons.undo_2}/>
       </button>
@@ -33,8 +35,8 @@ pub view Masthead() {
         class="ghost icon"
         aria-label="Redo"
         data-tip="Redo"
-        disabled={not state.can_redo}
-        on.click={state.redo_change()}
+        disabled={not history.can_redo}
+        on.click={history.redo_change()}
       >
         <Icon name={icons.redo_2}/>
       </button>

@@ -10,6 +10,8 @@ import ../rules/finding { candidates_of }
 import ../rules/forest { parents_of }
 import ../rules/meeting { Form, Meeting, MemberId }
 import ../state
+import ../state/edits
+import ../state/saving
 import ./add_members { AddMembers }
 import ./chips { ChoiceChip, outcome, tone_of }
 import ./form { remove_form }
@@ -127,7 +129,7 @@ action move_to_top(id: MemberId) {
 
   var agreed: Form? = none
   loop {
-    state.catch_up()
+    saving.catch_up()
     form = copy (state.meeting.form(id) else return)
     if form.instructions.is_empty() or form == agreed { return remove_form(id) }
     title = "Remove {state.meeting.name(id)}’s form?"
@@ -184,5 +186,5 @@ fn tick(id: MemberId, is_present: Bool) {
     [state.question]
   }
 
-  state.change(it => it.set_present(id, questions, is_present))
+  edits.change(it => it.set_present(id, questions, is_present))
 }

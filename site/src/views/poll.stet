@@ -7,6 +7,9 @@ import ../rules/meeting { MemberId, QuestionId }
 import ../rules/poll { Poll }
 import ../rules/tally { announce, tally_of }
 import ../state
+import ../state/edits
+import ../state/history
+import ../state/saving
 import ./admission { start_admission }
 import ./chips { ChoiceChip }
 import ./results { show_tab }
@@ -91,7 +94,7 @@ action declare_or_ask(question: QuestionId) {
 
   var agreed = List<MemberId>()
   loop {
-    state.advance_poll(question, :declare(agreed)) catch refusal {
+    edits.advance_poll(question, :declare(agreed)) catch refusal {
       if refusal != :cards_out { return toasts.show(refusal.message(), kind: :error) }
     }
 
@@ -107,7 +110,7 @@ action declare_or_ask(question: QuestionId) {
 }
 
 fn reopen(question: QuestionId) {
-  state.advance_poll(question, :reopen) catch refusal {
+  edits.advance_poll(question, :reopen) catch refusal {
     return toasts.show(refusal.message(), kind: :error)
   }
 
@@ -139,10 +142,10 @@ action ask_to_cancel(question: QuestionId) {
       return
     }
 
-    state.catch_up()
+    saving.catch_up()
     if state.meeting.polls.get(question) == poll { break }
   }
 
-  state.cancel_poll(question)
-  state.offer_undo("The poll was canceled.")
+  edits.cancel_poll(question)
+  history.offer_undo("The poll was canceled.")
 }

@@ -3,6 +3,9 @@ import icons { Icon }
 import widgets/dialog
 import ../rules/meeting { ChoiceId, Question, QuestionId, QuestionProblem, min_choices }
 import ../state
+import ../state/edits
+import ../state/history
+import ../state/saving
 import ./unsaved { DraftDialog }
 
 // With no id, it adds a question.
@@ -62,15 +65,15 @@ pub view QuestionEditor(id: QuestionId? = none, on.close) {
   }
 
   fn remove(known: QuestionId) {
-    state.catch_up()
+    saving.catch_up()
     if state.meeting.polls.has(known) {
       @problem = QuestionProblem.polled.message()
       return
     }
 
     on.close()
-    state.change(it => it.remove_question(known))
-    state.offer_undo("The question was removed, along with its instructions.")
+    edits.change(it => it.remove_question(known))
+    history.offer_undo("The question was removed, along with its instructions.")
   }
 
   <DraftDialog heading={@heading} is_typed={@draft != @saved} on.close={on.close()}>
@@ -122,9 +125,9 @@ fn first_unused_choice(question: Question) -> Int {
 
 fn store(id: QuestionId?, question: Question, means_the_same: Bool) {
   if id is some(known) {
-    return state.change(it => it.revise_question(known, question, means_the_same: means_the_same))
+    return edits.change(it => it.revise_question(known, question, means_the_same: means_the_same))
   }
 
-  state.change(it => { _ = it.add_question(question) })
+  edits.change(it => { _ = it.add_question(question) })
   state.show_question(state.meeting.questions.key_at(state.meeting.questions.size - 1))
 }

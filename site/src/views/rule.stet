@@ -3,6 +3,8 @@ import widgets/dialog
 import ../rules/decision { Majority, Motion, Rule, usual_rule }
 import ../rules/meeting { ChoiceId, Question, QuestionId }
 import ../state
+import ../state/edits
+import ../state/saving
 import ./results { show_tab }
 
 type Kind = motion | election
@@ -43,13 +45,13 @@ pub view RuleQuestion(question: QuestionId, asked: Question, on.close) {
 
   fn open() {
     (rule, seen) = (@draft.rule(), copy asked)
-    state.catch_up()
+    saving.catch_up()
     if state.meeting.questions.get(question) != seen {
       @problem = "Another tab has changed this question, so check the rule again."
       return
     }
 
-    state.open_poll(question, rule) catch refusal {
+    edits.open_poll(question, rule) catch refusal {
       @problem = refusal.message()
       return
     }

@@ -2,15 +2,17 @@
 import browser
 import widgets/dialog
 import ../state
+import ../state/saving
+import ../state/unreadable
 import ./chips { MemberLink }
 import ./journey { when }
 
 pub view Warnings() {
-  if state.unread is some(text) {
+  if unreadable.text is some(text) {
     <div class="alert warning toolbar" role="alert">
       <p>
         "A meeting that was saved in this browser can’t be read"
-        if state.is_unreadable { ", so this is the sample." } else { "." }
+        if saving.is_unreadable { ", so this is the sample." } else { "." }
       </p>
       <button on.click={Files.download(File([text], "proxy-votes-unreadable.json"))}>
         "Download it"
@@ -64,6 +66,6 @@ action discard_unread() {
   title = "Discard the meeting that can’t be read?"
   detail = "This can’t be undone."
   if await dialog.confirm(title, detail: detail, accept: "Discard", is_destructive: true) {
-    state.discard_unread()
+    unreadable.discard()
   }
 }
