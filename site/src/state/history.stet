@@ -13,8 +13,7 @@ pub live can_redo = @steps.can_redo()
 
 // The change is made to a copy, so one that fails partway leaves nothing behind.
 pub fn record<E>(make_change: fn(edit Meeting) fails E) fails E {
-  saving.catch_up()
-  var changed = copy saving.meeting
+  var changed = saving.latest()
   make_change(edit changed)
   if changed == saving.meeting { return }
   @steps.record(copy saving.meeting)
@@ -22,14 +21,12 @@ pub fn record<E>(make_change: fn(edit Meeting) fails E) fails E {
 }
 
 pub fn undo_change() {
-  saving.catch_up()
-  var earlier = copy saving.meeting
+  var earlier = saving.latest()
   if @steps.undo(edit earlier) { move_to(earlier) }
 }
 
 pub fn redo_change() {
-  saving.catch_up()
-  var later = copy saving.meeting
+  var later = saving.latest()
   if @steps.redo(edit later) { move_to(later) }
 }
 

@@ -43,8 +43,19 @@ pub live has_conflict = @standing is :in_conflict(_)
 // The sample stands in for a save that can't be read, until another is saved in its place.
 pub live is_unreadable = @slot.is_unreadable
 
-// A tab that was frozen has missed what others saved meanwhile, and would save over it.
-pub fn catch_up() {
+// A tab that was frozen has missed what others saved meanwhile, and would save over it. So whatever
+// is about to save, or to decide whether to, starts from one of these two.
+pub fn latest() -> Meeting {
+  catch_up()
+  @meeting
+}
+
+pub fn finds_conflict() -> Bool {
+  catch_up()
+  @has_conflict
+}
+
+fn catch_up() {
   @slot.read_again()
   match @standing {
     :unsaved(mine) if mine.is_overtaken() => @standing = :in_conflict(mine)

@@ -15,7 +15,6 @@ task find_text {
 
 // In a conflict, another tab's work may have taken the text's place.
 pub fn discard() {
-  saving.catch_up()
-  if saving.has_conflict { return }
+  if saving.finds_conflict() { return }
   if Storage.set(:local, @kept_under, none) { @text = none }
 }

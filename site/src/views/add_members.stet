@@ -20,8 +20,7 @@ pub view AddMembers(on.close) {
   fn add() {
     signed = Signature { day: @day else return }
     (typed, marks_present) = (copy @names, @are_present)
-    saving.catch_up()
-    before = state.meeting.members.size
+    before = saving.latest().members.size
     edits.change(it => {
       for id in add_roll(edit it, typed, signed) {
         if marks_present and it.form(id) is none { it.set_present(id, it.questions.keys(), true) }

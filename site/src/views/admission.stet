@@ -11,7 +11,7 @@ import ../state
 import ../state/edits
 import ../state/history
 import ../state/saving
-import ./entry { closed_elsewhere }
+import ./guards { closed_elsewhere }
 import ./picker { MemberPicker }
 
 var admitting: Frozen<Opening>? = none
@@ -31,8 +31,7 @@ view AdmissionForm(opening: Frozen<Opening>, on.close) {
 
   fn admit(id: MemberId) {
     name = copy @candidates[id].label
-    saving.catch_up()
-    if closed_elsewhere(opening) is not none { return }
+    if closed_elsewhere(saving.latest(), opening) is not none { return }
     edits.advance_poll(opening.question, :admit(id)) catch refusal {
       @problem = "{name} can’t be admitted. {refusal.message()}"
       return
@@ -49,7 +48,7 @@ view AdmissionForm(opening: Frozen<Opening>, on.close) {
       "If a holder has that vote, it leaves the holder’s card."
     </p>
     // This is above the field, since the list of names would cover it.
-    if closed_elsewhere(opening) is some(what) {
+    if closed_elsewhere(state.meeting, opening) is some(what) {
       <p class="alert danger" role="alert">"Another tab has {what}, so nobody is admitted."</p>
     } else if @problem is some(message) {
       <p class="alert danger" role="alert">{message}</p>
@@ -71,8 +70,7 @@ fn report_admission(opening: Opening, id: MemberId) -> Text {
 }
 
 pub fn take_back_admission(opening: Frozen<Opening>, id: MemberId) {
-  saving.catch_up()
-  if closed_elsewhere(opening) is some(what) {
+  if closed_elsewhere(saving.latest(), opening) is some(what) {
     return toasts.show("Another tab has {what}, so nothing is taken back.", kind: :error)
   }
 

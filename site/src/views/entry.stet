@@ -1,7 +1,7 @@
 // Entering one card's return, which is only recorded if the card is still as it was seen.
 import widgets/toasts
 import ../rules/cards { bound_to }
-import ../rules/meeting { ChoiceId, MemberId }
+import ../rules/meeting { ChoiceId, Meeting, MemberId }
 import ../rules/opening { Opening }
 import ../rules/poll { Given, Poll, PollProblem, Step, free_votes }
 import ../rules/vote { Vote }
@@ -9,6 +9,7 @@ import ../state
 import ../state/edits
 import ../state/saving
 import ./chips { ChoiceChip }
+import ./guards { closed_elsewhere }
 import ./unsaved { DraftDialog }
 
 // `given` is none while the card is out.
@@ -22,22 +23,10 @@ var entering: Seen? = none
 
 pub fn start_entry(seen: Seen) { @entering = seen }
 
-// Says what another tab has done, if this poll is no longer open.
-pub fn closed_elsewhere(opening: Frozen<Opening>) -> Str? {
-  match state.meeting.polls.get(opening.question) {
-    some(poll) if poll.opening == opening => if poll.is_declared {
-      "declared the result"
-    } else {
-      none
-    }
-    else => "canceled the poll"
-  }
-}
-
 // Says why this card can't be recorded any more.
-fn overtaken(seen: Seen) -> Text? {
-  what = closed_elsewhere(seen.opening) else {
-    poll = state.meeting.polls[seen.opening.question]
+fn overtaken(meeting: Meeting, seen: Seen) -> Text? {
+  what = closed_elsewhere(meeting, seen.opening) else {
+    poll = meeting.polls[seen.opening.question]
     if poll.card(seen.holder) == seen.card and poll.returns.get(seen.holder) == seen.given {
       return none
     }
@@ -50,8 +39,7 @@ fn overtaken(seen: Seen) -> Text? {
 
 // With nothing given, this takes the return back.
 pub fn record_return(seen: Seen, given: Given?) {
-  saving.catch_up()
-  if overtaken(seen) is some(message) { return toasts.show(message, kind: :error) }
+  if overtaken(saving.latest(), seen) is some(message) { return toasts.show(message, kind: :error) }
   step: Step = if given is some(entered) {
     :enter(seen.holder, entered)
   } else {
@@ -105,7 +93,7 @@ view ReturnForm(seen: Seen, on.close) {
           />
         </label>
       }
-      if overtaken(seen) is some(message) {
+      if overtaken(state.meeting, seen) is some(message) {
         <p class="alert danger" role="alert">{message}</p>
       } else if @problem is some(message) {
         <p class="alert danger" role="alert">{message}</p>

@@ -63,10 +63,10 @@ fn refuse(reason: Str) {
 action start(meeting: Meeting) {
   queue if running
 
-  saving.catch_up()
-  has_work = state.meeting != blank_meeting() and state.meeting != sample_meeting()
+  current = saving.latest()
+  has_work = current != blank_meeting() and current != sample_meeting()
   if has_work {
-    title = "Replace “{state.meeting.title}”?"
+    title = "Replace “{current.title}”?"
     detail = "This browser keeps one meeting at a time. To keep this one, download a copy first."
     if not await dialog.confirm(title, detail: detail, accept: "Replace", is_destructive: true) {
       return

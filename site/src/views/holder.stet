@@ -3,7 +3,7 @@
 import time
 import widgets/dialog
 import widgets/toasts
-import ../rules/meeting { Form, MemberId, Signature }
+import ../rules/meeting { Form, Meeting, MemberId, Signature }
 import ../state
 import ../state/edits
 import ../state/history
@@ -17,9 +17,12 @@ data Proposal { id: MemberId, form: Form, holder: MemberId }
 
 var proposed: Proposal? = none
 
-live is_overtaken = @proposed is some(proposal)
-  and (state.meeting.form(proposal.id) != proposal.form
-    or not state.meeting.members.has(proposal.holder))
+live is_overtaken = is_overtaken_in(state.meeting)
+
+fn is_overtaken_in(meeting: Meeting) -> Bool {
+  @proposed is some(proposal)
+    and (meeting.form(proposal.id) != proposal.form or not meeting.members.has(proposal.holder))
+}
 
 // An answer could otherwise clear an instruction that was never shown.
 task drop_overtaken {
@@ -31,8 +34,7 @@ task drop_overtaken {
 
 // Returns whether this entered the member's first form, which needs no question.
 pub fn give_holder(id: MemberId, holder: MemberId) -> ignorable Bool {
-  saving.catch_up()
-  if state.meeting.form(id) is some(form) {
+  if saving.latest().form(id) is some(form) {
     if form.holder != holder { @proposed = Proposal { id, form, holder } }
     return false
   }
@@ -59,8 +61,7 @@ view NewOrCorrected(id: MemberId, form: Form, holder: MemberId) {
 
   fn enter_new_form() {
     (signed, clears) = (Signature { day: @day else return }, @clears_instructions)
-    saving.catch_up()
-    if @is_overtaken { return }
+    if is_overtaken_in(saving.latest()) { return }
     edits.change(it => {
       if clears { it.remove_form(id) }
       it.entrust(id, holder, signed)
@@ -70,8 +71,7 @@ view NewOrCorrected(id: MemberId, form: Form, holder: MemberId) {
   }
 
   fn correct() {
-    saving.catch_up()
-    if @is_overtaken { return }
+    if is_overtaken_in(saving.latest()) { return }
     edits.change(it => it.correct_holder(id, holder))
     finish()
   }

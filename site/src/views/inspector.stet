@@ -9,6 +9,7 @@ import ../state/edits
 import ../state/history
 import ../state/saving
 import ./form { FormFields }
+import ./guards { Confirmation, ask_until_done }
 import ./journey { Journey }
 import ./marks { Marks }
 
@@ -135,40 +136,36 @@ fn rename(id: MemberId, typed: Str) {
   }
 }
 
-// This asks again if another tab enters one more form that names the member meanwhile.
 action remove_or_ask(id: MemberId) {
   skip if running
 
-  var is_gone = remove(id, [])
-  while not is_gone {
-    owners = state.meeting.forms_naming(id)
-    title = "Remove {state.meeting.name(id)}?"
-    forms = if owners.size == 1 { "form" } else { "forms" }
-    detail =
-      "The {forms} of {names(state.meeting, owners)} would go too, with any written instructions."
-    if not await dialog.confirm(title, detail: detail, accept: "Remove", is_destructive: true) {
-      return
-    }
-
-    is_gone = remove(id, owners)
-  }
+  await ask_until_done(try_removing(id, []), agreed => try_removing(id, agreed))
 }
 
-// Returns false if that would take a form that hasn't been agreed to.
-fn remove(id: MemberId, agreed: [MemberId]) -> Bool {
-  saving.catch_up()
-  name = Text(state.meeting.members.get(id)?.name else return true)
-  forms = state.meeting.forms_naming(id).size
-  also = if forms == 0 {
-    ""
-  } else {
-    ", along with {forms.with_noun("form", "forms")} naming them"
+// `agreed` has the members whose forms may go too, and this asks if there are any others.
+fn try_removing(id: MemberId, agreed: [MemberId]) -> Confirmation<List<MemberId>>? {
+  meeting = saving.latest()
+  (name, owners) = (try meeting.members.get(id)?.name, meeting.forms_naming(id))
+  edits.change(it => it.remove_member(id, agreed: agreed)) catch NotAgreed {} {
+    forms = if owners.size == 1 { "form" } else { "forms" }
+    return Confirmation {
+      about: owners,
+      title: "Remove {name}?",
+      detail: "The {forms} of {names(meeting, owners)} would go too, with any written instructions.",
+      accept: "Remove",
+      is_destructive: true,
+    }
   }
 
-  edits.change(it => it.remove_member(id, agreed: agreed)) catch NotAgreed {} { return false }
+  also = if owners.is_empty() {
+    ""
+  } else {
+    ", along with {owners.size.with_noun("form", "forms")} naming them"
+  }
+
   if state.selected == id { state.select(none) }
   history.offer_undo("{name} was removed{also}.")
-  true
+  none
 }
 
 view Guide() {

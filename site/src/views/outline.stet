@@ -3,7 +3,6 @@ import icons { Icon }
 import extra/tree_view
 import extra/tree_view/movable
 import extra/viewers/trees
-import widgets/dialog
 import widgets/toasts
 import ../rules/count { member_rank }
 import ../rules/finding { candidates_of }
@@ -15,6 +14,7 @@ import ../state/saving
 import ./add_members { AddMembers }
 import ./chips { ChoiceChip, outcome, tone_of }
 import ./form { remove_form }
+import ./guards { Confirmation, ask_until_done }
 import ./holder { give_holder, report_holder }
 import ./picker { MemberPicker }
 
@@ -122,25 +122,28 @@ fn move(moved: movable.Move) {
   state.select(id)
 }
 
-// This may be just a step on the way to another holder, so it asks before instructions go. It asks
-// again if another tab changes them meanwhile.
 action move_to_top(id: MemberId) {
   skip if running
 
-  var agreed: Form? = none
-  loop {
-    saving.catch_up()
-    form = copy (state.meeting.form(id) else return)
-    if form.instructions.is_empty() or form == agreed { return remove_form(id) }
-    title = "Remove {state.meeting.name(id)}’s form?"
-    written = form.instructions.size.with_noun("written instruction", "written instructions")
-    detail =
-      "Its {written} would go too. To give it another holder instead, use the member’s panel."
-    if not await dialog.confirm(title, detail: detail, accept: "Remove", is_destructive: true) {
-      return
-    }
+  await ask_until_done(try_removing_form(id, none), agreed => try_removing_form(id, agreed))
+}
 
-    agreed = form
+// The top may be just a step on the way to another holder, so this asks before instructions go.
+fn try_removing_form(id: MemberId, agreed: read Form?) -> Confirmation<Form>? {
+  meeting = saving.latest()
+  form = try meeting.form(id)
+  if form.instructions.is_empty() or form == agreed {
+    remove_form(id)
+    return none
+  }
+
+  written = form.instructions.size.with_noun("written instruction", "written instructions")
+  Confirmation {
+    about: form,
+    title: "Remove {meeting.name(id)}’s form?",
+    detail: "Its {written} would go too. To give it another holder instead, use the member’s panel.",
+    accept: "Remove",
+    is_destructive: true,
   }
 }
 

@@ -1,6 +1,5 @@
 // How the current question's poll stands, and the steps that take it from opening to result.
 import icons { Icon }
-import widgets/dialog
 import widgets/toasts
 import ../rules/explain { listed, names }
 import ../rules/meeting { MemberId, QuestionId }
@@ -12,6 +11,7 @@ import ../state/history
 import ../state/saving
 import ./admission { start_admission }
 import ./chips { ChoiceChip }
+import ./guards { Confirmation, ask_until_done }
 import ./results { show_tab }
 import ./rule { RuleQuestion }
 
@@ -88,24 +88,34 @@ pub fn standing_of(poll: Poll) -> Text {
   "Poll open · {if out == 0 { "all cards in" } else { out.with_noun("card out", "cards out") }}"
 }
 
-// This asks again if another tab takes back one more card meanwhile.
 action declare_or_ask(question: QuestionId) {
   skip if running
 
-  var agreed = List<MemberId>()
-  loop {
-    edits.advance_poll(question, :declare(agreed)) catch refusal {
-      if refusal != :cards_out { return toasts.show(refusal.message(), kind: :error) }
-    }
+  await ask_until_done(try_declaring(question, []), agreed => try_declaring(question, agreed))
+}
 
-    poll = copy state.meeting.polls[question]
-    if poll.is_declared { return show_tab(:sheet) }
-    agreed = poll.cards_out()
-    title = "Declare with {agreed.size.with_noun("card", "cards")} still out?"
-    detail = "A card that isn’t returned casts nothing, not even its instructed votes. Still out: {names(poll.opening.meeting, agreed)}."
-    if not await dialog.confirm(title, detail: detail, accept: "Declare", decline: "Go back") {
-      return
+// `agreed` has the holders whose cards may be left out, and this asks if any others are out.
+fn try_declaring(question: QuestionId, agreed: [MemberId]) -> Confirmation<List<MemberId>>? {
+  edits.advance_poll(question, :declare(agreed)) catch refusal {
+    if refusal != :cards_out {
+      toasts.show(refusal.message(), kind: :error)
+      return none
     }
+  }
+
+  poll = state.meeting.polls[question]
+  if poll.is_declared {
+    show_tab(:sheet)
+    return none
+  }
+
+  out = poll.cards_out()
+  Confirmation {
+    about: out,
+    title: "Declare with {out.size.with_noun("card", "cards")} still out?",
+    detail: "A card that isn’t returned casts nothing, not even its instructed votes. Still out: {names(poll.opening.meeting, out)}.",
+    accept: "Declare",
+    decline: "Go back",
   }
 }
 
@@ -117,35 +127,36 @@ fn reopen(question: QuestionId) {
   show_tab(:returns)
 }
 
-// This asks again if another tab changes the poll meanwhile.
+// This always asks, so it starts from the poll that's on show.
 action ask_to_cancel(question: QuestionId) {
   skip if running
 
-  loop {
-    poll = copy (state.meeting.polls.get(question) else return)
-    title = "Cancel the poll on “{poll.opening.asked().title}”?"
-    var lost: List<Text> = [poll.returns.size.with_noun("return", "returns")]
-    if not poll.latecomers.is_empty() {
-      lost.push("its {poll.latecomers.size.with_noun("admission", "admissions")}")
-    }
+  shown = state.meeting.polls.get(question) else return
+  await ask_until_done(about_canceling(shown), agreed => try_canceling(question, agreed))
+}
 
-    if poll.is_declared { lost.push("its result") }
-    detail =
-      "Its {listed(lost)} would be discarded, and the question would follow the meeting again."
-    if not await dialog.confirm(
-      title,
-      detail: detail,
-      accept: "Discard the poll",
-      decline: "Keep it",
-      is_destructive: true,
-    ) {
-      return
-    }
-
-    saving.catch_up()
-    if state.meeting.polls.get(question) == poll { break }
-  }
-
+fn try_canceling(question: QuestionId, agreed: Poll) -> Confirmation<Poll>? {
+  meeting = saving.latest()
+  poll = try meeting.polls.get(question)
+  if poll != agreed { return about_canceling(poll) }
   edits.cancel_poll(question)
   history.offer_undo("The poll was canceled.")
+  none
+}
+
+fn about_canceling(poll: Poll) -> Confirmation<Poll> {
+  var lost: List<Text> = [poll.returns.size.with_noun("return", "returns")]
+  if not poll.latecomers.is_empty() {
+    lost.push("its {poll.latecomers.size.with_noun("admission", "admissions")}")
+  }
+
+  if poll.is_declared { lost.push("its result") }
+  Confirmation {
+    about: poll,
+    title: "Cancel the poll on “{poll.opening.asked().title}”?",
+    detail: "Its {listed(lost)} would be discarded, and the question would follow the meeting again.",
+    accept: "Discard the poll",
+    decline: "Keep it",
+    is_destructive: true,
+  }
 }

@@ -65,8 +65,7 @@ pub view QuestionEditor(id: QuestionId? = none, on.close) {
   }
 
   fn remove(known: QuestionId) {
-    saving.catch_up()
-    if state.meeting.polls.has(known) {
+    if saving.latest().polls.has(known) {
       @problem = QuestionProblem.polled.message()
       return
     }

@@ -2,7 +2,6 @@
 import widgets/dialog
 import ../rules/decision { Majority, Motion, Rule, usual_rule }
 import ../rules/meeting { ChoiceId, Question, QuestionId }
-import ../state
 import ../state/edits
 import ../state/saving
 import ./results { show_tab }
@@ -45,8 +44,7 @@ pub view RuleQuestion(question: QuestionId, asked: Question, on.close) {
 
   fn open() {
     (rule, seen) = (@draft.rule(), copy asked)
-    saving.catch_up()
-    if state.meeting.questions.get(question) != seen {
+    if saving.latest().questions.get(question) != seen {
       @problem = "Another tab has changed this question, so check the rule again."
       return
     }
