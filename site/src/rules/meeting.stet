@@ -10,6 +10,7 @@ part changes
 part members
 part polls
 part questions
+part reading
 
 pub type MemberId = distinct Int
 pub type QuestionId = distinct Int
@@ -27,8 +28,8 @@ pub data Form {
   signed: Signature,
   instructions: Map<QuestionId, ChoiceId> = Map(),
   withdrawn_from: Set<QuestionId> = Set(),
-  // It was withdrawn from every question that then had no poll. An older save doesn't say.
-  is_withdrawn_outright: Bool? = none,
+  // It was withdrawn from every question that then had no poll.
+  is_withdrawn_outright: Bool = false,
 }
 
 pub data Member {
@@ -152,15 +153,15 @@ pub type Meeting {
   }
   claim every pub method except [entrust, set_withdrawn] {
     keeps_of_forms(old @members, @members, (was, now) => {
-      was.is_withdrawn_outright is none or now.is_withdrawn_outright == was.is_withdrawn_outright
+      now.is_withdrawn_outright == was.is_withdrawn_outright
     })
   }
   // Whatever adds a question, it's an outright withdrawal that reaches it, and no other.
   claim every pub method {
     keeps_of_forms(old @members, @members, (was, now) => {
       every question, _ in @questions {
-        if not (old @questions).has(question) and was.is_withdrawn_outright is some(is_outright) {
-          now.withdrawn_from.has(question) == is_outright
+        if not (old @questions).has(question) {
+          now.withdrawn_from.has(question) == was.is_withdrawn_outright
         }
       }
     })
@@ -202,15 +203,9 @@ pub type Meeting {
     })
   }
 
-// Reading a file or a save tests the claims above, and refuses one that breaks any.
+// Reading a file or a save tests the claims above, and refuses one that breaks any. The page reads
+// them by `read_meeting`, which allows for an older one.
 pub Meeting is Json { is_saved = true }
-
-// Reads a file or a save, which an older page may have written.
-pub fn read_meeting(text: Str) -> Meeting {
-  var meeting = json.decode<Meeting>(text)
-  meeting.settle_withdrawals()
-  meeting
-}
 
 // A file or a save is refused if two names or choices have the same key, or if one is blank and so
 // has none. A stricter key would lock people out of what they've saved, so edits use `look_of`.

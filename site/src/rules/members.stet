@@ -118,14 +118,7 @@ pub fn Meeting.entrust(edit self, id: MemberId, holder: MemberId, signed: Signat
 
   claim changes_member(old self, self, id, (was, now) => {
     instructions = was.form?.instructions else Map()
-    entered = Form {
-      number: old @next_form_number,
-      holder,
-      signed,
-      instructions,
-      is_withdrawn_outright: false,
-    }
-
+    entered = Form { number: old @next_form_number, holder, signed, instructions }
     is_allowed = id != holder and @members.has(holder)
     identical(now, if is_allowed { Member { ..was, form: entered } } else { was })
   })
@@ -139,14 +132,7 @@ pub fn Meeting.entrust(edit self, id: MemberId, holder: MemberId, signed: Signat
 
   if id == holder or not @members.has(id) or not @members.has(holder) { return }
   instructions = @members[id].form?.instructions else Map()
-  @members[id].form = Form {
-    number: @next_form_number,
-    holder,
-    signed,
-    instructions,
-    is_withdrawn_outright: false,
-  }
-
+  @members[id].form = Form { number: @next_form_number, holder, signed, instructions }
   @next_form_number += 1
 }
 
@@ -186,9 +172,9 @@ pub fn Meeting.set_withdrawn(edit self, id: MemberId, questions: [QuestionId], i
     marks_any = any asked, _ in @questions { questions.has(asked) and not @polls.has(asked) }
     covers_all = every asked, _ in @questions { @polls.has(asked) or now.withdrawn_from.has(asked) }
     is_withdrawn_outright = if marks_any and not is_withdrawn {
-      some(false)
+      false
     } else if marks_any and covers_all {
-      some(true)
+      true
     } else {
       was.is_withdrawn_outright
     }
@@ -214,19 +200,6 @@ pub fn Meeting.set_withdrawn(edit self, id: MemberId, questions: [QuestionId], i
 
 fn Form.is_withdrawn_from_all(self, questions: [QuestionId]) -> Bool {
   questions.all(question => @withdrawn_from.has(question))
-}
-
-// Where a save doesn't say, this goes by its marks for the `latest` questions.
-fn Form.is_outright(self, latest: [QuestionId]) -> Bool {
-  @is_withdrawn_outright else @is_withdrawn_from_all(latest)
-}
-
-// This is done as a save is read, since a poll that opened later could change the answer.
-fn Meeting.settle_withdrawals(edit self) {
-  latest = @latest_marked()
-  for _, edit member in @members {
-    if edit member.form is some(form) { form.is_withdrawn_outright = form.is_outright(latest) }
-  }
 }
 
 // With no choice, the vote is left to whoever holds it.

@@ -14,13 +14,6 @@ pub fn Meeting.without_polls(self) -> List<QuestionId> {
   @questions.keys().filter(question => not @polls.has(question))
 }
 
-// The questions that have a poll may have missed the latest marks, so they only count if there are
-// no others.
-fn Meeting.latest_marked(self) -> List<QuestionId> {
-  markable = @without_polls()
-  if markable.is_empty() { @questions.keys() } else { markable }
-}
-
 // Returns the meeting that this question is counted from.
 pub fn Meeting.as_of(self, question: QuestionId) -> read Meeting {
   if @polls.get(question) is some(poll) { poll.opening.meeting } else { self }

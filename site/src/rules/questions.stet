@@ -120,35 +120,39 @@ pub fn Meeting.add_question(edit self, typed: Question) -> QuestionId {
   claim if succeeds {
     every id, was in (old self).members {
       @is_present(id, result) == was.present_for.has(latest[latest.size - 1])
-        and @is_withdrawn(id, result) == (was.form is some(form) and form.is_outright(latest))
+        and @is_withdrawn(id, result) == (was.form is some(form) and form.is_withdrawn_outright)
         and @instruction(id, result) is none
     }
   }
 
   question = tidied(typed)
-  earlier = @latest_marked()
-  prove earlier == latest
+  last = @last_marked()
+  prove last == latest[latest.size - 1]
   id = QuestionId(@next_id)
   @next_id += 1
   @questions[id] = question
-  for _, edit member in @members { member.carry_over(earlier, id) }
+  for _, edit member in @members { member.carry_over(last, id) }
   id
 }
 
-fn Member.carry_over(edit self, earlier: [QuestionId], question: QuestionId) {
-  require not earlier.is_empty()
+// The questions that have a poll may have missed the latest marks, so they only count if there are
+// no others.
+fn Meeting.last_marked(self) -> QuestionId {
+  @without_polls().last() else @questions.key_at(@questions.size - 1)
+}
+
+fn Member.carry_over(edit self, last: QuestionId, question: QuestionId) {
   claim differs_only_on(old self, self, question)
-  claim @present_for.has(question) == (old @present_for).has(earlier[earlier.size - 1])
+  claim @present_for.has(question) == (old @present_for).has(last)
   claim if old @form is some(was) and @form is some(now) {
     identical(now.instructions, was.instructions)
-      and now.withdrawn_from.has(question) == was.is_outright(earlier)
+      and now.withdrawn_from.has(question) == was.is_withdrawn_outright
   }
 
-  has_stayed = @present_for.has(earlier[earlier.size - 1])
+  has_stayed = @present_for.has(last)
   mark(edit @present_for, [question], has_stayed)
   if edit @form is some(form) {
-    is_outright = form.is_outright(earlier)
-    mark(edit form.withdrawn_from, [question], is_outright)
+    mark(edit form.withdrawn_from, [question], form.is_withdrawn_outright)
   }
 }
 

@@ -27,7 +27,7 @@ pub fn apply(edit meeting: Meeting, question: QuestionId, remedy: Remedy) {
   // Restoring a form for one question ends an outright withdrawal, as it does in the member's
   // panel.
   claim if remedy is :restore_form(id) and meeting.form(id) is some(form) {
-    form.is_withdrawn_outright == false
+    not form.is_withdrawn_outright
       or meeting.polls.has(question)
       or not meeting.questions.has(question)
   }
