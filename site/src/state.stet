@@ -1,10 +1,9 @@
 // What's on show: the question and the member that are chosen, and the counts. The files in state/
 // edit the meeting, save it and keep its history.
-import locale
 import ./rules/cards { deal_cards }
 import ./rules/count { count_votes }
 import ./rules/explain { explain, explain_in }
-import ./rules/meeting { MemberId, QuestionId, Signature }
+import ./rules/meeting { MemberId, QuestionId }
 import ./rules/turnout { Turnout, turnout_of }
 import ./rules/vote { Vote }
 import ./state/saving
@@ -50,6 +49,8 @@ pub fn is_late(id: MemberId, polled: QuestionId) -> Bool {
   @meeting.polls.get(polled) is some(poll) and poll.latecomers.has(id)
 }
 
+pub fn latecomer_count(id: QuestionId) -> Int { @meeting.polls.get(id)?.latecomers.size else 0 }
+
 pub fn explanation(vote: Vote) -> Text {
   if @poll is some(poll) {
     explain_in(poll, vote.owner)
@@ -61,8 +62,3 @@ pub fn explanation(vote: Vote) -> Text {
 pub fn show_question(id: QuestionId) { @chosen_question = id }
 
 pub fn select(id: MemberId?) { @chosen_member = id }
-
-// A new form is dated today, until someone says otherwise.
-pub fn signed_today() -> Signature {
-  Signature { day: locale.local_date(Clock.now()) else panic("the clock is out of range") }
-}

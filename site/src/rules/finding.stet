@@ -38,6 +38,9 @@ pub fn candidates_of(counted: Meeting, meeting: Meeting) -> Candidates {
   candidates
 }
 
+// A form is for the questions with no poll, so its holder is chosen from today's roll alone.
+pub fn todays_candidates(meeting: Meeting) -> Candidates { candidates_of(meeting, meeting) }
+
 // An older save may have two names that look alike, and a name may look like another's label.
 fn free_label(then: Text?, now: Text?, taken: Set<Text?>) -> Text {
   claim not taken.has(look_of(result))

@@ -6,13 +6,14 @@ import ../state
 import ../state/edits
 import ../state/history
 import ../state/saving
+import ./dates { today }
 import ./unsaved { DraftDialog }
 
 const example = "Ada Brook\n  Bill Chen\n    Cora Dale\nDan Ellis"
 
 pub view AddMembers(on.close) {
   var names = ""
-  var first_day = state.signed_today().day
+  var first_day = today()
   var day: time.Date? = @first_day
   var are_present = false
   var problem: Text? = none

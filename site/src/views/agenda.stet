@@ -3,9 +3,9 @@ import icons { Icon }
 import widgets/tabs
 import ../rules/meeting { QuestionId }
 import ../state
-import ./chips { latecomer_count }
 import ./poll { standing_of }
 import ./question_editor { QuestionEditor }
+import ./wording { latecomers_label }
 
 pub view Agenda() {
   var is_adding = false
@@ -32,14 +32,16 @@ pub view Agenda() {
 view AgendaItem(id: QuestionId) {
   if not state.meeting.questions.has(id) { return }
 
-  turnout = state.turnout_on(id)
+  (turnout, latecomers) = (state.turnout_on(id), state.latecomer_count(id))
 
   <span class="agenda-number">"{state.meeting.number_of(id)}"</span>
   <span class="agenda-title">{state.meeting.questions[id].title}</span>
   <small class="agenda-standing" class.short={not turnout.is_quorate()}>
     if turnout.is_quorate() { "Quorum met" } else { "No quorum" }
     " · {turnout.represented()} of {turnout.eligible()}"
-    if latecomer_count(id) is some(late) { " · "<span class="agenda-late">{late}</span> }
+    if latecomers > 0 {
+      " · "<span class="agenda-late">{latecomers_label(latecomers)}</span>
+    }
   </small>
   if state.meeting.polls.get(id) is some(poll) {
     <small class="agenda-poll">{standing_of(poll)}</small>

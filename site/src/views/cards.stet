@@ -6,7 +6,8 @@ import ../rules/latecomers { proxy_of }
 import ../rules/meeting { MemberId }
 import ../rules/vote { Vote }
 import ../state
-import ./chips { ChoiceChip, VoterLink, choices_and_free }
+import ./chips { ChoiceChip, choices_and_free }
+import ./links { MemberLink }
 
 pub view Cards() {
   var singled_out: MemberId? = none
@@ -86,7 +87,7 @@ view Card(holder: MemberId, votes: [Vote], on.print) {
     <header>
       <div>
         <small>"{state.counted.title} · Question {@number}"</small>
-        <h3><VoterLink id={holder}/></h3>
+        <h3><MemberLink id={holder} roll={:this_question}/></h3>
         <p>{state.asked.title}</p>
         if @is_late { <span class="late">"Late"</span> }
       </div>
@@ -133,7 +134,11 @@ view Card(holder: MemberId, votes: [Vote], on.print) {
 view CardLine(vote: Vote) {
   <li>
     <span>
-      if vote.fate == :in_person { "Own vote" } else { <VoterLink id={vote.owner}/> }
+      if vote.fate == :in_person {
+        "Own vote"
+      } else {
+        <MemberLink id={vote.owner} roll={:this_question}/>
+      }
       if vote.trail.handoffs() > 1 {
         " "<small>"via {names(state.counted, vote.trail.between())}"</small>
       }

@@ -1,7 +1,6 @@
-// The small colored labels that several views share.
-import ../rules/meeting { ChoiceId, MemberId, Question, QuestionId }
-import ../rules/vote { Fate, Vote }
-import ../state
+// The colors of fates and choices, and the small label that shows a choice in its color.
+import ../rules/meeting { ChoiceId, Question }
+import ../rules/vote { Fate }
 
 const choice_colors = 6
 
@@ -31,35 +30,6 @@ pub view ChoiceChip(question: Question, choice: ChoiceId?) {
   <span class="choice color-{color_of(question, choice)}">{label_of(question, choice)}</span>
 }
 
-// This has the name that the current question knows the member by.
-pub view VoterLink(id: MemberId) {
-  member = state.counted.members.get(id) else return
-
-  <button class="link member-link" on.click={state.select(id)}>{member.name}</button>
-}
-
-pub view MemberLink(id: MemberId) {
-  member = state.meeting.members.get(id) else return
-
-  <button class="link member-link" on.click={state.select(id)}>{member.name}</button>
-}
-
 pub fn choices_and_free(question: Question) -> List<ChoiceId?> {
   question.choices.keys().map(id => some(id)) + [none]
-}
-
-pub fn fate_label(question: QuestionId, vote: Vote) -> Str {
-  if state.is_late(vote.owner, question) { "Came late" } else { vote.fate.label }
-}
-
-// Says in a few words who casts a vote, or why nobody does.
-pub fn outcome(question: QuestionId, vote: Vote) -> Text {
-  if vote.fate != :by_proxy { return fate_label(question, vote) }
-  "→ {state.meeting.as_of(question).name(vote.trail.last())}"
-}
-
-// This goes beside the quorum, if anyone has come late.
-pub fn latecomer_count(question: QuestionId) -> Text? {
-  count = (try state.meeting.polls.get(question)).latecomers.size
-  if count == 0 { none } else { count.with_noun("latecomer", "latecomers") }
 }

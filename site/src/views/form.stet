@@ -1,7 +1,7 @@
 // The fields of a member's proxy form: whom it names, and when it was signed.
 import icons { Icon }
 import time
-import ../rules/finding { candidates_of }
+import ../rules/finding { todays_candidates }
 import ../rules/meeting { MemberId, Signature }
 import ../state
 import ../state/edits
@@ -10,7 +10,7 @@ import ./holder { give_holder }
 import ./picker { MemberPicker }
 
 pub view FormFields(id: MemberId) {
-  live candidates = candidates_of(state.meeting, state.meeting)
+  live candidates = todays_candidates(state.meeting)
   live holder_name =
     state.meeting.form(id).map(form => Text(state.meeting.name(form.holder))) else ""
 

@@ -9,7 +9,7 @@ import ../state/edits
 import ../state/history
 import ../state/saving
 import ./chips { ChoiceChip }
-import ./journey { when }
+import ./dates { today, when_signed }
 import ./unsaved { AskBeforeLeaving }
 
 // The member's form is kept as it was when the question was put.
@@ -39,7 +39,8 @@ pub fn give_holder(id: MemberId, holder: MemberId) -> ignorable Bool {
     return false
   }
 
-  signed = state.signed_today()
+  // A first form is dated today, until someone says otherwise.
+  signed = Signature { day: today() }
   edits.change(it => it.entrust(id, holder, signed))
   state.meeting.form(id) is not none
 }
@@ -55,7 +56,7 @@ pub view HolderQuestion() {
 }
 
 view NewOrCorrected(id: MemberId, form: Form, holder: MemberId) {
-  var day: time.Date? = state.signed_today().day
+  var day: time.Date? = today()
   var is_day_typed = false
   var clears_instructions = false
 
@@ -114,7 +115,7 @@ view NewOrCorrected(id: MemberId, form: Form, holder: MemberId) {
     </form>
     <div class="answer">
       <p>
-        "A correction changes only the holder. It stays form no. {form.number}, signed {when(form.signed)}."
+        "A correction changes only the holder. It stays form no. {form.number}, signed {when_signed(form.signed)}."
       </p>
       <button on.click={correct()}>"It’s a correction"</button>
     </div>

@@ -1,13 +1,14 @@
 // One vote's journey on the current question: each hand that it passes through, and how it ends.
-import locale
 import ../rules/explain { names }
-import ../rules/meeting { MemberId, QuestionId, Signature }
+import ../rules/meeting { MemberId, QuestionId }
 import ../rules/remedies { Offer, Remedy, offers_for }
 import ../rules/vote { Vote }
 import ../state
 import ../state/edits
 import ../state/history
-import ./chips { ChoiceChip, fate_label, tone_of }
+import ./chips { ChoiceChip, tone_of }
+import ./dates { when_signed }
+import ./wording { fate_label }
 
 pub view Journey(vote: Vote) {
   live offers = offers_for(state.meeting, state.question, state.votes, vote)
@@ -61,7 +62,7 @@ view Stop(id: MemberId, step: Int, is_last: Bool) {
     if not is_last and member.form is some(form) {
       " "
       <p class="handoff">
-        "Form no. {form.number}, signed {when(form.signed)}"
+        "Form no. {form.number}, signed {when_signed(form.signed)}"
         if form.instructions.get(state.question) is some(choice) {
           " "<ChoiceChip question={state.asked} choice={choice}/>
         }
@@ -69,11 +70,6 @@ view Stop(id: MemberId, step: Int, is_last: Bool) {
       </p>
     }
   </li>
-}
-
-pub fn when(signed: Signature) -> Text {
-  day = locale.date(signed.day)
-  if signed.time is some(time) { "{day}, {locale.time(time)}" } else { day }
 }
 
 view RemedyButton(offer: Offer) {

@@ -3,10 +3,16 @@ import extra/zoomable { Zoomable }
 import ../rules/map_layout { Box, Layout, Thread, box_width, heading_height, lay_out, margin }
 import ../rules/meeting { MemberId }
 import ../state
-import ./chips { choices_and_free, color_of, fate_label, label_of, latecomer_count, tone_of }
+import ./chips { choices_and_free, color_of, label_of, tone_of }
+import ./wording { fate_label }
 
-const most_letters = 15
 const stub_length = 22
+
+// A box has room for so many letters. The number of votes cast, or the word "late", takes some of
+// that room from the name.
+const most_letters = 15
+const room_for_votes = 2
+const room_for_late = 3
 
 pub view VoteMap() {
   var hovered: MemberId? = none
@@ -68,7 +74,7 @@ view Backdrop(layout: Layout) {
       y2="{layout.room_height + 14}"
     />
     <text class="heading" x="{margin}" y="{layout.room_height + heading_height}">
-      if latecomer_count(state.question) is none {
+      if state.latecomer_count(state.question) == 0 {
         "Never reaches the room"
       } else {
         "Not in the room at the opening"
@@ -113,6 +119,7 @@ view MemberBox(box: Box, on.hover: MemberId?) {
   vote = state.votes[box.id]
   is_present = member.present_for.has(state.question)
   is_late = state.is_late(box.id, state.question)
+  room_taken = if is_present { room_for_votes } else if is_late { room_for_late } else { 0 }
   middle = box.y + box.height / 2
 
   <g
@@ -129,9 +136,7 @@ view MemberBox(box: Box, on.hover: MemberId?) {
   >
     <title>"{member.name}: {fate_label(state.question, vote)}"</title>
     <rect x="{box.x}" y="{box.y}" width="{box_width}" height="{box.height}" rx="7"/>
-    <text x="{box.x + 8}" y="{middle}">
-      {shortened(member.name, most_letters - 2 * Int(is_present) - 3 * Int(is_late))}
-    </text>
+    <text x="{box.x + 8}" y="{middle}">{shortened(member.name, most_letters - room_taken)}</text>
     if is_present {
       <text class="cast" x="{box.x + box_width - 7}" y="{middle}">
         "{state.cards.get(box.id)?.size else 0}"

@@ -12,11 +12,12 @@ import ../state
 import ../state/edits
 import ../state/saving
 import ./add_members { AddMembers }
-import ./chips { ChoiceChip, outcome, tone_of }
+import ./chips { ChoiceChip, tone_of }
 import ./form { remove_form }
 import ./guards { Confirmation, ask_until_done }
 import ./holder { give_holder, report_holder }
 import ./picker { MemberPicker }
+import ./wording { outcome }
 
 type Reach = this_question | every_question
 

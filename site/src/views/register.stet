@@ -3,7 +3,9 @@ import fields
 import extra/data_table
 import ../rules/meeting { Meeting, MemberId, QuestionId }
 import ../state
-import ./chips { ChoiceChip, MemberLink, outcome, tone_of }
+import ./chips { ChoiceChip, tone_of }
+import ./links { MemberLink }
+import ./wording { outcome }
 
 data Entry { id: Int, name: Text, unused: Int }
 Entry is fields.Fields
@@ -35,6 +37,7 @@ pub view Register() {
         match field {
           "name" if state.meeting.members.has(MemberId(entry.id)) => <MemberLink
             id={MemberId(entry.id)}
+            roll={:today}
           />
           "name" => "{entry.name} (removed)"
           "unused" => "{entry.unused}"

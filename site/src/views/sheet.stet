@@ -4,6 +4,7 @@ import ../rules/explain { listed, names }
 import ../rules/meeting { MemberId }
 import ../rules/poll { Poll }
 import ../rules/tally { announce, tally_of }
+import ./wording { latecomers_label }
 
 pub view ResultSheet(poll: Poll) {
   live tally = tally_of(poll)
@@ -23,7 +24,7 @@ pub view ResultSheet(poll: Poll) {
       <b>"Quorum."</b>
       " {turnout.represented()} of {turnout.eligible().with_noun("eligible member", "eligible members")} represented, and {turnout.needed} needed."
       if not poll.latecomers.is_empty() {
-        " {poll.latecomers.size.with_noun("latecomer", "latecomers")} came after that was counted."
+        " {latecomers_label(poll.latecomers.size)} came after that was counted."
       }
     </p>
     if not poll.latecomers.is_empty() {

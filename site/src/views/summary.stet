@@ -3,8 +3,9 @@ import icons { Icon }
 import ../rules/cards { bound_to }
 import ../rules/turnout { Turnout }
 import ../state
-import ./chips { ChoiceChip, choices_and_free, latecomer_count, tone_of }
+import ./chips { ChoiceChip, choices_and_free, tone_of }
 import ./question_editor { QuestionEditor }
+import ./wording { latecomers_label }
 
 // Past this many seats, the gaps between them would take up the whole bar.
 const most_spaced_seats = 60
@@ -12,7 +13,7 @@ const most_spaced_seats = 60
 pub view Summary() {
   var is_editing = false
   live turnout = state.turnout
-  live latecomers = latecomer_count(state.question)
+  live latecomers = state.latecomer_count(state.question)
 
   <section class="summary">
     <header>
@@ -38,7 +39,9 @@ pub view Summary() {
       }
       " "
       <span>{standing(@turnout)}</span>
-      if @latecomers is some(count) { " "<span class="late">{count}</span> }
+      if @latecomers > 0 {
+        " "<span class="late">{latecomers_label(@latecomers)}</span>
+      }
     </p>
     <Seats turnout={@turnout}/>
     <div class="figures">
@@ -47,7 +50,7 @@ pub view Summary() {
         <li class="tone-by_proxy"><b>"{@turnout.by_proxy}"</b>" by proxy"</li>
         <li class="tone-unused">
           <b>"{@turnout.unused}"</b>" unused"
-          if @latecomers is not none { " at the opening" }
+          if @latecomers > 0 { " at the opening" }
         </li>
       </ul>
       <ul class="tally" aria-label="Counted votes, by instruction">

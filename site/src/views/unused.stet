@@ -3,8 +3,8 @@ import icons { Icon }
 import ../rules/explain { names }
 import ../rules/vote { Fate }
 import ../state
-import ./chips { VoterLink }
-import ./journey { when }
+import ./dates { when_signed }
+import ./links { MemberLink }
 
 pub view Unused() {
   live ineligible = state.counted.members.keys().filter(id => not state.counted.is_eligible(id))
@@ -50,9 +50,9 @@ view Reason(fate: Fate) {
       for vote in @votes key vote.owner {
         <div>
           <dt>
-            <VoterLink id={vote.owner}/>
+            <MemberLink id={vote.owner} roll={:this_question}/>
             if state.counted.form(vote.owner) is some(form) {
-              " "<small>"Signed {when(form.signed)}"</small>
+              " "<small>"Signed {when_signed(form.signed)}"</small>
             }
           </dt>
           <dd>{state.explanation(vote)}</dd>

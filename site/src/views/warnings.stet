@@ -4,8 +4,8 @@ import widgets/dialog
 import ../state
 import ../state/saving
 import ../state/unreadable
-import ./chips { MemberLink }
-import ./journey { when }
+import ./dates { today, when_signed }
+import ./links { MemberLink }
 
 pub view Warnings() {
   if unreadable.text is some(text) {
@@ -23,7 +23,7 @@ pub view Warnings() {
   if state.meeting.namesakes() is some((first, second)) {
     <p class="alert warning" role="alert">
       <span>
-        <MemberLink id={first}/>" and "<MemberLink id={second}/>
+        <MemberLink id={first} roll={:today}/>" and "<MemberLink id={second} roll={:today}/>
         " are both on the roll. If they’re one person, remove one, and otherwise rename one."
       </span>
     </p>
@@ -32,15 +32,15 @@ pub view Warnings() {
 }
 
 view PostdatedForms() {
-  var today = state.signed_today().day
-  live postdated = state.meeting.signed_after(@today)
+  var day = today()
+  live postdated = state.meeting.signed_after(@day)
 
   // A timer stands still while a laptop sleeps, so this looks each minute, and at each change.
   task follow_clock {
     restart on state.meeting
 
     loop {
-      @today = state.signed_today().day
+      @day = today()
       await sleep(1m - Duration.from_ms(Clock.now().ms() % (1m).ms()))
     }
   }
@@ -54,7 +54,7 @@ view PostdatedForms() {
     <ul>
       for id in @postdated {
         form = state.meeting.form(id) else continue
-        <li><MemberLink id={id}/>" ({when(form.signed)})"</li>
+        <li><MemberLink id={id} roll={:today}/>" ({when_signed(form.signed)})"</li>
       }
     </ul>
   </div>
