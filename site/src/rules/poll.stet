@@ -218,28 +218,11 @@ pub fn Poll.advance(edit self, step: Step) {
     :admit(id) => {
       @check_admission(id)
       proof an_absentee_has_no_card(@opening.value, id)
-      @latecomers.add(id)
-      prove every holder, _ in @returns {
-        card_with(@opening.value, @latecomers, holder)
-          == card_with(@opening.value, old @latecomers, holder)
-      } by {
-        only_the_proxy_loses_a_vote(@opening.value, old @latecomers, @latecomers, id, holder)
-      }
+      @set_late(id, true)
     }
     :take_back_admission(id) => {
-      if not @latecomers.has(id) { fail PollProblem.not_admitted }
-      if proxy_of(@opening.value, id) is some(proxy) and @returns.has(proxy) {
-        fail PollProblem.holders_card_is_back(@opening.meeting.name(proxy))
-      }
-
-      if @returns.has(id) { fail PollProblem.card_is_back }
-      @latecomers.swap_remove(id)
-      prove every holder, _ in @returns {
-        card_with(@opening.value, @latecomers, holder)
-          == card_with(@opening.value, old @latecomers, holder)
-      } by {
-        only_the_proxy_loses_a_vote(@opening.value, @latecomers, old @latecomers, id, holder)
-      }
+      @check_taking_back(id)
+      @set_late(id, false)
     }
     :declare(agreed) => {
       if @cards_out().any(holder => not agreed.has(holder)) { fail PollProblem.cards_out }
@@ -259,8 +242,42 @@ fn Poll.check_admission(self, id: MemberId) {
   if not member.is_eligible { fail PollProblem.not_eligible }
   if member.present_for.has(@opening.question) { fail PollProblem.was_in_room }
   if @latecomers.has(id) { fail PollProblem.already_admitted }
-  if proxy_of(@opening.value, id) is some(holder) and @returns.has(holder) {
+  if @returned_proxy(id) is some(holder) {
     fail PollProblem.already_cast(@opening.meeting.name(holder))
+  }
+}
+
+fn Poll.check_taking_back(self, id: MemberId) {
+  claim succeeds
+    == (@latecomers.has(id)
+      and not @returns.has(id)
+      and not (proxy_of(@opening.value, id) is some(holder) and @returns.has(holder)))
+
+  if not @latecomers.has(id) { fail PollProblem.not_admitted }
+  if @returned_proxy(id) is some(holder) {
+    fail PollProblem.holders_card_is_back(@opening.meeting.name(holder))
+  }
+
+  if @returns.has(id) { fail PollProblem.card_is_back }
+}
+
+// Returns whoever had this member's vote at the opening, if that holder's card is back.
+fn Poll.returned_proxy(self, id: MemberId) -> MemberId? {
+  holder = try proxy_of(@opening.value, id)
+  if @returns.has(holder) { holder } else { none }
+}
+
+// This can change only the member's own card and their proxy's, so neither may be back.
+fn Poll.set_late(edit self, id: MemberId, is_late: Bool) {
+  proved require may_come_late(@opening.value, id)
+  proved require not @returns.has(id) and @returned_proxy(id) is none
+
+  if is_late { @latecomers.add(id) } else { @latecomers.swap_remove(id) }
+  prove every holder, _ in @returns {
+    card_with(@opening.value, @latecomers, holder)
+      == card_with(@opening.value, old @latecomers, holder)
+  } by {
+    only_the_proxy_loses_a_vote(@opening.value, old @latecomers, @latecomers, id, holder)
   }
 }
 
