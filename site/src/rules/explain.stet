@@ -1,7 +1,8 @@
-// Says in plain words what became of a vote, and why.
+// Says in plain words what became of a vote and why, and how a poll came out.
 import ./count { Votes, rank }
 import ./meeting { Meeting, MemberId, QuestionId }
 import ./poll { Poll }
+import ./tally { outcome_of }
 import ./trail { next_holder }
 import ./vote { Vote }
 
@@ -40,6 +41,17 @@ pub fn explain_in(poll: Poll, owner: MemberId) -> Text {
   }
 
   story
+}
+
+pub fn announce(poll: Poll) -> Text {
+  choices = poll.opening.asked().choices
+  match outcome_of(poll) {
+    :carried => "Carried"
+    :not_carried => "Not carried"
+    :won(winner) => "{choices[winner]} wins"
+    :tied(leaders) => "Tied between {listed(leaders.map(leader => choices[leader]))}"
+    :no_winner => "Nobody wins"
+  }
 }
 
 pub fn names(meeting: Meeting, ids: [MemberId]) -> Text {

@@ -1,9 +1,10 @@
 import json
 import ./decision { usual_rule }
+import ./explain { announce }
 import ./helpers { given, id_of, meeting_of, motion, polled_sample }
 import ./poll { Poll, PollProblem }
 import ./sample { sample_meeting }
-import ./tally { announce, tally_of }
+import ./tally { tally_of }
 
 fn sample_poll() -> Poll { polled_sample().polls[motion] }
 

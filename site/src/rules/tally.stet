@@ -1,7 +1,7 @@
 // Adds up a poll, so that each vote that was eligible at its opening is in the result once.
 import ./cards { Cards }
 import ./decision { Outcome, Totals, is_outcome }
-import ./explain { listed }
+import ./lemmas { same_terms_give_the_same_sum }
 import ./meeting { ChoiceId, MemberId }
 import ./poll { Given, Poll }
 import ./vote { Vote }
@@ -172,46 +172,8 @@ spec fn cast_on(poll: Poll, holder: MemberId, choice: ChoiceId) -> Int {
 // The prover is slow to see this for itself, among all that it knows of a poll.
 proof fn holders_are_distinct(cards: Cards) { claim cards.keys().all_distinct(id => id) }
 
-// The two may be in any order, and each may have terms of 0 that the other lacks.
-proof fn same_terms_give_the_same_sum(
-  ids: [MemberId],
-  others: [MemberId],
-  term: fn(MemberId) -> Int,
-  other_term: fn(MemberId) -> Int,
-) {
-  require ids.all_distinct(id => id), others.all_distinct(id => id)
-  require every id in ids {
-    term(id) == if others.has(id) { other_term(id) } else { 0 }
-  }
-
-  require every id in others { other_term(id) == 0 or ids.has(id) }
-  claim ids.sum(term) == others.sum(other_term)
-
-  if ids.size > 0 {
-    rest = ids[..ids.size - 1]
-    if others.find(ids[ids.size - 1]) is some(at) {
-      sum_without(others, at, other_term)
-      distinct_without(others, at, id => id)
-      same_terms_give_the_same_sum(rest, others.without(at), term, other_term)
-    } else {
-      same_terms_give_the_same_sum(rest, others, term, other_term)
-    }
-  }
-}
-
 pub fn outcome_of(poll: Poll) -> Outcome {
   claim if tally_of(poll) returns tally { is_outcome(poll.rule, tally.totals, result) }
 
   poll.rule.outcome(tally_of(poll).totals)
-}
-
-pub fn announce(poll: Poll) -> Text {
-  choices = poll.opening.asked().choices
-  match outcome_of(poll) {
-    :carried => "Carried"
-    :not_carried => "Not carried"
-    :won(winner) => "{choices[winner]} wins"
-    :tied(leaders) => "Tied between {listed(leaders.map(leader => choices[leader]))}"
-    :no_winner => "Nobody wins"
-  }
 }

@@ -1,10 +1,10 @@
 // How the current question's poll stands, and the steps that take it from opening to result.
 import icons { Icon }
 import widgets/toasts
-import ../rules/explain { listed, names }
+import ../rules/explain { announce, listed, names }
 import ../rules/meeting { MemberId, QuestionId }
 import ../rules/poll { Poll }
-import ../rules/tally { announce, tally_of }
+import ../rules/tally { tally_of }
 import ../state
 import ../state/edits
 import ../state/history

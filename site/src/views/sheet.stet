@@ -1,9 +1,9 @@
 // A declared poll's result, to print for the minutes. It has no card's free votes.
 import icons { Icon }
-import ../rules/explain { listed, names }
+import ../rules/explain { announce, listed, names }
 import ../rules/meeting { MemberId }
 import ../rules/poll { Poll }
-import ../rules/tally { announce, tally_of }
+import ../rules/tally { tally_of }
 import ./wording { latecomers_label }
 
 pub view ResultSheet(poll: Poll) {
