@@ -23,13 +23,6 @@ spec fn left_out(card: [Vote], given: Given?) -> Int {
   if given is none { card.size } else { 0 }
 }
 
-spec fn bound_and_back(poll: Poll, cards: Cards, holders: [MemberId], choice: ChoiceId) -> Int {
-  holders.sum(holder => {
-    bound = cards[holder].count(vote => vote.instruction?.choice == choice)
-    if poll.returns.has(holder) { bound } else { 0 }
-  })
-}
-
 spec fn Tally.on_cards(self) -> Int { @totals.values().sum() + @blank + @unreturned }
 
 pub fn tally_of(poll: Poll) -> Tally {
@@ -55,11 +48,6 @@ pub fn tally_of(poll: Poll) -> Tally {
   claim result.on_cards() + result.unused
     == poll.opening.meeting.members.values().count(member => member.is_eligible)
 
-  // However the free votes were entered, no choice loses a vote that was bound to it and came back.
-  claim every choice, total in result.totals {
-    total >= bound_and_back(poll, cards, cards.keys(), choice)
-  }
-
   totals = Map.of(poll.opening.asked().choices.keys(), choice => (choice, 0))
   dealt = poll.cards()
   var tally = Tally { totals, unused: poll.unused() }
@@ -79,10 +67,6 @@ pub fn tally_of(poll: Poll) -> Tally {
       and tally.blank == seen.sum(holder => left_blank(cards[holder], poll.returns.get(holder)))
     invariant tally.unreturned
       == seen.sum(holder => left_out(cards[holder], poll.returns.get(holder)))
-    invariant every choice, total in tally.totals {
-      total >= bound_and_back(poll, cards, seen, choice)
-    }
-
     invariant tally.on_cards() == seen.sum(holder => cards[holder].size)
 
     card = dealt[holder]

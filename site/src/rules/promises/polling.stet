@@ -47,6 +47,18 @@ pub proof fn no_vote_is_on_a_polls_cards_twice(poll: Poll, one: MemberId, other:
   }
 }
 
+// However the free votes were entered, no choice loses a vote that was bound to it and came back.
+pub proof fn my_instruction_is_counted_once_its_card_is_back(poll: Poll, choice: ChoiceId) {
+  claim if tally_of(poll) returns tally and poll.cards() returns cards {
+    if tally.totals.get(choice) is some(total) {
+      total >= cards.keys().sum(holder => {
+        bound = cards[holder].count(vote => vote.instruction?.choice == choice)
+        if poll.returns.has(holder) { bound } else { 0 }
+      })
+    }
+  }
+}
+
 pub proof fn admitting_someone_else_leaves_my_vote_alone(
   before: Poll,
   late: MemberId,
@@ -69,6 +81,7 @@ pub proof fn admitting_someone_else_leaves_my_vote_alone(
   }
 }
 
+// Poll's own claim keeps a returned card's votes. This also keeps what was entered for it.
 pub proof fn admitting_someone_changes_no_card_that_is_back(
   before: Poll,
   late: MemberId,

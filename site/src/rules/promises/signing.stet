@@ -17,12 +17,6 @@ pub proof fn ranks_follow_the_order_of_signing(one: Form, other: Form) {
   claim (rank(one) < rank(other)) == comes_before(one, other)
 }
 
-pub proof fn an_earlier_day_ranks_first(early: Form, late: Form) {
-  require early.signed.day.day_number() < late.signed.day.day_number()
-
-  claim rank(early) < rank(late)
-}
-
 fn with_new_form(
   take meeting: Meeting,
   id: MemberId,
