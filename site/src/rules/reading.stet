@@ -52,28 +52,28 @@ pub proof fn a_form_reads_back(form: Form) {
   claim identical(Form.from_stand_in(form.stand_in()), some(form))
 }
 
-// These read a save's forms as they were written, and skip the rest.
-data SavedRoll is Json { members: Map<MemberId, SavedMember> = Map() }
-data SavedMember { form: SavedForm? = none }
-
 // A form that doesn't say is withdrawn outright if it's withdrawn from every question with no poll,
 // or from them all if each has one. That can't wait, since a later poll could change the answer.
 fn Meeting.settle_withdrawals(edit self, text: Str) {
   unpolled = @without_polls()
   judged_by = if unpolled.is_empty() { @questions.keys() } else { unpolled }
-  in_doubt = @members.keys().filter(id => {
-    @form(id) is some(form)
-      and not form.is_withdrawn_outright
-      and form.is_withdrawn_from_all(judged_by)
-  })
-
-  // A large save is slow to read, so it's only read twice if that could matter.
-  if in_doubt.is_empty() { return }
-  saved = json.decode<SavedRoll>(text)
-  for id in in_doubt {
-    if saved.members[id].form?.is_withdrawn_outright is none
-        and edit @members[id].form is some(form) {
-      form.is_withdrawn_outright = true
+  for id in @forms_that_dont_say(text) {
+    if edit @members[id].form is some(form) {
+      form.is_withdrawn_outright = form.is_withdrawn_from_all(judged_by)
     }
   }
+}
+
+data SavedRoll is Json { members: Map<MemberId, SavedMember> = Map() }
+data SavedMember { form: SavedForm? = none }
+
+// A page writes the field on every form or on none, which a search can tell. So only a file that
+// was edited by hand is decoded again, since that's slow for a large one.
+fn Meeting.forms_that_dont_say(self, text: Str) -> List<MemberId> {
+  read_as_false = @members.keys().filter(id => @form(id)?.is_withdrawn_outright == false)
+  written_as_false = text.split_text(`"is_withdrawn_outright":false`).list().size - 1
+  if written_as_false == read_as_false.size { return [] }
+  if not text.contains("is_withdrawn_outright") { return read_as_false }
+  saved = json.decode<SavedRoll>(text)
+  read_as_false.filter(id => saved.members[id].form?.is_withdrawn_outright is none)
 }

@@ -111,7 +111,7 @@ test "a form that says whether it's withdrawn outright is believed, beside one t
   meeting.set_withdrawn(id_of(meeting, "Cy"), [motion, second], true)
   meeting.remove_question(second)
   text = json.encode(meeting)
-  expect read_meeting(text) == meeting
+  expect read_meeting(text) == meeting and read_meeting(json.pretty(text)) == meeting
 
   // Ann's form is the first.
   (before, some(after)) =
