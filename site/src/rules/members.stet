@@ -118,7 +118,14 @@ pub fn Meeting.entrust(edit self, id: MemberId, holder: MemberId, signed: Signat
 
   claim changes_member(old self, self, id, (was, now) => {
     instructions = was.form?.instructions else Map()
-    entered = Form { number: old @next_form_number, holder, signed, instructions }
+    entered = Form {
+      number: old @next_form_number,
+      holder,
+      signed,
+      instructions,
+      is_withdrawn_outright: false,
+    }
+
     is_allowed = id != holder and @members.has(holder)
     identical(now, if is_allowed { Member { ..was, form: entered } } else { was })
   })
